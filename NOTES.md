@@ -1,0 +1,29 @@
+# Notes
+
+## Open questions
+- **May anyone join?** The brief doesn't say. Some shelters keep their address quiet, so people get in only by invitation. To open it up, set `anyone_may_join` in share/joining.stet.
+- **What does "affects" mean?** A question affects a service that isn't ruled out and has a condition on it. Of two questions that affect as many, one that isn't marked as sensitive comes first, and then the older one.
+- **Should a flag rule a service out?** It doesn't, since a volunteer could then change who is sent where. It shows as a warning until a coordinator closes it.
+- **Can a volunteer write a guest's answers in a flag's note?** No program can stop that. So the form asks them not to, other volunteers can't read the note, and it's deleted when the flag is closed.
+
+## Rules that must always hold
+Who may do what:
+- A visitor who isn't signed in sees nothing of the directory.
+- A volunteer reads the directory, helps guests with it, flags entries, and withdraws their own open flags.
+- A coordinator also keeps the services and the questions, closes flags, and invites and disables volunteers.
+- An admin also gives out roles.
+
+With a guest:
+- A skipped question never rules a service out.
+- No question is asked unless a remaining service depends on it.
+- The question that's offered affects at least as many remaining services as any other, and isn't one that has been answered or skipped.
+- A service is suitable only if it's open and the guest has met every one of its conditions. It's ruled out only if it's closed or an answer goes against a condition. Any other is possible.
+- Every service of the chosen kind is in just one of those three groups, with its reason.
+- A guest's answers are never saved, and never shown to another user.
+
+In the directory:
+- Only coordinators can change a service's conditions, or anything else about it, or the wording of a question.
+- No service has a condition on a question that doesn't exist, or two on the same question.
+- Nobody flags an entry in someone else's name, and only a coordinator closes a flag.
+- A flag's note is read only by its writer and by coordinators, and is kept only while the flag is open.
+- Nobody overwrites or deletes a change that they haven't seen.
