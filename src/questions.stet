@@ -1,7 +1,46 @@
 // The questions that a guest may be asked. The whole team reads them, and coordinators keep them.
-import server/backend { User }
-import ../share/question { Question }
+import calls { Edit, Seen }
+import unicode
+import server/backend { Staff, Tx, User }
+import ../share/question { Question, Wording }
 import ./access
-import ./state { State }
+import ./state { SavedQuestion, State }
 
 export query list(user: User, db: State) -> List<Question> { access.questions(db, user) }
+
+export mutation add(_: Staff, edit db: State, edit tx: Tx, wording: Wording) -> Text {
+  id = tx.new_id()
+  check_wording(db, id, wording)
+  db.questions.insert(id, SavedQuestion { wording })
+  id
+}
+
+export mutation reword(_: Staff, edit db: State, id: Text, change: Edit<Wording>) -> Wording {
+  saved = db.questions.get(id) else fail calls.not_found("That question has been deleted.")
+  wording = change.over(saved.wording)
+  check_wording(db, id, wording)
+  db.questions.put(id, SavedQuestion { wording })
+  wording
+}
+
+export mutation delete(_: Staff, edit db: State, seen: Seen<Question>) {
+  id = seen.value.id
+  saved = db.questions.get(id) else return
+  seen.check_unchanged(Question { id, wording: saved.wording })
+  db.questions.remove(id)
+}
+
+// A question that's listed twice would be put to a guest twice.
+fn check_wording(db: State, id: Str, wording: Wording) {
+  if reads_the_same(wording.if_yes, wording.if_no) {
+    fail calls.invalid("Describe the guests who say no in other words.", field: "if_no")
+  }
+
+  for row in db.questions.all() {
+    if row.key() != id and reads_the_same(row.value().wording.prompt, wording.prompt) {
+      fail calls.invalid("That question is already on the list.", field: "prompt")
+    }
+  }
+}
+
+fn reads_the_same(a: Str, b: Str) -> Bool { unicode.name_key(a) == unicode.name_key(b) }

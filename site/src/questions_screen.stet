@@ -1,14 +1,74 @@
 // The questions that a guest may be asked.
+import calls
+import icons { Icon }
+import widgets/dialog
+import ../../share/question { Question }
+import ../../src/account
 import ../../src/questions
 import ./layout { Shell }
+import ./question_forms { NewQuestionDialog, RewordDialog }
 
 view QuestionsScreen() at "/" in Shell {
   live listed = await Server.questions.list()
+  live is_coordinator = await Server.account.is_coordinator()
+  var is_adding = false
 
   <title>"Questions"</title>
-  <h1>"Questions"</h1>
+  <header>
+    <hgroup>
+      <h1>"Questions"</h1>
+      <p>"Services share these, so that one answer from a guest counts for all of them."</p>
+    </hgroup>
+    if @is_coordinator {
+      <button class="primary" on.click={@is_adding = true}>
+        <Icon name={icons.plus}/>
+        "New question"
+      </button>
+    }
+  </header>
   if @listed.is_empty() { <p class="empty">"There are no questions yet."</p> }
-  <ul class="list">
-    for question in @listed { <li>{question.wording.prompt}</li> }
+  <ul class="list" tabindex="-1">
+    for question in @listed {
+      <QuestionRow question={question} may_change={@is_coordinator}/>
+    }
   </ul>
+  if @is_adding {
+    <NewQuestionDialog on.added={@is_adding = false} on.close={@is_adding = false}/>
+  }
+}
+
+view QuestionRow(question: Question, may_change: Bool) {
+  live wording = question.wording
+  live decision = calls.deciding_on(question)
+  var is_rewording = false
+
+  fn delete() {
+    title: Text = "Delete “{@wording.prompt}”?"
+    if await dialog.confirm(title, accept: "Delete", is_destructive: true) {
+      await Server.questions.delete(@decision.seen)
+    }
+  }
+
+  <li>
+    <div>
+      <strong>{@wording.prompt}</strong>
+      <small>"Yes: guests who {@wording.if_yes}. No: guests who {@wording.if_no}."</small>
+    </div>
+    if @wording.is_sensitive { <span class="badge hue-4">"Sensitive"</span> }
+    if may_change {
+      <button
+        class="ghost small"
+        aria-label="Reword {@wording.prompt}"
+        on.click={@is_rewording = true}
+      >
+        "Reword"
+      </button>
+      <button class="ghost small" aria-label="Delete {@wording.prompt}" on.click={await delete()}>
+        "Delete"
+      </button>
+    }
+    if @is_rewording {
+      <RewordDialog question={question} on.close={@is_rewording = false}/>
+    }
+  </li>
 }
