@@ -1,0 +1,84 @@
+// When a service is open. Days and times are those on the shelter's own calendar and clock.
+import time { Date, TimeOfDay }
+
+pub table Weekday | short: Str | long: Str {
+  monday          | "Mon"      | "Monday"
+  tuesday         | "Tue"      | "Tuesday"
+  wednesday       | "Wed"      | "Wednesday"
+  thursday        | "Thu"      | "Thursday"
+  friday          | "Fri"      | "Friday"
+  saturday        | "Sat"      | "Saturday"
+  sunday          | "Sun"      | "Sunday"
+}
+
+pub fn weekday_of(day: Date) -> Weekday { Weekday.all[day.weekday() - 1] }
+
+pub type Days = List<Weekday> where 1 <= it.size <= 7, "Choose the days that it opens."
+
+// A time that's left out is midnight. If it closes no later than it opens, that's on the next day,
+// as at a night shelter.
+pub data Opening { key id: Int, days: Days, opens: TimeOfDay? = none, closes: TimeOfDay? = none }
+
+pub type Openings = List<Opening> where 1 <= it.size <= 21, "Give from 1 to 21 opening times."
+
+// No opening begins on or before `closed_through`.
+pub data Schedule { openings: Openings, closed_through: Date? = none }
+
+// A guest needs help in what's left of today, or else on a later day.
+pub type When = today(Date, TimeOfDay) | later(Date)
+
+pub fn When.day(self) -> Date {
+  match self {
+    :today(day, _) | :later(day) => day
+  }
+}
+
+pub type Availability =
+  | open_now(until: TimeOfDay?)
+  | opens_at(TimeOfDay?)
+  | over_for_today
+  | not_on(Weekday)
+  | closed_through(Date)
+
+pub fn Availability.is_open(self) -> Bool { self is :open_now(_) | :opens_at(_) }
+
+pub fn Schedule.availability(self, when: When) -> Availability {
+  day = when.day()
+  if @closed_through is some(last) and day <= last { return :closed_through(last) }
+
+  var openings = @openings_on(day)
+  openings.sort_by(opening => opening.start())
+  :today(_, clock) = when else {
+    first = openings.first() else return :not_on(weekday_of(day))
+    return :opens_at(first.opens)
+  }
+
+  now = clock.ms_since_midnight()
+  if openings.filter(it => it.start() <= now < it.end()).max_by(it => it.end()) is some(current) {
+    return :open_now(current.closes)
+  }
+
+  if @left_from_last_night(day, now) is some(current) { return :open_now(current.closes) }
+  if openings.first_where(it => now < it.start()) is some(next) { return :opens_at(next.opens) }
+  if openings.is_empty() { :not_on(weekday_of(day)) } else { :over_for_today }
+}
+
+fn Schedule.openings_on(self, day: Date) -> List<Opening> {
+  if @closed_through is some(last) and day <= last { return [] }
+  @openings.filter(opening => opening.days.has(weekday_of(day)))
+}
+
+fn Schedule.left_from_last_night(self, day: Date, now: Int) -> Opening? {
+  yesterday = try day.plus_days(-1)
+  @openings_on(yesterday).filter(it => now + ms_per_day < it.end()).max_by(it => it.end())
+}
+
+const ms_per_day = 24h.ms()
+
+// These two count milliseconds from the midnight before it opens.
+fn Opening.start(self) -> Int { @opens?.ms_since_midnight() else 0 }
+
+fn Opening.end(self) -> Int {
+  closing = @closes?.ms_since_midnight() else 0
+  if closing <= @start() { closing + ms_per_day } else { closing }
+}
