@@ -1,9 +1,12 @@
 import server/access_test { Customer }
 import server/scenarios { anonymous }
 import server/two_worlds
+import ../share/question { Prompt, Wording }
 import ./account { joined, signed_in }
 import ./main { play }
 import ./people { invited }
+import ./questions { add_question, photo_id }
+import ./services { needs, shelter }
 
 // This fails if a user can see or change what's another's, or use what's only for coordinators.
 // It finds each export by itself, so whatever the whole team is meant to share is listed here.
@@ -13,6 +16,8 @@ test "each route keeps users apart" with scenarios {
     :shared("/_calls/account/join"),
     :shared("/_calls/reset/*"),
     :shared("/_calls/questions/list"),
+    :shared("/_calls/services/directory"),
+    :shared("/_calls/services/one"),
   ])
 }
 
@@ -44,12 +49,19 @@ fn set_up_users(name: Str) -> Customer {
   expect signed_out.post("/_calls/sign_out", "").status() == 204
   ((clerk, _), (leaver, leaver_id)) =
     (invited("clerk-{name}", :coordinator), invited("left-{name}", :coordinator))
+  conditions = ["ID", "a referral"].map(thing => {
+    prompt = Prompt.of("Does {name} have {thing}?") else panic("that's short enough")
+    needs(add_question(admin, Wording { ..photo_id, prompt }), true)
+  })
+
+  _ = admin.send(Server.services.add(shelter("Inn", conditions)))
   Customer {
     people: [user],
     staff: [copy admin, copy clerk],  // They may see every user's data.
     staff_only: [
       "/_calls/people/*", "/_calls/questions/add", "/_calls/questions/reword",
-      "/_calls/questions/delete",
+      "/_calls/questions/delete", "/_calls/services/add", "/_calls/services/update",
+      "/_calls/services/confirm", "/_calls/services/delete",
     ],
     refused: [(signed_out, "/_calls/account/my_name"), (clerk, only_for_admins)],
     leavers: [(leaver, admin.new_call(Server.people.set_disabled(leaver_id, true)))],

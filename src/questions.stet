@@ -27,6 +27,10 @@ export mutation delete(_: Staff, edit db: State, seen: Seen<Question>) {
   id = seen.value.id
   saved = db.questions.get(id) else return
   seen.check_unchanged(Question { id, wording: saved.wording })
+  if db.services.count_by(it => it.question, id) > 0 {
+    fail calls.invalid("A service depends on that question. Take it off their conditions first.")
+  }
+
   db.questions.remove(id)
 }
 

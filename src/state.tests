@@ -1,10 +1,22 @@
 // These tests break each rule on purpose. The mutations never do, so nothing else would notice if
 // one were weakened.
 
+import ../share/schedule { open_on }
+import ../share/service { Condition }
+
 const photo_id = Wording { prompt: "Do you have ID?", if_yes: "have ID", if_no: "have no ID" }
 
+fn service_needing(question_id: Str) -> SavedService {
+  conditions = [Condition { question_id, needs_yes: true }]
+  details = Details { name: "Inn", kind: :bed, schedule: open_on([:monday], 19, 7), conditions }
+  SavedService { details, checker_id: "cora", checked_at: Moment.epoch() }
+}
+
+// The inn needs ID, and no service depends on the spare question.
 fn sample_state() -> State {
   var sample = State {}
+  sample.services.insert("inn", service_needing("id"))
+  sample.questions.insert("spare", SavedQuestion { wording: photo_id })
   sample.questions.insert("id", SavedQuestion { wording: photo_id })
   sample
 }
@@ -32,5 +44,17 @@ test "only a coordinator can set someone else's name" {
 test "only a coordinator can change a question" {
   reworded = SavedQuestion { wording: Wording { ..photo_id, prompt: "Have you lost your ID?" } }
   expect needs_coordinator(current => current.questions.put(each("id", "new"), reworded))
-  expect needs_coordinator(current => current.questions.remove("id"))
+  expect needs_coordinator(current => current.questions.remove("spare"))
+}
+
+test "only a coordinator can change a service" {
+  changed = service_needing("spare")
+  expect needs_coordinator(current => current.services.put(each("inn", "new"), changed))
+  expect needs_coordinator(current => current.services.remove("inn"))
+}
+
+test "no service has a condition on a question that doesn't exist" {
+  dangling = service_needing("gone")
+  expect not is_allowed("cora", current => current.services.put(each("inn", "new"), dangling))
+  expect not is_allowed("cora", current => current.questions.remove("id"))
 }

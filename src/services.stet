@@ -1,0 +1,53 @@
+// The directory's entries. The whole team reads them, and coordinators keep them.
+import calls { Edit, Seen }
+import server/backend { Staff, Tx, User }
+import ../share/service { Details, Directory, Service }
+import ./access
+import ./state { SavedService, State }
+
+export query directory(user: User, db: State) -> Directory {
+  Directory { services: access.services(db, user), questions: access.questions(db, user) }
+}
+
+export query one(user: User, db: State, id: Text) -> Service { access.service(db, user, id) }
+
+export mutation add(_: Staff, edit db: State, edit tx: Tx, details: Details) -> Text {
+  id = tx.new_id()
+  save(edit db, tx, id, details)
+  id
+}
+
+export mutation update(
+  _: Staff,
+  edit db: State,
+  edit tx: Tx,
+  id: Text,
+  change: Edit<Details>,
+) -> Details {
+  details = change.over(access.saved_service(db, id).details)
+  save(edit db, tx, id, details)
+  details
+}
+
+// Records that a coordinator has checked the entry, and found nothing to change.
+export mutation confirm(_: Staff, edit db: State, edit tx: Tx, id: Text, seen: Seen<Details>) {
+  details = access.saved_service(db, id).details
+  seen.check_unchanged(details)
+  save(edit db, tx, id, details)
+}
+
+export mutation delete(_: Staff, edit db: State, id: Text, seen: Seen<Details>) {
+  saved = db.services.get(id) else return
+  seen.check_unchanged(saved.details)
+  db.services.remove(id)
+}
+
+fn save(edit db: State, tx: Tx, id: Str, details: Details) {
+  if not details.conditions.all(condition => db.questions.has(condition.question_id)) {
+    fail calls.invalid(
+      "One of these conditions' questions has been deleted. Take it off, and save again."
+    )
+  }
+
+  db.services.put(id, SavedService { details, checker_id: tx.user_id, checked_at: tx.now })
+}
