@@ -18,3 +18,10 @@
 .sign-in-again > .row { order: -1 }
 .sign-in-again::backdrop { background: var(--background) }
 fieldset[name=code] { display: contents }
+
+.under { display: block }
+.typed { white-space: pre-line; overflow-wrap: anywhere }
+.facts { display: grid; grid-template-columns: max-content minmax(0, 1fr); gap: 0.6rem 1.5rem }
+.facts dt { color: var(--muted-foreground); font-weight: normal }
+.facts dd { margin: 0; overflow-wrap: anywhere }
+@media print { .unprinted { display: none } }

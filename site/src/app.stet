@@ -3,13 +3,17 @@ import calls { CallError }
 import site
 import ./layout { Doorway }
 import ./account_screen
+import ./directory_screen
 import ./people_screen
 import ./questions_screen
 import ./reset_screens
+import ./service_screen
 import ./sign_in { SignInForm }
 
-// A front desk's computer is shared by everyone on the shift.
-const config = site.Config { erase_unsent_at_sign_out: true }
+const config = site.Config {
+  erase_unsent_at_sign_out: true,  // A front desk's computer is shared by everyone on the shift.
+  render: :in_browser,             // What's open depends on the device's clock and time zone.
+}
 
 // This takes a screen's place if there's no such address, or if a query that the screen awaits is
 // refused.

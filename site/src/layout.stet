@@ -41,6 +41,9 @@ pub view Shell(children: view()) in Layout {
     <header>
       <a class="brand" href="/"><Icon name={icons.moon_star}/>"Who Can Help Tonight"</a>
       <nav>
+        <NavLink section="services" href="/services">
+          <Icon name={icons.book_open}/>"Directory"
+        </NavLink>
         <NavLink section="" href="/">
           <Icon name={icons.message_circle_question_mark}/>
           "Questions"

@@ -1,0 +1,69 @@
+// Every service, in a table to search, filter and sort.
+import fields
+import locale
+import extra/data_table { DataTable, FilterOption }
+import ../../share/question { Question }
+import ../../share/service { Kind, Service }
+import ../../src/services
+import ./layout { Shell }
+import ./service_facts { OpeningTimes }
+import ./words
+
+data Row { id: Text, name: Text, address: Text, kind: Kind, who: Text, checked_at: Moment }
+
+Row is fields.Fields
+
+fn Row.new(service: Service, questions: [Question]) -> Row {
+  details = service.details
+  Row {
+    id: service.id,
+    name: details.name,
+    address: details.address,
+    kind: details.kind,
+    who: words.who_may_come(details.conditions, questions),
+    checked_at: service.checked_at,
+  }
+}
+
+view DirectoryScreen() at "/services" in Shell {
+  live directory = await Server.services.directory()
+  live rows = @directory.services.map(service => Row(service, @directory.questions))
+  live schedules = Map.of(@directory.services, it => (it.id, it.details.schedule))
+  live kinds = Kind.all.map(kind => FilterOption { value: kind.name, label: kind.label })
+  live columns = [
+    data_table.column("name", "Service", cell_class: "wrap", also_shows: ["address"]),
+    data_table.column("kind", "Kind", options: @kinds),
+    data_table.column("open", "Open", has_data: false),
+    data_table.column("who", "For", cell_class: "wrap"),
+    data_table.column("checked_at", "Checked"),
+  ]
+  live table = data_table.table(@rows, row => row.id, @columns, default_sort: "name")
+
+  <title>"Directory"</title>
+  <header>
+    <hgroup>
+      <h1>"Directory"</h1>
+      <p>"Every outside service that we send guests to."</p>
+    </hgroup>
+  </header>
+  <DataTable table={@table} label="Services" empty="There are no services yet.">
+    view cell(row, field) {
+      match field {
+        "name" => <NameCell row={row}/>
+        "kind" => "{row.kind.label}"
+        "open" => if @schedules.get(row.id) is some(schedule) {
+          <div><OpeningTimes schedule={schedule}/></div>
+        }
+        "checked_at" => "{locale.moment_date(row.checked_at)}"
+        else => "{@table.cell_text(row, field)}"
+      }
+    }
+  </DataTable>
+}
+
+view NameCell(row: Row) {
+  <div>
+    <a class="row-link" href="/services/{row.id}">{row.name}</a>
+    <small class="under muted">{row.address}</small>
+  </div>
+}

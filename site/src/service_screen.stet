@@ -1,0 +1,54 @@
+// One service's entry.
+import calls
+import locale
+import router
+import widgets/dialog
+import widgets/toasts
+import ../../share/service { Service }
+import ../../src/account
+import ../../src/questions
+import ../../src/services
+import ./layout { Shell }
+import ./service_facts { Facts }
+
+view ServiceScreen(id: Text) at "/services/{id}" in Shell {
+  live service = await Server.services.one(id)
+  live listed = await Server.questions.list()
+  live is_coordinator = await Server.account.is_coordinator()
+  live details = @service.details
+
+  <title>{@details.name}</title>
+  <header>
+    <hgroup>
+      <h1>{@details.name}</h1>
+      <p>
+        "{@details.kind.label} · Checked by {@service.checked_by} on {locale.moment_date(@service.checked_at)}"
+      </p>
+    </hgroup>
+    if @is_coordinator { <CoordinatorButtons service={@service}/> }
+  </header>
+  <div class="card"><Facts details={@details} questions={@listed}/></div>
+}
+
+view CoordinatorButtons(service: Service) {
+  live decision = calls.deciding_on(service.details)
+
+  fn confirm() {
+    await Server.services.confirm(service.id, @decision.seen)
+    toasts.show("Marked as checked today.", kind: :success)
+  }
+
+  fn delete() {
+    title: Text = "Delete {service.details.name}?"
+    detail = "This can't be undone. If it's only closed for a while, edit it and give the date."
+    if await dialog.confirm(title, detail: detail, accept: "Delete", is_destructive: true) {
+      await Server.services.delete(service.id, @decision.seen)
+      router.replace("/services")
+    }
+  }
+
+  <div class="row">
+    <button class="ghost" on.click={await delete()}>"Delete service"</button>
+    <button on.click={await confirm()}>"It's still right"</button>
+  </div>
+}

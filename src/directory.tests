@@ -1,0 +1,75 @@
+// The directory's screens.
+import test_tabs { css }
+import time { Date }
+import server/scenarios { wait }
+import ../share/question { Wording }
+import ../share/schedule { Schedule, open_on }
+import ../share/service { Details }
+import ./account { joined, signed_in }
+import ./main { play }
+import ./questions { add_question, photo_id }
+import ./services { needs, shelter }
+
+with scenarios, test_tabs
+
+pub const pet = Wording { prompt: "Is a pet with you?", if_yes: "have a pet", if_no: "have no pet" }
+
+test "the directory lists each service with its hours and conditions, and can be searched" {
+  play(() => {
+    admin = signed_in("admin")
+    tab = joined("vi").open_tab("/services")
+    expect tab.is_visible("There are no services yet.")
+
+    conditions = [
+      needs(add_question(admin, photo_id), true),
+      needs(add_question(admin, pet), false),
+    ]
+    _ = admin.send(Server.services.add(shelter("Inn", conditions)))
+    schedule = open_on([:tuesday, :thursday], 12, 14)
+    _ = admin.send(Server.services.add(Details {
+      name: "Cafe",
+      kind: :meal,
+      address: "1 Elm St",
+      schedule,
+    }))
+
+    tab.reload()
+    expect tab.texts(css("tbody tr")) == [
+      "Cafe 1 Elm St Meal Tue, Thu, 12:00 PM to 2:00 PM Anyone Mar 1, 2027",
+      "Inn Bed Every day, 7:00 PM to 7:00 AM Guests who have ID and have no pet Mar 1, 2027",
+    ]
+
+    tab.type("Search", "elm")
+    expect tab.texts(css("tbody a")) == ["Cafe"]
+    tab.click("Cafe")
+    expect tab.texts(css("dd")) == ["1 Elm St", "Tue, Thu, 12:00 PM to 2:00 PM", "Anyone"]
+    expect not tab.is_visible("Delete service") and not tab.is_visible("It's still right")
+  })
+}
+
+test "a closure shows until it has passed, and a coordinator then confirms the entry" {
+  play(() => {
+    admin = signed_in("admin")
+    schedule = Schedule { ..shelter("Inn").schedule, closed_through: Date.of(2027, 3, 1) }
+    id = admin.send(Server.services.add(Details { ..shelter("Inn"), schedule }))
+    tab = admin.open_tab("/services/{id}")
+    expect tab.is_visible("Closed through Mar 1, 2027")
+    wait(16h)
+    expect not tab.has_text(css("main"), "Closed through")
+    tab.click("It's still right")
+    expect tab.is_visible("Bed · Checked by Admin on Mar 2, 2027")
+  })
+}
+
+test "a coordinator deletes a service, and an old link to it says so" {
+  play(() => {
+    admin = signed_in("admin")
+    id = admin.send(Server.services.add(shelter("Inn")))
+    tab = admin.open_tab("/services/{id}")
+    tab.click("Delete service")
+    tab.click("Delete")
+    expect tab.address() == "/services" and tab.is_visible("There are no services yet.")
+    tab.visit("/services/{id}")
+    expect tab.is_visible("That service is no longer in the directory.")
+  })
+}
