@@ -25,3 +25,12 @@ fieldset[name=code] { display: contents }
 .facts dt { color: var(--muted-foreground); font-weight: normal }
 .facts dd { margin: 0; overflow-wrap: anywhere }
 @media print { .unprinted { display: none } }
+
+.editor { max-width: 52rem }
+.pair { display: grid; grid-template-columns: repeat(auto-fill, minmax(min(20rem, 100%), 1fr)); gap: 1rem }
+.opening { display: flex; flex-wrap: wrap; align-items: end; gap: 0.75rem }
+.days { display: flex; flex-flow: row wrap; gap: 0.25rem; margin: 0; padding: 0; border: 0 }
+.days label { position: relative; display: block; width: 2.9rem; padding-block: 0.45rem; border: 1px solid var(--input); border-radius: 0.5rem; text-align: center; cursor: pointer }
+.days input { position: absolute; inset: 0; width: 100%; height: 100%; margin: 0; opacity: 0; cursor: inherit }
+.days label:has(:checked) { border-color: var(--primary); background: var(--primary); color: var(--primary-foreground) }
+.days label:has(:focus-visible) { outline: 2px solid var(--ring); outline-offset: 2px }

@@ -7,6 +7,7 @@ import ./directory_screen
 import ./people_screen
 import ./questions_screen
 import ./reset_screens
+import ./service_editor
 import ./service_screen
 import ./sign_in { SignInForm }
 

@@ -1,9 +1,11 @@
 // Every service, in a table to search, filter and sort.
 import fields
+import icons { Icon }
 import locale
 import extra/data_table { DataTable, FilterOption }
 import ../../share/question { Question }
 import ../../share/service { Kind, Service }
+import ../../src/account
 import ../../src/services
 import ./layout { Shell }
 import ./service_facts { OpeningTimes }
@@ -27,6 +29,7 @@ fn Row.new(service: Service, questions: [Question]) -> Row {
 
 view DirectoryScreen() at "/services" in Shell {
   live directory = await Server.services.directory()
+  live is_coordinator = await Server.account.is_coordinator()
   live rows = @directory.services.map(service => Row(service, @directory.questions))
   live schedules = Map.of(@directory.services, it => (it.id, it.details.schedule))
   live kinds = Kind.all.map(kind => FilterOption { value: kind.name, label: kind.label })
@@ -45,6 +48,9 @@ view DirectoryScreen() at "/services" in Shell {
       <h1>"Directory"</h1>
       <p>"Every outside service that we send guests to."</p>
     </hgroup>
+    if @is_coordinator {
+      <a class="button primary" href="/services/new"><Icon name={icons.plus}/>"New service"</a>
+    }
   </header>
   <DataTable table={@table} label="Services" empty="There are no services yet.">
     view cell(row, field) {

@@ -66,6 +66,17 @@ pub view Shell(children: view()) in Layout {
   <toasts.ToastList/>
 }
 
+// Keeps a volunteer from filling in a form that the server would refuse.
+pub view CoordinatorsOnly(children: view()) in Shell {
+  live is_coordinator = await Server.account.is_coordinator()
+
+  if @is_coordinator {
+    children()
+  } else {
+    <p class="empty">"Only a coordinator can change the directory."</p>
+  }
+}
+
 // `section` is the first part of the path of each screen that the link stands for.
 view NavLink(section: Str, children: view(), ...a) {
   <a aria-current={if (router.segments().first() else "") == section { "page" }} ...>

@@ -5,8 +5,7 @@ import ../../share/question { Question, Wording }
 import ../../src/questions
 import ./layout { Field }
 
-// `on.added` is given the new question's id.
-pub view NewQuestionDialog(on.added: Text, on.close) {
+pub view NewQuestionDialog(on.close) {
   var draft = Draft<Wording>.blank()
 
   <dialog.AlertDialog aria-label="New question" on.close={on.close()}>
@@ -14,8 +13,8 @@ pub view NewQuestionDialog(on.added: Text, on.close) {
       edits={edit @draft}
       key={1}
       on.submit={
-        id = await Server.questions.add(form)
-        await on.added(id)
+        _ = await Server.questions.add(form)
+        await on.close()
       }
     >
       <h2>"New question"</h2>

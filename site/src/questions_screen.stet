@@ -33,7 +33,7 @@ view QuestionsScreen() at "/" in Shell {
     }
   </ul>
   if @is_adding {
-    <NewQuestionDialog on.added={@is_adding = false} on.close={@is_adding = false}/>
+    <NewQuestionDialog on.close={@is_adding = false}/>
   }
 }
 

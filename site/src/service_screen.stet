@@ -50,5 +50,6 @@ view CoordinatorButtons(service: Service) {
   <div class="row">
     <button class="ghost" on.click={await delete()}>"Delete service"</button>
     <button on.click={await confirm()}>"It's still right"</button>
+    <a class="button primary" href="/services/{service.id}/edit">"Edit"</a>
   </div>
 }

@@ -1,0 +1,51 @@
+// The part of a service's form that says which guests it takes.
+import editing { Draft }
+import text_search
+import widgets/combobox { MultiSelect, Option }
+import ../../share/question { Question }
+import ../../share/service { Condition, Conditions }
+import ./words
+
+pub view ConditionsField(edit conditions: Draft<Conditions>, questions: [Question]) {
+  var search = ""
+  live chosen = @conditions.value() else []
+
+  // Once one answer to a question is chosen, the other isn't offered.
+  live offered = questions
+    .filter(question => not @chosen.any(it => it.question_id == question.id))
+    .flat_map(question => [true, false].map(needs_yes => Condition {
+      question_id: question.id,
+      needs_yes,
+    }))
+
+  live options = @offered
+    .map(condition => option_for(condition, questions))
+    .filter(option => text_search.contains(option.label, @search))
+
+  fn choose(picked: [Option]) {
+    if Conditions.of(picked.map(condition_for)) is some(new) { @conditions.set(new) }
+  }
+
+  <label for="conditions">"Only for guests who…"</label>
+  <MultiSelect
+    id="conditions"
+    form-part={edit @conditions}
+    chosen={@chosen.map(condition => option_for(condition, questions))}
+    options={@options}
+    on.search={@search = value}
+    on.change={choose(value)}
+  />
+  <small class="muted">
+    "A guest has to meet them all. Each one is a question that they may be asked, so list only what the service really checks."
+  </small>
+}
+
+fn option_for(condition: Condition, questions: [Question]) -> Option {
+  answer = if condition.needs_yes { "yes" } else { "no" }
+  Option { value: "{answer} {condition.question_id}", label: words.phrase(condition, questions) }
+}
+
+fn condition_for(option: Option) -> Condition {
+  (answer, some(question_id)) = option.value.cut(' ') else panic("option_for wrote the value")
+  Condition { question_id, needs_yes: answer == "yes" }
+}

@@ -1,0 +1,92 @@
+// The form in which a coordinator describes a service.
+import calls { Edit }
+import test_tabs { BrowserTab, css, role }
+import server/scenarios { wait }
+import ../share/service { Details }
+import ./account { joined, signed_in }
+import ./directory { pet }
+import ./main { play }
+import ./people { invited }
+import ./questions { add_question, photo_id }
+import ./services { details_of, needs, shelter }
+
+with scenarios, test_tabs
+
+fn add_condition(tab: BrowserTab, phrase: Str) {
+  tab.type("Only for guests who…", phrase)
+  tab.click(role(:option, phrase))
+}
+
+test "a coordinator adds a service with two sets of hours and a new question" {
+  play(() => {
+    admin = signed_in("admin")
+    _ = add_question(admin, photo_id)
+    tab = admin.open_tab("/services")
+    tab.click("New service")
+    tab.type("Name", "Cafe")
+    tab.type("Kind of help", "Meal")
+    tab.click("Add service")
+    expect tab.has_text(css("form"), "Choose the days that it opens.")
+
+    tab.click("Tue")
+    tab.type("Opens", "12:00")
+    tab.type("Closes", "13:30")
+    tab.click("Add other hours")
+    tab.click(css("[aria-label='Opening time 2'] [value=sunday]"))
+    add_condition(tab, "have ID")
+
+    tab.click("Add a question that's missing")
+    tab.type("What to ask the guest", pet.prompt)
+    tab.type("Yes is for guests who…", pet.if_yes)
+    tab.type("No is for guests who…", pet.if_no)
+    tab.click("Add question")
+    add_condition(tab, "have no pet")
+    tab.click("Add service")
+    expect tab.texts(css("dd"))
+      == ["Tue, 12:00 PM to 1:30 PM Sun, all day", "Guests who have ID and have no pet"]
+    expect tab.has_text(css("hgroup"), "Meal")
+  })
+}
+
+test "two coordinators edit different parts of an entry, and both changes are kept" {
+  play(() => {
+    (admin, (cora, _)) = (signed_in("admin"), invited("cora", :coordinator))
+    question = add_question(admin, photo_id)
+    inn = shelter("Inn", [needs(question, true)])
+    id = admin.send(Server.services.add(inn))
+    tab = cora.open_tab("/services/{id}/edit")
+    tab.click("Remove: have ID")
+    add_condition(tab, "have no ID")
+
+    _ = admin.send(Server.services.update(id, Edit.of(inn, Details { ..inn, phone: "555-0100" })))
+    wait(15s)
+    tab.click("Save")
+    expect tab.address() == "/services/{id}/edit" and tab.value("Phone") == "555-0100"
+    tab.click("Save")
+    expect details_of(admin, id)
+      == Details { ..inn, phone: "555-0100", conditions: [needs(question, false)] }
+  })
+}
+
+test "a service is added once, whatever the network does" {
+  play(() => {
+    admin = signed_in("admin")
+    tab = admin.open_tab("/services/new")
+    tab.type("Name", "Inn")
+    tab.click("Mon")
+    tab.set_network(each(:lost_request(1), :lost_reply(1), :repeat(5s)))
+    tab.click("Add service")
+    wait(45s)
+    expect admin.send(Server.services.directory()).services.size == 1
+    expect tab.texts(css("h1")) == ["Inn"]
+  })
+}
+
+test "a volunteer who opens the form's address is told why there's no form" {
+  play(() => {
+    id = signed_in("admin").send(Server.services.add(shelter("Inn")))
+    tab = joined("vi").open_tab(each("/services/new", "/services/{id}/edit"))
+    expect tab.is_visible("Only a coordinator can change the directory.")
+    expect tab.count(css("form")) == 0
+  })
+}
