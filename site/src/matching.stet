@@ -1,0 +1,137 @@
+// Sorts services by what a guest has said, and chooses the next question. This runs only in the
+// browser. What the claims mean by each word is spelled out apart from the code, in promises.stet.
+import ../../share/question { Question }
+import ../../share/schedule { Availability, When }
+import ../../share/service { Condition, Kind, Service }
+import ./promises { is_affected, is_contradicted, is_met, services_affected }
+
+pub type Reply = yes | no | skipped
+pub type Replies = Map<Text, Reply>  // by the question's id
+
+pub type Outcome = met | unmet | unknown
+
+table outcome_of(reply: Reply?, needs_yes: Bool) -> Outcome {
+  some(:yes) | true  => :met
+  some(:yes) | false => :unmet
+  some(:no)  | true  => :unmet
+  some(:no)  | false => :met
+  _          | _     => :unknown
+}
+
+pub type Verdict = suitable | possible | ruled_out
+
+// A service of the kind that the guest needs.
+pub data Candidate { service: Service, availability: Availability }
+
+pub fn candidates_for(services: [Service], kind: Kind, when: When) -> List<Candidate> {
+  services.filter(service => service.details.kind == kind).map(service => Candidate {
+    service,
+    availability: service.details.schedule.availability(when),
+  })
+}
+
+// These are the reasons that the page gives for a verdict.
+pub fn Candidate.conditions_that_are(self, outcome: Outcome, replies: Replies) -> List<Condition> {
+  claim if outcome is :unmet {
+    result == @service.details.conditions.filter(it => is_contradicted(it, replies))
+  }
+
+  claim if outcome is :unknown {
+    result == @service.details.conditions.filter(
+      it => not is_met(it, replies) and not is_contradicted(it, replies)
+    )
+  }
+
+  @service.details.conditions.filter(
+    it => outcome_of(replies.get(it.question_id), it.needs_yes) == outcome
+  )
+}
+
+pub fn Candidate.verdict(self, replies: Replies) -> Verdict {
+  claim (result is :ruled_out)
+    == (not @availability.is_open()
+      or any condition in @service.details.conditions { is_contradicted(condition, replies) })
+  claim (result is :suitable)
+    == (@availability.is_open()
+      and every condition in @service.details.conditions { is_met(condition, replies) })
+
+  if not @availability.is_open() or @has_condition(:unmet, replies) { return :ruled_out }
+  if @has_condition(:unknown, replies) { :possible } else { :suitable }
+}
+
+fn Candidate.has_condition(self, outcome: Outcome, replies: Replies) -> Bool {
+  @service.details.conditions.any(
+    it => outcome_of(replies.get(it.question_id), it.needs_yes) == outcome
+  )
+}
+
+pub fn with_verdict(
+  candidates: [Candidate],
+  verdict: Verdict,
+  replies: Replies,
+) -> List<Candidate> {
+  candidates.filter(candidate => candidate.verdict(replies) == verdict)
+}
+
+// Whether it's still in the running, and has a condition on this question.
+pub fn Candidate.depends_on(self, question: Question, replies: Replies) -> Bool {
+  claim result == is_affected(self, question, replies)
+
+  @verdict(replies) != :ruled_out
+    and @service.details.conditions.any(condition => condition.question_id == question.id)
+}
+
+fn count_affected(question: Question, candidates: [Candidate], replies: Replies) -> Int {
+  claim result == services_affected(question, candidates, replies)
+
+  candidates.count(candidate => candidate.depends_on(question, replies))
+}
+
+// A tie goes to a question that isn't sensitive, and then to the earliest in the list.
+pub fn next_question(
+  questions: [Question],
+  candidates: [Candidate],
+  replies: Replies,
+) -> Question? {
+  // The question hasn't been put before, a remaining service depends on it, and no other that's
+  // left would affect more.
+  claim if result is some(chosen) {
+    questions.has(chosen)
+      and not replies.has(chosen.id)
+      and services_affected(chosen, candidates, replies) > 0
+      and every other in questions {
+        replies.has(other.id)
+          or services_affected(other, candidates, replies)
+            <= services_affected(chosen, candidates, replies)
+      }
+  }
+
+  // It stops only when no question that's left could make a difference.
+  claim if result is none {
+    every other in questions {
+      replies.has(other.id) or services_affected(other, candidates, replies) == 0
+    }
+  }
+
+  var best: Question? = none, most = 0
+  for at, question in questions {
+    invariant if best is some(so_far) {
+      questions.has(so_far)
+        and not replies.has(so_far.id)
+        and 0 < most == services_affected(so_far, candidates, replies)
+    } else {
+      most == 0
+    }
+
+    invariant every earlier in questions[..at] {
+      replies.has(earlier.id) or services_affected(earlier, candidates, replies) <= most
+    }
+
+    if replies.has(question.id) { continue }
+    affected = count_affected(question, candidates, replies)
+    is_gentler = best?.wording.is_sensitive == true and not question.wording.is_sensitive
+    if affected > most or (affected == most and is_gentler) { (best, most) = (question, affected) }
+  }
+
+  best
+}
