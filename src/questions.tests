@@ -14,7 +14,7 @@ pub fn add_question(coordinator: TestClient, wording: Wording) -> Question {
 test "a new server has no questions, and a visitor can't ask for them" with test_tabs {
   play(() => {
     expect anonymous().send(Server.questions.list()) fails e and e.kind is :signed_out
-    tab = open_tab("/")
+    tab = open_tab("/questions")
     join_by_form(tab, "vi")
     expect tab.is_visible("There are no questions yet.")
   })
@@ -22,7 +22,7 @@ test "a new server has no questions, and a visitor can't ask for them" with test
 
 test "a coordinator adds, rewords and deletes a question" with test_tabs {
   play(() => {
-    tab = signed_in("admin").open_tab("/")
+    tab = signed_in("admin").open_tab("/questions")
     tab.click("New question")
     tab.type("What to ask the guest", "Any pets?")
     tab.type("Yes is for guests who…", "have a pet")
@@ -47,7 +47,7 @@ test "a coordinator adds, rewords and deletes a question" with test_tabs {
 test "a volunteer reads the questions, but can't change them" with test_tabs {
   play(() => {
     (question, vi) = (add_question(signed_in("admin"), photo_id), joined("vi"))
-    tab = vi.open_tab("/")
+    tab = vi.open_tab("/questions")
     expect tab.is_visible("Do you have ID?") and tab.count(css("main button")) == 0
 
     other = Wording { ..photo_id, prompt: "Have you lost your ID?" }

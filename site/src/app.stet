@@ -4,6 +4,7 @@ import site
 import ./layout { Doorway }
 import ./account_screen
 import ./directory_screen
+import ./finder_screen
 import ./people_screen
 import ./questions_screen
 import ./reset_screens

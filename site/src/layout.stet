@@ -41,10 +41,11 @@ pub view Shell(children: view()) in Layout {
     <header>
       <a class="brand" href="/"><Icon name={icons.moon_star}/>"Who Can Help Tonight"</a>
       <nav>
+        <NavLink section="" href="/"><Icon name={icons.hand_heart}/>"Find help"</NavLink>
         <NavLink section="services" href="/services">
           <Icon name={icons.book_open}/>"Directory"
         </NavLink>
-        <NavLink section="" href="/">
+        <NavLink section="questions" href="/questions">
           <Icon name={icons.message_circle_question_mark}/>
           "Questions"
         </NavLink>

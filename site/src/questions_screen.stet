@@ -8,7 +8,7 @@ import ../../src/questions
 import ./layout { Shell }
 import ./question_forms { NewQuestionDialog, RewordDialog }
 
-view QuestionsScreen() at "/" in Shell {
+view QuestionsScreen() at "/questions" in Shell {
   live listed = await Server.questions.list()
   live is_coordinator = await Server.account.is_coordinator()
   var is_adding = false

@@ -1,0 +1,54 @@
+// Why a service is suitable, possible or ruled out, in words that can be read to the guest.
+import locale
+import ../../share/question { Question }
+import ../../share/schedule { Availability }
+import ./matching { Candidate, Replies }
+import ./words
+
+pub fn reason(candidate: Candidate, questions: [Question], replies: Replies) -> Text {
+  match candidate.verdict(replies) {
+    :suitable => why_suitable(candidate, questions)
+    :possible => why_possible(candidate, questions, replies)
+    :ruled_out => why_ruled_out(candidate, questions, replies)
+  }
+}
+
+fn why_suitable(candidate: Candidate, questions: [Question]) -> Text {
+  conditions = candidate.service.details.conditions
+  if conditions.is_empty() { return "Anyone can go." }
+  "Fits, since they {words.phrases(conditions, questions)}."
+}
+
+fn why_possible(candidate: Candidate, questions: [Question], replies: Replies) -> Text {
+  unknown = candidate.conditions_that_are(:unknown, replies).map(condition => {
+    phrase = words.phrase(condition, questions)
+    if replies.has(condition.question_id) { "{phrase} (skipped)" } else { phrase }
+  })
+
+  "Only if they {locale.list(unknown)}."
+}
+
+// If it's both closed and not for this guest, both are said, so that they don't try another day.
+fn why_ruled_out(candidate: Candidate, questions: [Question], replies: Replies) -> Text {
+  var sentences = List<Text>()
+  if not candidate.availability.is_open() { sentences.push("{timing(candidate.availability)}.") }
+
+  unmet = candidate.conditions_that_are(:unmet, replies)
+  if not unmet.is_empty() {
+    sentences.push("Only for guests who {words.phrases(unmet, questions)}.")
+  }
+
+  sentences.join(" ")
+}
+
+pub fn timing(availability: Availability) -> Text {
+  match availability {
+    :open_now(some(until)) => "Open now, until {locale.time(until)}"
+    :open_now(none) => "Open today"
+    :opens_at(some(start)) => "Opens at {locale.time(start)}"
+    :opens_at(none) => "Open that day"
+    :over_for_today => "Has closed for today"
+    :not_on(day) => "Doesn't open on {day.long}s"
+    :closed_through(last) => "Closed through {locale.date(last, :month_and_day)}"
+  }
+}

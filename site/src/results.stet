@@ -1,0 +1,60 @@
+// The three groups of services, each with its reason.
+import icons { Icon }
+import ../../share/question { Question }
+import ./matching { Candidate, Replies, Verdict }
+import ./reasons
+
+table heading(verdict: Verdict) -> Str {
+  :suitable  => "Suitable"
+  :possible  => "Possible"
+  :ruled_out => "Ruled out"
+}
+
+// `on.open` is given the id of the service to show in full.
+pub view Results(candidates: [Candidate], questions: [Question], replies: Replies, on.open: Text) {
+  <div class="results">
+    for verdict in Verdict.all {
+      group = matching.with_verdict(candidates, verdict, replies)
+      if group.is_empty() { continue }
+      <div class="group {verdict.name}" role="group" aria-label={heading(verdict)}>
+        <h2><VerdictIcon verdict={verdict}/>"{heading(verdict)} ({group.size})"</h2>
+        <ul>
+          for candidate in group key candidate.service.id {
+            <Result
+              candidate={candidate}
+              reason={reasons.reason(candidate, questions, replies)}
+              shows_timing={verdict != :ruled_out}
+              on.open={on.open(candidate.service.id)}
+            />
+          }
+        </ul>
+      </div>
+    }
+  </div>
+}
+
+view VerdictIcon(verdict: Verdict) {
+  match verdict {
+    :suitable => <Icon name={icons.circle_check}/>
+    :possible => <Icon name={icons.circle_dashed}/>
+    :ruled_out => <Icon name={icons.circle_slash}/>
+  }
+}
+
+view Result(candidate: Candidate, reason: Str, shows_timing: Bool, on.open) {
+  live details = candidate.service.details
+
+  <li class="result">
+    <div class="row">
+      <h3><button class="plain" on.click={on.open()}>{@details.name}</button></h3>
+      if shows_timing {
+        <span class="timing end">{reasons.timing(candidate.availability)}</span>
+      }
+      <Icon name={icons.chevron_right}/>
+    </div>
+    <p class="reason">{reason}</p>
+    if shows_timing and not @details.address.is_blank() {
+      <small class="muted">{@details.address}</small>
+    }
+  </li>
+}

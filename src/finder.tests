@@ -1,0 +1,177 @@
+// A volunteer sits with a guest. Each scene starts on Monday, March 1, just after 9 in the morning.
+import calls { Edit, Seen }
+import test_tabs { BrowserTab, css }
+import server/scenarios { TestClient, wait }
+import ../share/question { Question, Wording }
+import ../share/schedule { Weekday, open_on }
+import ../share/service { Details }
+import ./account { joined, signed_in }
+import ./directory { pet }
+import ./main { play }
+import ./questions { add_question, photo_id }
+import ./services { details_of, needs, shelter }
+
+with scenarios, test_tabs
+
+const adult = Wording { prompt: "Are you an adult?", if_yes: "are adults", if_no: "are under 18" }
+
+pub data Town { admin: TestClient, age: Question, inn_id: Text }
+
+// Age matters to three of Monday's shelters, ID to two and a pet to one. If the two that open on
+// Tuesday or the clinic were counted too, another question would come first.
+pub fn set_up_town() -> Town {
+  admin = signed_in("admin")
+  (animal, id, age) =
+    (add_question(admin, pet), add_question(admin, photo_id), add_question(admin, adult))
+  (tuesday, daytime) = (open_on([:tuesday], 19, 7), open_on(Weekday.all, 9, 17))
+  ids = [
+    shelter("Inn", [needs(age, true), needs(id, true)]),
+    shelter("Lodge", [needs(age, true), needs(id, true), needs(animal, false)]),
+    shelter("Nest", [needs(age, false)]),
+    Details { ..shelter("Chapel", [needs(id, true)]), schedule: tuesday },
+    Details { ..shelter("Barn", [needs(id, true)]), schedule: tuesday },
+    Details { name: "Clinic", kind: :clinic, schedule: daytime, conditions: [needs(id, true)] },
+  ].map(details => admin.send(Server.services.add(details)))
+
+  Town { admin, age, inn_id: ids[0] }
+}
+
+pub fn looking_for_a_bed(volunteer: TestClient) -> BrowserTab {
+  tab = volunteer.open_tab("/")
+  tab.click("Bed")
+  tab
+}
+
+pub fn asked(tab: BrowserTab) -> Text { tab.texts(css(".asking h2")).join("") }
+pub fn names(tab: BrowserTab, group: Str) -> List<Text> { tab.texts(css(".{group} h3")) }
+fn reasons(tab: BrowserTab, group: Str) -> List<Text> { tab.texts(css(".{group} .reason")) }
+
+test "each answer narrows the list, and each service has its reason" {
+  play(() => {
+    _ = set_up_town()
+    tab = joined("vi").open_tab("/")
+    expect tab.texts(css(".tile small"))
+      == ["3 of 5 open", "None listed", "1 of 1 open", "None listed", "None listed"]
+
+    tab.click("Bed")
+    expect asked(tab) == "Are you an adult?"
+    expect tab.has_text(css(".why"), "It matters to 3 of the 3 left: Inn, Lodge, and Nest.")
+    tab.click("Yes")
+    expect asked(tab) == "Do you have ID?"
+    expect reasons(tab, "possible")
+      == ["Only if they have ID.", "Only if they have ID and have no pet."]
+
+    tab.click("Yes")
+    expect tab.has_text(css(".why"), "It matters to 1 of the 2 left: Lodge.")
+    expect tab.is_visible("1 place suits already, so you can stop here.")
+    tab.click("Yes")
+    expect asked(tab) == "Nothing more to ask"
+    expect tab.texts(css(".group h2")) == ["Suitable (1)", "Ruled out (4)"]
+    expect tab.texts(css(".result")) == [
+      "Inn Opens at 7:00 PM Fits, since they are adults and have ID.",
+      "Barn Doesn't open on Mondays.",
+      "Chapel Doesn't open on Mondays.",
+      "Lodge Only for guests who have no pet.",
+      "Nest Only for guests who are under 18.",
+    ]
+  })
+}
+
+test "a guest who is under 18 isn't asked about ID or pets, since no place that's left cares" {
+  play(() => {
+    tab = looking_for_a_bed(set_up_town().admin)
+    tab.click("No")
+    expect asked(tab) == "Nothing more to ask" and names(tab, "suitable") == ["Nest"]
+  })
+}
+
+test "a guest who skips everything loses no option" {
+  play(() => {
+    tab = looking_for_a_bed(set_up_town().admin)
+    for _ in 0..3 { tab.click("Skip") }
+    expect tab.has_text(css(".why"), "3 places are still possible.")
+    expect names(tab, "possible") == ["Inn", "Lodge", "Nest"]
+    expect reasons(tab, "possible")[0] == "Only if they are adults (skipped) and have ID (skipped)."
+  })
+}
+
+test "answers carry over to another kind of help and another day, and can be taken back" {
+  play(() => {
+    tab = looking_for_a_bed(set_up_town().admin)
+    tab.click("Yes")
+    tab.click("No")
+    expect tab.has_text(css(".why"), "Nothing in the directory fits.")
+    expect reasons(tab, "ruled_out")[0] == "Doesn't open on Mondays. Only for guests who have ID."
+    expect tab.texts(css(".answers li")) == ["Are you an adult? Yes", "Do you have ID? No"]
+
+    tab.click("Clinic")
+    expect asked(tab) == "Nothing more to ask"
+    tab.click("Take back Do you have ID?")
+    tab.click("Yes")
+    expect tab.texts(css(".timing")) == ["Open now, until 5:00 PM"]
+    tab.click("Bed")
+    tab.click("Tue")
+    expect tab.is_visible("Bed for Tuesday") and names(tab, "suitable") == ["Barn", "Chapel", "Inn"]
+  })
+}
+
+test "a double click answers only one question" {
+  play(() => {
+    tab = looking_for_a_bed(set_up_town().admin)
+    tab.double_click("Yes")
+    expect tab.texts(css(".answers li")) == ["Are you an adult? Yes"]
+  })
+}
+
+test "a coordinator's change reaches a conversation, and a reworded question is asked again" {
+  play(() => {
+    town = set_up_town()
+    tab = looking_for_a_bed(joined("vi"))
+    tab.click("Yes")
+    inn = details_of(town.admin, town.inn_id)
+    _ = town.admin.send(Server.services.update(town.inn_id, Edit.of(inn, shelter("Inn"))))
+    wait(15s)
+    expect reasons(tab, "suitable") == ["Anyone can go."]
+
+    older = Wording {
+      prompt: "Are you 25 or older?",
+      if_yes: "are 25 or older",
+      if_no: "are under 25",
+    }
+
+    _ = town.admin.send(Server.questions.reword(town.age.id, Edit.of(adult, older)))
+    wait(15s)
+    expect asked(tab) == "Are you 25 or older?" and names(tab, "possible") == ["Lodge", "Nest"]
+  })
+}
+
+test "what's open follows the device's clock, in its own time zone" {
+  play(() => {
+    _ = set_up_town()
+    tab = test_tabs.open_blank_tab()
+    tab.set_time_zone("Pacific/Honolulu")  // It's still Sunday there, at 11 at night.
+    tab.visit("/")
+    account.join_by_form(tab, "vi")
+    tab.click("Clinic")
+    expect tab.is_visible("Clinic for Sunday")
+      and reasons(tab, "ruled_out") == ["Has closed for today."]
+    wait(1h)
+    expect tab.is_visible("Clinic for Monday") and tab.texts(css(".timing")) == ["Opens at 9:00 AM"]
+  })
+}
+
+test "a service opens over the conversation, and closes if it's deleted meanwhile" {
+  play(() => {
+    town = set_up_town()
+    tab = looking_for_a_bed(joined("vi"))
+    tab.click("Yes")
+    tab.click("Inn")
+    expect tab.texts(css("dialog dd"))
+      == ["Every day, 7:00 PM to 7:00 AM", "Guests who are adults and have ID"]
+    town.admin.send(
+      Server.services.delete(town.inn_id, Seen.of(details_of(town.admin, town.inn_id)))
+    )
+    wait(15s)
+    expect tab.count(css("dialog")) == 0 and names(tab, "possible") == ["Lodge"]
+  })
+}
