@@ -24,7 +24,7 @@ fieldset[name=code] { display: contents }
 .facts { display: grid; grid-template-columns: max-content minmax(0, 1fr); gap: 0.6rem 1.5rem }
 .facts dt { color: var(--muted-foreground); font-weight: normal }
 .facts dd { margin: 0; overflow-wrap: anywhere }
-@media print { .unprinted { display: none } }
+@media print { .unprinted { display: none !important } }
 
 .editor { max-width: 52rem }
 .pair { display: grid; grid-template-columns: repeat(auto-fill, minmax(min(20rem, 100%), 1fr)); gap: 1rem }

@@ -48,13 +48,14 @@ test "the directory lists each service with its hours and conditions, and can be
 }
 
 test "a closure shows until it has passed, and a coordinator then confirms the entry" {
+  set_time_limit(2m)
   play(() => {
     admin = signed_in("admin")
     schedule = Schedule { ..shelter("Inn").schedule, closed_through: Date.of(2027, 3, 1) }
     id = admin.send(Server.services.add(Details { ..shelter("Inn"), schedule }))
     tab = admin.open_tab("/services/{id}")
     expect tab.is_visible("Closed through Mar 1, 2027")
-    wait(16h)
+    wait(16h, jumps: 2)
     expect not tab.has_text(css("main"), "Closed through")
     tab.click("It's still right")
     expect tab.is_visible("Bed · Checked by Admin on Mar 2, 2027")

@@ -156,6 +156,7 @@ test "what's open follows the device's clock, in its own time zone" {
     expect tab.is_visible("Clinic for Sunday")
       and reasons(tab, "ruled_out") == ["Has closed for today."]
     wait(1h)
+    tab.click("Clinic")  // The quiet hour has ended the first conversation.
     expect tab.is_visible("Clinic for Monday") and tab.texts(css(".timing")) == ["Opens at 9:00 AM"]
   })
 }

@@ -2,8 +2,8 @@
 import icons { Icon }
 import locale
 import ../../share/question { Question }
-import ./guest { Answer }
-import ./matching { Candidate, Replies, Reply }
+import ./matching { Reply }
+import ./visit { current_visit }
 
 table label(reply: Reply) -> Str {
   :yes     => "Yes"
@@ -11,37 +11,34 @@ table label(reply: Reply) -> Str {
   :skipped => "Skipped"
 }
 
-pub view Asking(
-  candidates: [Candidate],
-  questions: [Question],
-  replies: Replies,
-  on.answer: Answer,
-) {
-  live suitable = matching.with_verdict(candidates, :suitable, replies).size
-  live possible = matching.with_verdict(candidates, :possible, replies).size
+pub view Asking(visit: current_visit) {
+  live suitable = matching.with_verdict(visit.candidates, :suitable, visit.replies).size
+  live possible = matching.with_verdict(visit.candidates, :possible, visit.replies).size
 
   <div class="asking dark">
-    if matching.next_question(questions, candidates, replies) is some(question) {
-      affected = candidates.filter(candidate => candidate.depends_on(question, replies))
+    if matching.next_question(visit.questions, visit.candidates, visit.replies) is some(question) {
       <QuestionCard
         key={question.id}
+        visit={visit}
         question={question}
-        affected={affected.map(candidate => Text(candidate.service.details.name))}
         remaining={@suitable + @possible}
-        on.reply={on.answer(Answer { question, reply: value })}
       />
       if @suitable > 0 {
         <p class="enough">"{places(@suitable, "suits", "suit")} already, so you can stop here."</p>
       }
     } else {
       <h2 tabindex="-1" autofocus>"Nothing more to ask"</h2>
-      <p class="why">{conclusion(@suitable, @possible, candidates.size)}</p>
+      <p class="why">{conclusion(@suitable, @possible, visit.candidates.size)}</p>
     }
   </div>
 }
 
 // The heading takes the focus, so that it's read out, and a held key can't answer the next one too.
-view QuestionCard(question: Question, affected: [Text], remaining: Int, on.reply: Reply) {
+view QuestionCard(visit: current_visit, question: Question, remaining: Int) {
+  live affected = visit.candidates
+    .filter(candidate => candidate.depends_on(question, visit.replies))
+    .map(candidate => Text(candidate.service.details.name))
+
   if question.wording.is_sensitive {
     <p class="eyebrow">"Ask quietly, and say that they may skip it"</p>
   } else {
@@ -49,12 +46,12 @@ view QuestionCard(question: Question, affected: [Text], remaining: Int, on.reply
   }
   <h2 tabindex="-1" autofocus>{question.wording.prompt}</h2>
   <div class="replies">
-    <button on.click={on.reply(:yes)}>"Yes"</button>
-    <button on.click={on.reply(:no)}>"No"</button>
-    <button class="skip" on.click={on.reply(:skipped)}>"Skip"</button>
+    <button on.click={visit.answer(question, :yes)}>"Yes"</button>
+    <button on.click={visit.answer(question, :no)}>"No"</button>
+    <button class="skip" on.click={visit.answer(question, :skipped)}>"Skip"</button>
   </div>
   <p class="why">
-    "It matters to {affected.size} of the {remaining} left: {locale.list(affected)}. Skipping rules nothing out."
+    "It matters to {@affected.size} of the {remaining} left: {locale.list(@affected)}. Skipping rules nothing out."
   </p>
 }
 
@@ -75,12 +72,11 @@ fn conclusion(suitable: Int, possible: Int, listed: Int) -> Text {
   "{places(possible, "is", "are")} still possible. The guest can read the conditions, and decide for themselves."
 }
 
-// `on.take_back` is given the question's id.
-pub view Answers(answers: [Answer], on.take_back: Text) {
+pub view Answers(visit: current_visit) {
   <div class="answers">
-    if not answers.is_empty() {
+    if not visit.answers.is_empty() {
       <ul class="list" aria-label="Answers so far">
-        for answer in answers key answer.question.id {
+        for answer in visit.answers key answer.question.id {
           <li>
             <div>{answer.question.wording.prompt}</div>
             <strong>{label(answer.reply)}</strong>
@@ -88,7 +84,7 @@ pub view Answers(answers: [Answer], on.take_back: Text) {
               class="ghost icon small"
               title="Take back"
               aria-label="Take back {answer.question.wording.prompt}"
-              on.click={on.take_back(answer.question.id)}
+              on.click={visit.take_back(answer.question)}
             >
               <Icon name={icons.undo_2}/>
             </button>

@@ -1,17 +1,17 @@
 // Choosing the kind of help and the day. These are buttons, since a browser may store a field.
-import time { Date }
-import ../../share/schedule { When, weekday_of }
+import ../../share/schedule { weekday_of }
 import ../../share/service { Kind, Service }
 import ./clock
 import ./matching
 import ./service_facts { KindIcon }
+import ./visit { current_visit }
 
-pub view KindTiles(services: [Service], when: When, on.choose: Kind) {
+pub view KindTiles(visit: current_visit, services: [Service]) {
   <div class="tiles">
     for kind in Kind.all {
-      candidates = matching.candidates_for(services, kind, when)
+      candidates = matching.candidates_for(services, kind, visit.when)
       open = candidates.count(candidate => candidate.availability.is_open())
-      <button class="plain tile" aria-label={kind.label} on.click={on.choose(kind)}>
+      <button class="plain tile" aria-label={kind.label} on.click={visit.choose_kind(kind)}>
         <KindIcon kind={kind}/>
         <strong>{kind.label}</strong>
         <small>
@@ -22,10 +22,10 @@ pub view KindTiles(services: [Service], when: When, on.choose: Kind) {
   </div>
 }
 
-pub view KindButtons(chosen: Kind, on.choose: Kind) {
+pub view KindButtons(visit: current_visit) {
   <div class="segmented" role="group" aria-label="Kind of help">
     for kind in Kind.all {
-      <button aria-pressed={kind == chosen} on.click={on.choose(kind)}>
+      <button aria-pressed={visit.kind == kind} on.click={visit.choose_kind(kind)}>
         <KindIcon kind={kind}/>
         {kind.label}
       </button>
@@ -33,11 +33,11 @@ pub view KindButtons(chosen: Kind, on.choose: Kind) {
   </div>
 }
 
-pub view DayButtons(chosen: Date, on.choose: Date) {
+pub view DayButtons(visit: current_visit) {
   <div class="segmented" role="group" aria-label="Day">
     for ahead in 0..7 {
       day = clock.today.plus_days(ahead) else continue
-      <button aria-pressed={day == chosen} on.click={on.choose(day)}>
+      <button aria-pressed={visit.when.day() == day} on.click={visit.choose_day(day)}>
         if ahead == 0 { "Today" } else { "{weekday_of(day).short}" }
       </button>
     }

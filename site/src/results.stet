@@ -1,8 +1,9 @@
 // The three groups of services, each with its reason.
 import icons { Icon }
-import ../../share/question { Question }
-import ./matching { Candidate, Replies, Verdict }
+import ./matching { Candidate, Verdict }
 import ./reasons
+import ./slip
+import ./visit { current_visit }
 
 table heading(verdict: Verdict) -> Str {
   :suitable  => "Suitable"
@@ -10,11 +11,10 @@ table heading(verdict: Verdict) -> Str {
   :ruled_out => "Ruled out"
 }
 
-// `on.open` is given the id of the service to show in full.
-pub view Results(candidates: [Candidate], questions: [Question], replies: Replies, on.open: Text) {
+pub view Results(visit: current_visit) {
   <div class="results">
     for verdict in Verdict.all {
-      group = matching.with_verdict(candidates, verdict, replies)
+      group = matching.with_verdict(visit.candidates, verdict, visit.replies)
       if group.is_empty() { continue }
       <div class="group {verdict.name}" role="group" aria-label={heading(verdict)}>
         <h2><VerdictIcon verdict={verdict}/>"{heading(verdict)} ({group.size})"</h2>
@@ -22,9 +22,8 @@ pub view Results(candidates: [Candidate], questions: [Question], replies: Replie
           for candidate in group key candidate.service.id {
             <Result
               candidate={candidate}
-              reason={reasons.reason(candidate, questions, replies)}
+              reason={reasons.reason(candidate, visit.questions, visit.replies)}
               shows_timing={verdict != :ruled_out}
-              on.open={on.open(candidate.service.id)}
             />
           }
         </ul>
@@ -41,12 +40,14 @@ view VerdictIcon(verdict: Verdict) {
   }
 }
 
-view Result(candidate: Candidate, reason: Str, shows_timing: Bool, on.open) {
+view Result(candidate: Candidate, reason: Str, shows_timing: Bool) {
   live details = candidate.service.details
 
   <li class="result">
     <div class="row">
-      <h3><button class="plain" on.click={on.open()}>{@details.name}</button></h3>
+      <h3>
+        <button class="plain" on.click={slip.open(candidate.service.id)}>{@details.name}</button>
+      </h3>
       if shows_timing {
         <span class="timing end">{reasons.timing(candidate.availability)}</span>
       }

@@ -1,0 +1,32 @@
+// One service in full, to read out or to print for the guest. It's a dialog and not a link, since
+// leaving the screen would end the conversation.
+import icons { Icon }
+import widgets/dialog
+import ../../share/service { Directory }
+import ./service_facts { Facts }
+
+var opened_id: Text? = none
+
+pub fn open(service_id: Str) { @opened_id = service_id }
+pub fn close() { @opened_id = none }
+
+pub view Slip(directory: Directory) {
+  // One that was open when the screen was left doesn't come back with it.
+  task start_closed { close() }
+
+  if directory.services.first_where(it => it.id == @opened_id) is some(service) {
+    <dialog.Dialog class="slip" aria-label={service.details.name} on.close={close()}>
+      <div class="stack">
+        <h2>{service.details.name}</h2>
+        <Facts details={service.details} questions={directory.questions}/>
+        <div class="row unprinted">
+          <button class="end" on.click={close()}>"Close"</button>
+          <button class="primary" on.click={Window.print()}>
+            <Icon name={icons.printer}/>
+            "Print a slip"
+          </button>
+        </div>
+      </div>
+    </dialog.Dialog>
+  }
+}

@@ -1,0 +1,65 @@
+// One guest's visit to the desk. The views of a conversation all draw from this.
+import time { Date }
+import ../../share/question { Question }
+import ../../share/service { Directory, Kind }
+import ./clock
+import ./guest { Guest }
+import ./matching { Reply }
+import ./slip
+
+// Whoever next sits at the desk mustn't find the last guest's answers on the screen.
+pub const idle_minutes = 10
+
+pub helper current_visit(directory: Directory) {
+  var guest = Guest {}
+  var last_used = Clock.now()
+  pub var was_left_idle = false
+
+  pub live kind = @guest.kind
+  pub live when = @guest.when(clock.today, clock.time_of_day)
+  pub live questions = directory.questions
+  pub live answers = @guest.current_answers(@questions)
+  pub live replies = @guest.replies(@questions)
+
+  pub live candidates: List<matching.Candidate> = if @kind is some(chosen) {
+    matching.candidates_for(directory.services, chosen, @when)
+  } else {
+    []
+  }
+
+  pub fn choose_kind(chosen: Kind) {
+    @guest.kind = chosen
+    @was_left_idle = false
+    @last_used = Clock.now()
+  }
+
+  pub fn choose_day(day: Date) { @guest.day = day }
+  pub fn answer(question: Question, reply: Reply) { @guest.answer(question, reply) }
+  pub fn take_back(question: Question) { @guest.take_back(question.id) }
+
+  pub fn forget() {
+    @guest = Guest {}
+    slip.close()
+  }
+
+  fn forget_if_idle() {
+    if @kind is none or Clock.now() - @last_used < 1m * idle_minutes { return }
+    forget()
+    @was_left_idle = true
+  }
+
+  task watch_the_clock {
+    restart on clock.now
+
+    forget_if_idle()
+  }
+
+  // The first press after the device has slept may come before the clock's next tick.
+  task watch_for_use {
+    loop {
+      _ = await Window.wait_for_input(false)
+      forget_if_idle()
+      @last_used = Clock.now()
+    }
+  }
+}

@@ -1,0 +1,114 @@
+// A guest's answers are never saved, or shown to another user.
+import test_tabs { BrowserTab, TabStorageArea, css }
+import server/scenarios { checkpoint, stored_rows, wait }
+import ./account { joined }
+import ./finder { asked, looking_for_a_bed, names, set_up_town }
+import ./main { play }
+import ./people { invited }
+
+with scenarios, test_tabs
+
+fn has_forgotten(tab: BrowserTab) -> Bool {
+  tab.click("Bed")
+  asked(tab) == "Are you an adult?" and tab.count(css(".answers li")) == 0
+}
+
+fn on_the_device(tab: BrowserTab) -> List<Text?> {
+  TabStorageArea.all.flat_map(area => tab.stored_keys(area).map(key => tab.stored(area, key)))
+}
+
+test "a conversation leaves no trace on the server, on the device or in the address" {
+  play(() => {
+    _ = set_up_town()
+    tab = joined("vi").open_tab("/")
+    wait(10s)
+    (rows, stored, since) = (stored_rows(), on_the_device(tab), checkpoint())
+    for label in ["Bed", "Yes", "Skip", "No", "Tue"] { tab.click(label) }
+    wait(10s)
+    expect tab.count(css(".answers li")) == 3
+    expect stored_rows() == rows and since.log_lines().is_empty()
+    expect on_the_device(tab) == stored
+    expect tab.address() == "/" and tab.title() == "Who Can Help Tonight"
+  })
+}
+
+test "a conversation needs no network" {
+  play(() => {
+    tab = set_up_town().admin.open_tab("/")
+    tab.set_network(:offline, optional: true)
+    for label in ["Bed", "No"] { tab.click(label) }
+    expect names(tab, "suitable") == ["Nest"]
+  })
+}
+
+test "two volunteers with two guests each see only their own guest's answers" {
+  play(() => {
+    _ = set_up_town()
+    (vi, wen) = (joined("vi"), joined("wen"))
+    (first, second) = (looking_for_a_bed(vi), looking_for_a_bed(wen))
+    first.click("Yes")
+    second.click("No")
+    wait(15s)
+    expect first.texts(css(".answers li")) == ["Are you an adult? Yes"]
+    expect second.texts(css(".answers li")) == ["Are you an adult? No"]
+    expect has_forgotten(vi.open_tab("/"))
+  })
+}
+
+type Ending = finish | reload | leave_and_go_back
+
+test "the answers are gone once the volunteer finishes, reloads or leaves the screen" {
+  play(() => {
+    tab = looking_for_a_bed(set_up_town().admin)
+    tab.click("Yes")
+    match each(Ending.finish, Ending.reload, Ending.leave_and_go_back) {
+      :finish => tab.click("Finish and forget")
+      :reload => tab.reload()
+      :leave_and_go_back => {
+        tab.click("Directory")
+        tab.back()
+      }
+    }
+
+    expect has_forgotten(tab)
+  })
+}
+
+test "the answers are forgotten after ten quiet minutes, but not while the screen is in use" {
+  play(() => {
+    tab = looking_for_a_bed(set_up_town().admin)
+    tab.click("Yes")
+    wait(9m)
+    tab.click("Inn")
+    wait(9m)
+    expect tab.count(css(".answers li")) == 1
+    wait(70s)
+    expect tab.count(css("dialog")) == 0
+    expect tab.is_visible("The guest's answers were forgotten after 10 quiet minutes.")
+    expect has_forgotten(tab)
+  })
+}
+
+test "the answers go when the volunteer's session ends" {
+  play(() => {
+    (town, (vi, vi_id)) = (set_up_town(), invited("vi"))
+    tab = looking_for_a_bed(vi)
+    tab.click("Yes")
+    town.admin.send(Server.people.set_disabled(vi_id, true))
+    wait(1m)
+    town.admin.send(Server.people.set_disabled(vi_id, false))
+    account.sign_in_by_form(tab, "vi", "a-password")
+    expect has_forgotten(tab)
+  })
+}
+
+test "a printed slip has neither the answers nor the conditions that they met" {
+  play(() => {
+    tab = looking_for_a_bed(set_up_town().admin)
+    tab.click("Yes")
+    tab.click("Inn")
+    tab.set_printing(true)
+    expect tab.texts(css("dd")) == ["Every day, 7:00 PM to 7:00 AM"]
+    expect tab.texts(css(".answers li")).is_empty()
+  })
+}
