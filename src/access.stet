@@ -3,10 +3,12 @@
 import calls
 import unicode
 import server/backend { User }
+import server/private_rows
 import ../share/question { Question }
 import ../share/service { Service }
 import ./account
-import ./state { SavedService, State }
+import ./roles { Role }
+import ./state { SavedFlag, SavedService, State }
 
 // The oldest comes first.
 pub fn questions(db: State, _user: User) -> List<Question> {
@@ -28,4 +30,22 @@ pub fn saved_service(db: State, id: Str) -> SavedService {
 fn shown(db: State, id: Str, saved: SavedService) -> Service {
   checked_by = account.name_of(db, saved.checker_id)
   Service { id, details: saved.details, checked_by, checked_at: saved.checked_at }
+}
+
+pub fn flag_note(db: State, user: User, flag_id: Str) -> Text? {
+  // Only a note's writer and the coordinators can read it.
+  claim if result is not none {
+    user.role >= Role.coordinator.rank() or db.flag_notes.row(flag_id)?.owner == user.id
+  }
+
+  stored = try db.flag_notes.get(flag_id)
+  if stored.owner != user.id and user.role < Role.coordinator.rank() { return none }
+  Text((try stored.read(private_rows.read_as(stored.owner))).text)
+}
+
+// Returns why this user may not withdraw the flag, or none if they may.
+pub fn withdrawal_refusal(user_id: Str, saved: SavedFlag) -> Str? {
+  if saved.reporter_id != user_id { return "Only the person who raised a flag can withdraw it." }
+  if saved.closing is not none { return "A coordinator has already closed that flag." }
+  none
 }

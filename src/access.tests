@@ -7,6 +7,7 @@ import ./main { play }
 import ./people { invited }
 import ./questions { add_question, photo_id }
 import ./services { needs, shelter }
+import ./flags
 
 // This fails if a user can see or change what's another's, or use what's only for coordinators.
 // It finds each export by itself, so whatever the whole team is meant to share is listed here.
@@ -15,6 +16,9 @@ test "each route keeps users apart" with scenarios {
   access_test.run(play, set_up_users, [
     :shared("/_calls/account/join"),
     :shared("/_calls/reset/*"),
+    :shared("/_calls/flags/open"),
+    :shared("/_calls/flags/raise"),
+    :shared("/_calls/flags/recently_closed"),
     :shared("/_calls/questions/list"),
     :shared("/_calls/services/directory"),
     :shared("/_calls/services/one"),
@@ -32,6 +36,20 @@ test "only coordinators can tell what a volunteer's email address is" with scena
       outsiders: [bo, anonymous()],
       () => admin.post_call(Server.people.invite("Ann", "ann@example.com", :volunteer)),
       () => admin.post_call(Server.people.invite("Ann", "amy@example.com", :volunteer)),
+    )
+  })
+}
+
+test "another volunteer can't tell what a flag's note says, or whether it has one" with scenarios {
+  set_time_limit(5m)
+  two_worlds.run(play, worlds => {
+    (vi, wen) = (joined("vi"), joined("wen"))
+    inn = signed_in("admin").send(Server.services.add(shelter("Inn")))
+    _ = worlds.secretly_either(
+      owner: vi,
+      outsiders: [wen, anonymous()],
+      () => vi.post_call(Server.flags.raise(inn, :conditions, "They turned her dog away.")),
+      () => vi.post_call(Server.flags.raise(inn, :conditions, "")),
     )
   })
 }
@@ -59,9 +77,9 @@ fn set_up_users(name: Str) -> Customer {
     people: [user],
     staff: [copy admin, copy clerk],  // They may see every user's data.
     staff_only: [
-      "/_calls/people/*", "/_calls/questions/add", "/_calls/questions/reword",
-      "/_calls/questions/delete", "/_calls/services/add", "/_calls/services/update",
-      "/_calls/services/confirm", "/_calls/services/delete",
+      "/_calls/flags/close", "/_calls/people/*", "/_calls/questions/add",
+      "/_calls/questions/reword", "/_calls/questions/delete", "/_calls/services/add",
+      "/_calls/services/update", "/_calls/services/confirm", "/_calls/services/delete",
     ],
     refused: [(signed_out, "/_calls/account/my_name"), (clerk, only_for_admins)],
     leavers: [(leaver, admin.new_call(Server.people.set_disabled(leaver_id, true)))],

@@ -4,6 +4,7 @@ import server/http
 import ./account
 import ./account_mail
 import ./questions
+import ./flags
 import ./people
 import ./reset
 import ./services
@@ -20,6 +21,7 @@ pub fn config() -> http.Config {
 pub fn add(edit router: backend.Router) {
   account.add_routes(edit router)
   questions.add_routes(edit router)
+  flags.add_routes(edit router)
   people.add_routes(edit router)
   reset.add_routes(edit router)
   services.add_routes(edit router)

@@ -39,7 +39,7 @@ export mutation confirm(_: Staff, edit db: State, edit tx: Tx, id: Text, seen: S
 export mutation delete(_: Staff, edit db: State, id: Text, seen: Seen<Details>) {
   saved = db.services.get(id) else return
   seen.check_unchanged(saved.details)
-  db.services.remove(id)
+  db.remove_service(id)
 }
 
 fn save(edit db: State, tx: Tx, id: Str, details: Details) {

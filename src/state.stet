@@ -1,8 +1,10 @@
 // What the server saves, and the rules that it follows. Rows are held in memory, and each change is
 // synced to a log on disk before the reply is sent.
 import server/members
+import server/private_rows { Private }
 import server/saved_state
 import server/store
+import ../share/flag { Finding, Problem, Remark }
 import ../share/question { Wording }
 import ../share/service { Details }
 import ./roles { Role }
@@ -22,15 +24,61 @@ pub ServiceIndexes is store.Indexes<Text, SavedService> {
   }
 }
 
+pub data Closing { finding: Finding, reply: Remark, closer_id: Text, at: Moment }
+
+pub data SavedFlag {
+  service_id: Text,
+  problem: Problem,
+  reporter_id: Text,
+  raised_at: Moment,
+  closing: Closing? = none,
+}
+
+pub data FlagIndexes {
+  service: store.Index<Text>,
+  open_since: store.Index<Moment>,
+  closed_at: store.Index<Moment>,
+}
+
+pub FlagIndexes is store.Indexes<Text, SavedFlag> {
+  fn add_keys(edit self, _id: Text, saved: SavedFlag) {
+    @service.add(saved.service_id)
+    match saved.closing {
+      none => @open_since.add(saved.raised_at)
+      some(closing) => @closed_at.add(closing.at)
+    }
+  }
+}
+
+pub data FlagNote { text: Remark }
+
 // There's no table for guests or their answers, which never reach the server.
 pub type State {
   // By user id. Show these to others, and not email addresses.
   pub names: store.Table<Text, UserName> = store.Table(),
   pub questions: store.Table<Text, SavedQuestion> = store.Table(),  // by id, so the oldest is first
   pub services: store.Table<Text, SavedService, store.InMemory, ServiceIndexes> = store.Table(),
+  pub flags: store.Table<Text, SavedFlag, store.InMemory, FlagIndexes> = store.Table(),
+
+  // By the flag's id. A note is the one place where a volunteer might mention a guest.
+  pub flag_notes: store.Table<Text, Private<FlagNote>> = store.Table(),
 }
 
 pub State is store.Tables
+
+pub fn State.open_flags_on(self, service_id: Str) -> List<SavedFlag> {
+  @flags.all_with_key(it => it.service, service_id).values().filter(it => it.closing is none)
+}
+
+pub fn State.remove_flag(edit self, id: Str) {
+  @flags.remove(id)
+  @flag_notes.remove(id)
+}
+
+pub fn State.remove_service(edit self, id: Str) {
+  for flag_id in @flags.all_with_key(it => it.service, id).keys() { @remove_flag(flag_id) }
+  @services.remove(id)
+}
 
 pub const database = saved_state.Database<State>.new()
 
@@ -54,7 +102,7 @@ pub State is saved_state.Stored {
   // nothing is saved. Each `proved require` has `stet prove` show that no mutation breaks its rule.
   fn rules(before: State, after: State, edit tx: saved_state.Tx) {
     // A new table won't compile until it's listed here.
-    State { names, questions, services } = after
+    State { names, questions, services, flags, flag_notes } = after
     is_coordinator = tx.role >= Role.coordinator.rank()
 
     only_own_name = names.all_changes(before.names, (member_id, _, _) => member_id == tx.user_id)
@@ -67,11 +115,27 @@ pub State is saved_state.Stored {
     may_change_services = services.all_changes(before.services, (_, _, _) => is_coordinator)
     kept_services = tx.keeps_rule("only a coordinator can change a service", may_change_services)
     proved require kept_services
+
+    in_own_name = flags.all_new_values(before.flags, it => it.reporter_id, id => id == tx.user_id)
+      and flag_notes.all_new_values(before.flag_notes, it => it.owner, id => id == tx.user_id)
+    kept_names = tx.keeps_rule("nobody flags an entry in someone else's name", in_own_name)
+    proved require kept_names
+
+    may_change_flags = flags.all_changes(before.flags, (_, old_flag, new_flag) => {
+      is_coordinator
+        or (is_own_and_open(old_flag, tx.user_id) and is_own_and_open(new_flag, tx.user_id))
+    })
+
+    kept_flags = tx.keeps_rule(
+      "only a coordinator can close a flag, or remove someone else's",
+      may_change_flags,
+    )
+    proved require kept_flags
   }
 
   // These run after every change too, and on all the rows when a new release starts.
   fn invariants(before: State, after: State, edit checks: saved_state.Checks) {
-    State { questions, services, .. } = after
+    State { questions, services, flags, flag_notes, .. } = after
 
     questions_exist = services.all_new_values(
       before.services,
@@ -85,5 +149,29 @@ pub State is saved_state.Stored {
     })
 
     checks.guard_rule("a question isn't deleted while a service depends on it", only_unused_go)
+
+    services_exist = flags.all_new_values(before.flags, it => it.service_id, id => services.has(id))
+      and services.all_changes(before.services, (id, _, _) => {
+        services.has(id) or flags.count_by(it => it.service, id) == 0
+      })
+
+    checks.guard_rule("a flag's service exists", services_exist)
+
+    no_stray_notes = flag_notes.all_changes(
+      before.flag_notes,
+      (id, _, _) => not after.has_stray_note(id),
+    ) and flags.all_changes(before.flags, (id, _, _) => not after.has_stray_note(id))
+    kept_notes = checks.keeps_rule("a note is kept only while its flag is open", no_stray_notes)
+    proved require kept_notes
   }
+}
+
+// It's also true if there's no flag, as before one is raised or after it's withdrawn.
+fn is_own_and_open(flag: SavedFlag?, user_id: Str) -> Bool {
+  saved = flag else return true
+  saved.reporter_id == user_id and saved.closing is none
+}
+
+fn State.has_stray_note(self, flag_id: Str) -> Bool {
+  @flag_notes.has(flag_id) and not (@flags.get(flag_id) is some(saved) and saved.closing is none)
 }

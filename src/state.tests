@@ -12,10 +12,23 @@ fn service_needing(question_id: Str) -> SavedService {
   SavedService { details, checker_id: "cora", checked_at: Moment.epoch() }
 }
 
-// The inn needs ID, and no service depends on the spare question.
+fn flag_by(reporter_id: Str) -> SavedFlag {
+  SavedFlag { service_id: "inn", problem: :hours, reporter_id, raised_at: Moment.epoch() }
+}
+
+fn note_by(writer_id: Str) -> Private<FlagNote> { Private(writer_id, FlagNote { text: "Shut." }) }
+
+fn close_flag(edit current: State) {
+  closing = Closing { finding: :corrected, reply: "", closer_id: "cora", at: Moment.epoch() }
+  current.flags.put("flag", SavedFlag { ..flag_by("vi"), closing })
+}
+
+// The inn needs ID, and no service depends on the spare question. Vi has flagged the inn.
 fn sample_state() -> State {
   var sample = State {}
   sample.services.insert("inn", service_needing("id"))
+  sample.flags.insert("flag", flag_by("vi"))
+  sample.flag_notes.insert("flag", note_by("vi"))
   sample.questions.insert("spare", SavedQuestion { wording: photo_id })
   sample.questions.insert("id", SavedQuestion { wording: photo_id })
   sample
@@ -50,11 +63,38 @@ test "only a coordinator can change a question" {
 test "only a coordinator can change a service" {
   changed = service_needing("spare")
   expect needs_coordinator(current => current.services.put(each("inn", "new"), changed))
-  expect needs_coordinator(current => current.services.remove("inn"))
+  expect needs_coordinator(current => current.remove_service("inn"))
 }
 
 test "no service has a condition on a question that doesn't exist" {
   dangling = service_needing("gone")
   expect not is_allowed("cora", current => current.services.put(each("inn", "new"), dangling))
   expect not is_allowed("cora", current => current.questions.remove("id"))
+}
+
+test "nobody flags an entry in someone else's name" {
+  expect is_allowed("wen", current => current.flags.put("new", flag_by("wen")))
+  expect not is_allowed(each("vi", "cora"), current => current.flags.put("new", flag_by("wen")))
+  expect not is_allowed("vi", current => current.flag_notes.put("flag", note_by("wen")))
+}
+
+test "only a coordinator can close a flag, or remove someone else's" {
+  expect is_allowed("vi", current => current.remove_flag("flag"))
+  expect not is_allowed("wen", current => current.remove_flag("flag"))
+  expect needs_coordinator(current => {
+    close_flag(edit current)
+    current.flag_notes.remove("flag")
+  })
+}
+
+test "a flag's service exists" {
+  stray = SavedFlag { ..flag_by("cora"), service_id: "gone" }
+  expect not is_allowed("cora", current => current.flags.put("new", stray))
+  expect not is_allowed("cora", current => current.services.remove("inn"))
+}
+
+test "a note is kept only while its flag is open" {
+  expect not is_allowed("cora", current => close_flag(edit current))
+  expect not is_allowed("vi", current => current.flags.remove("flag"))
+  expect not is_allowed("vi", current => current.flag_notes.put("new", note_by("vi")))
 }
