@@ -35,3 +35,6 @@ In the directory:
 - If a question is edited during a conversation, the guest's answer to it stops counting.
 - A printed slip leaves out the service's conditions, which could tell a stranger about the guest.
 - Two questions can't read the same, and one can't be deleted while a service depends on it.
+- The whole team sees who flagged what, and the coordinator's reply. The Flags screen keeps the last 50 closed ones in view.
+- One person can't have two open flags for the same problem with a service, and "Something else" needs a note.
+- Deleting a service deletes its flags.

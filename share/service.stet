@@ -1,4 +1,5 @@
 // An outside service, as coordinators describe it.
+import ./flag { Problem }
 import ./question { Question }
 import ./schedule { Schedule }
 
@@ -33,8 +34,13 @@ pub data Details {
   conditions: Conditions = [],
 }
 
-// `checked_by` is the name of the coordinator who last saved the entry, or said that it's right.
-pub data Service { key id: Text, details: Details, checked_by: Text, checked_at: Moment }
+pub data Service {
+  key id: Text,
+  details: Details,
+  checked_by: Text,  // the coordinator who last saved the entry, or said that it's right
+  checked_at: Moment,
+  warnings: List<Problem> = [],  // what its open flags are about
+}
 
 // The page gets all of this at once and narrows it there, so no request says what a guest needs.
 pub data Directory { services: List<Service>, questions: List<Question> }

@@ -86,3 +86,7 @@ fieldset[name=code] { display: contents }
 .timing { color: var(--tone); font-size: 0.9rem; font-weight: 600 }
 .ruled_out .result { border-style: dashed; background: none; color: var(--muted-foreground) }
 .slip { width: 36rem }
+
+.flagged { display: flex; align-items: baseline; gap: 0.4rem; color: light-dark(#a3321a, #ffab94); font-size: 0.9rem }
+.flagged svg { flex: none; translate: 0 0.15em }
+.flags p { margin-block: 0.25rem }

@@ -4,6 +4,7 @@ import calls
 import unicode
 import server/backend { User }
 import server/private_rows
+import ../share/flag { Problem }
 import ../share/question { Question }
 import ../share/service { Service }
 import ./account
@@ -28,8 +29,14 @@ pub fn saved_service(db: State, id: Str) -> SavedService {
 }
 
 fn shown(db: State, id: Str, saved: SavedService) -> Service {
-  checked_by = account.name_of(db, saved.checker_id)
-  Service { id, details: saved.details, checked_by, checked_at: saved.checked_at }
+  open_flags = db.open_flags_on(id)
+  Service {
+    id,
+    details: saved.details,
+    checked_by: account.name_of(db, saved.checker_id),
+    checked_at: saved.checked_at,
+    warnings: Problem.all.filter(problem => open_flags.any(flag => flag.problem == problem)),
+  }
 }
 
 pub fn flag_note(db: State, user: User, flag_id: Str) -> Text? {

@@ -17,6 +17,7 @@ test "each route keeps users apart" with scenarios {
     :shared("/_calls/account/join"),
     :shared("/_calls/reset/*"),
     :shared("/_calls/flags/open"),
+    :shared("/_calls/flags/open_count"),
     :shared("/_calls/flags/raise"),
     :shared("/_calls/flags/recently_closed"),
     :shared("/_calls/questions/list"),

@@ -50,6 +50,10 @@ export query open(user: User, db: State) -> List<OpenFlag> {
   })
 }
 
+export query open_count(_user: User, db: State) -> Int {
+  db.flags.all_by(it => it.open_since).count()
+}
+
 const closed_flags_shown = 50
 
 export query recently_closed(_user: User, db: State) -> List<ClosedFlag> {

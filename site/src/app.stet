@@ -5,6 +5,7 @@ import ./layout { Doorway }
 import ./account_screen
 import ./directory_screen
 import ./finder_screen
+import ./flags_screen
 import ./people_screen
 import ./questions_screen
 import ./reset_screens

@@ -11,7 +11,15 @@ import ./layout { Shell }
 import ./service_facts { OpeningTimes }
 import ./words
 
-data Row { id: Text, name: Text, address: Text, kind: Kind, who: Text, checked_at: Moment }
+data Row {
+  id: Text,
+  name: Text,
+  address: Text,
+  kind: Kind,
+  who: Text,
+  checked_at: Moment,
+  is_flagged: Bool,
+}
 
 Row is fields.Fields
 
@@ -24,6 +32,7 @@ fn Row.new(service: Service, questions: [Question]) -> Row {
     kind: details.kind,
     who: words.who_may_come(details.conditions, questions),
     checked_at: service.checked_at,
+    is_flagged: not service.warnings.is_empty(),
   }
 }
 
@@ -70,6 +79,7 @@ view DirectoryScreen() at "/services" in Shell {
 view NameCell(row: Row) {
   <div>
     <a class="row-link" href="/services/{row.id}">{row.name}</a>
+    if row.is_flagged { " " <span class="badge warning">"Flagged"</span> }
     <small class="under muted">{row.address}</small>
   </div>
 }

@@ -5,6 +5,7 @@ import router
 import widgets/dialog
 import widgets/toasts
 import ../../src/account
+import ../../src/flags
 import ./sign_in { SignInAgain }
 
 // Goes around every screen.
@@ -34,6 +35,7 @@ pub view Doorway(children: view()) in Layout {
 pub view Shell(children: view()) in Layout {
   live name = await Server.account.my_name()
   live is_coordinator = await Server.account.is_coordinator()
+  live open_flags = await Server.flags.open_count()
 
   task live { await Server.follow_changes() }
 
@@ -44,6 +46,10 @@ pub view Shell(children: view()) in Layout {
         <NavLink section="" href="/"><Icon name={icons.hand_heart}/>"Find help"</NavLink>
         <NavLink section="services" href="/services">
           <Icon name={icons.book_open}/>"Directory"
+        </NavLink>
+        <NavLink section="flags" href="/flags">
+          <Icon name={icons.flag}/>
+          if @is_coordinator and @open_flags > 0 { "Flags ({@open_flags})" } else { "Flags" }
         </NavLink>
         <NavLink section="questions" href="/questions">
           <Icon name={icons.message_circle_question_mark}/>

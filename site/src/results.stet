@@ -2,6 +2,7 @@
 import icons { Icon }
 import ./matching { Candidate, Verdict }
 import ./reasons
+import ./service_facts { Warnings }
 import ./slip
 import ./visit { current_visit }
 
@@ -57,5 +58,6 @@ view Result(candidate: Candidate, reason: Str, shows_timing: Bool) {
     if shows_timing and not @details.address.is_blank() {
       <small class="muted">{@details.address}</small>
     }
+    <Warnings problems={candidate.service.warnings}/>
   </li>
 }

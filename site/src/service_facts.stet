@@ -1,6 +1,7 @@
 // What the directory and the finder both show of a service.
 import icons { Icon }
 import locale
+import ../../share/flag { Problem }
 import ../../share/question { Question }
 import ../../share/schedule { Schedule }
 import ../../share/service { Details, Kind }
@@ -38,6 +39,15 @@ pub view Facts(details: Details, questions: [Question]) {
       <dd class="typed">{details.notes}</dd>
     }
   </dl>
+}
+
+pub view Warnings(problems: [Problem]) {
+  if not problems.is_empty() {
+    <p class="flagged">
+      <Icon name={icons.flag}/>
+      "Flagged, so check first: {problems.map(problem => problem.label.lower_ascii()).join("; ")}."
+    </p>
+  }
 }
 
 pub view OpeningTimes(schedule: Schedule) {

@@ -6,8 +6,11 @@ import widgets/dialog
 import widgets/toasts
 import ../../share/service { Service }
 import ../../src/account
+import ../../src/flags
 import ../../src/questions
 import ../../src/services
+import ./flag_forms { FlagButton }
+import ./flag_lists { OpenFlags }
 import ./layout { Shell }
 import ./service_facts { Facts }
 
@@ -15,7 +18,9 @@ view ServiceScreen(id: Text) at "/services/{id}" in Shell {
   live service = await Server.services.one(id)
   live listed = await Server.questions.list()
   live is_coordinator = await Server.account.is_coordinator()
+  live open_flags = await Server.flags.open()
   live details = @service.details
+  live its_flags = @open_flags.filter(open => open.flag.service_id == id)
 
   <title>{@details.name}</title>
   <header>
@@ -28,6 +33,17 @@ view ServiceScreen(id: Text) at "/services/{id}" in Shell {
     if @is_coordinator { <CoordinatorButtons service={@service}/> }
   </header>
   <div class="card"><Facts details={@details} questions={@listed}/></div>
+  <section>
+    <header>
+      <h2>"Open flags"</h2>
+      <FlagButton service={@service}/>
+    </header>
+    if @its_flags.is_empty() {
+      <p class="muted">"There are none. If this entry proves wrong, flag it for a coordinator."</p>
+    } else {
+      <OpenFlags flags={@its_flags} is_coordinator={@is_coordinator}/>
+    }
+  </section>
 }
 
 view CoordinatorButtons(service: Service) {

@@ -3,7 +3,8 @@
 import icons { Icon }
 import widgets/dialog
 import ../../share/service { Directory }
-import ./service_facts { Facts }
+import ./flag_forms { FlagButton }
+import ./service_facts { Facts, Warnings }
 
 var opened_id: Text? = none
 
@@ -18,8 +19,10 @@ pub view Slip(directory: Directory) {
     <dialog.Dialog class="slip" aria-label={service.details.name} on.close={close()}>
       <div class="stack">
         <h2>{service.details.name}</h2>
+        <Warnings problems={service.warnings}/>
         <Facts details={service.details} questions={directory.questions}/>
         <div class="row unprinted">
+          <FlagButton service={service}/>
           <button class="end" on.click={close()}>"Close"</button>
           <button class="primary" on.click={Window.print()}>
             <Icon name={icons.printer}/>

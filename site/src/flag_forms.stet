@@ -1,0 +1,82 @@
+// The dialogs in which someone flags an entry, and a coordinator closes the flag.
+import icons { Icon }
+import widgets/dialog
+import widgets/toasts
+import ../../share/flag { Finding, Problem }
+import ../../share/service { Service }
+import ../../src/flags { OpenFlag }
+
+pub view FlagButton(service: Service) {
+  var is_flagging = false
+
+  <button class="ghost" on.click={@is_flagging = true}>
+    <Icon name={icons.flag}/>"Flag a mistake"
+  </button>
+  if @is_flagging {
+    <FlagDialog service={service} on.close={@is_flagging = false}/>
+  }
+}
+
+view FlagDialog(service: Service, on.close) {
+  <dialog.AlertDialog aria-label="Flag {service.details.name}" on.close={on.close()}>
+    <form
+      key={service.id}
+      data-never-store=""
+      on.submit={
+        _ = await Server.flags.raise(service.id, form)
+        toasts.show("Thank you. A coordinator will look into it.", kind: :success)
+        await on.close()
+      }
+    >
+      <h2>"What's wrong with {service.details.name}?"</h2>
+      <fieldset name="problem" aria-label="Problem">
+        for problem in Problem.all {
+          <label>
+            <input type="radio" name="problem" value={problem.name} required/>{problem.label}
+          </label>
+        }
+      </fieldset>
+      <label for="note">"What should it say?"</label>
+      <textarea id="note" name="note" autocomplete="off"></textarea>
+      <small class="muted">
+        "Write about the service, and never about a guest. Only you and the coordinators can read this, until the flag is closed."
+      </small>
+      <footer>
+        <button type="button" on.click={on.close()}>"Cancel"</button>
+        <button class="primary">"Send flag"</button>
+      </footer>
+    </form>
+  </dialog.AlertDialog>
+}
+
+pub view CloseFlagDialog(open: OpenFlag, on.close) {
+  <dialog.AlertDialog aria-label="Close this flag" on.close={on.close()}>
+    <form
+      key={open.id}
+      on.submit={
+        await Server.flags.close(open.id, form)
+        await on.close()
+      }
+    >
+      <hgroup>
+        <h2>"Close this flag"</h2>
+        <p>"{open.flag.service_name}: {open.flag.problem.label}"</p>
+      </hgroup>
+      if open.note is not none {
+        <p class="alert">"This deletes its note, so correct the entry first."</p>
+      }
+      <fieldset name="finding" aria-label="Finding">
+        for finding in Finding.all {
+          <label>
+            <input type="radio" name="finding" value={finding.name} required/>{finding.label}
+          </label>
+        }
+      </fieldset>
+      <label>"Reply, which the whole team can read" <textarea name="reply"></textarea></label>
+      <footer>
+        <button type="button" on.click={on.close()}>"Cancel"</button>
+        <button class="primary">"Close flag"</button>
+      </footer>
+    </form>
+  </dialog.AlertDialog>
+}

@@ -1,0 +1,72 @@
+// Flags, through the page.
+import test_tabs { css, in_row }
+import server/scenarios { wait }
+import ./account { joined }
+import ./finder { looking_for_a_bed, names, set_up_town }
+import ./flags { Flagged, set_up_flag }
+import ./main { play }
+import ./services { shelter }
+
+with scenarios, test_tabs
+
+test "a volunteer flags an entry in mid-conversation, which warns others and rules nothing out" {
+  play(() => {
+    town = set_up_town()
+    (tab, other) = (looking_for_a_bed(joined("vi")), looking_for_a_bed(joined("wen")))
+    tab.click("Yes")
+    tab.click("Inn")
+    tab.click("Flag a mistake")
+    tab.click("Something else is wrong")
+    tab.click("Send flag")
+    expect tab.is_visible("Say what's wrong.")
+    tab.click("Wrong days or hours")
+    tab.type("What should it say?", "They open at eight now.")
+    tab.click("Send flag")
+    tab.click("Close")
+    expect tab.texts(css(".answers li")) == ["Are you an adult? Yes"]
+
+    wait(15s)
+    expect other.texts(css(".flagged")) == ["Flagged, so check first: wrong days or hours."]
+    expect other.has_text(in_row("Inn", css(".flagged")), "Flagged")
+    expect names(other, "possible") == ["Inn", "Lodge", "Nest"]
+    other.click("Flags")
+    expect other.texts(css(".flags li")) == ["Inn: Wrong days or hours Flagged by vi, now"]
+    expect not other.received_text().contains("eight now")
+    expect town.admin.open_tab("/flags").is_visible("They open at eight now.")
+  })
+}
+
+test "a coordinator closes a flag, and the volunteer reads the reply" {
+  play(() => {
+    Flagged { admin, vi, inn_id, .. } = set_up_flag()
+    _ = vi.send(Server.flags.raise(inn_id, :contact, ""))
+    _ = admin.send(Server.services.add(shelter("Lodge")))
+    office = admin.open_tab("/services")
+    expect office.texts(css("tbody tr:has(.badge) a")) == ["Inn"]
+    office.click("Flags (2)")
+    office.click(in_row("The door was locked at eight.", "Close…"))
+    office.click("Corrected")
+    office.type("Reply, which the whole team can read", "It opens at nine.")
+    office.click("Close flag")
+    expect office.is_visible("Flags (1)") and office.is_visible("Open (1)")
+    expect admin.send(Server.services.one(inn_id)).warnings == [:contact]
+
+    tab = vi.open_tab("/flags")
+    tab.click("Recently closed")
+    expect tab.texts(css(".flags li")) == [
+      "Inn: Wrong days or hours It opens at nine. Flagged by vi. Closed by Admin, now Corrected",
+    ]
+  })
+}
+
+test "a service's screen lists just its own flags, and a volunteer withdraws theirs there" {
+  play(() => {
+    Flagged { admin, vi, inn_id, .. } = set_up_flag()
+    _ = vi.send(Server.flags.raise(admin.send(Server.services.add(shelter("Lodge"))), :gone, ""))
+    tab = vi.open_tab("/services/{inn_id}")
+    expect tab.texts(css(".flags strong")) == ["Inn: Wrong days or hours"]
+    expect not tab.is_visible("Close…")
+    tab.click("Withdraw")
+    expect tab.count(css(".flags li")) == 0 and admin.send(Server.flags.open_count()) == 1
+  })
+}
