@@ -38,3 +38,4 @@ In the directory:
 - The whole team sees who flagged what, and the coordinator's reply. The Flags screen keeps the last 50 closed ones in view.
 - One person can't have two open flags for the same problem with a service, and "Something else" needs a note.
 - Deleting a service deletes its flags.
+- Sample services go only into an empty directory, and stay marked as samples even if they're edited.

@@ -39,6 +39,7 @@ pub data Service {
   details: Details,
   checked_by: Text,  // the coordinator who last saved the entry, or said that it's right
   checked_at: Moment,
+  is_sample: Bool = false,
   warnings: List<Problem> = [],  // what its open flags are about
 }
 

@@ -90,3 +90,4 @@ fieldset[name=code] { display: contents }
 .flagged { display: flex; align-items: baseline; gap: 0.4rem; color: light-dark(#a3321a, #ffab94); font-size: 0.9rem }
 .flagged svg { flex: none; translate: 0 0.15em }
 .flags p { margin-block: 0.25rem }
+.notice { display: flex; flex-wrap: wrap; justify-content: space-between; align-items: center; gap: 0.5rem 1rem; padding: 0.5rem 1rem; border-radius: var(--radius); background: light-dark(#fff4dc, #3a2d12) }

@@ -35,6 +35,7 @@ fn shown(db: State, id: Str, saved: SavedService) -> Service {
     details: saved.details,
     checked_by: account.name_of(db, saved.checker_id),
     checked_at: saved.checked_at,
+    is_sample: saved.is_sample,
     warnings: Problem.all.filter(problem => open_flags.any(flag => flag.problem == problem)),
   }
 }

@@ -8,6 +8,7 @@ import ./people { invited }
 import ./questions { add_question, photo_id }
 import ./services { needs, shelter }
 import ./flags
+import ./samples
 
 // This fails if a user can see or change what's another's, or use what's only for coordinators.
 // It finds each export by itself, so whatever the whole team is meant to share is listed here.
@@ -38,6 +39,8 @@ test "only coordinators can tell what a volunteer's email address is" with scena
       () => admin.post_call(Server.people.invite("Ann", "ann@example.com", :volunteer)),
       () => admin.post_call(Server.people.invite("Ann", "amy@example.com", :volunteer)),
     )
+
+    expect bo.send(Server.samples.delete(calls.Seen.of(Map()))) fails e and e.kind is :forbidden
   })
 }
 
@@ -52,6 +55,8 @@ test "another volunteer can't tell what a flag's note says, or whether it has on
       () => vi.post_call(Server.flags.raise(inn, :conditions, "They turned her dog away.")),
       () => vi.post_call(Server.flags.raise(inn, :conditions, "")),
     )
+
+    expect wen.send(Server.samples.delete(calls.Seen.of(Map()))) fails e and e.kind is :forbidden
   })
 }
 
@@ -79,8 +84,9 @@ fn set_up_users(name: Str) -> Customer {
     staff: [copy admin, copy clerk],  // They may see every user's data.
     staff_only: [
       "/_calls/flags/close", "/_calls/people/*", "/_calls/questions/add",
-      "/_calls/questions/reword", "/_calls/questions/delete", "/_calls/services/add",
-      "/_calls/services/update", "/_calls/services/confirm", "/_calls/services/delete",
+      "/_calls/questions/reword", "/_calls/questions/delete", "/_calls/samples/*",
+      "/_calls/services/add", "/_calls/services/update", "/_calls/services/confirm",
+      "/_calls/services/delete",
     ],
     refused: [(signed_out, "/_calls/account/my_name"), (clerk, only_for_admins)],
     leavers: [(leaver, admin.new_call(Server.people.set_disabled(leaver_id, true)))],

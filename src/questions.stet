@@ -40,11 +40,18 @@ fn check_wording(db: State, id: Str, wording: Wording) {
     fail calls.invalid("Describe the guests who say no in other words.", field: "if_no")
   }
 
-  for row in db.questions.all() {
-    if row.key() != id and reads_the_same(row.value().wording.prompt, wording.prompt) {
-      fail calls.invalid("That question is already on the list.", field: "prompt")
-    }
+  if find_by_prompt(db, wording.prompt) is some(other_id) and other_id != id {
+    fail calls.invalid("That question is already on the list.", field: "prompt")
   }
+}
+
+// Returns the id of the question that reads like this one.
+pub fn find_by_prompt(db: State, prompt: Str) -> Text? {
+  for row in db.questions.all() {
+    if reads_the_same(row.value().wording.prompt, prompt) { return row.key() }
+  }
+
+  none
 }
 
 fn reads_the_same(a: Str, b: Str) -> Bool { unicode.name_key(a) == unicode.name_key(b) }

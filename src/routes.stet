@@ -7,6 +7,7 @@ import ./questions
 import ./flags
 import ./people
 import ./reset
+import ./samples
 import ./services
 import ./state { database }
 
@@ -24,6 +25,7 @@ pub fn add(edit router: backend.Router) {
   flags.add_routes(edit router)
   people.add_routes(edit router)
   reset.add_routes(edit router)
+  samples.add_routes(edit router)
   services.add_routes(edit router)
   backend.add_sign_out(edit router, database)
   router.background(() => account_mail.send_codes(database))

@@ -49,5 +49,11 @@ fn save(edit db: State, tx: Tx, id: Str, details: Details) {
     )
   }
 
-  db.services.put(id, SavedService { details, checker_id: tx.user_id, checked_at: tx.now })
+  is_sample = db.services.get(id)?.is_sample == true
+  db.services.put(id, SavedService {
+    details,
+    checker_id: tx.user_id,
+    checked_at: tx.now,
+    is_sample,
+  })
 }

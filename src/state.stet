@@ -15,7 +15,13 @@ pub type UserName = Text
 
 pub data SavedQuestion { wording: Wording }
 
-pub data SavedService { details: Details, checker_id: Text, checked_at: Moment }
+pub data SavedService {
+  details: Details,
+  checker_id: Text,
+  checked_at: Moment,
+  is_sample: Bool = false,
+}
+
 pub data ServiceIndexes { question: store.Index<Text> }
 
 pub ServiceIndexes is store.Indexes<Text, SavedService> {

@@ -8,7 +8,8 @@ import ../../share/service { Kind, Service }
 import ../../src/account
 import ../../src/services
 import ./layout { Shell }
-import ./service_facts { OpeningTimes }
+import ./samples_notice { SamplesNotice }
+import ./service_facts { OpeningTimes, SampleBadge }
 import ./words
 
 data Row {
@@ -19,6 +20,7 @@ data Row {
   who: Text,
   checked_at: Moment,
   is_flagged: Bool,
+  is_sample: Bool,
 }
 
 Row is fields.Fields
@@ -32,6 +34,7 @@ fn Row.new(service: Service, questions: [Question]) -> Row {
     kind: details.kind,
     who: words.who_may_come(details.conditions, questions),
     checked_at: service.checked_at,
+    is_sample: service.is_sample,
     is_flagged: not service.warnings.is_empty(),
   }
 }
@@ -61,6 +64,7 @@ view DirectoryScreen() at "/services" in Shell {
       <a class="button primary" href="/services/new"><Icon name={icons.plus}/>"New service"</a>
     }
   </header>
+  <SamplesNotice services={@directory.services} is_coordinator={@is_coordinator}/>
   <DataTable table={@table} label="Services" empty="There are no services yet.">
     view cell(row, field) {
       match field {
@@ -79,6 +83,7 @@ view DirectoryScreen() at "/services" in Shell {
 view NameCell(row: Row) {
   <div>
     <a class="row-link" href="/services/{row.id}">{row.name}</a>
+    if row.is_sample { <SampleBadge/> }
     if row.is_flagged { " " <span class="badge warning">"Flagged"</span> }
     <small class="under muted">{row.address}</small>
   </div>

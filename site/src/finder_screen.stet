@@ -1,13 +1,17 @@
 // The first screen, where a volunteer finds help for a guest.
+import ../../src/account
 import ../../src/services
 import ./conversation { Conversation }
 import ./layout { Shell }
+import ./samples_notice { SamplesNotice }
 import ./slip { Slip }
 
 view FinderScreen() at "/" in Shell {
   live directory = await Server.services.directory()
+  live is_coordinator = await Server.account.is_coordinator()
 
   <title>"Who Can Help Tonight"</title>
+  <SamplesNotice services={@directory.services} is_coordinator={@is_coordinator}/>
 
   // A conversation doesn't outlast the volunteer's session.
   if not Server.session_ended {

@@ -2,7 +2,7 @@
 import icons { Icon }
 import ./matching { Candidate, Verdict }
 import ./reasons
-import ./service_facts { Warnings }
+import ./service_facts { SampleBadge, Warnings }
 import ./slip
 import ./visit { current_visit }
 
@@ -49,6 +49,7 @@ view Result(candidate: Candidate, reason: Str, shows_timing: Bool) {
       <h3>
         <button class="plain" on.click={slip.open(candidate.service.id)}>{@details.name}</button>
       </h3>
+      if candidate.service.is_sample { <SampleBadge/> }
       if shows_timing {
         <span class="timing end">{reasons.timing(candidate.availability)}</span>
       }

@@ -41,6 +41,8 @@ pub view Facts(details: Details, questions: [Question]) {
   </dl>
 }
 
+pub view SampleBadge() { " " <span class="badge">"Sample"</span> }
+
 pub view Warnings(problems: [Problem]) {
   if not problems.is_empty() {
     <p class="flagged">

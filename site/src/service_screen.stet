@@ -12,7 +12,7 @@ import ../../src/services
 import ./flag_forms { FlagButton }
 import ./flag_lists { OpenFlags }
 import ./layout { Shell }
-import ./service_facts { Facts }
+import ./service_facts { Facts, SampleBadge }
 
 view ServiceScreen(id: Text) at "/services/{id}" in Shell {
   live service = await Server.services.one(id)
@@ -25,7 +25,9 @@ view ServiceScreen(id: Text) at "/services/{id}" in Shell {
   <title>{@details.name}</title>
   <header>
     <hgroup>
-      <h1>{@details.name}</h1>
+      <h1>
+        {@details.name} if @service.is_sample { <SampleBadge/> }
+      </h1>
       <p>
         "{@details.kind.label} · Checked by {@service.checked_by} on {locale.moment_date(@service.checked_at)}"
       </p>

@@ -4,7 +4,7 @@ import icons { Icon }
 import widgets/dialog
 import ../../share/service { Directory }
 import ./flag_forms { FlagButton }
-import ./service_facts { Facts, Warnings }
+import ./service_facts { Facts, SampleBadge, Warnings }
 
 var opened_id: Text? = none
 
@@ -18,7 +18,9 @@ pub view Slip(directory: Directory) {
   if directory.services.first_where(it => it.id == @opened_id) is some(service) {
     <dialog.Dialog class="slip" aria-label={service.details.name} on.close={close()}>
       <div class="stack">
-        <h2>{service.details.name}</h2>
+        <h2>
+          {service.details.name} if service.is_sample { <SampleBadge/> }
+        </h2>
         <Warnings problems={service.warnings}/>
         <Facts details={service.details} questions={directory.questions}/>
         <div class="row unprinted">
