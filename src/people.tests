@@ -1,4 +1,4 @@
-import test_tabs { open_tab }
+import test_tabs { css, open_tab }
 import server/scenarios { TestClient, anonymous, checkpoint }
 import ./account { mailed_code, signed_in }
 import ./main { play }
@@ -31,9 +31,13 @@ test "an admin invites a coordinator, demotes them, and disables them" with scen
 
     ann = signed_in("ann")
     expect ann.send(Server.people.list()).size == 2
-    office.click("Make ann@example.com volunteer")
+    office.click("Change ann@example.com")
+    office.click("Make volunteer")
     expect ann.send(Server.people.list()) fails e and e.kind is :forbidden
-    office.click("Disable ann@example.com")
+    office.click("Change ann@example.com")
+    office.click("Disable")
+    expect office.texts(css("tbody tr"))
+      == ["Admin admin@example.com Admin Active", "ann ann@example.com Volunteer Disabled"]
     expect ann.send(Server.people.list()) fails e and e.kind is :signed_out
   })
 }
