@@ -74,3 +74,23 @@ test "a coordinator deletes a service, and an old link to it says so" {
     expect tab.is_visible("That service is no longer in the directory.")
   })
 }
+
+test "each question lists the services that depend on it, and only an unused one offers Delete" {
+  play(() => {
+    admin = signed_in("admin")
+    (id, _) = (add_question(admin, photo_id), add_question(admin, pet))
+    for details in [
+      shelter("Lodge", [needs(id, false)]),
+      shelter("Inn", [needs(id, true)]),
+      shelter("Nest"),
+    ] {
+      _ = admin.send(Server.services.add(details))
+    }
+
+    tab = admin.open_tab("/questions")
+    expect tab.texts(css(".dependents"))
+      == ["Matters to Inn, Lodge", "No service depends on it, so it's never asked."]
+    expect tab.is_visible("Delete Is a pet with you?")
+      and not tab.is_visible("Delete Do you have ID?")
+  })
+}

@@ -15,7 +15,14 @@ data Row { id: Text, name: Text, email: Text, role: Role, status: Text }
 Row is fields.Fields
 
 fn Row.new(person: Person) -> Row {
-  status = if person.is_disabled { "Disabled" } else if person.is_invited { "Invited" } else { "Active" }
+  status = if person.is_disabled {
+    "Disabled"
+  } else if person.is_invited {
+    "Invited"
+  } else {
+    "Active"
+  }
+
   Row { id: person.id, name: person.name, email: person.email, role: person.role, status }
 }
 
@@ -42,14 +49,17 @@ view PeopleScreen() at "/people" in Shell {
   <header>
     <hgroup>
       <h1>"People"</h1>
-      <p>"Volunteers use the directory and flag mistakes. Only coordinators and admins can change it."</p>
+      <p>
+        "Volunteers use the directory and flag mistakes. Only coordinators and admins can change it."
+      </p>
     </hgroup>
   </header>
   <data_table.Table table={@table} label="People">
     view cell(row, field) {
       match field {
         "role" => "{title(row.role)}"
-        "actions" => if @everyone.first_where(it => it.id == row.id and it.may_change) is some(person) {
+        "actions" => if @everyone.first_where(it => it.id == row.id and it.may_change)
+            is some(person) {
           <PersonMenu person={person} is_admin={@is_admin}/>
         }
         else => "{@table.cell_text(row, field)}"

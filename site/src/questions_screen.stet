@@ -3,13 +3,15 @@ import calls
 import icons { Icon }
 import widgets/dialog
 import ../../share/question { Question }
+import ../../share/service { Service }
 import ../../src/account
 import ../../src/questions
+import ../../src/services
 import ./layout { Shell }
 import ./question_forms { NewQuestionDialog, RewordDialog }
 
 view QuestionsScreen() at "/questions" in Shell {
-  live listed = await Server.questions.list()
+  live directory = await Server.services.directory()
   live is_coordinator = await Server.account.is_coordinator()
   var is_adding = false
 
@@ -26,10 +28,10 @@ view QuestionsScreen() at "/questions" in Shell {
       </button>
     }
   </header>
-  if @listed.is_empty() { <p class="empty">"There are no questions yet."</p> }
+  if @directory.questions.is_empty() { <p class="empty">"There are no questions yet."</p> }
   <ul class="list" tabindex="-1">
-    for question in @listed {
-      <QuestionRow question={question} may_change={@is_coordinator}/>
+    for question in @directory.questions {
+      <QuestionRow question={question} services={@directory.services} may_change={@is_coordinator}/>
     }
   </ul>
   if @is_adding {
@@ -37,9 +39,12 @@ view QuestionsScreen() at "/questions" in Shell {
   }
 }
 
-view QuestionRow(question: Question, may_change: Bool) {
+view QuestionRow(question: Question, services: [Service], may_change: Bool) {
   live wording = question.wording
   live decision = calls.deciding_on(question)
+  live dependents = services.filter(
+    it => it.details.conditions.any(condition => condition.question_id == question.id)
+  )
   var is_rewording = false
 
   fn delete() {
@@ -53,6 +58,17 @@ view QuestionRow(question: Question, may_change: Bool) {
     <div>
       <strong>{@wording.prompt}</strong>
       <small>"Yes: guests who {@wording.if_yes}. No: guests who {@wording.if_no}."</small>
+      <small class="dependents">
+        if @dependents.is_empty() {
+          "No service depends on it, so it's never asked."
+        } else {
+          "Matters to "
+          for i, service in @dependents key service.id {
+            if i > 0 { ", " }
+            <a href="/services/{service.id}">{service.details.name}</a>
+          }
+        }
+      </small>
     </div>
     if @wording.is_sensitive { <span class="badge hue-4">"Sensitive"</span> }
     if may_change {
@@ -63,9 +79,11 @@ view QuestionRow(question: Question, may_change: Bool) {
       >
         "Reword"
       </button>
-      <button class="ghost small" aria-label="Delete {@wording.prompt}" on.click={await delete()}>
-        "Delete"
-      </button>
+      if @dependents.is_empty() {
+        <button class="ghost small" aria-label="Delete {@wording.prompt}" on.click={await delete()}>
+          "Delete"
+        </button>
+      }
     }
     if @is_rewording {
       <RewordDialog question={question} on.close={@is_rewording = false}/>
