@@ -1,15 +1,28 @@
 @import "stet/look";
 
-/* The blue of an evening sky. The text is a little larger than usual, since two people read it at once. */
+/* The blue of an evening sky. The text is larger than usual, since two people read it at once. */
 @palette { color: #4340a8 }
-:root { --radius: 0.75rem; --font-size: 15px; --font-heading: "Iowan Old Style", Charter, Georgia, serif }
+:root {
+  --radius: 0.75rem;
+  --font-size: 15px;
+  --font-heading: "Iowan Old Style", Charter, Georgia, serif;
+}
 
 .account { display: flex; align-items: center; gap: 0.5rem; color: inherit; text-decoration: none }
 .short-form { max-width: 28rem }
 
+/* Signing in. */
 .doorway { padding-top: 12vh }
-.doorway > hgroup { text-align: center }
-.wordmark { display: flex; justify-content: center; align-items: center; gap: 0.6rem; margin-bottom: 0.5rem; font: 600 1.9rem var(--font-heading); color: var(--primary-text) }
+.doorway > hgroup p { max-width: none; text-align: center }
+.wordmark {
+  display: flex;
+  justify-content: center;
+  align-items: center;
+  gap: 0.6rem;
+  margin-bottom: 0.5rem;
+  font: 600 clamp(1.5rem, 6vw, 1.9rem) var(--font-heading);
+  color: var(--primary-text);
+}
 
 .sign-in { width: 100%; max-width: 24rem; margin-inline: auto }
 .signed-out { visibility: hidden }
@@ -19,75 +32,82 @@
 .sign-in-again::backdrop { background: var(--background) }
 fieldset[name=code] { display: contents }
 
+/* A service's entry. */
+.badge { font-family: var(--font-sans); letter-spacing: normal }
+.service-name { min-width: min(18rem, 60vw) }
 .under { display: block }
 .typed { white-space: pre-line; overflow-wrap: anywhere }
-.facts { display: grid; grid-template-columns: max-content minmax(0, 1fr); gap: 0.6rem 1.5rem }
+.facts {
+  display: grid;
+  grid-template-columns: max-content minmax(0, 1fr);
+  align-items: baseline;
+  gap: 0.6rem 1.5rem;
+}
 .facts dt { color: var(--muted-foreground); font-weight: normal }
 .facts dd { margin: 0; overflow-wrap: anywhere }
 @media print { .unprinted { display: none !important } }
 
+/* A service's form. Each day is a checkbox that's drawn as a button. */
 .editor { max-width: 52rem }
-.pair { display: grid; grid-template-columns: repeat(auto-fill, minmax(min(20rem, 100%), 1fr)); gap: 1rem }
+.pair {
+  display: grid;
+  grid-template-columns: repeat(auto-fill, minmax(min(20rem, 100%), 1fr));
+  gap: 1rem;
+}
 .opening { display: flex; flex-wrap: wrap; align-items: end; gap: 0.75rem }
-.days { display: flex; flex-flow: row wrap; gap: 0.25rem; margin: 0; padding: 0; border: 0 }
-.days label { position: relative; display: block; width: 2.9rem; padding-block: 0.45rem; border: 1px solid var(--input); border-radius: 0.5rem; text-align: center; cursor: pointer }
-.days input { position: absolute; inset: 0; width: 100%; height: 100%; margin: 0; opacity: 0; cursor: inherit }
-.days label:has(:checked) { border-color: var(--primary); background: var(--primary); color: var(--primary-foreground) }
+.days {
+  display: grid;
+  grid-template-columns: repeat(7, minmax(0, 2.9rem));
+  gap: 0.25rem;
+  margin: 0;
+  padding: 0;
+  border: 0;
+}
+.days label {
+  position: relative;
+  display: block;
+  padding-block: 0.45rem;
+  border: 1px solid var(--input);
+  border-radius: 0.5rem;
+  text-align: center;
+  cursor: pointer;
+}
+.days input {
+  position: absolute;
+  inset: 0;
+  width: 100%;
+  height: 100%;
+  margin: 0;
+  opacity: 0;
+  cursor: inherit;
+}
+.days label:has(:checked) {
+  border-color: var(--primary);
+  background: var(--primary);
+  color: var(--primary-foreground);
+}
 .days label:has(:focus-visible) { outline: 2px solid var(--ring); outline-offset: 2px }
 
-/* The finder. Its dark panels are the night sky, and what's said aloud is lit like a lamp. */
-:root { --lamp: #ffd58a; --sky: radial-gradient(120% 140% at 100% 0%, #4a46b4, #23215f 55%, #17163f) }
-.welcome, .asking { display: grid; gap: 1rem; padding: 1.5rem; border-radius: 1.25rem; background: var(--sky); color: #fff }
-.welcome { padding: clamp(1.25rem, 5vw, 3.5rem) }
-.welcome h1 { margin-bottom: 1rem; font-size: clamp(1.75rem, 4vw, 2.75rem) }
-.welcome h1, .asking h2 { outline: none }
-.eyebrow { color: var(--lamp); font-weight: 600 }
-
-.tiles { display: grid; grid-template-columns: repeat(auto-fit, minmax(8.5rem, 1fr)); gap: 0.75rem }
-.tile { display: grid; justify-items: start; align-content: start; gap: 0.15rem; padding: 1.25rem 1rem; border: 1px solid #ffffff30; border-radius: 1rem; background: #ffffff12; color: inherit; text-align: start }
-.tile:hover { border-color: var(--lamp); background: #ffffff22 }
-.tile svg { width: 2rem; height: 2rem; margin-bottom: 1rem; color: var(--lamp) }
-.tile strong { font-size: 1.1rem }
-.tile small, .why { color: #d6d5f5 }
-
-.ground-rules { display: grid; grid-template-columns: repeat(auto-fit, minmax(15rem, 1fr)); gap: 1.5rem; padding: 0 0.5rem; list-style: none }
-.ground-rules li { display: flex; gap: 0.75rem; margin: 0; color: var(--muted-foreground) }
-.ground-rules svg { flex: none; width: 1.4rem; height: 1.4rem; color: var(--primary-text) }
-.ground-rules strong { display: block; color: var(--foreground) }
-
-.toolbar { display: flex; flex-wrap: wrap; justify-content: space-between; gap: 0.5rem 1rem }
-.toolbar .segmented { flex-wrap: nowrap; max-width: 100%; overflow-x: auto }
-.toolbar button { flex: none }
-.desk { display: grid; gap: 1.5rem 2rem; align-items: start }
-@media (min-width: 52rem) {
-  .desk { grid-template-columns: minmax(0, 5fr) minmax(0, 6fr) }
+/* Flags, and the notice about samples. */
+.flagged {
+  display: flex;
+  align-items: baseline;
+  gap: 0.4rem;
+  color: light-dark(#a3321a, #ffab94);
+  font-size: 0.9rem;
 }
-
-.asking h2 { font: 600 1.75rem / 1.2 var(--font-heading); overflow-wrap: anywhere }
-.replies { display: grid; grid-template-columns: repeat(3, 1fr); gap: 0.5rem }
-.replies button { height: 3.25rem; background: #fff; color: #17163f; font-size: 1.1rem; font-weight: 600 }
-.replies button:hover { background: var(--lamp) }
-.replies .skip:not(:hover) { box-shadow: inset 0 0 0 1px #fff; background: none; color: #fff }
-.enough { padding-top: 1rem; border-top: 1px solid #ffffff30; color: var(--lamp) }
-.assurance { display: flex; align-items: center; gap: 0.5rem; margin-top: 0.75rem; color: var(--muted-foreground); font-size: 0.9rem }
-
-.results { display: grid; gap: 1.5rem }
-.suitable { --tone: light-dark(#15693c, #6fd89a) }
-.possible { --tone: light-dark(#8a5300, #f2bd62) }
-.ruled_out { --tone: var(--muted-foreground) }
-.group h2 { display: flex; align-items: center; gap: 0.5rem; margin-bottom: 0.6rem; color: var(--tone) }
-.group ul { display: grid; gap: 0.5rem; margin: 0; padding: 0; list-style: none }
-.result { position: relative; display: grid; gap: 0.15rem; margin: 0; padding: 0.75rem 2.25rem 0.75rem 1rem; border: 1px solid color-mix(in srgb, var(--tone) 28%, transparent); border-radius: var(--radius); background: color-mix(in srgb, var(--tone) 6%, transparent); overflow-wrap: anywhere }
-.result:hover { border-color: var(--tone) }
-.result > .row { row-gap: 0 }
-.result > .row > svg { position: absolute; inset-inline-end: 0.75rem; top: 1rem; color: var(--muted-foreground); pointer-events: none }
-.result h3 button { position: static; font: inherit; text-align: start }
-.result h3 button::after { content: ""; position: absolute; inset: 0 }
-.timing { color: var(--tone); font-size: 0.9rem; font-weight: 600 }
-.ruled_out .result { border-style: dashed; background: none; color: var(--muted-foreground) }
-.slip { width: 36rem }
-
-.flagged { display: flex; align-items: baseline; gap: 0.4rem; color: light-dark(#a3321a, #ffab94); font-size: 0.9rem }
 .flagged svg { flex: none; translate: 0 0.15em }
+.flags li > :first-child { flex: 1 1 18rem }
+.flags li > .row { flex: none }
 .flags p { margin-block: 0.25rem }
-.notice { display: flex; flex-wrap: wrap; justify-content: space-between; align-items: center; gap: 0.5rem 1rem; padding: 0.5rem 1rem; border-radius: var(--radius); background: light-dark(#fff4dc, #3a2d12) }
+.notice {
+  display: flex;
+  flex-wrap: wrap;
+  justify-content: space-between;
+  align-items: center;
+  gap: 0.5rem 1rem;
+  padding: 0.5rem 1rem;
+  border-radius: var(--radius);
+  background: light-dark(#fff4dc, #3a2d12);
+}
+.notice p { margin: 0 }

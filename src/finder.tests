@@ -51,7 +51,7 @@ test "each answer narrows the list, and each service has its reason" {
     _ = set_up_town()
     tab = joined("vi").open_tab("/")
     expect tab.texts(css(".tile small"))
-      == ["3 of 5 open", "None listed", "1 of 1 open", "None listed", "None listed"]
+      == ["3 of 5 open today", "None listed", "1 of 1 open today", "None listed", "None listed"]
 
     tab.click("Bed")
     expect asked(tab) == "Are you an adult?"

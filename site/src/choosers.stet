@@ -15,7 +15,11 @@ pub view KindTiles(visit: current_visit, services: [Service]) {
         <KindIcon kind={kind}/>
         <strong>{kind.label}</strong>
         <small>
-          if candidates.is_empty() { "None listed" } else { "{open} of {candidates.size} open" }
+          if candidates.is_empty() {
+            "None listed"
+          } else {
+            "{open} of {candidates.size} open today"
+          }
         </small>
       </button>
     }

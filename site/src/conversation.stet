@@ -74,10 +74,8 @@ view Desk(visit: current_visit, kind: Kind) {
     <DayButtons visit={visit}/>
   </div>
   <div class="desk unprinted">
-    <div class="stack">
-      <Asking visit={visit}/>
-      <Answers visit={visit}/>
-    </div>
+    <Asking visit={visit}/>
     <Results visit={visit}/>
+    <Answers visit={visit}/>
   </div>
 }

@@ -81,7 +81,7 @@ view DirectoryScreen() at "/services" in Shell {
 }
 
 view NameCell(row: Row) {
-  <div>
+  <div class="service-name">
     <a class="row-link" href="/services/{row.id}">{row.name}</a>
     if row.is_sample { <SampleBadge/> }
     if row.is_flagged { " " <span class="badge warning">"Flagged"</span> }

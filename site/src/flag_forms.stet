@@ -9,7 +9,7 @@ import ../../src/flags { OpenFlag }
 pub view FlagButton(service: Service) {
   var is_flagging = false
 
-  <button class="ghost" on.click={@is_flagging = true}>
+  <button on.click={@is_flagging = true}>
     <Icon name={icons.flag}/>"Flag a mistake"
   </button>
   if @is_flagging {

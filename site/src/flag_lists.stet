@@ -20,15 +20,17 @@ view OpenRow(open: OpenFlag, is_coordinator: Bool) {
         "Flagged by {open.flag.raised_by}, " <RelativeTime at={open.flag.raised_at} is_past={true}/>
       </small>
     </div>
-    if open.may_withdraw {
-      <button class="ghost small" on.click={await Server.flags.withdraw(open.id)}>
-        "Withdraw"
-      </button>
-    }
-    if is_coordinator {
-      <a class="button ghost small" href="/services/{open.flag.service_id}/edit">"Edit entry"</a>
-      <button class="small" on.click={@is_closing = true}>"Close…"</button>
-    }
+    <div class="row">
+      if open.may_withdraw {
+        <button class="ghost small" on.click={await Server.flags.withdraw(open.id)}>
+          "Withdraw"
+        </button>
+      }
+      if is_coordinator {
+        <a class="button ghost small" href="/services/{open.flag.service_id}/edit">"Edit entry"</a>
+        <button class="small" on.click={@is_closing = true}>"Close…"</button>
+      }
+    </div>
     if @is_closing {
       <CloseFlagDialog open={open} on.close={@is_closing = false}/>
     }

@@ -20,8 +20,8 @@ pub view Layout(children: view()) {
   if Server.session_ended { <title>"Sign in again"</title> }
 }
 
-// Goes around the screens that need no account.
-pub view Doorway(children: view()) in Layout {
+// Goes around what's shown outside the app's frame, such as the sign-in form.
+pub view Doorway(children: view()) {
   <main class="flow narrow doorway">
     <hgroup>
       <p class="wordmark"><Icon name={icons.moon_star}/>"Who Can Help Tonight"</p>
