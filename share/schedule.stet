@@ -34,13 +34,13 @@ pub fn When.day(self) -> Date {
 }
 
 pub type Availability =
-  | open_now(until: TimeOfDay?)
+  | open_now(until: TimeOfDay?, again: TimeOfDay?)
   | opens_at(TimeOfDay?)
   | over_for_today
   | not_on(Weekday)
   | closed_through(Date)
 
-pub fn Availability.is_open(self) -> Bool { self is :open_now(_) | :opens_at(_) }
+pub fn Availability.is_open(self) -> Bool { self is :open_now(_, _) | :opens_at(_) }
 
 pub fn Schedule.availability(self, when: When) -> Availability {
   day = when.day()
@@ -54,11 +54,12 @@ pub fn Schedule.availability(self, when: When) -> Availability {
   }
 
   now = clock.ms_since_midnight()
-  if openings.filter(it => it.start() <= now < it.end()).max_by(it => it.end()) is some(current) {
-    return :open_now(current.closes)
+  begun_today = openings.filter(it => it.start() <= now).map(it => (it.end(), it.closes))
+  begun_yesterday = @openings_before(day).map(it => (it.end() - ms_per_day, it.closes))
+  if (begun_today + begun_yesterday).max_by(it => it.0) is some((end, closes)) and now < end {
+    return :open_now(closes, openings.first_where(it => end <= it.start())?.opens)
   }
 
-  if @left_from_last_night(day, now) is some(current) { return :open_now(current.closes) }
   if openings.first_where(it => now < it.start()) is some(next) { return :opens_at(next.opens) }
   if openings.is_empty() { :not_on(weekday_of(day)) } else { :over_for_today }
 }
@@ -68,9 +69,8 @@ fn Schedule.openings_on(self, day: Date) -> List<Opening> {
   @openings.filter(opening => opening.days.has(weekday_of(day)))
 }
 
-fn Schedule.left_from_last_night(self, day: Date, now: Int) -> Opening? {
-  yesterday = try day.plus_days(-1)
-  @openings_on(yesterday).filter(it => now + ms_per_day < it.end()).max_by(it => it.end())
+fn Schedule.openings_before(self, day: Date) -> List<Opening> {
+  @openings_on(day.plus_days(-1) else return [])
 }
 
 const ms_per_day = 24h.ms()

@@ -43,7 +43,7 @@ test "a coordinator adds a service with two sets of hours and a new question" {
     add_condition(tab, "have no pet")
     tab.click("Add service")
     expect tab.texts(css("dd"))
-      == ["Tue, 12:00 PM to 1:30 PM Sun, all day", "Guests who have ID and have no pet"]
+      == ["Tue, 12:00 PM to 1:30 PM Sun, hours not listed", "Guests who have ID and have no pet"]
     expect tab.has_text(css("hgroup"), "Meal")
   })
 }

@@ -22,7 +22,7 @@ pub spec fn services_affected(
 
 pub spec fn is_affected(candidate: Candidate, question: Question, replies: Replies) -> Bool {
   conditions = candidate.service.details.conditions
-  candidate.availability is :open_now(_) | :opens_at(_)
+  candidate.availability is :open_now(_, _) | :opens_at(_)
     and (every condition in conditions { not is_contradicted(condition, replies) })
     and (any condition in conditions { condition.question_id == question.id })
 }

@@ -43,8 +43,10 @@ fn why_ruled_out(candidate: Candidate, questions: [Question], replies: Replies) 
 
 pub fn timing(availability: Availability) -> Text {
   match availability {
-    :open_now(some(until)) => "Open now, until {locale.time(until)}"
-    :open_now(none) => "Open today"
+    :open_now(some(until), some(again)) =>
+      "Open until {locale.time(until)}, and again at {locale.time(again)}"
+    :open_now(some(until), none) => "Open now, until {locale.time(until)}"
+    :open_now(none, _) => "Open today"
     :opens_at(some(start)) => "Opens at {locale.time(start)}"
     :opens_at(none) => "Open that day"
     :over_for_today => "Has closed for today"

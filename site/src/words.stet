@@ -33,7 +33,7 @@ pub fn hours(opens: TimeOfDay?, closes: TimeOfDay?) -> Text {
     (some(start), some(end)) => "{locale.time(start)} to {locale.time(end)}"
     (some(start), none) => "from {locale.time(start)}"
     (none, some(end)) => "until {locale.time(end)}"
-    (none, none) => "all day"
+    (none, none) => "hours not listed"
   }
 }
 
