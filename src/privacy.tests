@@ -55,17 +55,23 @@ test "two volunteers with two guests each see only their own guest's answers" {
   })
 }
 
-type Ending = finish | reload | leave_and_go_back
+type Ending = finish | reload | leave_and_go_back | load_another_page_and_go_back
 
 test "the answers are gone once the volunteer finishes, reloads or leaves the screen" {
   play(() => {
     tab = looking_for_a_bed(set_up_town().admin)
     tab.click("Yes")
-    match each(Ending.finish, Ending.reload, Ending.leave_and_go_back) {
+    match each(
+      Ending.finish, Ending.reload, Ending.leave_and_go_back, Ending.load_another_page_and_go_back,
+    ) {
       :finish => tab.click("Finish and forget")
       :reload => tab.reload()
       :leave_and_go_back => {
         tab.click("Directory")
+        tab.back()
+      }
+      :load_another_page_and_go_back => {
+        tab.visit("/account")
         tab.back()
       }
     }

@@ -54,6 +54,14 @@ pub helper current_visit(directory: Directory) {
     forget_if_idle()
   }
 
+  // A browser may keep a page that has been left, and bring it back whole for its Back button.
+  task watch_for_leaving {
+    loop {
+      await Window.wait_for(["pagehide"])
+      forget()
+    }
+  }
+
   // The first press after the device has slept may come before the clock's next tick.
   task watch_for_use {
     loop {
