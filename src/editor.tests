@@ -90,3 +90,22 @@ test "a volunteer who opens the form's address is told why there's no form" {
     expect tab.count(css("form")) == 0
   })
 }
+
+test "one coordinator's conditions don't replace another's until they've chosen to" {
+  play(() => {
+    admin = signed_in("admin")
+    (question, _) = (add_question(admin, photo_id), add_question(admin, pet))
+    id = admin.send(Server.services.add(shelter("Inn")))
+    tab = invited("cora", :coordinator).0.open_tab("/services/{id}/edit")
+    add_condition(tab, "have no pet")
+
+    theirs = shelter("Inn", [needs(question, true)])
+    _ = admin.send(Server.services.update(id, Edit.of(shelter("Inn"), theirs)))
+    tab.click("Save")
+    expect tab.is_visible("As it's saved now: Guests who have ID")
+    expect details_of(admin, id) == theirs
+    tab.click("Keep mine")
+    tab.click("Save")
+    expect tab.is_visible("Guests who have no pet")
+  })
+}

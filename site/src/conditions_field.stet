@@ -6,7 +6,12 @@ import ../../share/question { Question }
 import ../../share/service { Condition, Conditions }
 import ./words
 
-pub view ConditionsField(edit conditions: Draft<Conditions>, questions: [Question]) {
+// `saved` is none for a new service.
+pub view ConditionsField(
+  edit conditions: Draft<Conditions>,
+  saved: Conditions?,
+  questions: [Question],
+) {
   var search = ""
   live chosen = @conditions.value() else []
 
@@ -35,6 +40,12 @@ pub view ConditionsField(edit conditions: Draft<Conditions>, questions: [Questio
     on.search={@search = value}
     on.change={choose(value)}
   />
+
+  // If another coordinator has changed them too, the form asks whose to keep without showing
+  // theirs.
+  if saved is some(stored) and stored != @chosen {
+    <small>"As it's saved now: {words.who_may_come(stored, questions)}"</small>
+  }
   <small class="muted">
     "A guest has to meet them all. Each one is a question that they may be asked, so list only what the service really checks."
   </small>

@@ -65,6 +65,7 @@ view EditServiceScreen(id: Text) at "/services/{id}/edit" in CoordinatorsOnly {
   >
     <ServiceFields
       details={edit @draft}
+      saved={@service.details}
       questions={@listed}
       on.new_question={@is_adding_question = true}
     />
@@ -78,7 +79,12 @@ view EditServiceScreen(id: Text) at "/services/{id}/edit" in CoordinatorsOnly {
   }
 }
 
-view ServiceFields(edit details: Draft<Details>, questions: [Question], on.new_question) {
+view ServiceFields(
+  edit details: Draft<Details>,
+  saved: Details? = none,
+  questions: [Question],
+  on.new_question,
+) {
   <div class="card stack">
     <h2>"What and where"</h2>
     <div class="pair">
@@ -106,7 +112,11 @@ view ServiceFields(edit details: Draft<Details>, questions: [Question], on.new_q
   </div>
   <div class="card stack">
     <h2>"Conditions for entry"</h2>
-    <ConditionsField conditions={edit @details.conditions} questions={questions}/>
+    <ConditionsField
+      conditions={edit @details.conditions}
+      saved={saved?.conditions}
+      questions={questions}
+    />
     <div>
       <button type="button" on.click={on.new_question()}>
         <Icon name={icons.plus}/>
