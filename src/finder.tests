@@ -1,7 +1,7 @@
 // A volunteer sits with a guest. Each scene starts on Monday, March 1, just after 9 in the morning.
 import calls { Edit, Seen }
 import test_tabs { BrowserTab, css }
-import server/scenarios { TestClient, wait }
+import server/scenarios { TestClient, kill, start, wait }
 import ../share/question { Question, Wording }
 import ../share/schedule { Weekday, open_on }
 import ../share/service { Details }
@@ -174,5 +174,18 @@ test "a service opens over the conversation, and closes if it's deleted meanwhil
     )
     wait(15s)
     expect tab.count(css("dialog")) == 0 and names(tab, "possible") == ["Lodge"]
+  })
+}
+
+test "a conversation carries on while the server is down, and after it's back" {
+  play(() => {
+    tab = looking_for_a_bed(set_up_town().admin)
+    tab.click("Yes")
+    kill()
+    wait(2m)
+    tab.click("Yes")
+    start([])
+    wait(1m)
+    expect names(tab, "suitable") == ["Inn"] and asked(tab) == "Is a pet with you?"
   })
 }
