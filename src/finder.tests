@@ -3,8 +3,8 @@ import calls { Edit, Seen }
 import test_tabs { BrowserTab, css }
 import server/scenarios { TestClient, kill, start, wait }
 import ../share/question { Question, Wording }
-import ../share/schedule { Weekday, open_on }
-import ../share/service { Details }
+import ../share/schedule { Opening, Schedule, Weekday, open_on }
+import ../share/service { Details, Name }
 import ./account { joined, signed_in }
 import ./directory { pet }
 import ./main { play }
@@ -187,5 +187,31 @@ test "a conversation carries on while the server is down, and after it's back" {
     start([])
     wait(1m)
     expect names(tab, "suitable") == ["Inn"] and asked(tab) == "Is a pet with you?"
+  })
+}
+
+test "a sensitive question comes with advice, and names only a few of many services" {
+  play(() => {
+    admin = signed_in("admin")
+    condition = needs(add_question(admin, Wording { ..adult, is_sensitive: true }), true)
+    for name in ["A", "B", "C", "D", "E", "F"] {
+      _ = admin.send(Server.services.add(shelter(Name.of(name) else never, [condition])))
+    }
+
+    tab = looking_for_a_bed(admin)
+    expect tab.is_visible("Ask quietly, and say that they may skip it")
+    expect tab.has_text(css(".why"), "It matters to 6 of the 6 left: A, B, C, D, and 2 others.")
+  })
+}
+
+test "a service whose hours aren't known is offered all through its days" {
+  play(() => {
+    admin = signed_in("admin")
+    schedule = Schedule { openings: [Opening { id: 1, days: [:monday, :tuesday] }] }
+    _ = admin.send(Server.services.add(Details { ..shelter("Inn"), schedule }))
+    tab = looking_for_a_bed(admin)
+    expect tab.texts(css(".suitable .timing")) == ["Open today"]
+    tab.click("Tue")
+    expect tab.texts(css(".suitable .timing")) == ["Open that day"]
   })
 }

@@ -108,3 +108,16 @@ test "a flag is saved once with its note, even if the server crashes or its disk
       == ["The door was locked at eight.", "It has moved."]
   })
 }
+
+test "only the last fifty closed flags are listed, with the latest first" {
+  play(() => {
+    Flagged { admin, vi, inn_id, .. } = set_up_flag()
+    for number in 1..=51 {
+      id = vi.send(Server.flags.raise(inn_id, :gone, ""))
+      admin.send(Server.flags.close(id, :was_right, Remark.of("{number}") else never))
+    }
+
+    replies = vi.send(Server.flags.recently_closed()).map(closed => closed.reply)
+    expect replies.size == 50 and replies[0] == "51" and replies[49] == "2"
+  })
+}

@@ -118,3 +118,13 @@ test "a printed slip has neither the answers nor the conditions that they met" {
     expect tab.texts(css(".answers li")).is_empty()
   })
 }
+
+test "a slip that was open doesn't come back with the screen" {
+  play(() => {
+    tab = set_up_town().admin.open_tab("/services")
+    for label in ["Find help", "Bed", "Inn"] { tab.click(label) }
+    tab.back()
+    tab.click("Find help")
+    expect tab.count(css("dialog")) == 0
+  })
+}

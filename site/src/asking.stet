@@ -51,8 +51,13 @@ view QuestionCard(visit: current_visit, question: Question, remaining: Int) {
     <button class="skip" on.click={visit.answer(question, :skipped)}>"Skip"</button>
   </div>
   <p class="why">
-    "It matters to {@affected.size} of the {remaining} left: {locale.list(@affected)}. Skipping rules nothing out."
+    "It matters to {@affected.size} of the {remaining} left: {some_of(@affected)}. Skipping rules nothing out."
   </p>
+}
+
+fn some_of(names: [Text]) -> Text {
+  if names.size <= 5 { return locale.list(names) }
+  locale.list(names[..4] + ["{names.size - 4} others"])
 }
 
 fn places(count: Int, singular: Str, plural: Str) -> Text {
