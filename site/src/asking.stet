@@ -87,7 +87,7 @@ pub view Answers(visit: current_visit) {
             <strong>{label(answer.reply)}</strong>
             <button
               class="ghost icon small"
-              title="Take back"
+              data-tip="Take back"
               aria-label="Take back {answer.question.wording.prompt}"
               on.click={visit.take_back(answer.question)}
             >

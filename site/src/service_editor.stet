@@ -3,7 +3,7 @@ import editing { Draft }
 import icons { Icon }
 import router
 import ../../share/question { Question }
-import ../../share/service { Details, Kind }
+import ../../share/service { Conditions, Details, Kind }
 import ../../src/questions
 import ../../src/services
 import ./conditions_field { ConditionsField }
@@ -65,7 +65,7 @@ view EditServiceScreen(id: Text) at "/services/{id}/edit" in CoordinatorsOnly {
   >
     <ServiceFields
       details={edit @draft}
-      saved={@service.details}
+      saved={@service.details.conditions}
       questions={@listed}
       on.new_question={@is_adding_question = true}
     />
@@ -79,9 +79,10 @@ view EditServiceScreen(id: Text) at "/services/{id}/edit" in CoordinatorsOnly {
   }
 }
 
+// `saved` has the conditions that are stored now, and is none for a new service.
 view ServiceFields(
   edit details: Draft<Details>,
-  saved: Details? = none,
+  saved: Conditions? = none,
   questions: [Question],
   on.new_question,
 ) {
@@ -112,11 +113,7 @@ view ServiceFields(
   </div>
   <div class="card stack">
     <h2>"Conditions for entry"</h2>
-    <ConditionsField
-      conditions={edit @details.conditions}
-      saved={saved?.conditions}
-      questions={questions}
-    />
+    <ConditionsField conditions={edit @details.conditions} saved={saved} questions={questions}/>
     <div>
       <button type="button" on.click={on.new_question()}>
         <Icon name={icons.plus}/>
