@@ -26,7 +26,7 @@ In the directory:
 - No service has a condition on a question that doesn't exist, or two on the same question.
 - Nobody flags an entry in someone else's name, and only a coordinator closes a flag.
 - A flag's note is read only by its writer and by coordinators, and is kept only while the flag is open.
-- Nobody overwrites or deletes a change that they haven't seen.
+- Nobody overwrites or deletes a change to a service or a question that they haven't seen.
 
 ## Other rules that a user would notice
 - What's open goes by the device's clock and time zone. "Today" means the rest of today, and includes a place that opened last night and hasn't closed yet.
