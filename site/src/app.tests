@@ -1,0 +1,89 @@
+// A guest's answers never reach the server. A scene can't see what a page sends, so here the page
+// talks to a stand-in, which keeps every request whole.
+import test_server { Server, TestRequest, TestResponse, text_response }
+import test_tabs { open_tab, wait }
+
+with test_tabs, Server = Eavesdropper {}
+
+const inn = `
+  {
+    "id": "inn", "checked_by": "Cora", "checked_at": "2027-03-01T08:00:00Z",
+    "details": {
+      "name": "Inn", "kind": "bed", "schedule": {"openings": [{"id": 1, "days": ["monday"]}]},
+      "conditions": [
+        {"question_id": "age", "needs_yes": true}, {"question_id": "pet", "needs_yes": false}
+      ]
+    }
+  }
+  `
+
+const questions = `
+  [
+    {"id": "age", "wording": {"prompt": "Are you an adult?", "if_yes": "are", "if_no": "aren't"}},
+    {"id": "pet", "wording": {"prompt": "Have you a pet?", "if_yes": "have", "if_no": "haven't"}}
+  ]
+  `
+
+shared type Eavesdropper { heard: List<TestRequest> = [] }
+
+Eavesdropper is Server {
+  fn handle(edit self, request: TestRequest) -> TestResponse? {
+    @heard.push(request)
+    body: Text = match request.path {
+      "/_calls/account/my_name" => `"Vi"`
+      "/_calls/account/is_coordinator" => "false"
+      "/_calls/flags/open" | "/_calls/flags/recently_closed" => "[]"
+      "/_calls/flags/open_count" => "0"
+      "/_calls/flags/raise" => `"flag"`
+      "/_calls/questions/list" => questions
+      "/_calls/services/directory" => "\{\"services\": [{inn}], \"questions\": {questions}}"
+      "/_calls/services/one" => inn
+      "/_calls/live" => return text_response(204, "").after(25s)  // Nothing has changed.
+      else => return text_response(404, "")
+    }
+
+    TestResponse { status: 200, body, headers: [("content-type", "application/json")] }
+  }
+}
+
+// The key is chosen at random for each mutation.
+fn described(request: TestRequest) -> Text {
+  headers = request.headers.filter(((name, _)) => name != "idempotency-key")
+  "{request.method} {request.path} {headers} {request.body}"
+}
+
+type Ending = finish | go_quiet | leave_the_screen
+
+// After those presses the volunteer flags the inn, ends the conversation and goes round the other
+// screens, since an answer could be kept and sent with any of that.
+fn requests_during(presses: [Str], ending: Ending) -> List<Text> {
+  Server.heard = []
+  tab = open_tab("/", browser: presses.join(" "))
+  for label in presses + ["Inn", "Flag a mistake", "Wrong conditions", "Send flag", "Close"] {
+    tab.click(label)
+    wait(1s)
+  }
+
+  match ending {
+    :finish => tab.click("Finish and forget")
+    :go_quiet => wait(11m)
+    :leave_the_screen => {}
+  }
+
+  for label in ["Directory", "Inn", "Flags", "Questions", "Your account", "Find help"] {
+    tab.click(label)
+    wait(1s)
+  }
+
+  tab.close()
+  Server.heard.map(described)
+}
+
+test "the page sends just the same requests, whether or not a guest says anything" {
+  set_time_limit(2m)
+  ending = each(Ending.finish, Ending.go_quiet, Ending.leave_the_screen)
+  talk = ["Bed", "Skip", "Yes", "Take back Have you a pet?", "No", "Meal", "Bed", "Tue"]
+  in_silence = requests_during(talk.map(_ => "Bed"), ending)
+  expect in_silence.any(request => request.contains(`{"service_id":"inn","problem":"conditions"`))
+  expect requests_during(talk, ending) == in_silence
+}
