@@ -1,10 +1,11 @@
 // The first screen, where a volunteer finds help for a guest.
 import ../../src/account
 import ../../src/services
-import ./conversation { Conversation }
+import ../desk/conversation { Conversation }
+import ../desk/slip { Slip }
+import ./flag_forms { FlagButton }
 import ./layout { Shell }
 import ./samples_notice { SamplesNotice }
-import ./slip { Slip }
 
 view FinderScreen() at "/" in Shell {
   live directory = await Server.services.directory()
@@ -16,6 +17,6 @@ view FinderScreen() at "/" in Shell {
   // A conversation doesn't outlast the volunteer's session.
   if not Server.session_ended {
     <Conversation directory={@directory}/>
-    <Slip directory={@directory}/>
+    <Slip directory={@directory} flag_button={FlagButton}/>
   }
 }

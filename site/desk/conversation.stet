@@ -4,11 +4,12 @@ import locale
 import ../../share/service { Directory, Kind, Service }
 import ./asking { Answers, Asking }
 import ./choosers { DayButtons, KindButtons, KindTiles }
-import ./clock
+import ../src/clock
 import ./results { Results }
 import ./visit { current_visit, idle_minutes }
 
-pub view Conversation(directory: Directory) {
+pub view Conversation(directory: Directory)
+    uses Clock, Intl, Window.wait_for, Window.wait_for_input {
   // The answers live in this view. Neither it nor anything that it draws can reach a server, store
   // anything on the device, write to the log or change the address.
   claim never uses network

@@ -1,9 +1,9 @@
 // Choosing the kind of help and the day. These are buttons, since a browser may store a field.
 import ../../share/schedule { weekday_of }
 import ../../share/service { Kind, Service }
-import ./clock
+import ../src/clock
 import ./matching
-import ./service_facts { KindIcon }
+import ../src/service_facts { KindIcon }
 import ./visit { current_visit }
 
 pub view KindTiles(visit: current_visit, services: [Service]) {

@@ -2,7 +2,7 @@
 import icons { Icon }
 import ./matching { Candidate, Verdict }
 import ./reasons
-import ./service_facts { SampleBadge, Warnings }
+import ../src/service_facts { SampleBadge, Warnings }
 import ./slip
 import ./visit { current_visit }
 

@@ -2,16 +2,17 @@
 // leaving the screen would end the conversation.
 import icons { Icon }
 import widgets/dialog
-import ../../share/service { Directory }
-import ./flag_forms { FlagButton }
-import ./service_facts { Facts, SampleBadge, Warnings }
+import ../../share/service { Directory, Service }
+import ../src/service_facts { Facts, SampleBadge, Warnings }
 
 var opened_id: Text? = none
 
 pub fn open(service_id: Str) { @opened_id = service_id }
 pub fn close() { @opened_id = none }
 
-pub view Slip(directory: Directory) {
+// Flagging needs the server, so the caller draws that button. Its service is all that ever leaves
+// this folder.
+pub view Slip(directory: Directory, flag_button: view(Service)) uses Intl, Window.print {
   // One that was open when the screen was left doesn't come back with it.
   task start_closed { close() }
 
@@ -24,7 +25,7 @@ pub view Slip(directory: Directory) {
         <Warnings problems={service.warnings}/>
         <Facts details={service.details} questions={directory.questions}/>
         <div class="row unprinted">
-          <FlagButton service={service}/>
+          flag_button(service)
           <button class="end" on.click={close()}>"Close"</button>
           <button class="primary" on.click={Window.print()}>
             <Icon name={icons.printer}/>

@@ -3,7 +3,7 @@ import locale
 import ../../share/question { Question }
 import ../../share/schedule { Availability }
 import ./matching { Candidate, Replies }
-import ./words
+import ../src/words
 
 pub fn reason(candidate: Candidate, questions: [Question], replies: Replies) -> Text {
   match candidate.verdict(replies) {

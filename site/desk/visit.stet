@@ -2,7 +2,7 @@
 import time { Date }
 import ../../share/question { Question }
 import ../../share/service { Directory, Kind }
-import ./clock
+import ../src/clock
 import ./guest { Guest }
 import ./matching { Reply }
 import ./slip
