@@ -1,3 +1,4 @@
+import ../../share/question { Wording }
 import ../../share/schedule { at }
 
 test "a guest who chose tomorrow is asking about today once midnight has passed" {
@@ -5,4 +6,18 @@ test "a guest who chose tomorrow is asking about today once midnight has passed"
   guest = Guest { day: tuesday }
   expect guest.when(monday, at(23, 59)) == :later(tuesday)
   expect guest.when(tuesday, at(0, 1)) == :today(tuesday, at(0, 1))
+}
+
+test "an answer counts only while its question reads as it did, and a new one replaces it" {
+  adult = Wording { prompt: "Are you 18?", if_yes: "are 18", if_no: "aren't 18" }
+  asked = Question { id: "age", wording: adult }
+  reworded = Question { id: "age", wording: Wording { ..adult, prompt: "Are you 25?" } }
+  var guest = Guest()
+  guest.answer(asked, :yes)
+  expect guest.replies([asked]).get("age") == :yes
+  expect guest.replies([reworded]).is_empty()
+  expect guest.replies([Question { id: "another", wording: adult }]).is_empty()
+
+  guest.answer(reworded, :no)
+  expect guest.replies([reworded]).get("age") == :no and guest.replies([asked]).is_empty()
 }

@@ -2,7 +2,15 @@
 // directory and any answers. It has definitions of its own, so that one slip can't change both.
 import ../../share/question { Question }
 import ../../share/service { Condition }
-import ./matching { Candidate, Replies }
+import ./guest { Guest }
+import ./matching { Candidate, Replies, Reply }
+
+// The guest gave this reply to the question with this id, in the words that it has now.
+pub spec fn has_said(guest: Guest, questions: [Question], id: Str, reply: Reply) -> Bool {
+  any answer in guest.answers {
+    answer.question.id == id and answer.reply == reply and questions.has(answer.question)
+  }
+}
 
 pub spec fn is_met(condition: Condition, replies: Replies) -> Bool {
   replies.get(condition.question_id) == some(if condition.needs_yes { :yes } else { :no })

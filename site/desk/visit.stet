@@ -11,7 +11,7 @@ import ./slip
 pub const idle_minutes = 10
 
 pub helper current_visit(directory: Directory) {
-  var guest = Guest {}
+  var guest = Guest()
   var last_used = Clock.now()
   pub var was_left_idle = false
 
@@ -38,7 +38,7 @@ pub helper current_visit(directory: Directory) {
   pub fn take_back(question: Question) { @guest.take_back(question.id) }
 
   pub fn forget() {
-    @guest = Guest {}
+    @guest = Guest()
     slip.close()
   }
 
