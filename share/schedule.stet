@@ -57,11 +57,23 @@ pub fn Schedule.availability(self, when: When) -> Availability {
   begun_today = openings.filter(it => it.start() <= now).map(it => (it.end(), it.closes))
   begun_yesterday = @openings_before(day).map(it => (it.end() - ms_per_day, it.closes))
   if (begun_today + begun_yesterday).max_by(it => it.0) is some((end, closes)) and now < end {
-    return :open_now(closes, openings.first_where(it => end <= it.start())?.opens)
+    return open_until(end, closes, openings)
   }
 
   if openings.first_where(it => now < it.start()) is some(next) { return :opens_at(next.opens) }
   if openings.is_empty() { :not_on(weekday_of(day)) } else { :over_for_today }
+}
+
+// A place stays open through any opening that begins before it has closed. `openings` are today's,
+// with the earliest first.
+fn open_until(first_end: Int, first_closes: TimeOfDay?, openings: [Opening]) -> Availability {
+  var end = first_end, closes = first_closes
+  for opening in openings {
+    if end <= opening.start() { return :open_now(closes, opening.opens) }
+    if end < opening.end() { (end, closes) = (opening.end(), opening.closes) }
+  }
+
+  :open_now(closes, none)
 }
 
 fn Schedule.openings_on(self, day: Date) -> List<Opening> {

@@ -48,6 +48,18 @@ test "between two sittings the next one is given, whatever order they were enter
   expect Schedule { openings: sittings }.availability(:today(march(1), at(9))) == :opens_at(at(12))
 }
 
+test "a place whose hours overlap is open until the last of them ends" {
+  hours = [(7, 13), (12, 16), (15, 17), (19, 21)].map(((opens, closes)) => Opening {
+    id: opens,
+    days: [:monday],
+    opens: at(opens),
+    closes: at(closes),
+  })
+
+  expect Schedule { openings: hours }.availability(:today(march(1), at(9)))
+    == :open_now(at(17), at(19))
+}
+
 test "a closure covers its last day and that night, and then ends by itself" {
   shelter = Schedule { ..open_on(Weekday.all, 19, 7), closed_through: march(3) }
   expect shelter.availability(:today(march(3), at(20))) == :closed_through(march(3))
@@ -79,4 +91,113 @@ test "it agrees with marking off a week's hours one at a time" (
   rest_of_today = is_open[Int(today) * 24 + now..(Int(today) + 1) * 24]
   expect (found is :open_now(_, _)) == rest_of_today[0]
   expect found.is_open() == rest_of_today.has(true)
+}
+
+// Few times are drawn, so that openings often meet, overlap or miss each other by a minute.
+table Sign        | minute: Int? {
+  blank           | none
+  midnight        | 0
+  past_midnight   | 1
+  before_seven    | 6 * 60 + 59
+  seven           | 7 * 60
+  noon            | 12 * 60
+  half_past_noon  | 12 * 60 + 30
+  evening         | 19 * 60
+  before_midnight | 23 * 60 + 59
+}
+
+data Posted { days: Days, opens: Sign, closes: Sign }
+type Notice = List<Posted> where 1 <= it.size <= 4
+
+// Days are counted from Monday, December 27, so the second week is in another year.
+type DayCount = Int where -2 <= it <= 8
+
+fn date_of(day: Int) -> Date {
+  Date { year: 2027, month: 12, day: 27 }.plus_days(day) else never
+}
+
+fn named(day: Int) -> Weekday { Weekday.all[day.floor_mod(7)] }
+fn time_of(minute: Int) -> TimeOfDay { at(minute / 60, minute % 60) }
+
+const day_long = 24 * 60
+
+// An Availability, with its times in minutes since midnight.
+type Told = open_now(until: Int, again: Int?) | opens_at(Int) | over | not_on(Weekday)
+
+fn told(found: Availability) -> Told {
+  match found {
+    :open_now(until, again) => :open_now(minute_of(until), again.map(it => minute_of(it)))
+    :opens_at(start) => :opens_at(minute_of(start))
+    :over_for_today => :over
+    :not_on(day) => :not_on(day)
+    :closed_through(_) => panic("a closure is compared by itself")
+  }
+}
+
+fn minute_of(time: TimeOfDay?) -> Int { Int(time?.hour else 0) * 60 + (time?.minute else 0) }
+
+// What the doors do on one day, counting minutes from its start. `unbroken` has those that one
+// opening covers along with the minute before.
+data Doors { starts: List<Int>, open: List<Bool>, unbroken: List<Bool> }
+
+fn watch_doors(notice: Notice, last_closed: DayCount?, day: Int) -> Doors {
+  shut = List.filled(2 * day_long, false)
+  var doors = Doors { starts: [], open: shut, unbroken: shut }
+  for begun in [day - 1, day] {
+    if last_closed is some(last) and begun <= last { continue }
+    for posted in notice.filter(it => it.days.has(named(begun))) {
+      var minute = (begun - day) * day_long + (posted.opens.minute else 0)
+      if minute >= 0 { doors.starts.push(minute) }
+      loop {
+        if minute >= 0 { doors.open[minute] = true }
+        minute += 1
+        if minute.floor_mod(day_long) == (posted.closes.minute else 0) { break }
+        if minute >= 0 { doors.unbroken[minute] = true }
+      }
+    }
+  }
+
+  doors
+}
+
+// `now` is none if the day is yet to come.
+fn Doors.tell(self, day: Int, now: Int?) -> Told {
+  if now is some(minute) and @open[minute] {
+    var until = minute + 1
+    while @unbroken[until] { until += 1 }
+    return :open_now(until % day_long, @starts.filter(it => it >= until).min())
+  }
+
+  if @starts.filter(it => it >= (now else 0)).min() is some(next) { return :opens_at(next) }
+  if @starts.is_empty() { :not_on(named(day)) } else { :over }
+}
+
+test "it agrees with watching the doors a minute at a time, on each day of a week" (
+  notice: Notice,
+  last_closed: DayCount?,
+) {
+  openings = notice.map(posted => Opening {
+    id: 1,
+    days: posted.days,
+    opens: posted.opens.minute.map(time_of),
+    closes: posted.closes.minute.map(time_of),
+  })
+
+  schedule = Schedule { openings, closed_through: last_closed.map(date_of) }
+  for day in 0..=7 {
+    doors = watch_doors(notice, last_closed, day)
+    for now in Sign.all.map(sign => sign.minute) {
+      when: When = if now is some(minute) {
+        :today(date_of(day), time_of(minute))
+      } else {
+        :later(date_of(day))
+      }
+
+      if last_closed is some(last) and day <= last {
+        expect schedule.availability(when) == :closed_through(date_of(last))
+      } else {
+        expect told(schedule.availability(when)) == doors.tell(day, now)
+      }
+    }
+  }
 }
