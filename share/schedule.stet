@@ -1,5 +1,6 @@
 // When a service is open. Days and times are those on the shelter's own calendar and clock.
 import time { Date, TimeOfDay }
+import ./open_hours { begins_on, can_be_visited, is_open_at, open_now_or_later }
 
 pub table Weekday | short: Str | long: Str {
   monday          | "Mon"      | "Monday"
@@ -43,6 +44,20 @@ pub type Availability =
 pub fn Availability.is_open(self) -> Bool { self is :open_now(_, _) | :opens_at(_) }
 
 pub fn Schedule.availability(self, when: When) -> Availability {
+  claim (result is :open_now(_, _) | :opens_at(_)) == can_be_visited(self, when)
+  claim (result is :open_now(_, _)) == (when is :today(today, now) and is_open_at(self, today, now))
+
+  // The reason that's given for being closed is true.
+  claim if result is :closed_through(last) { @closed_through == last and when.day() <= last }
+  claim if result is :not_on(weekday) {
+    Int(weekday) + 1 == when.day().weekday()
+      and every opening in @openings { not opening.days.has(weekday) }
+  }
+
+  claim if result is :over_for_today {
+    when is :today(today, _) and any opening in @openings { begins_on(self, opening, today) }
+  }
+
   day = when.day()
   if @closed_through is some(last) and day <= last { return :closed_through(last) }
 
@@ -54,19 +69,30 @@ pub fn Schedule.availability(self, when: When) -> Availability {
   }
 
   now = clock.ms_since_midnight()
-  begun_today = openings.filter(it => it.start() <= now).map(it => (it.end(), it.closes))
-  begun_yesterday = @openings_before(day).map(it => (it.end() - ms_per_day, it.closes))
-  if (begun_today + begun_yesterday).max_by(it => it.0) is some((end, closes)) and now < end {
-    return open_until(end, closes, openings)
-  }
+  proof open_now_or_later(self, day, clock)
+  if @end_of_current(day, clock) is some((end, closes)) { return open_until(end, closes, openings) }
 
   if openings.first_where(it => now < it.start()) is some(next) { return :opens_at(next.opens) }
   if openings.is_empty() { :not_on(weekday_of(day)) } else { :over_for_today }
 }
 
+// Of the openings that are under way, gives when the last ends, and its closing time as it's
+// listed.
+fn Schedule.end_of_current(self, day: Date, clock: TimeOfDay) -> (Int, TimeOfDay?)? {
+  claim (result is not none) == is_open_at(self, day, clock)
+
+  now = clock.ms_since_midnight()
+  begun_today = @openings_on(day).filter(it => it.start() <= now).map(it => (it.end(), it.closes))
+  begun_yesterday = @openings_before(day).map(it => (it.end() - ms_per_day, it.closes))
+  latest = try (begun_today + begun_yesterday).max_by(it => it.0)
+  if now < latest.0 { latest } else { none }
+}
+
 // A place stays open through any opening that begins before it has closed. `openings` are today's,
 // with the earliest first.
 fn open_until(first_end: Int, first_closes: TimeOfDay?, openings: [Opening]) -> Availability {
+  claim result is :open_now(_, _)
+
   var end = first_end, closes = first_closes
   for opening in openings {
     if end <= opening.start() { return :open_now(closes, opening.opens) }
@@ -77,6 +103,10 @@ fn open_until(first_end: Int, first_closes: TimeOfDay?, openings: [Opening]) -> 
 }
 
 fn Schedule.openings_on(self, day: Date) -> List<Opening> {
+  claim every opening: Opening {
+    result.has(opening) == (@openings.has(opening) and begins_on(self, opening, day))
+  }
+
   if @closed_through is some(last) and day <= last { return [] }
   @openings.filter(opening => opening.days.has(weekday_of(day)))
 }

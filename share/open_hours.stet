@@ -1,0 +1,45 @@
+// What it means for a service to be open. None of this runs: `stet prove` shows that schedule.stet
+// agrees with it. It shares no code with that, so that one slip can't change both.
+import time { Date, TimeOfDay }
+import ./schedule { Opening, Schedule, When }
+
+// Today, it's open at some time from now until midnight. On a later day, an opening begins.
+pub spec fn can_be_visited(schedule: Schedule, when: When) -> Bool {
+  match when {
+    :today(day, now) => any clock: TimeOfDay { now <= clock and is_open_at(schedule, day, clock) }
+    :later(day) => any opening in schedule.openings { begins_on(schedule, opening, day) }
+  }
+}
+
+pub spec fn is_open_at(schedule: Schedule, day: Date, clock: TimeOfDay) -> Bool {
+  any opening in schedule.openings { covers(schedule, opening, day, clock) }
+}
+
+pub spec fn covers(schedule: Schedule, opening: Opening, day: Date, clock: TimeOfDay) -> Bool {
+  (opens, closes) = (opening.opens else midnight, opening.closes else midnight)
+  if opens < closes {
+    return begins_on(schedule, opening, day) and opens <= clock < closes
+  }
+
+  (begins_on(schedule, opening, day) and opens <= clock)
+    or (day.plus_days(-1) is some(eve) and begins_on(schedule, opening, eve) and clock < closes)
+}
+
+pub spec fn begins_on(schedule: Schedule, opening: Opening, day: Date) -> Bool {
+  (any listed in opening.days { Int(listed) + 1 == day.weekday() })
+    and if schedule.closed_through is some(last) { last < day }
+}
+
+const midnight = TimeOfDay { hour: 0, minute: 0, second: 0, ms: 0 }
+
+// A place that's shut can only become open at the start of an opening.
+pub proof fn open_now_or_later(schedule: Schedule, day: Date, now: TimeOfDay) {
+  claim can_be_visited(schedule, :today(day, now))
+    == (is_open_at(schedule, day, now) or any opening in schedule.openings {
+      begins_on(schedule, opening, day) and now < (opening.opens else midnight)
+    })
+
+  prove every opening in schedule.openings {
+    if begins_on(schedule, opening, day) { is_open_at(schedule, day, opening.opens else midnight) }
+  }
+}
