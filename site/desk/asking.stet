@@ -12,11 +12,11 @@ table label(reply: Reply) -> Str {
 }
 
 pub view Asking(visit: current_visit) {
-  live suitable = matching.with_verdict(visit.candidates, :suitable, visit.replies).size
-  live possible = matching.with_verdict(visit.candidates, :possible, visit.replies).size
+  live suitable = visit.advice.suitable.size
+  live possible = visit.advice.possible.size
 
   <div class="asking dark">
-    if matching.next_question(visit.questions, visit.candidates, visit.replies) is some(question) {
+    if visit.advice.question is some(question) {
       <QuestionCard
         key={question.id}
         visit={visit}
@@ -28,14 +28,14 @@ pub view Asking(visit: current_visit) {
       }
     } else {
       <h2 tabindex="-1" autofocus>"Nothing more to ask"</h2>
-      <p class="why">{conclusion(@suitable, @possible, visit.candidates.size)}</p>
+      <p class="why">{conclusion(@suitable, @possible, visit.advice.ruled_out.size)}</p>
     }
   </div>
 }
 
 // The heading takes the focus, so that it's read out, and a held key can't answer the next one too.
 view QuestionCard(visit: current_visit, question: Question, remaining: Int) {
-  live affected = visit.candidates
+  live affected = visit.advice.possible
     .filter(candidate => candidate.depends_on(question, visit.replies))
     .map(candidate => Text(candidate.service.details.name))
 
@@ -64,8 +64,11 @@ fn places(count: Int, singular: Str, plural: Str) -> Text {
   if count == 1 { "1 place {singular}" } else { "{count} places {plural}" }
 }
 
-fn conclusion(suitable: Int, possible: Int, listed: Int) -> Text {
-  if listed == 0 { return "The directory has no services of this kind yet." }
+fn conclusion(suitable: Int, possible: Int, ruled_out: Int) -> Text {
+  if suitable + possible + ruled_out == 0 {
+    return "The directory has no services of this kind yet."
+  }
+
   if suitable > 0 {
     return "{places(suitable, "suits", "suit")}. Open one for the address and a slip to print."
   }

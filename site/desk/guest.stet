@@ -4,7 +4,7 @@ import ../../share/question { Question }
 import ../../share/schedule { When }
 import ../../share/service { Kind }
 import ./matching { Replies, Reply }
-import ./promises { has_said }
+import ./promises { has_said, loses_nothing }
 
 // `question` is as it was put to the guest.
 pub data Answer { question: Question, reply: Reply }
@@ -47,6 +47,7 @@ pub fn Guest.answer(edit self, question: Question, reply: Reply) {
   }
 
   claim @kind == old @kind and @day == old @day
+  claim if reply is :skipped { loses_nothing(old self, self) }
 
   @take_back(question.id)
   @answers.push(Answer { question, reply })

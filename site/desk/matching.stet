@@ -3,7 +3,7 @@
 import ../../share/question { Question }
 import ../../share/schedule { Availability, When }
 import ../../share/service { Condition, Kind, Service }
-import ./promises { is_affected, is_contradicted, is_met, services_affected }
+import ./promises { is_affected, is_contradicted, is_met, services_affected, verdict_due }
 
 pub type Reply = yes | no | skipped
 pub type Replies = Map<Text, Reply>  // by the question's id
@@ -24,6 +24,12 @@ pub type Verdict = suitable | possible | ruled_out
 pub data Candidate { service: Service, availability: Availability }
 
 pub fn candidates_for(services: [Service], kind: Kind, when: When) -> List<Candidate> {
+  // Each service of that kind is listed once, in order, with its own hours on that day.
+  claim result.map(it => it.service) == services.filter(it => it.details.kind == kind)
+  claim every it in result {
+    it.availability == it.service.details.schedule.availability(when)
+  }
+
   services.filter(service => service.details.kind == kind).map(service => Candidate {
     service,
     availability: service.details.schedule.availability(when),
@@ -70,6 +76,8 @@ pub fn with_verdict(
   verdict: Verdict,
   replies: Replies,
 ) -> List<Candidate> {
+  claim result == candidates.filter(candidate => verdict_due(candidate, replies) == verdict)
+
   candidates.filter(candidate => candidate.verdict(replies) == verdict)
 }
 

@@ -1,9 +1,11 @@
-// What matching.stet promises a guest. None of this runs: `stet prove` shows that it's true of any
+// What the desk promises a guest. None of this runs: `stet prove` shows that it's true of any
 // directory and any answers. It has definitions of its own, so that one slip can't change both.
+import ../../share/open_hours { can_be_visited }
 import ../../share/question { Question }
-import ../../share/service { Condition }
+import ../../share/schedule { When }
+import ../../share/service { Condition, Directory, Service }
 import ./guest { Guest }
-import ./matching { Candidate, Replies, Reply }
+import ./matching { Candidate, Replies, Reply, Verdict }
 
 // The guest gave this reply to the question with this id, in the words that it has now.
 pub spec fn has_said(guest: Guest, questions: [Question], id: Str, reply: Reply) -> Bool {
@@ -12,6 +14,59 @@ pub spec fn has_said(guest: Guest, questions: [Question], id: Str, reply: Reply)
   }
 }
 
+pub spec fn belongs_in(
+  service: Service,
+  guest: Guest,
+  questions: [Question],
+  when: When,
+) -> Verdict {
+  is_refused = any it in service.details.conditions {
+    has_said(guest, questions, it.question_id, if it.needs_yes { :no } else { :yes })
+  }
+
+  is_accepted = every it in service.details.conditions {
+    has_said(guest, questions, it.question_id, if it.needs_yes { :yes } else { :no })
+  }
+
+  if is_refused or not can_be_visited(service.details.schedule, when) { return :ruled_out }
+  if is_accepted { :suitable } else { :possible }
+}
+
+// The guest has neither answered nor skipped it, in the words that it has now.
+pub spec fn is_unasked(question: Question, guest: Guest, directory: Directory) -> Bool {
+  not any answer in guest.answers {
+    answer.question.id == question.id and directory.questions.has(answer.question)
+  }
+}
+
+// How many services of the chosen kind aren't ruled out, and have a condition on this question.
+pub spec fn depending_on(
+  question: Question,
+  guest: Guest,
+  directory: Directory,
+  when: When,
+) -> Int {
+  directory.services.count(
+    service => service.details.kind == guest.kind
+      and belongs_in(service, guest, directory.questions, when) != :ruled_out
+      and any it in service.details.conditions { it.question_id == question.id }
+  )
+}
+
+// Whatever the directory and the day, going from `before` to `after` rules out no service.
+pub spec fn loses_nothing(before: Guest, after: Guest) -> Bool {
+  every directory: Directory {
+    every when: When {
+      every service in directory.services {
+        if belongs_in(service, after, directory.questions, when) is :ruled_out {
+          belongs_in(service, before, directory.questions, when) is :ruled_out
+        }
+      }
+    }
+  }
+}
+
+// These say the same of matching.stet's candidates and replies.
 pub spec fn is_met(condition: Condition, replies: Replies) -> Bool {
   replies.get(condition.question_id) == some(if condition.needs_yes { :yes } else { :no })
 }
@@ -33,6 +88,13 @@ pub spec fn is_affected(candidate: Candidate, question: Question, replies: Repli
   candidate.availability is :open_now(_, _) | :opens_at(_)
     and (every condition in conditions { not is_contradicted(condition, replies) })
     and (any condition in conditions { condition.question_id == question.id })
+}
+
+pub spec fn verdict_due(candidate: Candidate, replies: Replies) -> Verdict {
+  conditions = candidate.service.details.conditions
+  if candidate.availability is not :open_now(_, _) | :opens_at(_) { return :ruled_out }
+  if any condition in conditions { is_contradicted(condition, replies) } { return :ruled_out }
+  if every condition in conditions { is_met(condition, replies) } { :suitable } else { :possible }
 }
 
 // `after` is `before` with any number of questions skipped, even ones that had been answered.

@@ -15,7 +15,7 @@ table heading(verdict: Verdict) -> Str {
 pub view Results(visit: current_visit) {
   <div class="results">
     for verdict in Verdict.all {
-      group = matching.with_verdict(visit.candidates, verdict, visit.replies)
+      group = visit.advice.group(verdict)
       if group.is_empty() { continue }
       <div class="group {verdict.name}" role="group" aria-label={heading(verdict)}>
         <h2><VerdictIcon verdict={verdict}/>"{heading(verdict)} ({group.size})"</h2>

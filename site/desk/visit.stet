@@ -3,6 +3,7 @@ import time { Date }
 import ../../share/question { Question }
 import ../../share/service { Directory, Kind }
 import ../src/clock
+import ./advice { advise }
 import ./guest { Guest }
 import ./matching { Reply }
 import ./slip
@@ -20,12 +21,7 @@ pub helper current_visit(directory: Directory) {
   pub live questions = directory.questions
   pub live answers = @guest.current_answers(@questions)
   pub live replies = @guest.replies(@questions)
-
-  pub live candidates: List<matching.Candidate> = if @kind is some(chosen) {
-    matching.candidates_for(directory.services, chosen, @when)
-  } else {
-    []
-  }
+  pub live advice = advise(directory, @guest, @when)
 
   pub fn choose_kind(chosen: Kind) {
     @guest.kind = chosen

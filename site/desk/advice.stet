@@ -1,0 +1,75 @@
+// All that the desk tells a guest, worked out in one place, so that the claims reach from the
+// directory and the guest's own answers to what the views draw.
+import ../../share/question { Question }
+import ../../share/schedule { When }
+import ../../share/service { Directory }
+import ./guest { Guest }
+import ./lemmas
+import ./matching { Candidate, Verdict, with_verdict }
+import ./promises { belongs_in, depending_on, is_unasked }
+
+pub data Advice {
+  suitable: List<Candidate> = [],
+  possible: List<Candidate> = [],
+  ruled_out: List<Candidate> = [],
+  question: Question? = none,
+}
+
+pub fn Advice.group(self, verdict: Verdict) -> [Candidate] {
+  match verdict {
+    :suitable => @suitable
+    :possible => @possible
+    :ruled_out => @ruled_out
+  }
+}
+
+pub fn advise(directory: Directory, guest: Guest, when: When) -> Advice {
+  // A panic would leave the screen blank.
+  claim never panics
+
+  // Each service of the chosen kind is listed once, in the group where it belongs, and no other is.
+  claim every verdict: Verdict {
+    result.group(verdict).map(it => it.service) == directory.services.filter(
+      it => it.details.kind == guest.kind
+        and belongs_in(it, guest, directory.questions, when) == verdict
+    )
+  }
+
+  // The hours that are given with a service are its own, for that day.
+  claim every verdict: Verdict {
+    every it in result.group(verdict) {
+      it.availability == it.service.details.schedule.availability(when)
+    }
+  }
+
+  // The question is new to the guest, a remaining service depends on it, and no other that's left
+  // affects more. The questions stop only when none that's left affects any.
+  claim if result.question is some(chosen) {
+    directory.questions.has(chosen)
+      and is_unasked(chosen, guest, directory)
+      and depending_on(chosen, guest, directory, when) > 0
+      and every other in directory.questions {
+        if is_unasked(other, guest, directory) {
+          depending_on(other, guest, directory, when)
+            <= depending_on(chosen, guest, directory, when)
+        }
+      }
+  }
+
+  claim if result.question is none {
+    every other in directory.questions {
+      if is_unasked(other, guest, directory) { depending_on(other, guest, directory, when) == 0 }
+    }
+  }
+
+  kind = guest.kind else return Advice {}
+  candidates = matching.candidates_for(directory.services, kind, when)
+  replies = guest.replies(directory.questions)
+  proof lemmas.candidates_stand_for_services(directory, guest, when, candidates, replies)
+  Advice {
+    suitable: with_verdict(candidates, :suitable, replies),
+    possible: with_verdict(candidates, :possible, replies),
+    ruled_out: with_verdict(candidates, :ruled_out, replies),
+    question: matching.next_question(directory.questions, candidates, replies),
+  }
+}
