@@ -36,8 +36,42 @@ pub fn candidates_for(services: [Service], kind: Kind, when: When) -> List<Candi
   })
 }
 
-// These are the reasons that the page gives for a verdict.
-pub fn Candidate.conditions_that_are(self, outcome: Outcome, replies: Replies) -> List<Condition> {
+// Why a service is suitable, possible or ruled out. `closure` is none if it's open.
+pub type Reason =
+  | all_met(List<Condition>)
+  | not_known(List<Condition>)
+  | kept_out(closure: Availability?, unmet: List<Condition>)
+
+pub fn Candidate.reason(self, replies: Replies) -> Reason {
+  spec conditions = @service.details.conditions
+
+  // It goes with the service's group, and names all that puts it there and nothing else.
+  claim never panics
+  claim match result {
+    :all_met(met) => verdict_due(self, replies) is :suitable and met == conditions
+    :not_known(unknown) => verdict_due(self, replies) is :possible
+      and unknown == conditions.filter(it => not is_met(it, replies))
+    :kept_out(closure, unmet) => verdict_due(self, replies) is :ruled_out
+      and unmet == conditions.filter(it => is_contradicted(it, replies))
+      and closure
+        == if @availability is :open_now(_, _) | :opens_at(_) { none } else { some(@availability) }
+  }
+
+  // No guest is turned away, or left in doubt, with nothing said.
+  claim if result is :not_known(unknown) { not unknown.is_empty() }
+  claim if result is :kept_out(closure, unmet) { closure is not none or not unmet.is_empty() }
+
+  match @verdict(replies) {
+    :suitable => :all_met(@service.details.conditions)
+    :possible => :not_known(@conditions_that_are(:unknown, replies))
+    :ruled_out => {
+      closure: Availability? = if @availability.is_open() { none } else { @availability }
+      :kept_out(closure, @conditions_that_are(:unmet, replies))
+    }
+  }
+}
+
+fn Candidate.conditions_that_are(self, outcome: Outcome, replies: Replies) -> List<Condition> {
   claim if outcome is :unmet {
     result == @service.details.conditions.filter(it => is_contradicted(it, replies))
   }

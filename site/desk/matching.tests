@@ -29,6 +29,17 @@ test "a service is possible until every condition is met, or one isn't" {
   expect place("", :over_for_today).verdict(said([])) is :ruled_out
 }
 
+test "a reason names just the conditions that decide the matter, and a closure too" {
+  (id, pet) = (
+    Condition { question_id: "id", needs_yes: true },
+    Condition { question_id: "pet", needs_yes: false },
+  )
+  expect place("+id -pet").reason(said([("id", :yes), ("pet", :no)])) == :all_met([id, pet])
+  expect place("+id -pet").reason(said([("id", :yes), ("pet", :skipped)])) == :not_known([pet])
+  expect place("+id -pet", :over_for_today).reason(said([("id", :no)]))
+    == :kept_out(:over_for_today, [id])
+}
+
 test "only the services that are left count toward the next question" {
   questions = ["age", "id", "pet"].map(id => asking(id))
   places = [

@@ -2,25 +2,25 @@
 import locale
 import ../../share/question { Question }
 import ../../share/schedule { Availability }
-import ./matching { Candidate, Replies }
+import ../../share/service { Condition }
+import ./matching { Reason, Replies }
 import ../src/words
 
-pub fn reason(candidate: Candidate, questions: [Question], replies: Replies) -> Text {
-  match candidate.verdict(replies) {
-    :suitable => why_suitable(candidate, questions)
-    :possible => why_possible(candidate, questions, replies)
-    :ruled_out => why_ruled_out(candidate, questions, replies)
+pub fn in_words(reason: Reason, questions: [Question], replies: Replies) -> Text {
+  match reason {
+    :all_met(conditions) => why_suitable(conditions, questions)
+    :not_known(conditions) => why_possible(conditions, questions, replies)
+    :kept_out(closure, unmet) => why_ruled_out(closure, unmet, questions)
   }
 }
 
-fn why_suitable(candidate: Candidate, questions: [Question]) -> Text {
-  conditions = candidate.service.details.conditions
+fn why_suitable(conditions: [Condition], questions: [Question]) -> Text {
   if conditions.is_empty() { return "Anyone can go." }
   "Fits, since they {words.phrases(conditions, questions)}."
 }
 
-fn why_possible(candidate: Candidate, questions: [Question], replies: Replies) -> Text {
-  unknown = candidate.conditions_that_are(:unknown, replies).map(condition => {
+fn why_possible(conditions: [Condition], questions: [Question], replies: Replies) -> Text {
+  unknown = conditions.map(condition => {
     phrase = words.phrase(condition, questions)
     if replies.has(condition.question_id) { "{phrase} (skipped)" } else { phrase }
   })
@@ -29,11 +29,9 @@ fn why_possible(candidate: Candidate, questions: [Question], replies: Replies) -
 }
 
 // If it's both closed and not for this guest, both are said, so that they don't try another day.
-fn why_ruled_out(candidate: Candidate, questions: [Question], replies: Replies) -> Text {
+fn why_ruled_out(closure: Availability?, unmet: [Condition], questions: [Question]) -> Text {
   var sentences = List<Text>()
-  if not candidate.availability.is_open() { sentences.push("{timing(candidate.availability)}.") }
-
-  unmet = candidate.conditions_that_are(:unmet, replies)
+  if closure is some(availability) { sentences.push("{timing(availability)}.") }
   if not unmet.is_empty() {
     sentences.push("Only for guests who {words.phrases(unmet, questions)}.")
   }

@@ -23,7 +23,11 @@ pub view Results(visit: current_visit) {
           for candidate in group key candidate.service.id {
             <Result
               candidate={candidate}
-              reason={reasons.reason(candidate, visit.questions, visit.replies)}
+              reason={reasons.in_words(
+                candidate.reason(visit.replies),
+                visit.questions,
+                visit.replies,
+              )}
               shows_timing={verdict != :ruled_out}
             />
           }

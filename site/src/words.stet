@@ -41,6 +41,14 @@ pub fn opening(times: Opening) -> Text { "{days(times.days)}, {hours(times.opens
 
 // Gives the words that finish "For guests who…".
 pub fn phrase(condition: Condition, questions: [Question]) -> Text {
+  // They're the words of the condition's own question, for the answer that it needs.
+  claim if any listed in questions { listed.id == condition.question_id } {
+    any listed in questions {
+      listed.id == condition.question_id
+        and result == if condition.needs_yes { listed.wording.if_yes } else { listed.wording.if_no }
+    }
+  }
+
   // A form may still hold a condition whose question another coordinator has just deleted.
   question =
     questions.first_where(it => it.id == condition.question_id) else return "(a deleted question)"
