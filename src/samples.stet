@@ -36,5 +36,15 @@ export mutation delete(_: Staff, edit db: State, seen: Seen<Map<Text, Details>>)
   }
 
   seen.check_unchanged(found)
-  for id in found.keys() { db.remove_service(id) }
+  for id in found.keys() {
+    // No flag is left on a service that has gone.
+    invariant every flag_id: Text {
+      if db.flags.row(flag_id) is some(flag)
+          and (old db.services).row(flag.service_id) is not none {
+        db.services.row(flag.service_id) is not none
+      }
+    }
+
+    db.remove_service(id)
+  }
 }

@@ -82,7 +82,21 @@ pub fn State.remove_flag(edit self, id: Str) {
 }
 
 pub fn State.remove_service(edit self, id: Str) {
-  for flag_id in @flags.all_with_key(it => it.service, id).keys() { @remove_flag(flag_id) }
+  // Its flags go with it, and every other service's stay.
+  claim every flag_id: Text {
+    @flags.row(flag_id)
+      == if (old @flags).row(flag_id)?.service_id == id { none } else { (old @flags).row(flag_id) }
+  }
+
+  flag_ids = @flags.all_with_key(it => it.service, id).keys()
+  for done, flag_id in flag_ids {
+    invariant every other: Text {
+      @flags.row(other) == if flag_ids[..done].has(other) { none } else { (old @flags).row(other) }
+    }
+
+    @remove_flag(flag_id)
+  }
+
   @services.remove(id)
 }
 
@@ -148,20 +162,24 @@ pub State is saved_state.Stored {
       saved => saved.details.conditions,
       conditions => conditions.all(condition => questions.has(condition.question_id)),
     )
-    checks.guard_rule("a condition's question exists", questions_exist)
+    kept_questions_exist = checks.keeps_rule("a condition's question exists", questions_exist)
+    proved require kept_questions_exist
 
     only_unused_go = questions.all_changes(before.questions, (id, _, _) => {
       questions.has(id) or services.count_by(it => it.question, id) == 0
     })
 
-    checks.guard_rule("a question isn't deleted while a service depends on it", only_unused_go)
+    kept_only_unused_go =
+      checks.keeps_rule("a question isn't deleted while a service depends on it", only_unused_go)
+    proved require kept_only_unused_go
 
     services_exist = flags.all_new_values(before.flags, it => it.service_id, id => services.has(id))
       and services.all_changes(before.services, (id, _, _) => {
         services.has(id) or flags.count_by(it => it.service, id) == 0
       })
 
-    checks.guard_rule("a flag's service exists", services_exist)
+    kept_services_exist = checks.keeps_rule("a flag's service exists", services_exist)
+    proved require kept_services_exist
 
     no_stray_notes = flag_notes.all_changes(
       before.flag_notes,
