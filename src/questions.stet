@@ -16,6 +16,17 @@ export mutation add(_: Staff, edit db: State, edit tx: Tx, wording: Wording) -> 
 }
 
 export mutation reword(_: Staff, edit db: State, id: Text, change: Edit<Wording>) -> Wording {
+  // It only saves over the version that the coordinator began from.
+  claim if succeeds {
+    (old db.questions).row(id) is some(earlier)
+      and change.over(earlier.wording) succeeds
+      and change.over(earlier.wording) == result
+  }
+
+  claim if succeeds {
+    db.questions.row(id)?.wording == result and db.questions.differs_only_at(old db.questions, id)
+  }
+
   saved = db.questions.get(id) else fail calls.not_found("That question has been deleted.")
   wording = change.over(saved.wording)
   check_wording(db, id, wording)
@@ -24,6 +35,15 @@ export mutation reword(_: Staff, edit db: State, id: Text, change: Edit<Wording>
 }
 
 export mutation delete(_: Staff, edit db: State, seen: Seen<Question>) {
+  claim if succeeds and (old db.questions).row(seen.value.id) is some(deleted) {
+    deleted.wording == seen.value.wording
+  }
+
+  claim if succeeds {
+    db.questions.row(seen.value.id) is none
+      and db.questions.differs_only_at(old db.questions, seen.value.id)
+  }
+
   id = seen.value.id
   saved = db.questions.get(id) else return
   seen.check_unchanged(Question { id, wording: saved.wording })

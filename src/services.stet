@@ -24,6 +24,17 @@ export mutation update(
   id: Text,
   change: Edit<Details>,
 ) -> Details {
+  // It only saves over the version that the coordinator began from.
+  claim if succeeds {
+    (old db.services).row(id) is some(earlier)
+      and change.over(earlier.details) succeeds
+      and change.over(earlier.details) == result
+  }
+
+  claim if succeeds {
+    db.services.row(id)?.details == result and db.services.differs_only_at(old db.services, id)
+  }
+
   details = change.over(access.saved_service(db, id).details)
   save(edit db, tx, id, details)
   details
@@ -31,12 +42,23 @@ export mutation update(
 
 // Records that a coordinator has checked the entry, and found nothing to change.
 export mutation confirm(_: Staff, edit db: State, edit tx: Tx, id: Text, seen: Seen<Details>) {
+  claim if succeeds {
+    (old db.services).row(id)?.details == seen.value
+      and db.services.row(id)?.details == seen.value
+      and db.services.differs_only_at(old db.services, id)
+  }
+
   details = access.saved_service(db, id).details
   seen.check_unchanged(details)
   save(edit db, tx, id, details)
 }
 
 export mutation delete(_: Staff, edit db: State, id: Text, seen: Seen<Details>) {
+  claim if succeeds and (old db.services).row(id) is some(deleted) { deleted.details == seen.value }
+  claim if succeeds {
+    db.services.row(id) is none and db.services.differs_only_at(old db.services, id)
+  }
+
   saved = db.services.get(id) else return
   seen.check_unchanged(saved.details)
   db.remove_service(id)
