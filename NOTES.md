@@ -25,6 +25,7 @@ In the directory:
 - Only coordinators can change a service's conditions, or anything else about it, or the wording of a question.
 - No service has a condition on a question that doesn't exist, or two on the same question.
 - Nobody flags an entry in someone else's name, and only a coordinator closes a flag.
+- A flag is never edited, and is closed only once. Its note doesn't change while it's open.
 - A flag's note is read only by its writer and by coordinators, and is kept only while the flag is open.
 - Nobody overwrites or deletes a change to a service or a question that they haven't seen.
 

@@ -151,6 +151,22 @@ pub State is saved_state.Stored {
       may_change_flags,
     )
     proved require kept_flags
+
+    // A coordinator closes a flag by its id alone, so it has to be the one that they read.
+    only_closed = flags.all_changes(before.flags, (_, old_flag, new_flag) => {
+      (some(was), some(now)) = (old_flag, new_flag) else return true
+      was.closing is none and now == SavedFlag { ..was, closing: now.closing }
+    })
+
+    kept_reports = tx.keeps_rule("a flag is never edited, and is closed only once", only_closed)
+    proved require kept_reports
+
+    notes_stand = flag_notes.all_changes(
+      before.flag_notes,
+      (id, _, _) => not (before.is_flag_open(id) and after.is_flag_open(id)),
+    )
+    kept_notes = tx.keeps_rule("a note doesn't change while its flag is open", notes_stand)
+    proved require kept_notes
   }
 
   // These run after every change too, and on all the rows when a new release starts.
@@ -197,5 +213,9 @@ fn is_own_and_open(flag: SavedFlag?, user_id: Str) -> Bool {
 }
 
 fn State.has_stray_note(self, flag_id: Str) -> Bool {
-  @flag_notes.has(flag_id) and not (@flags.get(flag_id) is some(saved) and saved.closing is none)
+  @flag_notes.has(flag_id) and not @is_flag_open(flag_id)
+}
+
+fn State.is_flag_open(self, id: Str) -> Bool {
+  @flags.get(id) is some(saved) and saved.closing is none
 }

@@ -18,16 +18,25 @@ fn flag_by(reporter_id: Str) -> SavedFlag {
 
 fn note_by(writer_id: Str) -> Private<FlagNote> { Private(writer_id, FlagNote { text: "Shut." }) }
 
-fn close_flag(edit current: State) {
+fn closed_flag() -> SavedFlag {
   closing = Closing { finding: :corrected, reply: "", closer_id: "cora", at: Moment.epoch() }
-  current.flags.put("flag", SavedFlag { ..flag_by("vi"), closing })
+  SavedFlag { ..flag_by("vi"), closing }
 }
 
-// The inn needs ID, and no service depends on the spare question. Vi has flagged the inn.
+fn close_flag(edit current: State) { current.flags.put("flag", closed_flag()) }
+
+fn raise_with_note(edit current: State, writer_id: Str) {
+  current.flags.insert("new", flag_by("vi"))
+  current.flag_notes.insert("new", note_by(writer_id))
+}
+
+// The inn needs ID, and no service depends on the spare question. Vi has flagged the inn twice,
+// and one of those is closed.
 fn sample_state() -> State {
   var sample = State {}
   sample.services.insert("inn", service_needing("id"))
   sample.flags.insert("flag", flag_by("vi"))
+  sample.flags.insert("closed", closed_flag())
   sample.flag_notes.insert("flag", note_by("vi"))
   sample.questions.insert("spare", SavedQuestion { wording: photo_id })
   sample.questions.insert("id", SavedQuestion { wording: photo_id })
@@ -76,15 +85,31 @@ test "nobody flags an entry in someone else's name" {
   expect is_allowed("wen", current => current.flags.put("new", flag_by("wen")))
   expect not is_allowed(each("vi", "cora"), current => current.flags.put("new", flag_by("wen")))
   expect not is_allowed("vi", current => current.flag_notes.put("flag", note_by("wen")))
+  expect is_allowed("vi", current => raise_with_note(edit current, "vi"))
+  expect not is_allowed("vi", current => raise_with_note(edit current, "wen"))
 }
 
 test "only a coordinator can close a flag, or remove someone else's" {
   expect is_allowed("vi", current => current.remove_flag("flag"))
   expect not is_allowed("wen", current => current.remove_flag("flag"))
+  expect needs_coordinator(current => current.remove_flag("closed"))
   expect needs_coordinator(current => {
     close_flag(edit current)
     current.flag_notes.remove("flag")
   })
+}
+
+test "nobody edits an open flag or its note, not even its writer" {
+  user_id = each("vi", "wen", "cora")
+  edited = SavedFlag { ..flag_by("vi"), problem: :gone }
+  rewritten = Private("vi", FlagNote { text: "Open." })
+  expect not is_allowed(user_id, current => current.flags.put("flag", edited))
+  expect not is_allowed(user_id, current => current.flag_notes.put("flag", rewritten))
+  expect not is_allowed(user_id, current => current.flag_notes.remove("flag"))
+}
+
+test "a closed flag isn't opened again" {
+  expect not is_allowed("cora", current => current.flags.put("closed", flag_by("vi")))
 }
 
 test "a flag's service exists" {
