@@ -46,6 +46,12 @@ pub fn flag_note(db: State, user: User, flag_id: Str) -> Text? {
     user.role >= Role.coordinator.rank() or db.flag_notes.row(flag_id)?.owner == user.id
   }
 
+  // And they always can.
+  claim if db.flag_notes.row(flag_id) is some(note)
+      and (user.role >= Role.coordinator.rank() or note.owner == user.id) {
+    result is not none
+  }
+
   stored = try db.flag_notes.get(flag_id)
   if stored.owner != user.id and user.role < Role.coordinator.rank() { return none }
   Text((try stored.read(private_rows.read_as(stored.owner))).text)

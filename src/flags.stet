@@ -42,11 +42,11 @@ fn shown(db: State, saved: SavedFlag) -> Flag {
 
 // The one that has waited longest comes first.
 export query open(user: User, db: State) -> List<OpenFlag> {
-  db.flags.all_by(it => it.open_since).map(row => OpenFlag {
-    id: row.key(),
-    flag: shown(db, row.value()),
-    note: access.flag_note(db, user, row.key()),
-    may_withdraw: access.withdrawal_refusal(user.id, row.value()) is none,
+  db.flags.all_by(it => it.open_since).to_list().map(((id, saved)) => OpenFlag {
+    id,
+    flag: shown(db, saved),
+    note: access.flag_note(db, user, id),
+    may_withdraw: access.withdrawal_refusal(user.id, saved) is none,
   })
 }
 
