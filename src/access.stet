@@ -13,13 +13,29 @@ import ./state { SavedFlag, SavedService, State }
 
 // The oldest comes first.
 pub fn questions(db: State, _user: User) -> List<Question> {
-  db.questions.all().map(row => Question { id: row.key(), wording: row.value().wording })
+  claim if succeeds { lists_questions(result, db) }
+
+  db.questions.all().to_list().map(((id, saved)) => Question { id, wording: saved.wording })
 }
 
 pub fn services(db: State, _user: User) -> List<Service> {
-  var found = db.services.all().map(row => shown(db, row.key(), row.value()))
+  claim if succeeds { lists_services(result, db) }
+
+  var found = db.services.all().to_list().map(((id, saved)) => shown(db, id, saved))
   found.sort_by(it => unicode.name_key(it.details.name))
   found
+}
+
+pub spec fn lists_questions(listed: [Question], db: State) -> Bool {
+  listed.size == db.questions.entries().size and every (id, saved) in db.questions.entries() {
+    any question in listed { question.id == id and question.wording == saved.wording }
+  }
+}
+
+pub spec fn lists_services(listed: [Service], db: State) -> Bool {
+  listed.size == db.services.entries().size and every (id, saved) in db.services.entries() {
+    any entry in listed { entry.id == id and entry.details == saved.details }
+  }
 }
 
 pub fn service(db: State, _user: User, id: Str) -> Service { shown(db, id, saved_service(db, id)) }

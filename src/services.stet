@@ -2,10 +2,15 @@
 import calls { Edit, Seen }
 import server/backend { Staff, Tx, User }
 import ../share/service { Details, Directory, Service }
-import ./access
+import ./access { lists_questions, lists_services }
 import ./state { SavedService, State }
 
 export query directory(user: User, db: State) -> Directory {
+  // The finder is sent every service and every question, once, just as it's saved.
+  claim if succeeds {
+    lists_services(result.services, db) and lists_questions(result.questions, db)
+  }
+
   Directory { services: access.services(db, user), questions: access.questions(db, user) }
 }
 
