@@ -1,5 +1,5 @@
 import server/access_test { Customer }
-import server/scenarios { anonymous }
+import server/scenarios { anonymous, served_routes }
 import server/two_worlds
 import ../share/question { Prompt, Wording }
 import ./account { joined, signed_in }
@@ -27,7 +27,21 @@ test "each route keeps users apart" with scenarios {
   ])
 }
 
-// The test above lets a `:shared` route send anything. This one plays a scene twice, changing only
+// A `:shared` route could be opened to visitors, and the test above would pass.
+test "a visitor is refused by every call but those for getting in" with scenarios {
+  play(() => {
+    exports =
+      served_routes().filter_map(((_, path)) => path.strip_prefix("/_calls/").map(it => Text(it)))
+    answered = exports.filter(name => anonymous().post("/_calls/{name}", "\{}").status() != 401)
+    expect exports.has("services/directory")
+
+    // `live` is the library's. It reruns a screen's queries, each with its own checks.
+    expect answered.sorted()
+      == ["account/join", "account/sign_in", "live", "reset/send_link", "reset/set_password"]
+  })
+}
+
+// The first test lets a `:shared` route send anything. This one plays a scene twice, changing only
 // a secret, and fails if any route then sends an outsider something different.
 test "only coordinators can tell what a volunteer's email address is" with scenarios {
   set_time_limit(5m)

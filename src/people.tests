@@ -5,6 +5,7 @@ import ./main { play }
 import ./people
 import ./reset
 import ./roles { Role }
+import ./services
 
 // Returns someone whom the admin has invited, and their account's id.
 pub fn invited(name: Str, role: Role = :volunteer) -> (TestClient, Text) {
@@ -39,6 +40,23 @@ test "an admin invites a coordinator, demotes them, and disables them" with scen
     expect office.texts(css("tbody tr"))
       == ["Admin admin@example.com Admin Active", "ann ann@example.com Volunteer Disabled"]
     expect ann.send(Server.people.list()) fails e and e.kind is :signed_out
+  })
+}
+
+test "a coordinator invites and disables a volunteer, who can do neither" with scenarios {
+  play(() => {
+    ((cora, _), (_, wen_id), since) = (invited("cora", :coordinator), invited("wen"), checkpoint())
+    cora.send(Server.people.invite("vi", "vi@example.com", :volunteer))
+    anonymous().send(Server.reset.set_password(mailed_code("vi", since), "a-password"))
+    (vi, vi_id) = (signed_in("vi"), id_of(cora, "vi"))
+    expect vi.send(Server.people.invite("cy", "cy@example.com", :volunteer)) fails e
+      and e.kind is :forbidden
+    expect vi.send(Server.people.set_disabled(wen_id, true)) fails e and e.kind is :forbidden
+    expect cora.send(Server.people.set_role(vi_id, :coordinator)) fails e and e.kind is :forbidden
+
+    expect vi.send(Server.services.directory()) succeeds
+    cora.send(Server.people.set_disabled(vi_id, true))
+    expect vi.send(Server.services.directory()) fails e and e.kind is :signed_out
   })
 }
 

@@ -11,6 +11,9 @@ pub table Role.rank(self) -> Int {
   :admin       => 5
 }
 
+// The rules in state.stet compare ranks, so they'd all still be proved if two were the same.
+claim Role.volunteer.rank() < Role.coordinator.rank() < Role.admin.rank()
+
 pub fn with_rank(rank: Int) -> Role {
   Role.all.filter(role => role.rank() <= rank).max_by(role => role.rank()) else :volunteer
 }
