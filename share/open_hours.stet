@@ -38,8 +38,4 @@ pub proof fn open_now_or_later(schedule: Schedule, day: Date, now: TimeOfDay) {
     == (is_open_at(schedule, day, now) or any opening in schedule.openings {
       begins_on(schedule, opening, day) and now < (opening.opens else midnight)
     })
-
-  prove every opening in schedule.openings {
-    if begins_on(schedule, opening, day) { is_open_at(schedule, day, opening.opens else midnight) }
-  }
 }

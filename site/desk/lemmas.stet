@@ -61,10 +61,6 @@ pub proof fn candidates_stand_for_services(
         and any it in service.details.conditions { it.question_id == question.id },
     )
   }
-
-  prove every it in candidates {
-    verdict_due(it, replies) == belongs_in(it.service, guest, directory.questions, when)
-  }
 }
 
 proof fn same_choice(
