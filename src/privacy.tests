@@ -1,6 +1,6 @@
 // A guest's answers are never saved, or shown to another user.
 import test_tabs { BrowserTab, TabStorageArea, css }
-import server/scenarios { checkpoint, stored_rows, wait }
+import server/scenarios { checkpoint, move_clock, stored_rows, wait }
 import ./account { joined }
 import ./finder { asked, looking_for_a_bed, names, set_up_town }
 import ./main { play }
@@ -90,6 +90,27 @@ test "the answers are forgotten after ten quiet minutes, but not while the scree
     expect tab.count(css(".answers li")) == 1
     wait(70s)
     expect tab.count(css("dialog")) == 0
+    expect tab.is_visible("The guest's answers were forgotten after 10 quiet minutes.")
+    expect has_forgotten(tab)
+  })
+}
+
+// Going Back in a test loads the page afresh, so this sends the event to a page that stays.
+test "the answers are forgotten before a browser puts the page away for its Back button" {
+  play(() => {
+    tab = looking_for_a_bed(set_up_town().admin)
+    tab.click("Yes")
+    tab.fire_event(css(".desk"), "pagehide")
+    expect has_forgotten(tab)
+  })
+}
+
+test "the first press after the device has slept forgets the answers, and isn't one itself" {
+  play(() => {
+    tab = looking_for_a_bed(set_up_town().admin)
+    tab.click("Yes")
+    move_clock(11m)
+    tab.click("Yes")
     expect tab.is_visible("The guest's answers were forgotten after 10 quiet minutes.")
     expect has_forgotten(tab)
   })
