@@ -19,7 +19,8 @@ With a guest:
 - The question that's offered affects at least as many remaining services as any other, and isn't one that has been answered or skipped.
 - A service is suitable only if it's open and the guest has met every one of its conditions. It's ruled out only if it's closed or an answer goes against a condition. Any other is possible.
 - Every service of the chosen kind is in just one of those three groups, with its reason.
-- A guest's answers are never saved, and never shown to another user.
+- A reply counts only for the question that the guest was asked.
+- A guest's answers are never saved or sent, and never shown to another user.
 
 In the directory:
 - Only coordinators can change a service's conditions, or anything else about it, or the wording of a question.
