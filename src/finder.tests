@@ -3,7 +3,7 @@ import calls { Edit, Seen }
 import test_tabs { BrowserTab, css }
 import server/scenarios { TestClient, kill, start, wait }
 import ../share/question { Question, Wording }
-import ../share/schedule { Opening, Schedule, Weekday, open_on }
+import ../share/schedule { Opening, Schedule, Weekday, at, open_on }
 import ../share/service { Details, Name }
 import ./account { joined, signed_in }
 import ./directory { pet }
@@ -142,6 +142,32 @@ test "a coordinator's change reaches a conversation, and a reworded question is 
     _ = town.admin.send(Server.questions.reword(town.age.id, Edit.of(adult, older)))
     wait(15s)
     expect asked(tab) == "Are you 25 or older?" and names(tab, "possible") == ["Lodge", "Nest"]
+  })
+}
+
+test "if the question changes while it's being asked, the reply isn't taken for the new one" {
+  play(() => {
+    admin = signed_in("admin")
+    (animal, age) = (add_question(admin, pet), add_question(admin, adult))
+    closing_soon = Opening { id: 1, days: [:monday], opens: at(7), closes: at(9, 2) }
+    for details in [
+      Details {
+        ..shelter("Inn", [needs(animal, false)]),
+        schedule: Schedule { openings: [closing_soon] },
+      },
+      shelter("Lodge", [needs(age, true)]),
+    ] {
+      _ = admin.send(Server.services.add(details))
+    }
+
+    tab = looking_for_a_bed(admin)
+    expect asked(tab) == "Is a pet with you?"
+    wait(2m)
+    expect not tab.is_visible("No")
+    tab.click("Show the new question")
+    expect asked(tab) == "Are you an adult?" and tab.is_focused(css(".asking h2"))
+    tab.click("Yes")
+    expect tab.texts(css(".answers li")) == ["Are you an adult? Yes"]
   })
 }
 
