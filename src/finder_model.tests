@@ -1,11 +1,11 @@
 // No claim can say what markup shows. So this reads the real screen after each press, in made-up
 // towns, and compares it with a plain model that shares no code with the page.
 import calls { Edit }
-import test_tabs { BrowserTab, css }
+import test_tabs { BrowserTab, css, role }
 import time { Date }
 import server/scenarios { TestClient, wait }
 import ../share/question { Question, Wording }
-import ../share/schedule { Schedule, Weekday, open_on }
+import ../share/schedule { Opening, Schedule, Weekday, at, open_on }
 import ../share/service { Conditions, Details, Name }
 import ./account { signed_in }
 import ./finder { asked, looking_for_a_bed }
@@ -19,23 +19,30 @@ with scenarios, test_tabs
 type Topic = sober | adult | alone
 type Need = nothing | yes | no
 
-// It's Monday, just after 9 in the morning.
+// It's Monday, just after 9 in the morning. A late breakfast ends at 9:02.
 table Hours | why_not_today: Str?     | why_not_tuesday: Str? {
   nightly   | none                    | none
   mondays   | none                    | "Doesn't open on Tuesdays."
   breakfast | "Has closed for today." | none
+  late      | none                    | none
   reopening | "Closed through Mar 1." | none
 }
 
 data Place { is_bed: Bool, hours: Hours, needs: [Need; 3] }
 
 type Said = yes | no | skipped
-type Step = say(Said) | take_back(Topic) | reword(Topic) | other_kind | other_day
+type Step = say(Said) | take_back(Topic) | other_kind | other_day
+
+type PlaceNumber = Int where 0 <= it < 6
+
+// What can happen while the volunteer is talking to the guest.
+type News = reword(Topic) | change_kind(PlaceNumber) | two_minutes_pass
 
 data Model {
   places: List<Place>,
   wants_bed: Bool = true,
   is_for_today: Bool = true,
+  is_past_two_minutes: Bool = false,
   said: Map<Topic, Said> = Map(),
   rewordings: [Int; 3] = [0; 3],
 }
@@ -67,6 +74,10 @@ fn Model.judge(self, place: Place) -> (Text, Text) {
   var against = List<Text>()
   closure = if @is_for_today { place.hours.why_not_today } else { place.hours.why_not_tuesday }
   if closure is some(sentence) { against.push(sentence) }
+  if place.hours is :late and @is_for_today and @is_past_two_minutes {
+    against.push("Has closed for today.")
+  }
+
   if not unmet.is_empty() { against.push("Only for guests who {all_of(unmet)}.") }
 
   if not against.is_empty() { return ("ruled_out", against.join(" ")) }
@@ -91,9 +102,10 @@ fn Model.next_topic(self) -> Topic? {
   worth_asking.min_by(it => (-@affected_by(it), it is :sober, Int(it)))
 }
 
+fn Model.prompt(self) -> Text? { @next_topic().map(it => Text(@wording(it).prompt)) }
+
 fn expect_screen(tab: BrowserTab, model: Model) {
-  expect asked(tab)
-    == (model.next_topic().map(it => Text(model.wording(it).prompt)) else "Nothing more to ask")
+  expect asked(tab) == (model.prompt() else "Nothing more to ask")
   for group in ["suitable", "possible", "ruled_out"] {
     var lines = List<Text>()
     for number, place in model.places {
@@ -107,12 +119,16 @@ fn expect_screen(tab: BrowserTab, model: Model) {
   }
 }
 
-fn details_of(place: Place, name: Name, questions: [Question]) -> Details {
+fn details_of(place: Place, number: Int, questions: [Question]) -> Details {
+  name = Name.of("Place {number}") else panic("that's short enough")
   nightly = open_on(Weekday.all, 19, 7)
   schedule = match place.hours {
     :nightly => nightly
     :mondays => open_on([:monday], 19, 7)
     :breakfast => open_on(Weekday.all, 7, 9)
+    :late => Schedule {
+      openings: [Opening { id: 1, days: Weekday.all, opens: at(7), closes: at(9, 2) }],
+    }
     :reopening => Schedule { ..nightly, closed_through: Date { year: 2027, month: 3, day: 1 } }
   }
 
@@ -123,13 +139,7 @@ fn details_of(place: Place, name: Name, questions: [Question]) -> Details {
   Details { name, kind: if place.is_bed { :bed } else { :meal }, schedule, conditions }
 }
 
-fn take_step(
-  step: Step,
-  edit model: Model,
-  tab: BrowserTab,
-  admin: TestClient,
-  questions: [Question],
-) {
+fn take_step(step: Step, edit model: Model, tab: BrowserTab) {
   match step {
     :say(said) => if model.next_topic() is some(topic) {
       tab.click(["Yes", "No", "Skip"][Int(said)])
@@ -137,15 +147,6 @@ fn take_step(
     }
     :take_back(topic) => if model.said.swap_remove(topic) is not none {
       tab.click("Take back {model.wording(topic).prompt}")
-    }
-    :reword(topic) => {
-      before = model.wording(topic)
-      model.rewordings[Int(topic)] += 1
-      _ = model.said.swap_remove(topic)
-      _ = admin.send(
-        Server.questions.reword(questions[Int(topic)].id, Edit.of(before, model.wording(topic)))
-      )
-      wait(15s)
     }
     :other_kind => {
       model.wants_bed = not model.wants_bed
@@ -158,25 +159,65 @@ fn take_step(
   }
 }
 
-// The guest answers after each step too, or few runs would get far into the questions.
+// The server's side of a model's town.
+data Office { admin: TestClient, questions: List<Question>, service_ids: List<Text> }
+
+// A reply can be entered only if the question is still the one that the guest heard.
+fn interrupt(news: News, edit model: Model, tab: BrowserTab, office: Office) {
+  read_out = model.prompt()
+  bring_about(news, edit model, office)
+  is_still_asked = read_out is not none and model.prompt() == read_out
+  expect ["Yes", "No", "Skip"].all(reply => tab.is_visible(role(:button, reply)) == is_still_asked)
+  if model.prompt() is not none and not is_still_asked { tab.click("Show the new question") }
+}
+
+fn bring_about(news: News, edit model: Model, office: Office) {
+  match news {
+    :reword(topic) => {
+      before = model.wording(topic)
+      model.rewordings[Int(topic)] += 1
+      _ = model.said.swap_remove(topic)
+      change = Edit.of(before, model.wording(topic))
+      _ = office.admin.send(Server.questions.reword(office.questions[Int(topic)].id, change))
+      wait(15s)
+    }
+    :change_kind(number) => {
+      before = details_of(model.places[number], number, office.questions)
+      model.places[number].is_bed = not model.places[number].is_bed
+      change = Edit.of(before, details_of(model.places[number], number, office.questions))
+      _ = office.admin.send(Server.services.update(office.service_ids[number], change))
+      wait(15s)
+    }
+    :two_minutes_pass => {
+      model.is_past_two_minutes = true
+      wait(2m)
+    }
+  }
+}
+
+// The guest answers in each round, or few runs would get far into the questions.
 test "the screen agrees with a plain model after every press" (
   places: [Place; 6],
-  steps: [(Said, Step); 4],
+  rounds: [(Said, News, Step); 4],
 ) {
   set_time_limit(5m)
   play(() => {
     admin = signed_in("admin")
     var model = Model { places }
     questions = Topic.all.map(topic => add_question(admin, model.wording(topic)))
+    var office = Office { admin, questions, service_ids: [] }
     for number, place in places {
-      name = Name.of("Place {number}") else panic("that's short enough")
-      _ = admin.send(Server.services.add(details_of(place, name, questions)))
+      office.service_ids.push(admin.send(Server.services.add(details_of(place, number, questions))))
     }
 
     tab = looking_for_a_bed(admin)
     expect_screen(tab, model)
-    for step in steps.flat_map(((said, other)) => [Step.say(said), other]) {
-      take_step(step, edit model, tab, admin, questions)
+    for (said, news, step) in rounds {
+      take_step(:say(said), edit model, tab)
+      expect_screen(tab, model)
+      interrupt(news, edit model, tab, office)
+      expect_screen(tab, model)
+      take_step(step, edit model, tab)
       expect_screen(tab, model)
     }
   })
