@@ -36,6 +36,7 @@ In the directory:
 - A place that's open now stays open through any of today's openings that overlap. Tomorrow's don't count toward its closing time.
 - A guest's answers carry over to another kind of help or another day. They go when the volunteer finishes, leaves the screen, reloads or is signed out, or after ten minutes with no key, press or scroll.
 - If a question is edited during a conversation, the guest's answer to it stops counting.
+- If the offered question changes without a press, as when a place closes, the screen says so, and takes no reply until the volunteer has asked to see the new one.
 - A printed slip leaves out the service's conditions, which could tell a stranger about the guest.
 - Two questions can't read the same, and one can't be deleted while a service depends on it.
 - The whole team sees who flagged what, and the coordinator's reply. The Flags screen keeps the last 50 closed ones in view.

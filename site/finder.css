@@ -65,7 +65,7 @@
   font: 600 1.75rem / 1.2 var(--font-heading);
   overflow-wrap: anywhere;
 }
-.replies { display: grid; grid-template-columns: repeat(3, 1fr); gap: 0.5rem }
+.replies { display: grid; grid-auto-flow: column; grid-auto-columns: 1fr; gap: 0.5rem }
 .replies button {
   height: 3.25rem;
   background: #fff;

@@ -141,6 +141,7 @@ test "a coordinator's change reaches a conversation, and a reworded question is 
 
     _ = town.admin.send(Server.questions.reword(town.age.id, Edit.of(adult, older)))
     wait(15s)
+    tab.click("Show the new question")
     expect asked(tab) == "Are you 25 or older?" and names(tab, "possible") == ["Lodge", "Nest"]
   })
 }

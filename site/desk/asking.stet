@@ -17,12 +17,16 @@ pub view Asking(visit: current_visit) {
 
   <div class="asking dark">
     if visit.advice.question is some(question) {
-      <QuestionCard
-        key={question.id}
-        visit={visit}
-        question={question}
-        remaining={@suitable + @possible}
-      />
+      if visit.has_question_changed {
+        <ChangeNotice visit={visit}/>
+      } else {
+        <QuestionCard
+          key={question.id}
+          visit={visit}
+          question={question}
+          remaining={@suitable + @possible}
+        />
+      }
       if @suitable > 0 {
         <p class="enough">"{places(@suitable, "suits", "suit")} already, so you can stop here."</p>
       }
@@ -31,6 +35,16 @@ pub view Asking(visit: current_visit) {
       <p class="why">{conclusion(@suitable, @possible, visit.advice.ruled_out.size)}</p>
     }
   </div>
+}
+
+// This stands in for Yes and No, so that a reply to the old question can't go to the new one.
+view ChangeNotice(visit: current_visit) {
+  <p class="eyebrow">"Before you go on"</p>
+  <h2 tabindex="-1" autofocus>"The question has changed"</h2>
+  <div class="replies">
+    <button on.click={visit.take_up_question()}>"Show the new question"</button>
+  </div>
+  <p class="why">"What's open has changed, or a coordinator has edited the directory."</p>
 }
 
 // The heading takes the focus, so that it's read out, and a held key can't answer the next one too.

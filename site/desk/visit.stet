@@ -13,6 +13,7 @@ pub const idle_minutes = 10
 
 pub helper current_visit(directory: Directory) {
   var guest = Guest()
+  var question_in_hand: Question? = none  // what was offered after the volunteer's last press
   var last_used = Clock.now()
   pub var was_left_idle = false
 
@@ -23,18 +24,36 @@ pub helper current_visit(directory: Directory) {
   pub live replies = @guest.replies(@questions)
   pub live advice = advise(directory, @guest, @when)
 
+  // A place may close, or a coordinator save a change, while the volunteer is facing the guest.
+  pub live has_question_changed = @advice.question != @question_in_hand
+
+  pub fn take_up_question() { @question_in_hand = @advice.question }
+
   pub fn choose_kind(chosen: Kind) {
     @guest.kind = chosen
+    take_up_question()
     @was_left_idle = false
     @last_used = Clock.now()
   }
 
-  pub fn choose_day(day: Date) { @guest.day = day }
-  pub fn answer(question: Question, reply: Reply) { @guest.answer(question, reply) }
-  pub fn take_back(question: Question) { @guest.take_back(question.id) }
+  pub fn choose_day(day: Date) {
+    @guest.day = day
+    take_up_question()
+  }
+
+  pub fn answer(question: Question, reply: Reply) {
+    @guest.answer(question, reply)
+    take_up_question()
+  }
+
+  pub fn take_back(question: Question) {
+    @guest.take_back(question.id)
+    take_up_question()
+  }
 
   pub fn forget() {
     @guest = Guest()
+    @question_in_hand = none
     slip.close()
   }
 
