@@ -116,6 +116,27 @@ test "the first press after the device has slept forgets the answers, and isn't 
   })
 }
 
+test "whoever wakes a device that has slept doesn't see the last guest's answers" {
+  play(() => {
+    tab = looking_for_a_bed(set_up_town().admin)
+    tab.click("Yes")
+    tab.hide()
+    move_clock(11m)
+    tab.show()
+    expect tab.texts(css(".answers li")) == []
+  })
+}
+
+test "the answers are forgotten after ten quiet minutes, even if the clock is set back" {
+  play(() => {
+    tab = looking_for_a_bed(set_up_town().admin)
+    tab.click("Yes")
+    move_clock(0s - 1h)
+    wait(11m)
+    expect tab.texts(css(".answers li")) == []
+  })
+}
+
 test "the answers go when the volunteer's session ends" {
   play(() => {
     (town, (vi, vi_id)) = (set_up_town(), invited("vi"))
