@@ -137,6 +137,43 @@ test "the answers are forgotten after ten quiet minutes, even if the clock is se
   })
 }
 
+// Three such spells come to less than ten minutes, and four to more.
+const spell = 3m
+
+type Spell = awake | asleep | awake_with_the_clock_set_back | awake_after_a_press
+
+test "the answers show exactly until ten minutes have passed with no press" (spells: [Spell; 6]) {
+  set_time_limit(5m)
+  play(() => {
+    tab = looking_for_a_bed(set_up_town().admin)
+    tab.click("Yes")
+    var quiet_for = 0s
+    for next in spells {
+      match next {
+        :awake => wait(spell)
+        :asleep => {
+          tab.hide()
+          move_clock(spell)
+          tab.show()
+        }
+        :awake_with_the_clock_set_back => {
+          move_clock(0s - 1h)
+          wait(spell)
+        }
+        :awake_after_a_press => {
+          tab.press("shift")
+          quiet_for = 0s
+          wait(spell)
+        }
+      }
+
+      quiet_for += spell
+      expect (tab.count(css(".answers li")) == 1) == (quiet_for < 10m)
+      if quiet_for >= 10m { return }
+    }
+  })
+}
+
 test "the answers go when the volunteer's session ends" {
   play(() => {
     (town, (vi, vi_id)) = (set_up_town(), invited("vi"))
