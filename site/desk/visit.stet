@@ -14,7 +14,8 @@ pub const idle_minutes = 10
 pub helper current_visit(directory: Directory) {
   var guest = Guest()
   var question_in_hand: Question? = none  // what was offered after the volunteer's last press
-  var last_used = Clock.now()
+  var quiet_for = 0s
+  var counted_until = Clock.now()
   pub var was_left_idle = false
 
   pub live kind = @guest.kind
@@ -33,7 +34,7 @@ pub helper current_visit(directory: Directory) {
     @guest.kind = chosen
     take_up_question()
     @was_left_idle = false
-    @last_used = Clock.now()
+    @quiet_for = 0s
   }
 
   pub fn choose_day(day: Date) {
@@ -57,8 +58,12 @@ pub helper current_visit(directory: Directory) {
     slip.close()
   }
 
+  // The time is added up a tick at a time, since the device's clock may be set back.
   fn forget_if_idle() {
-    if @kind is none or Clock.now() - @last_used < 1m * idle_minutes { return }
+    now = Clock.now()
+    @quiet_for += max(now - @counted_until, 0s)
+    @counted_until = now
+    if @kind is none or @quiet_for < 1m * idle_minutes { return }
     forget()
     @was_left_idle = true
   }
@@ -77,12 +82,19 @@ pub helper current_visit(directory: Directory) {
     }
   }
 
-  // The first press after the device has slept may come before the clock's next tick.
+  // After the device has slept, the screen may be seen or pressed before the clock's next tick.
+  task watch_for_waking {
+    loop {
+      await Window.wait_for(["visibilitychange", "focus"])
+      forget_if_idle()
+    }
+  }
+
   task watch_for_use {
     loop {
       _ = await Window.wait_for_input(false)
       forget_if_idle()
-      @last_used = Clock.now()
+      @quiet_for = 0s
     }
   }
 }
