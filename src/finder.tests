@@ -3,7 +3,7 @@ import calls { Edit, Seen }
 import test_tabs { BrowserTab, css }
 import server/scenarios { TestClient, kill, start, wait }
 import ../share/question { Question, Wording }
-import ../share/schedule { Opening, Schedule, Weekday, at, open_on }
+import ../share/schedule { Opening, Openings, Schedule, Weekday, at, open_on }
 import ../share/service { Details, Name }
 import ./account { joined, signed_in }
 import ./directory { pet }
@@ -240,5 +240,28 @@ test "a service whose hours aren't known is offered all through its days" {
     expect tab.texts(css(".suitable .timing")) == ["Open today"]
     tab.click("Tue")
     expect tab.texts(css(".suitable .timing")) == ["Open that day"]
+  })
+}
+
+test "a place isn't said to close at a time when it stays open" {
+  play(() => {
+    admin = signed_in("admin")
+    timetables: List<(Name, List<Schedule>)> = [
+      ("All hours", [open_on(Weekday.all, 0, 0)]),
+      ("Night and day", [open_on([:monday], 8, 2), open_on([:tuesday], 1, 6)]),
+      ("Two sittings", [open_on([:monday], 8, 10), open_on([:monday], 10, 12)]),
+    ]
+
+    for (name, parts) in timetables {
+      openings = Openings.of(parts.flat_map(part => part.openings)) else never
+      _ = admin.send(Server.services.add(Details {
+        name,
+        kind: :bed,
+        schedule: Schedule { openings },
+      }))
+    }
+
+    expect looking_for_a_bed(admin).texts(css(".timing"))
+      == ["Open for the next 24 hours", "Open now, until 6:00 AM", "Open now, until 12:00 PM"]
   })
 }
