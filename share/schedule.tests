@@ -122,7 +122,7 @@ fn time_of(minute: Int) -> TimeOfDay { at(minute / 60, minute % 60) }
 const day_long = 24 * 60
 
 // An Availability, with its times in minutes since midnight.
-type Told = open_now(until: Int, again: Int?) | opens_at(Int) | over | not_on(Weekday)
+type Told = open_now(until: Int, again: Int?) | stays_open | opens_at(Int) | over | not_on(Weekday)
 
 fn told(found: Availability) -> Told {
   match found {
@@ -136,23 +136,22 @@ fn told(found: Availability) -> Told {
 
 fn minute_of(time: TimeOfDay?) -> Int { Int(time?.hour else 0) * 60 + (time?.minute else 0) }
 
-// What the doors do on one day, counting minutes from its start. `unbroken` has those that one
-// opening covers along with the minute before.
-data Doors { starts: List<Int>, open: List<Bool>, unbroken: List<Bool> }
+// What the doors do, counting minutes from the start of one day. `starts` has only that day's.
+data Doors { starts: List<Int>, open: List<Bool> }
 
 fn watch_doors(notice: Notice, last_closed: DayCount?, day: Int) -> Doors {
-  shut = List.filled(2 * day_long, false)
-  var doors = Doors { starts: [], open: shut, unbroken: shut }
-  for begun in [day - 1, day] {
+  var doors = Doors { starts: [], open: List.filled(3 * day_long, false) }
+  for begun in [day - 1, day, day + 1] {
     if last_closed is some(last) and begun <= last { continue }
     for posted in notice.filter(it => it.days.has(named(begun))) {
+      // Nobody is promised tomorrow's hours unless they're known.
+      if begun > day and (posted.opens is :blank or posted.closes is :blank) { continue }
       var minute = (begun - day) * day_long + (posted.opens.minute else 0)
-      if minute >= 0 { doors.starts.push(minute) }
+      if begun == day { doors.starts.push(minute) }
       loop {
         if minute >= 0 { doors.open[minute] = true }
         minute += 1
         if minute.floor_mod(day_long) == (posted.closes.minute else 0) { break }
-        if minute >= 0 { doors.unbroken[minute] = true }
       }
     }
   }
@@ -164,7 +163,8 @@ fn watch_doors(notice: Notice, last_closed: DayCount?, day: Int) -> Doors {
 fn Doors.tell(self, day: Int, now: Int?) -> Told {
   if now is some(minute) and @open[minute] {
     var until = minute + 1
-    while @unbroken[until] { until += 1 }
+    while @open[until] { until += 1 }
+    if until - minute > day_long { return :stays_open }
     return :open_now(until % day_long, @starts.filter(it => it >= until).min())
   }
 
