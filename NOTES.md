@@ -33,7 +33,7 @@ In the directory:
 ## Other rules that a user would notice
 - What's open goes by the device's clock and time zone. "Today" means the rest of today, and includes a place that opened last night and hasn't closed yet.
 - A time that's left blank counts as midnight, so unknown hours rule nothing out. A place that closes no later than it opens closes on the next day.
-- A place that's open now stays open through any of today's openings that overlap. Tomorrow's don't count toward its closing time.
+- A place that's open now stays open through any openings that meet or overlap, including those of tomorrow's that have both times. If that lasts over a day, it's "Open for the next 24 hours".
 - A guest's answers carry over to another kind of help or another day. They go when the volunteer finishes, leaves the screen, reloads or is signed out, or after ten minutes with no key, press or scroll.
 - If a question is edited during a conversation, the guest's answer to it stops counting.
 - If the offered question changes without a press, as when a place closes, the screen says so, and takes no reply until the volunteer has asked to see the new one.

@@ -34,18 +34,21 @@ pub fn When.day(self) -> Date {
   }
 }
 
+// When a place that's open now shuts. `again` is its next opening today, if it has one.
+pub type Shutting = at(TimeOfDay, again: TimeOfDay?) | not_listed | not_for_a_day
+
 pub type Availability =
-  | open_now(until: TimeOfDay?, again: TimeOfDay?)
+  | open_now(Shutting)
   | opens_at(TimeOfDay?)
   | over_for_today
   | not_on(Weekday)
   | closed_through(Date)
 
-pub fn Availability.is_open(self) -> Bool { self is :open_now(_, _) | :opens_at(_) }
+pub fn Availability.is_open(self) -> Bool { self is :open_now(_) | :opens_at(_) }
 
 pub fn Schedule.availability(self, when: When) -> Availability {
-  claim (result is :open_now(_, _) | :opens_at(_)) == can_be_visited(self, when)
-  claim (result is :open_now(_, _)) == (when is :today(today, now) and is_open_at(self, today, now))
+  claim (result is :open_now(_) | :opens_at(_)) == can_be_visited(self, when)
+  claim (result is :open_now(_)) == (when is :today(today, now) and is_open_at(self, today, now))
 
   // The reason that's given for being closed is true.
   claim if result is :closed_through(last) { @closed_through == last and when.day() <= last }
@@ -70,7 +73,9 @@ pub fn Schedule.availability(self, when: When) -> Availability {
 
   now = clock.ms_since_midnight()
   proof open_now_or_later(self, day, clock)
-  if @end_of_current(day, clock) is some((end, closes)) { return open_until(end, closes, openings) }
+  if @end_of_current(day, clock) is some((end, closes)) {
+    return :open_now(@shutting(day, now, end, closes))
+  }
 
   if openings.first_where(it => now < it.start()) is some(next) { return :opens_at(next.opens) }
   if openings.is_empty() { :not_on(weekday_of(day)) } else { :over_for_today }
@@ -88,18 +93,29 @@ fn Schedule.end_of_current(self, day: Date, clock: TimeOfDay) -> (Int, TimeOfDay
   if now < latest.0 { latest } else { none }
 }
 
-// A place stays open through any opening that begins before it has closed. `openings` are today's,
-// with the earliest first.
-fn open_until(first_end: Int, first_closes: TimeOfDay?, openings: [Opening]) -> Availability {
-  claim result is :open_now(_, _)
+// A place stays open through any opening that begins by the time that it would have closed.
+// Tomorrow's count only if both of their times are listed, since a blank one is only a guess.
+fn Schedule.shutting(
+  self,
+  day: Date,
+  now: Int,
+  first_end: Int,
+  first_closes: TimeOfDay?,
+) -> Shutting {
+  today = @openings_on(day).sorted_by(it => it.start())
+  tomorrow = @openings_after(day)
+    .filter(it => it.opens is not none and it.closes is not none)
+    .sorted_by(it => it.start())
 
   var end = first_end, closes = first_closes
-  for opening in openings {
-    if end <= opening.start() { return :open_now(closes, opening.opens) }
-    if end < opening.end() { (end, closes) = (opening.end(), opening.closes) }
+  for (offset, opening) in today.map(it => (0, it)) + tomorrow.map(it => (ms_per_day, it)) {
+    if offset + opening.start() <= end < offset + opening.end() {
+      (end, closes) = (offset + opening.end(), opening.closes)
+    }
   }
 
-  :open_now(closes, none)
+  if end > now + ms_per_day { return :not_for_a_day }
+  :at(closes else return :not_listed, today.first_where(it => end < it.start())?.opens)
 }
 
 fn Schedule.openings_on(self, day: Date) -> List<Opening> {
@@ -113,6 +129,10 @@ fn Schedule.openings_on(self, day: Date) -> List<Opening> {
 
 fn Schedule.openings_before(self, day: Date) -> List<Opening> {
   @openings_on(day.plus_days(-1) else return [])
+}
+
+fn Schedule.openings_after(self, day: Date) -> List<Opening> {
+  @openings_on(day.plus_days(1) else return [])
 }
 
 const ms_per_day = 24h.ms()

@@ -12,7 +12,7 @@ pub fn open_on(days: Days, opens: Int, closes: Int) -> Schedule {
 test "a lunch is open from the minute that it starts, and not at the minute that it ends" {
   lunch = open_on([:monday], 12, 14)
   expect lunch.availability(:today(march(1), at(11, 59))) == :opens_at(at(12))
-  expect lunch.availability(:today(march(1), at(12))) == :open_now(at(14), none)
+  expect lunch.availability(:today(march(1), at(12))) == :open_now(:at(at(14), none))
   expect lunch.availability(:today(march(1), at(14))) == :over_for_today
   expect lunch.availability(:today(march(2), at(13))) == :not_on(:tuesday)
   expect lunch.availability(:later(march(8))) == :opens_at(at(12))
@@ -20,20 +20,20 @@ test "a lunch is open from the minute that it starts, and not at the minute that
 
 test "Sunday's night shelter is open early on Monday, but isn't a plan for Monday" {
   shelter = open_on([:sunday], 19, 7)
-  expect shelter.availability(:today(march(1), at(1))) == :open_now(at(7), none)
+  expect shelter.availability(:today(march(1), at(1))) == :open_now(:at(at(7), none))
   expect shelter.availability(:today(march(1), at(7))) == :not_on(:monday)
   expect shelter.availability(:later(march(1))) == :not_on(:monday)
 }
 
 test "a shelter that's still open in the morning says when it opens for tonight" {
   shelter = open_on(Weekday.all, 19, 7)
-  expect shelter.availability(:today(march(1), at(6))) == :open_now(at(7), at(19))
-  expect shelter.availability(:today(march(1), at(20))) == :open_now(at(7), none)
+  expect shelter.availability(:today(march(1), at(6))) == :open_now(:at(at(7), at(19)))
+  expect shelter.availability(:today(march(1), at(20))) == :open_now(:at(at(7), none))
 }
 
 test "a service with days but no hours is open all of those days" {
   schedule = Schedule { openings: [Opening { id: 1, days: [:monday] }] }
-  expect schedule.availability(:today(march(1), each(at(0), at(23, 59)))) == :open_now(none, none)
+  expect schedule.availability(:today(march(1), each(at(0), at(23, 59)))) == :open_now(:not_listed)
   expect schedule.availability(:today(march(2), at(0))) == :not_on(:tuesday)
 }
 
@@ -57,7 +57,7 @@ test "a place whose hours overlap is open until the last of them ends" {
   })
 
   expect Schedule { openings: hours }.availability(:today(march(1), at(9)))
-    == :open_now(at(17), at(19))
+    == :open_now(:at(at(17), at(19)))
 }
 
 test "a closure covers its last day and that night, and then ends by itself" {
@@ -89,7 +89,7 @@ test "it agrees with marking off a week's hours one at a time" (
     shifts.map(it => Opening { id: 1, days: [it.day], opens: at(it.opens), closes: at(it.closes) })
   found = Schedule { openings }.availability(:today(march(1 + Int(today)), at(now, 30)))
   rest_of_today = is_open[Int(today) * 24 + now..(Int(today) + 1) * 24]
-  expect (found is :open_now(_, _)) == rest_of_today[0]
+  expect (found is :open_now(_)) == rest_of_today[0]
   expect found.is_open() == rest_of_today.has(true)
 }
 
@@ -126,7 +126,9 @@ type Told = open_now(until: Int, again: Int?) | stays_open | opens_at(Int) | ove
 
 fn told(found: Availability) -> Told {
   match found {
-    :open_now(until, again) => :open_now(minute_of(until), again.map(it => minute_of(it)))
+    :open_now(:at(until, again)) => :open_now(minute_of(until), again.map(it => minute_of(it)))
+    :open_now(:not_listed) => :open_now(0, none)
+    :open_now(:not_for_a_day) => :stays_open
     :opens_at(start) => :opens_at(minute_of(start))
     :over_for_today => :over
     :not_on(day) => :not_on(day)

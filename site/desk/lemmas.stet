@@ -20,7 +20,7 @@ pub proof fn candidates_stand_for_services(
   require candidates.map(it => it.service)
     == directory.services.filter(it => it.details.kind == guest.kind)
   require every it in candidates {
-    (it.availability is :open_now(_, _) | :opens_at(_))
+    (it.availability is :open_now(_) | :opens_at(_))
       == can_be_visited(it.service.details.schedule, when)
   }
 

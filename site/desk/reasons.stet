@@ -41,10 +41,11 @@ fn why_ruled_out(closure: Availability?, unmet: [Condition], questions: [Questio
 
 pub fn timing(availability: Availability) -> Text {
   match availability {
-    :open_now(some(until), some(again)) =>
+    :open_now(:at(until, some(again))) =>
       "Open until {locale.time(until)}, and again at {locale.time(again)}"
-    :open_now(some(until), none) => "Open now, until {locale.time(until)}"
-    :open_now(none, _) => "Open today"
+    :open_now(:at(until, none)) => "Open now, until {locale.time(until)}"
+    :open_now(:not_listed) => "Open today"
+    :open_now(:not_for_a_day) => "Open for the next 24 hours"
     :opens_at(some(start)) => "Opens at {locale.time(start)}"
     :opens_at(none) => "Open that day"
     :over_for_today => "Has closed for today"
