@@ -1,6 +1,7 @@
 // A volunteer sits with a guest. Each scene starts on Monday, March 1, just after 9 in the morning.
 import calls { Edit, Seen }
 import test_tabs { BrowserTab, css }
+import time { Date }
 import server/scenarios { TestClient, kill, start, wait }
 import ../share/question { Question, Wording }
 import ../share/schedule { Opening, Openings, Schedule, Weekday, at, open_on }
@@ -263,5 +264,14 @@ test "a place isn't said to close at a time when it stays open" {
 
     expect looking_for_a_bed(admin).texts(css(".timing"))
       == ["Open for the next 24 hours", "Open now, until 6:00 AM", "Open now, until 12:00 PM"]
+  })
+}
+
+test "a place that's closed for a year isn't said to reopen tomorrow" {
+  play(() => {
+    admin = signed_in("admin")
+    schedule = Schedule { ..shelter("Inn").schedule, closed_through: Date.of(2028, 3, 1) }
+    _ = admin.send(Server.services.add(Details { ..shelter("Inn"), schedule }))
+    expect reasons(looking_for_a_bed(admin), "ruled_out") == ["Closed through Mar 1, 2028."]
   })
 }
