@@ -20,12 +20,12 @@ type Topic = sober | adult | alone
 type Need = nothing | yes | no
 
 // It's Monday, just after 9 in the morning. A late breakfast ends at 9:02.
-table Hours | why_not_today: Str?     | why_not_tuesday: Str? {
-  nightly   | none                    | none
-  mondays   | none                    | "Doesn't open on Tuesdays."
-  breakfast | "Has closed for today." | none
-  late      | none                    | none
-  reopening | "Closed through Mar 1." | none
+table Hours | why_not_today: Str?           | why_not_tuesday: Str? {
+  nightly   | none                          | none
+  mondays   | none                          | "Doesn't open on Tuesdays."
+  breakfast | "Has closed for today."       | none
+  late      | none                          | none
+  reopening | "Closed through Mar 1, 2027." | none
 }
 
 data Place { is_bed: Bool, hours: Hours, needs: [Need; 3] }

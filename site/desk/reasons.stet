@@ -50,6 +50,6 @@ pub fn timing(availability: Availability) -> Text {
     :opens_at(none) => "Open that day"
     :over_for_today => "Has closed for today"
     :not_on(day) => "Doesn't open on {day.long}s"
-    :closed_through(last) => "Closed through {locale.date(last, :month_and_day)}"
+    :closed_through(last) => "Closed through {locale.date(last)}"
   }
 }
