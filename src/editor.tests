@@ -82,6 +82,16 @@ test "a service is added once, whatever the network does" {
   })
 }
 
+test "a half-entered service is still there after a reload" {
+  play(() => {
+    tab = signed_in("admin").open_tab("/services/new")
+    tab.type("Name", "Inn")
+    tab.type("Phone", "555-0100")
+    tab.reload()
+    expect (tab.value("Name"), tab.value("Phone")) == ("Inn", "555-0100")
+  })
+}
+
 test "a volunteer who opens the form's address is told why there's no form" {
   play(() => {
     id = signed_in("admin").send(Server.services.add(shelter("Inn")))
