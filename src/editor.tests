@@ -92,6 +92,70 @@ test "a half-entered service is still there after a reload" {
   })
 }
 
+data Parts { phone: Bool, kind: Bool, more_hours: Bool, closure: Bool, condition: Bool }
+type Interruption = reload | look_elsewhere_and_go_back | close_the_tab
+
+fn fill_in(tab: BrowserTab, parts: Parts) {
+  tab.type("Name", "Lodge")
+  tab.click("Tue")
+  if parts.phone { tab.type("Phone", "555-0100") }
+  if parts.kind { tab.type("Kind of help", "Meal") }
+  if parts.closure {
+    tab.type("Closed for now? Give the last closed day", "2027-04-01")
+  }
+
+  if parts.condition { add_condition(tab, "have ID") }
+  if parts.more_hours {
+    tab.click("Add other hours")
+    tab.click(css("[aria-label='Opening time 2'] [value=sunday]"))
+  }
+}
+
+// Returns the entry as it's then shown.
+fn save(tab: BrowserTab) -> List<Text> {
+  tab.click(css("form footer .primary"))
+  expect tab.texts(css("h1")) == ["Lodge"]
+  tab.texts(css("hgroup, dd"))
+}
+
+test "a form that was interrupted saves just what it would have" (
+  is_new: Bool,
+  parts: Parts,
+  interruption: Interruption,
+) {
+  set_time_limit(5m)
+  play(() => {
+    admin = signed_in("admin")
+    _ = add_question(admin, photo_id)
+    [first, second] = [0, 1].map(_ => {
+      id = admin.send(Server.services.add(shelter("Inn")))
+      Text(if is_new { "/services/new" } else { "/services/{id}/edit" })
+    }) else never
+
+    var tab = admin.open_tab(first)
+    fill_in(tab, parts)
+    undisturbed = save(tab)
+
+    tab.visit(second)
+    fill_in(tab, parts)
+    match interruption {
+      :reload => tab.reload()
+      :look_elsewhere_and_go_back => {
+        tab.click("Questions")
+        tab.back()
+      }
+      :close_the_tab => {
+        tab.close()
+        tab = admin.open_tab(second)
+      }
+    }
+
+    wait(2s)
+    expect tab.value("Name") == "Lodge"
+    expect save(tab) == undisturbed
+  })
+}
+
 test "a volunteer who opens the form's address is told why there's no form" {
   play(() => {
     id = signed_in("admin").send(Server.services.add(shelter("Inn")))
