@@ -38,6 +38,7 @@ In the directory:
 - If a question is edited during a conversation, the guest's answer to it stops counting.
 - If the offered question changes without a press, as when a place closes, the screen says so, and takes no reply until the volunteer has asked to see the new one.
 - A printed slip leaves out the service's conditions, which could tell a stranger about the guest.
+- A service's form is kept on the device until it's saved or canceled, or the coordinator signs out.
 - Two questions can't read the same, and one can't be deleted while a service depends on it.
 - The whole team sees who flagged what, and the coordinator's reply. The Flags screen keeps the last 50 closed ones in view.
 - One person can't have two open flags for the same problem with a service, and "Something else" needs a note.

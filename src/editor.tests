@@ -1,5 +1,5 @@
 // The form in which a coordinator describes a service.
-import calls { Edit }
+import calls { Edit, Seen }
 import test_tabs { BrowserTab, css, role }
 import server/scenarios { wait }
 import ../share/service { Details }
@@ -92,20 +92,20 @@ test "a half-entered service is still there after a reload" {
   })
 }
 
-data Parts { phone: Bool, kind: Bool, more_hours: Bool, closure: Bool, condition: Bool }
+type Parts = phone | kind | more_hours | closure | condition | everything
 type Interruption = reload | look_elsewhere_and_go_back | close_the_tab
 
 fn fill_in(tab: BrowserTab, parts: Parts) {
   tab.type("Name", "Lodge")
   tab.click("Tue")
-  if parts.phone { tab.type("Phone", "555-0100") }
-  if parts.kind { tab.type("Kind of help", "Meal") }
-  if parts.closure {
+  if parts is :phone | :everything { tab.type("Phone", "555-0100") }
+  if parts is :kind | :everything { tab.type("Kind of help", "Meal") }
+  if parts is :closure | :everything {
     tab.type("Closed for now? Give the last closed day", "2027-04-01")
   }
 
-  if parts.condition { add_condition(tab, "have ID") }
-  if parts.more_hours {
+  if parts is :condition | :everything { add_condition(tab, "have ID") }
+  if parts is :more_hours | :everything {
     tab.click("Add other hours")
     tab.click(css("[aria-label='Opening time 2'] [value=sunday]"))
   }
@@ -156,6 +156,32 @@ test "a form that was interrupted saves just what it would have" (
   })
 }
 
+type Ending = cancel | save | sign_out
+
+test "a form starts afresh once it's been canceled or saved, or its writer has signed out" {
+  play(() => {
+    admin = signed_in("admin")
+    id = admin.send(Server.services.add(shelter("Inn")))
+    (is_new, ending) = (each(true, false), each(Ending.cancel, Ending.save, Ending.sign_out))
+    address: Text = if is_new { "/services/new" } else { "/services/{id}/edit" }
+    tab = admin.open_tab(address)
+    tab.type("Name", "Lodge")
+    tab.click("Tue")
+    wait(2s)
+    match ending {
+      :cancel => tab.click("Cancel")
+      :save => _ = save(tab)
+      :sign_out => {
+        tab.click("Sign out")
+        account.sign_in_by_form(tab, "admin", "a-password")
+      }
+    }
+
+    tab.visit(address)
+    expect tab.value("Name") == if is_new { "" } else if ending is :save { "Lodge" } else { "Inn" }
+  })
+}
+
 test "a volunteer who opens the form's address is told why there's no form" {
   play(() => {
     id = signed_in("admin").send(Server.services.add(shelter("Inn")))
@@ -181,5 +207,36 @@ test "one coordinator's conditions don't replace another's until they've chosen 
     tab.click("Keep mine")
     tab.click("Save")
     expect tab.is_visible("Guests who have no pet")
+  })
+}
+
+test "a form that was left doesn't undo what another coordinator has saved since" {
+  play(() => {
+    (admin, (cora, _)) = (signed_in("admin"), invited("cora", :coordinator))
+    (question, _) = (add_question(admin, photo_id), add_question(admin, pet))
+    id = admin.send(Server.services.add(shelter("Inn")))
+    left = cora.open_tab("/services/{id}/edit")
+    add_condition(left, "have no pet")
+    left.close()
+
+    theirs = shelter("Inn", [needs(question, true)])
+    _ = admin.send(Server.services.update(id, Edit.of(shelter("Inn"), theirs)))
+    tab = cora.open_tab("/services/{id}/edit")
+    wait(2s)
+    tab.click("Save")
+    expect details_of(admin, id) == theirs
+  })
+}
+
+test "what was typed can still be read if the service is deleted meanwhile" {
+  play(() => {
+    admin = signed_in("admin")
+    id = admin.send(Server.services.add(shelter("Inn")))
+    tab = admin.open_tab("/services/{id}/edit")
+    tab.type("Good to know", "Use the blue door.")
+    admin.send(Server.services.delete(id, Seen.of(shelter("Inn"))))
+    wait(15s)
+    expect tab.is_visible("That service is no longer in the directory.")
+    expect tab.screen().contains("Use the blue door.")
   })
 }

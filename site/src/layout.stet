@@ -1,5 +1,6 @@
 // What the screens share.
 import avatar { Avatar }
+import drafts
 import icons { Icon }
 import router
 import widgets/dialog
@@ -81,6 +82,7 @@ pub view CoordinatorsOnly(children: view()) in Shell {
 
   if @is_coordinator {
     children()
+    <drafts.UnsavedDrafts/>
   } else {
     <p class="empty">"Only a coordinator can change the directory."</p>
   }

@@ -1,4 +1,5 @@
 // The screens where a coordinator adds a service or edits one.
+import drafts
 import editing { Draft }
 import icons { Icon }
 import router
@@ -36,8 +37,9 @@ view NewServiceScreen() at "/services/new" in CoordinatorsOnly {
       questions={@listed}
       on.new_question={@is_adding_question = true}
     />
+    <drafts.Autosave name="service"/>
     <footer>
-      <button type="button" on.click={router.push("/services")}>"Cancel"</button>
+      <button type="button" on.click={form.reset(); router.push("/services")}>"Cancel"</button>
       <button class="primary">"Add service"</button>
     </footer>
   </form>
@@ -69,8 +71,9 @@ view EditServiceScreen(id: Text) at "/services/{id}/edit" in CoordinatorsOnly {
       questions={@listed}
       on.new_question={@is_adding_question = true}
     />
+    <drafts.Autosave name="service"/>
     <footer>
-      <button type="button" on.click={router.return_to("/services/{id}")}>"Cancel"</button>
+      <button type="button" on.click={form.reset(); router.return_to("/services/{id}")}>"Cancel"</button>
       <button class="primary">"Save"</button>
     </footer>
   </form>
