@@ -37,6 +37,14 @@ test "a service with days but no hours is open all of those days" {
   expect schedule.availability(:today(march(2), at(0))) == :not_on(:tuesday)
 }
 
+test "one blank time counts as midnight, so such hours never run overnight" {
+  until_seven = Schedule { openings: [Opening { id: 1, days: Weekday.all, closes: at(7) }] }
+  expect until_seven.availability(:today(march(1), at(20))) == :over_for_today
+
+  from_seven = Schedule { openings: [Opening { id: 1, days: Weekday.all, opens: at(19) }] }
+  expect from_seven.availability(:today(march(1), at(0, 30))) == :opens_at(at(19))
+}
+
 test "between two sittings the next one is given, whatever order they were entered in" {
   sittings = [18, 7, 12].map(hour => Opening {
     id: hour,
