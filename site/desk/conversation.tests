@@ -20,7 +20,12 @@ const inn = `
 const questions = `
   [
     {"id": "age", "wording": {"prompt": "Are you an adult?", "if_yes": "are", "if_no": "aren't"}},
-    {"id": "pet", "wording": {"prompt": "Have you a pet?", "if_yes": "have", "if_no": "haven't"}}
+    {
+      "id": "pet",
+      "wording": {
+        "prompt": "Have you a pet?", "if_yes": "have", "if_no": "haven't", "is_sensitive": true
+      }
+    }
   ]
   `
 
@@ -82,7 +87,12 @@ fn requests_during(presses: [Str], ending: Ending) -> List<Text> {
 test "the page sends just the same requests, whether or not a guest says anything" {
   set_time_limit(2m)
   ending = each(Ending.finish, Ending.go_quiet, Ending.leave_the_screen)
-  talk = ["Bed", "Skip", "Yes", "Take back Have you a pet?", "No", "Meal", "Bed", "Tue"]
+
+  // Which slips are opened or printed would tell much the same as the answers.
+  talk = [
+    "Bed", "Skip", "Yes", "Take back Have you a pet?", "No", "Inn", "Print a slip", "Close", "Meal",
+    "Bed", "Tue",
+  ]
   in_silence = requests_during(talk.map(_ => "Bed"), ending)
   expect in_silence.any(request => request.contains(`{"service_id":"inn","problem":"conditions"`))
   expect requests_during(talk, ending) == in_silence
