@@ -39,7 +39,15 @@ view NewServiceScreen() at "/services/new" in CoordinatorsOnly {
     />
     <drafts.Autosave name="service"/>
     <footer>
-      <button type="button" on.click={form.reset(); router.push("/services")}>"Cancel"</button>
+      <button
+        type="button"
+        on.click={
+          form.reset()
+          router.push("/services")
+        }
+      >
+        "Cancel"
+      </button>
       <button class="primary">"Add service"</button>
     </footer>
   </form>
@@ -73,7 +81,15 @@ view EditServiceScreen(id: Text) at "/services/{id}/edit" in CoordinatorsOnly {
     />
     <drafts.Autosave name="service"/>
     <footer>
-      <button type="button" on.click={form.reset(); router.return_to("/services/{id}")}>"Cancel"</button>
+      <button
+        type="button"
+        on.click={
+          form.reset()
+          router.return_to("/services/{id}")
+        }
+      >
+        "Cancel"
+      </button>
       <button class="primary">"Save"</button>
     </footer>
   </form>
