@@ -34,8 +34,23 @@ pub spec fn lists_questions(listed: [Question], db: State) -> Bool {
 
 pub spec fn lists_services(listed: [Service], db: State) -> Bool {
   listed.size == db.services.entries().size and every (id, saved) in db.services.entries() {
-    any entry in listed { entry.id == id and entry.details == saved.details }
+    any entry in listed { entry.id == id and is_shown_truly(entry, saved, db) }
   }
+}
+
+// A made-up service isn't passed off as real, and there's a warning for just the open flags.
+pub spec fn is_shown_truly(entry: Service, saved: SavedService, db: State) -> Bool {
+  entry.details == saved.details
+    and entry.is_sample == saved.is_sample
+    and entry.checked_at == saved.checked_at
+    and every problem: Problem {
+      entry.warnings.has(problem) == any flag_id: Text {
+        db.flags.row(flag_id) is some(flag)
+          and flag.service_id == entry.id
+          and flag.problem == problem
+          and flag.closing is none
+      }
+    }
 }
 
 pub fn service(db: State, _user: User, id: Str) -> Service { shown(db, id, saved_service(db, id)) }
@@ -45,6 +60,8 @@ pub fn saved_service(db: State, id: Str) -> SavedService {
 }
 
 fn shown(db: State, id: Str, saved: SavedService) -> Service {
+  claim if succeeds { result.id == id and is_shown_truly(result, saved, db) }
+
   open_flags = db.open_flags_on(id)
   Service {
     id,

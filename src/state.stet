@@ -73,6 +73,22 @@ pub type State {
 pub State is store.Tables
 
 pub fn State.open_flags_on(self, service_id: Str) -> List<SavedFlag> {
+  claim if succeeds {
+    every flag in result {
+      flag.service_id == service_id
+        and flag.closing is none
+        and any id: Text { @flags.row(id) == some(flag) }
+    }
+  }
+
+  claim if succeeds {
+    every id: Text {
+      if @flags.row(id) is some(flag) and flag.service_id == service_id and flag.closing is none {
+        result.has(flag)
+      }
+    }
+  }
+
   @flags.all_with_key(it => it.service, service_id).values().filter(it => it.closing is none)
 }
 
