@@ -4,8 +4,10 @@
 - **May anyone join?** The brief doesn't say. Some shelters keep their address quiet, so people get in only by invitation. To open it up, set `anyone_may_join` in share/joining.stet.
 - **What does "affects" mean?** A question affects a service that isn't ruled out and has a condition on it. Of two questions that affect as many, one that isn't marked as sensitive comes first, and then the older one.
 - **Should a flag rule a service out?** It doesn't, since a volunteer could then change who is sent where. It shows as a warning until a coordinator closes it.
-- **Can a volunteer write a guest's answers in a flag's note?** No program can stop that. So the form asks them not to, other volunteers can't read the note, and it's deleted when the flag is closed.
+- **Can a volunteer write a guest's answers in a flag's note?** No program can stop that. So the form asks them not to, other volunteers can't read the note, and it's deleted when the flag is closed. The server's files can still hold it for a day, which `erase_within` in the store's options would shorten. If the service is deleted while the note is being typed, the page quotes it until that's dismissed, even after "Finish and forget".
 - **What should one blank time mean?** It counts as midnight, and the form says so. A night shelter that's listed only as closing at 7 AM is then ruled out every evening, and a clinic that's listed only as closing at 4 PM reads "Open now" at 3 AM. The form could insist on both times or neither, but then "from 5 PM until the food runs out" couldn't be listed.
+- **Does "tonight" go past midnight?** It doesn't, so at 11:30 PM a van that only starts at 12:30 AM is ruled out for today, and shows under tomorrow. "Today" could run until, say, 6 AM instead.
+- **Should samples count once there's a real service?** They do, until a coordinator deletes them. So a real guest may be asked a question that only a made-up place depends on, and "1 place suits already" may mean one. The finder could leave them out as soon as there's a real one.
 
 ## Rules that must always hold
 Who may do what:
