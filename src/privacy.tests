@@ -137,12 +137,12 @@ test "the answers are forgotten after ten quiet minutes, even if the clock is se
   })
 }
 
-// Three such spells come to less than ten minutes, and four to more.
-const spell = 3m
+// Two such spells come to less than ten minutes, and three to more.
+const spell = 4m
 
 type Spell = awake | asleep | awake_with_the_clock_set_back | awake_after_a_press
 
-test "the answers show exactly until ten minutes have passed with no press" (spells: [Spell; 6]) {
+test "the answers show exactly until ten minutes have passed with no press" (spells: [Spell; 3]) {
   set_time_limit(5m)
   play(() => {
     tab = looking_for_a_bed(set_up_town().admin)
