@@ -1,16 +1,25 @@
 // Scenes run the real main on a simulated network, disk and clock.
+import time { Date, TimeOfDay }
 import server/scenarios
 import ./account { joined }  // so that stet eval has it
 
-// Starts the server and runs a scene. Put any settings that the server needs here, as in "LIMIT=5".
-pub fn play(scene: fn()) {
-  settings: [Str] = [
+// Put any settings that the server needs here, as in "LIMIT=5".
+pub fn scene_settings() -> List<Text> {
+  [
     "ADMIN_EMAIL=admin@example.com",
     "ADMIN_PASSWORD=a-password",
     "SMTP={scenarios.mail_relay_address("smtp")}",
     "MAIL_FROM=app@example.com",
     "SITE_URL=https://app.example",
   ]
+}
 
-  scenarios.run(main, settings: settings, scene)
+// Starts the server and runs a scene.
+pub fn play(scene: fn()) { scenarios.run(main, settings: scene_settings(), scene) }
+
+// Sets every clock to a time in March 2027, whose first day is a Monday. Call it before anyone
+// signs in, or their session may have ended.
+pub fn skip_to(day_of_march: Int, clock: TimeOfDay) {
+  day = Date.of(2027, 3, day_of_march) else panic("March has that day")
+  scenarios.move_clock(day.at(clock) - Clock.now())
 }
