@@ -16,7 +16,9 @@ pub spec fn is_open_at(schedule: Schedule, day: Date, clock: TimeOfDay) -> Bool 
 }
 
 pub spec fn covers(schedule: Schedule, opening: Opening, day: Date, clock: TimeOfDay) -> Bool {
-  (opens, closes) = (opening.opens else midnight, opening.closes else midnight)
+  // With no opening time, it's open all through its own day, whatever is listed for closing.
+  opens = opening.opens else return begins_on(schedule, opening, day)
+  closes = opening.closes else midnight
   if opens < closes {
     return begins_on(schedule, opening, day) and opens <= clock < closes
   }

@@ -37,9 +37,9 @@ test "a service with days but no hours is open all of those days" {
   expect schedule.availability(:today(march(2), at(0))) == :not_on(:tuesday)
 }
 
-test "one blank time counts as midnight, so such hours never run overnight" {
+test "a closing time alone counts for nothing, and an opening time alone never runs overnight" {
   until_seven = Schedule { openings: [Opening { id: 1, days: Weekday.all, closes: at(7) }] }
-  expect until_seven.availability(:today(march(1), at(20))) == :over_for_today
+  expect until_seven.availability(:today(march(1), each(at(3), at(20)))) == :open_now(:not_listed)
 
   from_seven = Schedule { openings: [Opening { id: 1, days: Weekday.all, opens: at(19) }] }
   expect from_seven.availability(:today(march(1), at(0, 30))) == :opens_at(at(19))
@@ -158,10 +158,11 @@ fn watch_doors(notice: Notice, last_closed: DayCount?, day: Int) -> Doors {
       if begun > day and (posted.opens is :blank or posted.closes is :blank) { continue }
       var minute = (begun - day) * day_long + (posted.opens.minute else 0)
       if begun == day { doors.starts.push(minute) }
+      closes = if posted.opens is :blank { 0 } else { posted.closes.minute else 0 }
       loop {
         if minute >= 0 { doors.open[minute] = true }
         minute += 1
-        if minute.floor_mod(day_long) == (posted.closes.minute else 0) { break }
+        if minute.floor_mod(day_long) == closes { break }
       }
     }
   }

@@ -152,6 +152,15 @@ pub State is saved_state.Stored {
     kept_services = tx.keeps_rule("only a coordinator can change a service", may_change_services)
     proved require kept_services
 
+    // This isn't an invariant, since an entry that an earlier release saved may break it.
+    hours_are_whole = services.all_new_values(
+      before.services,
+      saved => saved.details,
+      details => details.schedule.openings.all(it => it.opens is not none or it.closes is none),
+    )
+    kept_hours = tx.keeps_rule("no entry is written with a closing time alone", hours_are_whole)
+    proved require kept_hours
+
     in_own_name = flags.all_new_values(before.flags, it => it.reporter_id, id => id == tx.user_id)
       and flag_notes.all_new_values(before.flag_notes, it => it.owner, id => id == tx.user_id)
     kept_names = tx.keeps_rule("nobody flags an entry in someone else's name", in_own_name)

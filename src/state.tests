@@ -1,7 +1,7 @@
 // These tests break each rule on purpose. The mutations never do, so nothing else would notice if
 // one were weakened.
 
-import ../share/schedule { open_on }
+import ../share/schedule { Opening, at, open_on }
 import ../share/service { Condition }
 
 const photo_id = Wording { prompt: "Do you have ID?", if_yes: "have ID", if_no: "have no ID" }
@@ -79,6 +79,14 @@ test "no service has a condition on a question that doesn't exist" {
   dangling = service_needing("gone")
   expect not is_allowed("cora", current => current.services.put(each("inn", "new"), dangling))
   expect not is_allowed("cora", current => current.questions.remove("id"))
+}
+
+test "no entry is written with a closing time alone" {
+  (opens, closes) = (each(none, some(at(19))), each(none, some(at(7))))
+  var changed = service_needing("id")
+  changed.details.schedule.openings.push(Opening { id: 2, days: [:friday], opens, closes })
+  expect is_allowed("cora", current => current.services.put(each("inn", "new"), changed))
+    == (opens is not none or closes is none)
 }
 
 test "nobody flags an entry in someone else's name" {
