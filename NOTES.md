@@ -5,7 +5,6 @@
 - **What does "affects" mean?** A question affects a service that isn't ruled out and has a condition on it. Of two questions that affect as many, one that isn't marked as sensitive comes first, and then the older one.
 - **Should a flag rule a service out?** It doesn't, since a volunteer could then change who is sent where. It shows as a warning until a coordinator closes it.
 - **Can a volunteer write a guest's answers in a flag's note?** No program can stop that. So the form asks them not to, other volunteers can't read the note, and it's deleted when the flag is closed. The server's files can still hold it for a day, which `erase_within` in the store's options would shorten. If the service is deleted while the note is being typed, the page quotes it until that's dismissed, even after "Finish and forget".
-- **What should one blank time mean?** It counts as midnight, and the form says so. A night shelter that's listed only as closing at 7 AM is then ruled out every evening, and a clinic that's listed only as closing at 4 PM reads "Open now" at 3 AM. The form could insist on both times or neither, but then "from 5 PM until the food runs out" couldn't be listed.
 - **Does "tonight" go past midnight?** It doesn't, so at 11:30 PM a van that only starts at 12:30 AM is ruled out for today, and shows under tomorrow. "Today" could run until, say, 6 AM instead.
 - **Should samples count once there's a real service?** They do, until a coordinator deletes them. So a real guest may be asked a question that only a made-up place depends on, and "1 place suits already" may mean one. The finder could leave them out as soon as there's a real one.
 
@@ -28,6 +27,7 @@ With a guest:
 In the directory:
 - Only coordinators can change a service's conditions, or anything else about it, or the wording of a question.
 - No service has a condition on a question that doesn't exist, or two on the same question.
+- No service is added or edited with an opening that has only a closing time.
 - Nobody flags an entry in someone else's name, and only a coordinator closes a flag.
 - A flag is never edited, and is closed only once. Its note doesn't change while it's open.
 - A flag's note is read only by its writer and by coordinators, and is kept only while the flag is open.
@@ -35,7 +35,7 @@ In the directory:
 
 ## Other rules that a user would notice
 - What's open goes by the device's clock and time zone. "Today" means the rest of today, and includes a place that opened last night and hasn't closed yet.
-- A time that's left blank counts as midnight, so a place with neither time is offered all through its days. A place that closes no later than it opens closes on the next day.
+- A place with neither time is offered all through its days. A place that closes no later than it opens closes on the next day.
 - A place that's open now stays open through any openings that meet or overlap, including those of tomorrow's that have both times. If that lasts over a day, it's "Open for the next 24 hours".
 - A guest's answers carry over to another kind of help or another day. They go when the volunteer finishes, leaves the screen, reloads or is signed out, or after ten minutes with no key, press or scroll.
 - If a question is edited during a conversation, the guest's answer to it stops counting.

@@ -16,8 +16,8 @@ pub fn weekday_of(day: Date) -> Weekday { Weekday.all[day.weekday() - 1] }
 
 pub type Days = List<Weekday> where 1 <= it.size <= 7, "Choose the days that it opens."
 
-// A time that's left out is midnight. If it closes no later than it opens, that's on the next day,
-// as at a night shelter.
+// If it closes no later than it opens, that's on the next day, as at a night shelter. With no
+// closing time it ends at midnight, and with no opening time it lasts all through its day.
 pub data Opening { key id: Int, days: Days, opens: TimeOfDay? = none, closes: TimeOfDay? = none }
 
 pub type Openings = List<Opening> where 1 <= it.size <= 21, "Give from 1 to 21 opening times."
@@ -87,8 +87,9 @@ fn Schedule.end_of_current(self, day: Date, clock: TimeOfDay) -> (Int, TimeOfDay
   claim (result is not none) == is_open_at(self, day, clock)
 
   now = clock.ms_since_midnight()
-  begun_today = @openings_on(day).filter(it => it.start() <= now).map(it => (it.end(), it.closes))
-  begun_yesterday = @openings_before(day).map(it => (it.end() - ms_per_day, it.closes))
+  begun_today =
+    @openings_on(day).filter(it => it.start() <= now).map(it => (it.end(), it.closing()))
+  begun_yesterday = @openings_before(day).map(it => (it.end() - ms_per_day, it.closing()))
   latest = try (begun_today + begun_yesterday).max_by(it => it.0)
   if now < latest.0 { latest } else { none }
 }
@@ -110,7 +111,7 @@ fn Schedule.shutting(
   var end = first_end, closes = first_closes
   for (offset, opening) in today.map(it => (0, it)) + tomorrow.map(it => (ms_per_day, it)) {
     if offset + opening.start() <= end < offset + opening.end() {
-      (end, closes) = (offset + opening.end(), opening.closes)
+      (end, closes) = (offset + opening.end(), opening.closing())
     }
   }
 
@@ -135,12 +136,18 @@ fn Schedule.openings_after(self, day: Date) -> List<Opening> {
   @openings_on(day.plus_days(1) else return [])
 }
 
+// A closing time alone can't be saved now, but an older entry may have one. It could mean a
+// breakfast or a night's stay, so it isn't used.
+fn Opening.closing(self) -> TimeOfDay? {
+  if @opens is none { none } else { @closes }
+}
+
 const ms_per_day = 24h.ms()
 
 // These two count milliseconds from the midnight before it opens.
 fn Opening.start(self) -> Int { @opens?.ms_since_midnight() else 0 }
 
 fn Opening.end(self) -> Int {
-  closing = @closes?.ms_since_midnight() else 0
+  closing = @closing()?.ms_since_midnight() else 0
   if closing <= @start() { closing + ms_per_day } else { closing }
 }

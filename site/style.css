@@ -55,6 +55,9 @@ fieldset[name=code] { display: contents }
   gap: 1rem;
 }
 .opening { display: flex; flex-wrap: wrap; align-items: end; gap: 0.75rem }
+/* A time's message gets a line of its own, so that the fields stay where they were. */
+.opening > div { display: contents }
+.opening > div > .field-error { order: 1; flex-basis: 100%; margin: 0 }
 .days {
   display: grid;
   grid-template-columns: repeat(7, minmax(0, 2.9rem));

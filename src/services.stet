@@ -17,6 +17,7 @@ export query directory(user: User, db: State) -> Directory {
 export query one(user: User, db: State, id: Text) -> Service { access.service(db, user, id) }
 
 export mutation add(_: Staff, edit db: State, edit tx: Tx, details: Details) -> Text {
+  check_hours(details)
   id = tx.new_id()
   save(edit db, tx, id, details)
   id
@@ -41,6 +42,7 @@ export mutation update(
   }
 
   details = change.over(access.saved_service(db, id).details)
+  check_hours(details)
   save(edit db, tx, id, details)
   details
 }
@@ -67,6 +69,17 @@ export mutation delete(_: Staff, edit db: State, id: Text, seen: Seen<Details>) 
   saved = db.services.get(id) else return
   seen.check_unchanged(saved.details)
   db.remove_service(id)
+}
+
+// This isn't a `where`, since an older entry with such hours has to load and be confirmed.
+fn check_hours(details: Details) {
+  openings = details.schedule.openings
+  if openings.find_where(it => it.opens is none and it.closes is not none) is some(row) {
+    fail calls.invalid(
+      "Give the opening time too, or leave both blank.",
+      field: "schedule.openings[{row}].opens",
+    )
+  }
 }
 
 fn save(edit db: State, tx: Tx, id: Str, details: Details) {

@@ -21,7 +21,7 @@ pub view ScheduleFields(edit schedule: Draft<Schedule>) {
     </div>
   }
   <small class="muted">
-    "A blank time counts as midnight, so leave both blank if you don't know the hours. For a place that's open overnight, tick the day that it opens, and give both times or neither."
+    "Leave both times blank if you don't know the hours. An opening time alone ends at midnight. For a place that's open overnight, tick the day that it opens, and give both times."
   </small>
   <div>
     <button type="button" on.click={@schedule.openings.add().id.set(Random.below(1 << 50))}>
