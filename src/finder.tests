@@ -45,7 +45,7 @@ pub fn looking_for_a_bed(volunteer: TestClient) -> BrowserTab {
 
 pub fn asked(tab: BrowserTab) -> Text { tab.texts(css(".asking h2")).join("") }
 pub fn names(tab: BrowserTab, group: Str) -> List<Text> { tab.texts(css(".{group} h3")) }
-fn reasons(tab: BrowserTab, group: Str) -> List<Text> { tab.texts(css(".{group} .reason")) }
+pub fn reasons(tab: BrowserTab, group: Str) -> List<Text> { tab.texts(css(".{group} .reason")) }
 
 test "each answer narrows the list, and each service has its reason" {
   play(() => {
