@@ -3,12 +3,28 @@
 import time { Date, TimeOfDay }
 import ./schedule { Opening, Schedule, When }
 
-// Today, it's open at some time from now until midnight. On a later day, an opening begins.
+// Today, it's open at some time from now until the next 4 AM. An opening with no opening time
+// counts only once its own day has come. On a later day, an opening begins that isn't already over.
 pub spec fn can_be_visited(schedule: Schedule, when: When) -> Bool {
   match when {
-    :today(day, now) => any clock: TimeOfDay { now <= clock and is_open_at(schedule, day, clock) }
-    :later(day) => any opening in schedule.openings { begins_on(schedule, opening, day) }
+    :today(day, now) if now < four_am => any clock: TimeOfDay {
+      now <= clock < four_am and is_open_at(schedule, day, clock)
+    }
+    :today(day, now) => (any clock: TimeOfDay { now <= clock and is_open_at(schedule, day, clock) })
+      or (day.plus_days(1) is some(morrow) and any clock: TimeOfDay {
+        clock < four_am and any opening in schedule.openings {
+          opening.opens is not none and covers(schedule, opening, morrow, clock)
+        }
+      })
+    :later(day, from) => any opening in schedule.openings {
+      begins_on(schedule, opening, day) and not is_over_by(opening, from)
+    }
   }
+}
+
+// It has closed by this time on the day that it began.
+pub spec fn is_over_by(opening: Opening, clock: TimeOfDay) -> Bool {
+  (opening.opens, opening.closes) is (some(opens), some(closes)) and opens < closes <= clock
 }
 
 pub spec fn is_open_at(schedule: Schedule, day: Date, clock: TimeOfDay) -> Bool {
@@ -33,11 +49,18 @@ pub spec fn begins_on(schedule: Schedule, opening: Opening, day: Date) -> Bool {
 }
 
 const midnight = TimeOfDay { hour: 0, minute: 0, second: 0, ms: 0 }
+pub const four_am = TimeOfDay { hour: 4, minute: 0, second: 0, ms: 0 }
 
 // A place that's shut can only become open at the start of an opening.
 pub proof fn open_now_or_later(schedule: Schedule, day: Date, now: TimeOfDay) {
-  claim can_be_visited(schedule, :today(day, now))
-    == (is_open_at(schedule, day, now) or any opening in schedule.openings {
-      begins_on(schedule, opening, day) and now < (opening.opens else midnight)
-    })
+  spec opens_later = any opening in schedule.openings {
+    opening.opens is some(opens) and if now < four_am {
+      begins_on(schedule, opening, day) and now < opens < four_am
+    } else {
+      (begins_on(schedule, opening, day) and now < opens)
+        or (day.plus_days(1) is some(morrow) and begins_on(schedule, opening, morrow) and opens < four_am)
+    }
+  }
+
+  claim can_be_visited(schedule, :today(day, now)) == (is_open_at(schedule, day, now) or opens_later)
 }

@@ -1,6 +1,6 @@
 // When a service is open. Days and times are those on the shelter's own calendar and clock.
 import time { Date, TimeOfDay }
-import ./open_hours { begins_on, can_be_visited, is_open_at, open_now_or_later }
+import ./open_hours { begins_on, can_be_visited, four_am, is_open_at, open_now_or_later }
 
 pub table Weekday | short: Str | long: Str {
   monday          | "Mon"      | "Monday"
@@ -25,12 +25,14 @@ pub type Openings = List<Opening> where 1 <= it.size <= 21, "Give from 1 to 21 o
 // No opening begins on or before `closed_through`.
 pub data Schedule { openings: Openings, closed_through: Date? = none }
 
-// A guest needs help in what's left of today, or else on a later day.
-pub type When = today(Date, TimeOfDay) | later(Date)
+// A guest needs help in what's left of today, or else on a later day. The dates are the calendar's.
+// In the small hours the first later day has already begun, so `from` is now, and otherwise it's
+// midnight.
+pub type When = today(Date, TimeOfDay) | later(Date, from: TimeOfDay)
 
 pub fn When.day(self) -> Date {
   match self {
-    :today(day, _) | :later(day) => day
+    :today(day, _) | :later(day, _) => day
   }
 }
 
@@ -41,6 +43,7 @@ pub type Availability =
   | open_now(Shutting)
   | opens_at(TimeOfDay?)
   | over_for_today
+  | over_for_tonight
   | not_on(Weekday)
   | closed_through(Date)
 
@@ -58,8 +61,15 @@ pub fn Schedule.availability(self, when: When) -> Availability {
   }
 
   claim if result is :over_for_today {
-    when is :today(today, _) and any opening in @openings { begins_on(self, opening, today) }
+    any opening in @openings { begins_on(self, opening, when.day()) }
   }
+
+  // In the small hours, a place that's shut says so, unless its closure is still running.
+  claim (result is :over_for_tonight)
+    == (when is :today(today, now)
+      and now < four_am
+      and not can_be_visited(self, when)
+      and if @closed_through is some(last) { last < today })
 
   day = when.day()
   if @closed_through is some(last) and day <= last { return :closed_through(last) }

@@ -15,14 +15,14 @@ test "a lunch is open from the minute that it starts, and not at the minute that
   expect lunch.availability(:today(march(1), at(12))) == :open_now(:at(at(14), none))
   expect lunch.availability(:today(march(1), at(14))) == :over_for_today
   expect lunch.availability(:today(march(2), at(13))) == :not_on(:tuesday)
-  expect lunch.availability(:later(march(8))) == :opens_at(at(12))
+  expect lunch.availability(:later(march(8), at(0))) == :opens_at(at(12))
 }
 
 test "Sunday's night shelter is open early on Monday, but isn't a plan for Monday" {
   shelter = open_on([:sunday], 19, 7)
   expect shelter.availability(:today(march(1), at(1))) == :open_now(:at(at(7), none))
   expect shelter.availability(:today(march(1), at(7))) == :not_on(:monday)
-  expect shelter.availability(:later(march(1))) == :not_on(:monday)
+  expect shelter.availability(:later(march(1), at(0))) == :not_on(:monday)
 }
 
 test "a shelter that's still open in the morning says when it opens for tonight" {
@@ -34,7 +34,7 @@ test "a shelter that's still open in the morning says when it opens for tonight"
 test "a service with days but no hours is open all of those days" {
   schedule = Schedule { openings: [Opening { id: 1, days: [:monday] }] }
   expect schedule.availability(:today(march(1), each(at(0), at(23, 59)))) == :open_now(:not_listed)
-  expect schedule.availability(:today(march(2), at(0))) == :not_on(:tuesday)
+  expect schedule.availability(:today(march(2), at(0))) == :over_for_tonight
 }
 
 test "a closing time alone counts for nothing, and an opening time alone never runs overnight" {
@@ -42,7 +42,22 @@ test "a closing time alone counts for nothing, and an opening time alone never r
   expect until_seven.availability(:today(march(1), each(at(3), at(20)))) == :open_now(:not_listed)
 
   from_seven = Schedule { openings: [Opening { id: 1, days: Weekday.all, opens: at(19) }] }
-  expect from_seven.availability(:today(march(1), at(0, 30))) == :opens_at(at(19))
+  expect from_seven.availability(:today(march(1), at(0, 30))) == :over_for_tonight
+}
+
+test "a place is said to open again only if that's before the next 4 AM" {
+  openings = [(21, 23), (1, 2), (3, 4), (5, 6)].map(((opens, closes)) => Opening {
+    id: opens,
+    days: Weekday.all,
+    opens: at(opens),
+    closes: at(closes),
+  })
+
+  schedule = Schedule { openings }
+  expect schedule.availability(:today(march(1), at(22))) == :open_now(:at(at(23), at(1)))
+  expect schedule.availability(:today(march(2), at(1))) == :open_now(:at(at(2), at(3)))
+  expect schedule.availability(:today(march(2), at(3))) == :open_now(:at(at(4), none))
+  expect schedule.availability(:later(march(2), at(2))) == :opens_at(at(3))
 }
 
 test "between two sittings the next one is given, whatever order they were entered in" {
@@ -71,8 +86,9 @@ test "a place whose hours overlap is open until the last of them ends" {
 test "a closure covers its last day and that night, and then ends by itself" {
   shelter = Schedule { ..open_on(Weekday.all, 19, 7), closed_through: march(3) }
   expect shelter.availability(:today(march(3), at(20))) == :closed_through(march(3))
-  expect shelter.availability(:today(march(4), at(1))) == :opens_at(at(19))
-  expect shelter.availability(:later(march(4))) == :opens_at(at(19))
+  expect shelter.availability(:today(march(4), at(1))) == :over_for_tonight
+  expect shelter.availability(:today(march(4), at(4))) == :opens_at(at(19))
+  expect shelter.availability(:later(march(4), at(0))) == :opens_at(at(19))
 }
 
 type Hour = Int where 0 <= it <= 23
@@ -96,7 +112,9 @@ test "it agrees with marking off a week's hours one at a time" (
   openings =
     shifts.map(it => Opening { id: 1, days: [it.day], opens: at(it.opens), closes: at(it.closes) })
   found = Schedule { openings }.availability(:today(march(1 + Int(today)), at(now, 30)))
-  rest_of_today = is_open[Int(today) * 24 + now..(Int(today) + 1) * 24]
+  two_weeks = is_open + is_open
+  end = if now < 4 { 4 } else { 28 }
+  rest_of_today = two_weeks[Int(today) * 24 + now..Int(today) * 24 + end]
   expect (found is :open_now(_)) == rest_of_today[0]
   expect found.is_open() == rest_of_today.has(true)
 }
@@ -106,6 +124,9 @@ table Sign        | minute: Int? {
   blank           | none
   midnight        | 0
   past_midnight   | 1
+  two             | 2 * 60
+  before_four     | 3 * 60 + 59
+  four            | 4 * 60
   before_seven    | 6 * 60 + 59
   seven           | 7 * 60
   noon            | 12 * 60
@@ -130,7 +151,14 @@ fn time_of(minute: Int) -> TimeOfDay { at(minute / 60, minute % 60) }
 const day_long = 24 * 60
 
 // An Availability, with its times in minutes since midnight.
-type Told = open_now(until: Int, again: Int?) | stays_open | opens_at(Int) | over | not_on(Weekday)
+type Told =
+  | open_now(until: Int, again: Int?)
+  | stays_open
+  | opens_at(Int)
+  | over
+  | over_for_tonight
+  | not_on(Weekday)
+  | closed_through(Date)
 
 fn told(found: Availability) -> Told {
   match found {
@@ -139,48 +167,73 @@ fn told(found: Availability) -> Told {
     :open_now(:not_for_a_day) => :stays_open
     :opens_at(start) => :opens_at(minute_of(start))
     :over_for_today => :over
+    :over_for_tonight => :over_for_tonight
     :not_on(day) => :not_on(day)
-    :closed_through(_) => panic("a closure is compared by itself")
+    :closed_through(last) => :closed_through(last)
   }
 }
 
 fn minute_of(time: TimeOfDay?) -> Int { Int(time?.hour else 0) * 60 + (time?.minute else 0) }
 
-// What the doors do, counting minutes from the start of one day. `starts` has only that day's.
-data Doors { starts: List<Int>, open: List<Bool> }
+// What the doors do, counting minutes from the start of one day. `own` has the start and end of
+// each of that day's openings, and `starts` has every listed opening time from that day on.
+data Doors {
+  day: Int,
+  last_closed: DayCount?,
+  own: List<(Int, Int)> = [],
+  starts: List<Int> = [],
+  open: List<Bool>,
+}
 
 fn watch_doors(notice: Notice, last_closed: DayCount?, day: Int) -> Doors {
-  var doors = Doors { starts: [], open: List.filled(3 * day_long, false) }
+  var doors = Doors { day, last_closed, open: List.filled(3 * day_long, false) }
   for begun in [day - 1, day, day + 1] {
     if last_closed is some(last) and begun <= last { continue }
     for posted in notice.filter(it => it.days.has(named(begun))) {
-      // Nobody is promised tomorrow's hours unless they're known.
+      start = (begun - day) * day_long + (posted.opens.minute else 0)
+      if begun >= day and posted.opens != :blank { doors.starts.push(start) }
+
+      // Nobody is told that a place stays open into tomorrow's hours unless they're known.
       if begun > day and (posted.opens is :blank or posted.closes is :blank) { continue }
-      var minute = (begun - day) * day_long + (posted.opens.minute else 0)
-      if begun == day { doors.starts.push(minute) }
       closes = if posted.opens is :blank { 0 } else { posted.closes.minute else 0 }
+      var minute = start
       loop {
         if minute >= 0 { doors.open[minute] = true }
         minute += 1
         if minute.floor_mod(day_long) == closes { break }
       }
+
+      if begun == day { doors.own.push((start, minute)) }
     }
   }
 
   doors
 }
 
-// `now` is none if the day is yet to come.
-fn Doors.tell(self, day: Int, now: Int?) -> Told {
-  if now is some(minute) and @open[minute] {
-    var until = minute + 1
+fn Doors.tell_today(self, now: Int) -> Told {
+  var end = now + 1
+  while end % day_long != 4 * 60 { end += 1 }
+  if @open[now] {
+    var until = now + 1
     while @open[until] { until += 1 }
-    if until - minute > day_long { return :stays_open }
-    return :open_now(until % day_long, @starts.filter(it => it >= until).min())
+    if until - now > day_long { return :stays_open }
+    again = @starts.filter(it => until < it < end).min()
+    return :open_now(until % day_long, again.map(it => it % day_long))
   }
 
-  if @starts.filter(it => it >= (now else 0)).min() is some(next) { return :opens_at(next) }
-  if @starts.is_empty() { :not_on(named(day)) } else { :over }
+  if @starts.filter(it => now < it < end).min() is some(next) { return :opens_at(next % day_long) }
+  @why_shut(is_tonight: end < day_long)
+}
+
+fn Doors.tell_later(self, from: Int) -> Told {
+  if @own.filter(((_, end)) => from < end).min() is some((start, _)) { return :opens_at(start) }
+  @why_shut(is_tonight: false)
+}
+
+fn Doors.why_shut(self, is_tonight: Bool) -> Told {
+  if @last_closed is some(last) and @day <= last { return :closed_through(date_of(last)) }
+  if is_tonight { return :over_for_tonight }
+  if @own.is_empty() { :not_on(named(@day)) } else { :over }
 }
 
 test "it agrees with watching the doors a minute at a time, on each day of a week" (
@@ -197,17 +250,11 @@ test "it agrees with watching the doors a minute at a time, on each day of a wee
   schedule = Schedule { openings, closed_through: last_closed.map(date_of) }
   for day in 0..=7 {
     doors = watch_doors(notice, last_closed, day)
-    for now in Sign.all.map(sign => sign.minute) {
-      when: When = if now is some(minute) {
-        :today(date_of(day), time_of(minute))
-      } else {
-        :later(date_of(day))
-      }
-
-      if last_closed is some(last) and day <= last {
-        expect schedule.availability(when) == :closed_through(date_of(last))
-      } else {
-        expect told(schedule.availability(when)) == doors.tell(day, now)
+    for now in Sign.all.filter_map(sign => sign.minute) {
+      (date, clock) = (date_of(day), time_of(now))
+      expect told(schedule.availability(:today(date, clock))) == doors.tell_today(now)
+      if now < 4 * 60 {
+        expect told(schedule.availability(:later(date, clock))) == doors.tell_later(now)
       }
     }
   }

@@ -1,5 +1,6 @@
 // What's known of the guest who is at the desk. It lives in one view's memory, and nowhere else.
 import time { Date, TimeOfDay }
+import ../../share/open_hours { four_am }
 import ../../share/question { Question }
 import ../../share/schedule { When }
 import ../../share/service { Kind }
@@ -74,11 +75,18 @@ pub fn Guest.replies(self, questions: [Question]) -> Replies {
   Map.of(@current_answers(questions), answer => (answer.question.id, answer.reply))
 }
 
-// The day that was chosen becomes today if midnight passes meanwhile.
 pub fn Guest.when(self, today: Date, now: TimeOfDay) -> When {
-  claim result.day() == max(@day else today, today)
-  claim result
-    == if result.day() == today { When.today(today, now) } else { When.later(result.day()) }
+  // The day that was chosen becomes today at its own 4 AM. Until then, all that's left of it
+  // counts.
+  claim if @day is some(chosen) and today.at(now) < chosen.at(four_am) {
+    result is :later(day, from)
+      and day == chosen
+      and day.at(from) == max(today.at(now), chosen.start_of_day())
+  } else {
+    result == :today(today, now)
+  }
 
-  if @day is some(day) and day > today { :later(day) } else { :today(today, now) }
+  if @day is some(day) and day > today { :later(day, midnight) } else { :today(today, now) }
 }
+
+const midnight = TimeOfDay { hour: 0, minute: 0, second: 0, ms: 0 }

@@ -1,11 +1,12 @@
 import ../../share/question { Wording }
 import ../../share/schedule { at }
 
-test "a guest who chose tomorrow is asking about today once midnight has passed" {
+test "a guest who chose tomorrow is asking about today once its 4 AM has come" {
   (monday, tuesday) = (Date { year: 2027, month: 3, day: 1 }, Date { year: 2027, month: 3, day: 2 })
   guest = Guest { day: tuesday }
-  expect guest.when(monday, at(23, 59)) == :later(tuesday)
-  expect guest.when(tuesday, at(0, 1)) == :today(tuesday, at(0, 1))
+  expect guest.when(monday, at(23, 59)) == :later(tuesday, at(0))
+  expect guest.when(tuesday, at(3, 59)) == :later(tuesday, at(3, 59))
+  expect guest.when(tuesday, at(4)) == :today(tuesday, at(4))
 }
 
 test "an answer counts only while its question reads as it did, and a new one replaces it" {

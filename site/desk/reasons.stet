@@ -49,6 +49,7 @@ pub fn timing(availability: Availability) -> Text {
     :opens_at(some(start)) => "Opens at {locale.time(start)}"
     :opens_at(none) => "Open that day"
     :over_for_today => "Has closed for today"
+    :over_for_tonight => "Not open again tonight"
     :not_on(day) => "Doesn't open on {day.long}s"
     :closed_through(last) => "Closed through {locale.date(last)}"
   }
