@@ -5,7 +5,7 @@
 - **What does "affects" mean?** A question affects a service that isn't ruled out and has a condition on it. Of two questions that affect as many, one that isn't marked as sensitive comes first, and then the older one.
 - **Should a flag rule a service out?** It doesn't, since a volunteer could then change who is sent where. It shows as a warning until a coordinator closes it.
 - **Can a volunteer write a guest's answers in a flag's note?** No program can stop that. So the form asks them not to, other volunteers can't read the note, and it's deleted when the flag is closed. The server's files can still hold it for a day, which `erase_within` in the store's options would shorten. If the service is deleted while the note is being typed, the page quotes it until that's dismissed, even after "Finish and forget".
-- **Does "tonight" go past midnight?** It doesn't, so at 11:30 PM a van that only starts at 12:30 AM is ruled out for today, and shows under tomorrow. "Today" could run until, say, 6 AM instead.
+- **Should the first screen's tiles say "tonight" after midnight?** They count what's open before 4 AM, and still read "2 of 3 open today", since the ticket didn't list them among the words that change.
 - **Should samples count once there's a real service?** They do, until a coordinator deletes them. So a real guest may be asked a question that only a made-up place depends on, and "1 place suits already" may mean one. The finder could leave them out as soon as there's a real one.
 
 ## Rules that must always hold
@@ -20,6 +20,7 @@ With a guest:
 - No question is asked unless a remaining service depends on it.
 - The question that's offered affects at least as many remaining services as any other, and isn't one that has been answered or skipped.
 - A service is suitable only if it's open and the guest has met every one of its conditions. It's ruled out only if it's closed or an answer goes against a condition. Any other is possible.
+- For Today, a service is ruled out as closed exactly when it won't be open before the next 4 AM, with blank times read as README.md says.
 - Every service of the chosen kind is in just one of those three groups, with its reason.
 - A reply counts only for the question that the guest was asked.
 - A guest's answers are never saved or sent, and never shown to another user.
@@ -34,8 +35,10 @@ In the directory:
 - Nobody overwrites or deletes a change to a service or a question that they haven't seen.
 
 ## Other rules that a user would notice
-- What's open goes by the device's clock and time zone. "Today" means the rest of today, and includes a place that opened last night and hasn't closed yet.
-- A place with neither time is offered all through its days. A place that closes no later than it opens closes on the next day.
+- What's open goes by the device's clock and time zone. Today includes a place that opened last night and hasn't closed yet, and "again at" names only an opening before the next 4 AM.
+- From midnight until 4 AM the heading names the night, as in "Bed for Thursday night", Today reads "Tonight", and the later days start with Friday. A shut place reads "Not open again tonight", unless its closure takes in Friday.
+- A later day counts the openings that begin on that calendar day and aren't already over. If they all are, it reads "Has closed for today". The day that was chosen becomes Today at its own 4 AM.
+- A place that closes no later than it opens closes on the next day.
 - A place that's open now stays open through any openings that meet or overlap, including those of tomorrow's that have both times. If that lasts over a day, it's "Open for the next 24 hours".
 - A guest's answers carry over to another kind of help or another day. They go when the volunteer finishes, leaves the screen, reloads or is signed out, or after ten minutes with no key, press or scroll.
 - If a question is edited during a conversation, the guest's answer to it stops counting.

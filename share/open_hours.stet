@@ -51,16 +51,21 @@ pub spec fn begins_on(schedule: Schedule, opening: Opening, day: Date) -> Bool {
 const midnight = TimeOfDay { hour: 0, minute: 0, second: 0, ms: 0 }
 pub const four_am = TimeOfDay { hour: 4, minute: 0, second: 0, ms: 0 }
 
+// An opening with a listed time begins after now, and before the next 4 AM.
+pub spec fn opens_later_today(schedule: Schedule, day: Date, now: TimeOfDay) -> Bool {
+  (any opening in schedule.openings {
+    begins_on(schedule, opening, day)
+      and opening.opens is some(opens)
+      and now < opens
+      and if now < four_am { opens < four_am }
+  })
+    or (four_am <= now and day.plus_days(1) is some(morrow) and any opening in schedule.openings {
+      begins_on(schedule, opening, morrow) and opening.opens is some(opens) and opens < four_am
+    })
+}
+
 // A place that's shut can only become open at the start of an opening.
 pub proof fn open_now_or_later(schedule: Schedule, day: Date, now: TimeOfDay) {
-  spec opens_later = any opening in schedule.openings {
-    opening.opens is some(opens) and if now < four_am {
-      begins_on(schedule, opening, day) and now < opens < four_am
-    } else {
-      (begins_on(schedule, opening, day) and now < opens)
-        or (day.plus_days(1) is some(morrow) and begins_on(schedule, opening, morrow) and opens < four_am)
-    }
-  }
-
-  claim can_be_visited(schedule, :today(day, now)) == (is_open_at(schedule, day, now) or opens_later)
+  claim can_be_visited(schedule, :today(day, now))
+    == (is_open_at(schedule, day, now) or opens_later_today(schedule, day, now))
 }

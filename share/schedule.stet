@@ -1,6 +1,8 @@
 // When a service is open. Days and times are those on the shelter's own calendar and clock.
 import time { Date, TimeOfDay }
-import ./open_hours { begins_on, can_be_visited, four_am, is_open_at, open_now_or_later }
+import ./open_hours {
+  begins_on, can_be_visited, four_am, is_open_at, open_now_or_later, opens_later_today,
+}
 
 pub table Weekday | short: Str | long: Str {
   monday          | "Mon"      | "Monday"
@@ -34,6 +36,20 @@ pub fn When.day(self) -> Date {
   match self {
     :today(day, _) | :later(day, _) => day
   }
+}
+
+// Today runs on for this long after midnight.
+const night_ends = 4h.ms()
+
+pub fn is_small_hours(clock: TimeOfDay) -> Bool { clock.ms_since_midnight() < night_ends }
+
+// Whether it's what is left of a night, after midnight.
+pub fn When.is_tonight(self) -> Bool { self is :today(_, clock) and is_small_hours(clock) }
+
+// The day that it's named for, so that early on Friday it's still Thursday night.
+pub fn When.named_day(self) -> Date {
+  if not @is_tonight() { return @day() }
+  @day().plus_days(-1) else panic("no device's clock is at the start of the year 0")
 }
 
 // When a place that's open now shuts. `again` is its next opening today, if it has one.
@@ -72,23 +88,50 @@ pub fn Schedule.availability(self, when: When) -> Availability {
       and if @closed_through is some(last) { last < today })
 
   day = when.day()
+  openings = @openings_on(day)
+  match when {
+    :today(_, clock) => {
+      proof open_now_or_later(self, day, clock)
+      if @end_of_current(day, clock) is some((end, closes)) {
+        return :open_now(@shutting(day, clock, end, closes))
+      }
+
+      next = @next_opening_today(day, clock, after: clock.ms_since_midnight())
+      if next is not none { return :opens_at(next) }
+    }
+    :later(_, from) => {
+      left = openings.filter(it => from.ms_since_midnight() < it.end())
+      if left.min_by(it => it.start()) is some(first) { return :opens_at(first.opens) }
+    }
+  }
+
   if @closed_through is some(last) and day <= last { return :closed_through(last) }
-
-  var openings = @openings_on(day)
-  openings.sort_by(opening => opening.start())
-  :today(_, clock) = when else {
-    first = openings.first() else return :not_on(weekday_of(day))
-    return :opens_at(first.opens)
-  }
-
-  now = clock.ms_since_midnight()
-  proof open_now_or_later(self, day, clock)
-  if @end_of_current(day, clock) is some((end, closes)) {
-    return :open_now(@shutting(day, now, end, closes))
-  }
-
-  if openings.first_where(it => now < it.start()) is some(next) { return :opens_at(next.opens) }
+  if when.is_tonight() { return :over_for_tonight }
   if openings.is_empty() { :not_on(weekday_of(day)) } else { :over_for_today }
+}
+
+// Gives the first listed opening time between `after` and the end of today. `after` counts
+// milliseconds from the start of `day`.
+fn Schedule.next_opening_today(self, day: Date, clock: TimeOfDay, after: Int) -> TimeOfDay? {
+  require after >= 0
+  claim if after == clock.ms_since_midnight() {
+    (result is not none) == opens_later_today(self, day, clock)
+  }
+
+  if is_small_hours(clock) { return @first_opening_between(day, after, night_ends) }
+  if @first_opening_between(day, after, ms_per_day) is some(opens) { return opens }
+  @first_opening_between(try day.plus_days(1), after - ms_per_day, night_ends)
+}
+
+fn Schedule.first_opening_between(self, day: Date, after: Int, before: Int) -> TimeOfDay? {
+  claim (result is not none) == any opening in @openings {
+    begins_on(self, opening, day)
+      and opening.opens is some(opens)
+      and after < opens.ms_since_midnight() < before
+  }
+
+  listed = @openings_on(day).filter(it => it.opens is not none and after < it.start() < before)
+  listed.min_by(it => it.start())?.opens
 }
 
 // Of the openings that are under way, gives when the last ends, and its closing time as it's
@@ -109,7 +152,7 @@ fn Schedule.end_of_current(self, day: Date, clock: TimeOfDay) -> (Int, TimeOfDay
 fn Schedule.shutting(
   self,
   day: Date,
-  now: Int,
+  clock: TimeOfDay,
   first_end: Int,
   first_closes: TimeOfDay?,
 ) -> Shutting {
@@ -125,8 +168,8 @@ fn Schedule.shutting(
     }
   }
 
-  if end > now + ms_per_day { return :not_for_a_day }
-  :at(closes else return :not_listed, today.first_where(it => end < it.start())?.opens)
+  if end > clock.ms_since_midnight() + ms_per_day { return :not_for_a_day }
+  :at(closes else return :not_listed, @next_opening_today(day, clock, after: end))
 }
 
 fn Schedule.openings_on(self, day: Date) -> List<Opening> {

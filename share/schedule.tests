@@ -163,7 +163,7 @@ type Told =
 fn told(found: Availability) -> Told {
   match found {
     :open_now(:at(until, again)) => :open_now(minute_of(until), again.map(it => minute_of(it)))
-    :open_now(:not_listed) => :open_now(0, none)
+    :open_now(:not_listed) => panic("a blank closing time is compared by itself")
     :open_now(:not_for_a_day) => :stays_open
     :opens_at(start) => :opens_at(minute_of(start))
     :over_for_today => :over
@@ -252,7 +252,17 @@ test "it agrees with watching the doors a minute at a time, on each day of a wee
     doors = watch_doors(notice, last_closed, day)
     for now in Sign.all.filter_map(sign => sign.minute) {
       (date, clock) = (date_of(day), time_of(now))
-      expect told(schedule.availability(:today(date, clock))) == doors.tell_today(now)
+      found = schedule.availability(:today(date, clock))
+      if found is :open_now(:not_listed) {
+        // "Open today" quotes no times, so it doesn't say when the place opens again.
+        expect doors.tell_today(now) is :open_now(0, _)
+        expect notice.any(
+          it => it.days.has(named(day)) and (it.opens is :blank or it.closes is :blank)
+        )
+      } else {
+        expect told(found) == doors.tell_today(now)
+      }
+
       if now < 4 * 60 {
         expect told(schedule.availability(:later(date, clock))) == doors.tell_later(now)
       }

@@ -185,6 +185,9 @@ test "what's open follows the device's clock, in its own time zone" {
       and reasons(tab, "ruled_out") == ["Has closed for today."]
     wait(1h)
     tab.click("Clinic")  // The quiet hour has ended the first conversation.
+    expect tab.is_visible("Clinic for Sunday night")
+      and reasons(tab, "ruled_out") == ["Not open again tonight."]
+    tab.click("Mon")
     expect tab.is_visible("Clinic for Monday") and tab.texts(css(".timing")) == ["Opens at 9:00 AM"]
   })
 }

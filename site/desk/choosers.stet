@@ -1,5 +1,5 @@
 // Choosing the kind of help and the day. These are buttons, since a browser may store a field.
-import ../../share/schedule { weekday_of }
+import ../../share/schedule { When, weekday_of }
 import ../../share/service { Kind, Service }
 import ../src/clock
 import ./matching
@@ -38,11 +38,19 @@ pub view KindButtons(visit: current_visit) {
 }
 
 pub view DayButtons(visit: current_visit) {
+  live today = When.today(clock.today, clock.time_of_day)
+
   <div class="segmented" role="group" aria-label="Day">
     for ahead in 0..7 {
-      day = clock.today.plus_days(ahead) else continue
-      <button aria-pressed={visit.when.day() == day} on.click={visit.choose_day(day)}>
-        if ahead == 0 { "Today" } else { "{weekday_of(day).short}" }
+      day = @today.named_day().plus_days(ahead) else continue
+      <button aria-pressed={visit.when.named_day() == day} on.click={visit.choose_day(day)}>
+        if ahead > 0 {
+          "{weekday_of(day).short}"
+        } else if @today.is_tonight() {
+          "Tonight"
+        } else {
+          "Today"
+        }
       </button>
     }
   </div>

@@ -64,7 +64,10 @@ view Welcome(visit: current_visit, services: [Service]) {
 
 view Desk(visit: current_visit, kind: Kind) {
   <header>
-    <h1>"{kind.label} for {locale.date(visit.when.day(), :weekday)}"</h1>
+    <h1>
+      "{kind.label} for {locale.date(visit.when.named_day(), :weekday)}"
+      if visit.when.is_tonight() { " night" }
+    </h1>
     <button class="primary" on.click={visit.forget()}>
       <Icon name={icons.eraser}/>
       "Finish and forget"

@@ -2,7 +2,7 @@
 import time { Date, TimeOfDay }
 import ../../share/open_hours { four_am }
 import ../../share/question { Question }
-import ../../share/schedule { When }
+import ../../share/schedule { When, is_small_hours }
 import ../../share/service { Kind }
 import ./matching { Replies, Reply }
 import ./promises { has_said, loses_nothing }
@@ -86,7 +86,9 @@ pub fn Guest.when(self, today: Date, now: TimeOfDay) -> When {
     result == :today(today, now)
   }
 
-  if @day is some(day) and day > today { :later(day, midnight) } else { :today(today, now) }
+  day = @day else return :today(today, now)
+  if day > today { return :later(day, midnight) }
+  if day == today and is_small_hours(now) { :later(day, now) } else { :today(today, now) }
 }
 
 const midnight = TimeOfDay { hour: 0, minute: 0, second: 0, ms: 0 }
