@@ -1,9 +1,10 @@
 import calls { Edit }
 import test_tabs { css }
-import server/scenarios
+import server/scenarios { wait }
+import ../share/schedule { at, open_on }
 import ./account { joined, signed_in }
 import ./finder { asked, names }
-import ./main { play }
+import ./main { play, skip_to }
 import ./services { shelter }
 
 with scenarios
@@ -23,6 +24,51 @@ test "a coordinator tries the samples, and deleting them leaves a real service" 
     expect tab.is_visible("Delete 13 samples?")
     tab.click("Delete")
     expect tab.texts(css(".result h3")) == ["Inn"] and names(tab, "suitable") == ["Inn"]
+  })
+}
+
+fn saturday_bed() -> Details {
+  Details { ..shelter("Inn"), schedule: open_on([:saturday], 19, 7) }
+}
+
+test "while there's a real service, the samples are only in the directory" with test_tabs {
+  play(() => {
+    skip_to(1, at(20))
+    admin = signed_in("admin")
+    admin.send(Server.samples.load())
+    id = admin.send(Server.services.add(saturday_bed()))
+    tab = joined("vi").open_tab("/")
+    expect tab.texts(css(".tile small"))
+      == ["0 of 1 open today", "None listed", "None listed", "None listed", "None listed"]
+    expect tab.has_text(css(".notice"), "being left out")
+
+    tab.click("Bed")
+    expect asked(tab) == "Nothing more to ask"
+    expect tab.texts(css(".group h2, .result")) == ["Ruled out (1)", "Inn Doesn't open on Mondays."]
+    tab.click("Directory")
+    expect tab.count(css("tbody tr")) == 14 and tab.has_text(css(".notice"), "being left out")
+
+    admin.send(Server.services.delete(id, Seen.of(saturday_bed())))
+    wait(15s)
+    for label in ["Find help", "Bed"] { tab.click(label) }
+    expect tab.count(css(".result")) == 6 and asked(tab) == "Are you 18 or older?"
+    expect not tab.has_text(css(".notice"), "left out")
+  })
+}
+
+test "a sample's slip closes when a real service is added, and stays closed" with test_tabs {
+  play(() => {
+    admin = signed_in("admin")
+    admin.send(Server.samples.load())
+    tab = admin.open_tab("/")
+    for label in ["Meal", "Riverside Soup Van"] { tab.click(label) }
+    id = admin.send(Server.services.add(saturday_bed()))
+    wait(15s)
+    expect tab.count(css("dialog, .result")) == 0
+
+    admin.send(Server.services.delete(id, Seen.of(saturday_bed())))
+    wait(15s)
+    expect tab.count(css("dialog")) == 0 and tab.count(css(".result")) == 3
   })
 }
 
