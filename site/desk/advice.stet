@@ -6,7 +6,7 @@ import ../../share/service { Directory }
 import ./guest { Guest }
 import ./lemmas
 import ./matching { Candidate, Verdict, with_verdict }
-import ./promises { belongs_in, depending_on, is_unasked }
+import ./promises { belongs_in, depending_on, is_considered, is_unasked }
 
 pub data Advice {
   suitable: List<Candidate> = [],
@@ -27,10 +27,10 @@ pub fn advise(directory: Directory, guest: Guest, when: When) -> Advice {
   // A panic would leave the screen blank.
   claim never panics
 
-  // Each service of the chosen kind is listed once, in the group where it belongs, and no other is.
+  // Each service that's considered is listed once, in the group where it belongs, and no other is.
   claim every verdict: Verdict {
     result.group(verdict).map(it => it.service) == directory.services.filter(
-      it => it.details.kind == guest.kind
+      it => is_considered(it, guest.kind, directory.services)
         and belongs_in(it, guest, directory.questions, when) == verdict
     )
   }
@@ -60,6 +60,18 @@ pub fn advise(directory: Directory, guest: Guest, when: When) -> Advice {
     every other in directory.questions {
       if is_unasked(other, guest, directory) { depending_on(other, guest, directory, when) == 0 }
     }
+  }
+
+  // Once there's a real service, no guest is shown a made-up one, or asked anything for its sake.
+  claim if any it in directory.services { not it.is_sample } {
+    (every verdict: Verdict {
+      every it in result.group(verdict) { not it.service.is_sample }
+    })
+      and if result.question is some(chosen) {
+        any real in directory.services {
+          not real.is_sample and any it in real.details.conditions { it.question_id == chosen.id }
+        }
+      }
   }
 
   kind = guest.kind else return Advice {}

@@ -6,7 +6,7 @@ import ../../share/service { Directory, Service }
 import ./guest { Guest }
 import ./matching { Candidate, Replies, Reply, Verdict }
 import ./promises {
-  belongs_in, depending_on, has_said, is_affected, services_affected, verdict_due,
+  belongs_in, depending_on, has_said, is_affected, is_considered, services_affected, verdict_due,
 }
 
 // What matching.stet claims of candidates and replies is true of the directory and the guest.
@@ -18,7 +18,7 @@ pub proof fn candidates_stand_for_services(
   replies: Replies,
 ) {
   require candidates.map(it => it.service)
-    == directory.services.filter(it => it.details.kind == guest.kind)
+    == directory.services.filter(it => is_considered(it, guest.kind, directory.services))
   require every it in candidates {
     (it.availability is :open_now(_) | :opens_at(_))
       == can_be_visited(it.service.details.schedule, when)
@@ -33,7 +33,7 @@ pub proof fn candidates_stand_for_services(
   claim every verdict: Verdict {
     candidates.filter(it => verdict_due(it, replies) == verdict).map(it => it.service)
       == directory.services.filter(
-        it => it.details.kind == guest.kind
+        it => is_considered(it, guest.kind, directory.services)
           and belongs_in(it, guest, directory.questions, when) == verdict
       )
   } by {
@@ -41,7 +41,7 @@ pub proof fn candidates_stand_for_services(
       candidates,
       directory.services,
       it => it.service,
-      it => it.details.kind == guest.kind,
+      it => is_considered(it, guest.kind, directory.services),
       it => verdict_due(it, replies) == verdict,
       it => belongs_in(it, guest, directory.questions, when) == verdict,
     )
@@ -55,7 +55,7 @@ pub proof fn candidates_stand_for_services(
       candidates,
       directory.services,
       it => it.service,
-      it => it.details.kind == guest.kind,
+      it => is_considered(it, guest.kind, directory.services),
       it => is_affected(it, question, replies),
       service => belongs_in(service, guest, directory.questions, when) != :ruled_out
         and any it in service.details.conditions { it.question_id == question.id },

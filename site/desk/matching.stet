@@ -3,7 +3,9 @@
 import ../../share/question { Question }
 import ../../share/schedule { Availability, When }
 import ../../share/service { Condition, Kind, Service }
-import ./promises { is_affected, is_contradicted, is_met, services_affected, verdict_due }
+import ./promises {
+  is_affected, is_considered, is_contradicted, is_met, services_affected, verdict_due,
+}
 
 pub type Reply = yes | no | skipped
 pub type Replies = Map<Text, Reply>  // by the question's id
@@ -24,8 +26,8 @@ pub type Verdict = suitable | possible | ruled_out
 pub data Candidate { service: Service, availability: Availability }
 
 pub fn candidates_for(services: [Service], kind: Kind, when: When) -> List<Candidate> {
-  // Each service of that kind is listed once, in order, with its own hours on that day.
-  claim result.map(it => it.service) == services.filter(it => it.details.kind == kind)
+  // Each service that's considered is listed once, in order, with its own hours on that day.
+  claim result.map(it => it.service) == services.filter(it => is_considered(it, kind, services))
   claim every it in result {
     it.availability == it.service.details.schedule.availability(when)
   }

@@ -3,7 +3,7 @@
 import ../../share/open_hours { can_be_visited }
 import ../../share/question { Question }
 import ../../share/schedule { When }
-import ../../share/service { Condition, Directory, Service }
+import ../../share/service { Condition, Directory, Kind, Service }
 import ./guest { Guest }
 import ./matching { Candidate, Replies, Reply, Verdict }
 
@@ -12,6 +12,12 @@ pub spec fn has_said(guest: Guest, questions: [Question], id: Str, reply: Reply)
   any answer in guest.answers {
     answer.question.id == id and answer.reply == reply and questions.has(answer.question)
   }
+}
+
+// It's of the kind that the guest needs, and it's real unless none of the services is.
+pub spec fn is_considered(service: Service, kind: Kind?, services: [Service]) -> Bool {
+  service.details.kind == kind
+    and if any it in services { not it.is_sample } { not service.is_sample }
 }
 
 pub spec fn belongs_in(
@@ -39,7 +45,8 @@ pub spec fn is_unasked(question: Question, guest: Guest, directory: Directory) -
   }
 }
 
-// How many services of the chosen kind aren't ruled out, and have a condition on this question.
+// How many of the services that are considered aren't ruled out, and have a condition on this
+// question.
 pub spec fn depending_on(
   question: Question,
   guest: Guest,
@@ -47,7 +54,7 @@ pub spec fn depending_on(
   when: When,
 ) -> Int {
   directory.services.count(
-    service => service.details.kind == guest.kind
+    service => is_considered(service, guest.kind, directory.services)
       and belongs_in(service, guest, directory.questions, when) != :ruled_out
       and any it in service.details.conditions { it.question_id == question.id }
   )
