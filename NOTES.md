@@ -6,7 +6,6 @@
 - **Should a flag rule a service out?** It doesn't, since a volunteer could then change who is sent where. It shows as a warning until a coordinator closes it.
 - **Can a volunteer write a guest's answers in a flag's note?** No program can stop that. So the form asks them not to, other volunteers can't read the note, and it's deleted when the flag is closed. The server's files can still hold it for a day, which `erase_within` in the store's options would shorten. If the service is deleted while the note is being typed, the page quotes it until that's dismissed, even after "Finish and forget".
 - **Should the first screen's tiles say "tonight" after midnight?** They count what's open before 4 AM, and still read "2 of 3 open today", since the ticket didn't list them among the words that change.
-- **Should samples count once there's a real service?** They do, until a coordinator deletes them. So a real guest may be asked a question that only a made-up place depends on, and "1 place suits already" may mean one. The finder could leave them out as soon as there's a real one.
 
 ## Rules that must always hold
 Who may do what:
@@ -21,7 +20,8 @@ With a guest:
 - The question that's offered affects at least as many remaining services as any other, and isn't one that has been answered or skipped.
 - A service is suitable only if it's open and the guest has met every one of its conditions. It's ruled out only if it's closed or an answer goes against a condition. Any other is possible.
 - For Today, a service is ruled out as closed exactly when it won't be open before the next 4 AM, with blank times read as README.md says.
-- Every service of the chosen kind is in just one of those three groups, with its reason.
+- Once there's a real service, of any kind, no sample is offered or counted, or causes a question.
+- Every other service of the chosen kind is in just one of those three groups, with its reason.
 - A reply counts only for the question that the guest was asked.
 - A guest's answers are never saved or sent, and never shown to another user.
 
@@ -49,4 +49,4 @@ In the directory:
 - The whole team sees who flagged what, and the coordinator's reply. The Flags screen keeps the last 50 closed ones in view.
 - One person can't have two open flags for the same problem with a service, and "Something else" needs a note.
 - Deleting a service deletes its flags.
-- Sample services go only into an empty directory, and stay marked as samples even if they're edited.
+- Sample services go only into an empty directory, and stay marked as samples even if they're edited. The Directory screen keeps them until they're deleted. Beside a real service, their notice says that they're being left out, and a sample's slip closes.

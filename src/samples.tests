@@ -24,6 +24,8 @@ test "a coordinator tries the samples, and deleting them leaves a real service" 
     expect tab.is_visible("Delete 13 samples?")
     tab.click("Delete")
     expect tab.texts(css(".result h3")) == ["Inn"] and names(tab, "suitable") == ["Inn"]
+    expect admin.send(Server.services.directory()).services.map(it => it.details)
+      == [shelter("Inn")]
   })
 }
 

@@ -32,10 +32,16 @@ pub fn candidates_for(services: [Service], kind: Kind, when: When) -> List<Candi
     it.availability == it.service.details.schedule.availability(when)
   }
 
-  services.filter(service => service.details.kind == kind).map(service => Candidate {
+  offered = services.filter(it => it.details.kind == kind and is_offered(it, services))
+  offered.map(service => Candidate {
     service,
     availability: service.details.schedule.availability(when),
   })
+}
+
+// Samples are for practice, so one real service of any kind puts them all aside.
+pub fn is_offered(service: Service, services: [Service]) -> Bool {
+  not service.is_sample or services.all(it => it.is_sample)
 }
 
 // Why a service is suitable, possible or ruled out. `closure` is none if it's open.

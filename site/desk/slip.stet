@@ -4,6 +4,7 @@ import icons { Icon }
 import widgets/dialog
 import ../../share/service { Directory, Service }
 import ../src/service_facts { Facts, SampleBadge, Warnings }
+import ./matching { is_offered }
 
 var opened_id: Text? = none
 
@@ -13,10 +14,21 @@ pub fn close() { @opened_id = none }
 // Flagging needs the server, so the caller draws that button. Its service is all that ever leaves
 // this folder.
 pub view Slip(directory: Directory, flag_button: view(Service)) uses Intl, Window.print {
+  live opened = directory.services.first_where(
+    it => it.id == @opened_id and is_offered(it, directory.services)
+  )
+
   // One that was open when the screen was left doesn't come back with it.
   task start_closed { close() }
 
-  if directory.services.first_where(it => it.id == @opened_id) is some(service) {
+  // Nor does a sample's, if the samples are put aside and then come back.
+  task stay_closed {
+    run while @opened_id is not none and @opened is none
+
+    close()
+  }
+
+  if @opened is some(service) {
     <dialog.Dialog class="slip" aria-label={service.details.name} on.close={close()}>
       <div class="stack">
         <h2>

@@ -18,7 +18,14 @@ pub view SamplesNotice(services: [Service], is_coordinator: Bool) {
 
   if not @samples.is_empty() {
     <div class="notice unprinted">
-      <p>"Services marked “Sample” are made up, for practice. Don't send a guest to one."</p>
+      <p>
+        "Services marked “Sample” are made up, for practice. "
+        if @samples.size < services.size {
+          "They're being left out of Find help, now that there's a real service."
+        } else {
+          "Don't send a guest to one."
+        }
+      </p>
       if is_coordinator {
         <button class="small" on.click={await delete()}>"Delete the samples"</button>
       }
