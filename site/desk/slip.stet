@@ -14,9 +14,8 @@ pub fn close() { @opened_id = none }
 // Flagging needs the server, so the caller draws that button. Its service is all that ever leaves
 // this folder.
 pub view Slip(directory: Directory, flag_button: view(Service)) uses Intl, Window.print {
-  live opened = directory.services.first_where(
-    it => it.id == @opened_id and is_offered(it, directory.services)
-  )
+  live opened =
+    directory.services.first_where(it => it.id == @opened_id and is_offered(it, directory.services))
 
   // One that was open when the screen was left doesn't come back with it.
   task start_closed { close() }
