@@ -13,7 +13,7 @@ fn has_forgotten(tab: BrowserTab) -> Bool {
   asked(tab) == "Are you an adult?" and tab.count(css(".answers li")) == 0
 }
 
-fn on_the_device(tab: BrowserTab) -> List<Text?> {
+pub fn on_the_device(tab: BrowserTab) -> List<Text?> {
   TabStorageArea.all.flat_map(area => tab.stored_keys(area).map(key => tab.stored(area, key)))
 }
 

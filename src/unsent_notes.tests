@@ -1,11 +1,15 @@
 // A flag's note may mention the guest, so one that isn't sent mustn't outlast their answers.
 import calls { Seen }
-import test_tabs { BrowserTab }
-import server/scenarios { wait }
-import ./account { joined }
+import test_tabs { BrowserTab, css }
+import server/scenarios { TestClient, wait }
+import ./account { joined, signed_in }
 import ./finder { looking_for_a_bed, set_up_town }
+import ./flags { Flagged, set_up_flag }
 import ./main { play }
-import ./services { details_of }
+import ./people { invited }
+import ./privacy { on_the_device }
+import ./services { details_of, shelter }
+import ./samples
 
 with scenarios, test_tabs
 
@@ -27,5 +31,108 @@ test "a note on a service that's deleted meanwhile is gone once the answers are"
     wait(15s)
     if each(true, false) { tab.click("Finish and forget") } else { wait(10m) }
     expect tab.is_visible("What does the guest need?") and not tab.screen().contains(note)
+  })
+}
+
+// What becomes of the form while the note is in it.
+type Mishap =
+  | nothing
+  | service_deleted
+  | service_deleted_in_mid_word
+  | samples_put_aside
+  | sending_fails
+  | typing_goes_on_while_sending
+  | service_deleted_while_sending
+
+type Ending = finish | go_quiet | go_back | go_back_and_forward | put_away | reload | session_ends
+
+fn befall(mishap: Mishap, tab: BrowserTab, admin: TestClient) {
+  if mishap is :sending_fails | :typing_goes_on_while_sending | :service_deleted_while_sending {
+    tab.set_network(:lost_request(100), only: "/_calls/flags/raise")
+    tab.click("Send flag")
+    if mishap is :typing_goes_on_while_sending { tab.focus("What should it say?") }
+  }
+
+  if mishap is :service_deleted | :service_deleted_in_mid_word | :service_deleted_while_sending {
+    listed = admin.send(Server.services.directory()).services
+    juniper = listed.first_where(it => it.details.name == "Juniper House") else never
+    admin.send(Server.services.delete(juniper.id, Seen.of(juniper.details)))
+  }
+
+  if mishap is :samples_put_aside { _ = admin.send(Server.services.add(shelter("Inn"))) }
+  for _ in 0..10 {
+    if mishap is :service_deleted_in_mid_word | :typing_goes_on_while_sending { tab.press("q") }
+    wait(1s)
+  }
+}
+
+fn end_visit(ending: Ending, tab: BrowserTab, admin: TestClient, volunteer_id: Str) {
+  match ending {
+    :finish => {
+      wait(1m)  // A form that's being sent can't be canceled.
+      for label in ["Cancel", "Close", "Finish and forget"] {
+        if tab.is_visible(label) { tab.click(label) }
+      }
+    }
+    :go_quiet => wait(11m)
+    :go_back => tab.back()
+    :go_back_and_forward => {
+      tab.back()
+      tab.forward()
+    }
+    :put_away => tab.fire_event(css(".desk"), "pagehide")
+    :reload => tab.reload()
+    :session_ends => {
+      admin.send(Server.people.set_disabled(volunteer_id, true))
+      wait(1m)
+      admin.send(Server.people.set_disabled(volunteer_id, false))
+      account.sign_in_by_form(tab, "vi", "a-password")
+    }
+  }
+}
+
+fn expect_no_trace(tab: BrowserTab) {
+  left = on_the_device(tab).filter_map(it => it) + [tab.screen()]
+  for words in ["17-year-old", "qq", "You had typed"] {
+    expect not left.any(it => it.contains(words))
+  }
+}
+
+test "whatever becomes of a note, and however the visit ends, the next person finds none of it" {
+  set_time_limit(5m)
+  play(() => {
+    (admin, (vi, vi_id)) = (signed_in("admin"), invited("vi"))
+    admin.send(Server.samples.load())
+    tab = vi.open_tab("/flags")
+    for label in ["Find help", "Bed", "Yes", "Juniper House"] { tab.click(label) }
+    start_a_note(tab, " {note}\n\nat the door. ")
+    befall(each(Mishap.all), tab, admin)
+    end_visit(each(Ending.all), tab, admin, vi_id)
+    expect_no_trace(tab)
+
+    // A flag that was being sent may fail only now.
+    wait(1m)
+    expect_no_trace(tab)
+    for label in ["Find help", "Bed"] { tab.click(label) }
+    expect tab.count(css(".answers li")) == 0
+    listed = tab.texts(css(".result h3 button"))
+    tab.click(listed.first_where(it => it == "Juniper House") else listed[0])
+    tab.click("Flag a mistake")
+    expect tab.value("What should it say?") == ""
+    expect_no_trace(tab)
+  })
+}
+
+test "a note from a service's own screen isn't left either, but other lost typing is still quoted" {
+  play(() => {
+    Flagged { admin, inn_id, .. } = set_up_flag()
+    (writing, replying) = (admin.open_tab("/services/{inn_id}"), admin.open_tab("/flags"))
+    start_a_note(writing, note)
+    replying.click("Close…")
+    replying.type("Reply, which the whole team can read", "It opens at nine.")
+    admin.send(Server.services.delete(inn_id, Seen.of(details_of(admin, inn_id))))
+    wait(15s)
+    expect not writing.screen().contains(note)
+    expect replying.screen().contains("You had typed: “It opens at nine.”")
   })
 }
