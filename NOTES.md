@@ -1,10 +1,6 @@
 # Notes
 
 ## Open questions
-- **May anyone join?** The brief doesn't say. Some shelters keep their address quiet, so people get in only by invitation. To open it up, set `anyone_may_join` in share/joining.stet.
-- **What does "affects" mean?** A question affects a service that isn't ruled out and has a condition on it. Of two questions that affect as many, one that isn't marked as sensitive comes first, and then the older one.
-- **Should a flag rule a service out?** It doesn't, since a volunteer could then change who is sent where. It shows as a warning until a coordinator closes it.
-- **Can a volunteer write a guest's answers in a flag's note?** No program can stop that. So the form asks them not to, other volunteers can't read the note, and it's deleted when the flag is closed. The server's files can still hold it for a day, which `erase_within` in the store's options would shorten. If the service is deleted while the note is being typed, the page quotes it until that's dismissed, even after "Finish and forget".
 - **Should the first screen's tiles say "tonight" after midnight?** They count what's open before 4 AM, and still read "2 of 3 open today", since the ticket didn't list them among the words that change.
 
 ## Rules that must always hold
@@ -24,6 +20,7 @@ With a guest:
 - Every other service of the chosen kind is in just one of those three groups, with its reason.
 - A reply counts only for the question that the guest was asked.
 - A guest's answers are never saved or sent, and never shown to another user.
+- Nothing from one guest's conversation is left for the next person at that device. That includes a flag's note that wasn't sent.
 
 In the directory:
 - Only coordinators can change a service's conditions, or anything else about it, or the wording of a question.
@@ -35,6 +32,8 @@ In the directory:
 - Nobody overwrites or deletes a change to a service or a question that they haven't seen.
 
 ## Other rules that a user would notice
+- People join only by invitation, since some shelters keep their address quiet.
+- A question affects a service that isn't ruled out and has a condition on it. Of two questions that affect as many, one that isn't marked as sensitive comes first, and then the older one.
 - What's open goes by the device's clock and time zone. Today includes a place that opened last night and hasn't closed yet, and "again at" names only an opening before the next 4 AM.
 - From midnight until 4 AM the heading names the night, as in "Bed for Thursday night", Today reads "Tonight", and the later days start with Friday. A shut place reads "Not open again tonight", unless its closure takes in Friday.
 - A later day counts the openings that begin on that calendar day and aren't already over. If they all are, it reads "Has closed for today". The day that was chosen becomes Today at its own 4 AM.
@@ -46,6 +45,9 @@ In the directory:
 - A printed slip leaves out the service's conditions, which could tell a stranger about the guest.
 - A service's form is kept on the device until it's saved or canceled, or the coordinator signs out.
 - Two questions can't read the same, and one can't be deleted while a service depends on it.
+- A flag never rules a service out. It shows as a warning until a coordinator closes it.
+- A flag's form asks that the note not be about a guest. Once the flag is closed, the server's files may still hold its note for a day.
+- If a flag's form goes before it's sent, as when its service is deleted, the note goes with it. Other forms' lost typing is quoted, but for keys that are pressed while one is saving, in a tab that has sent a flag.
 - The whole team sees who flagged what, and the coordinator's reply. The Flags screen keeps the last 50 closed ones in view.
 - One person can't have two open flags for the same problem with a service, and "Something else" needs a note.
 - Deleting a service deletes its flags.

@@ -80,7 +80,10 @@ fn end_visit(ending: Ending, tab: BrowserTab, admin: TestClient, volunteer_id: S
       tab.back()
       tab.forward()
     }
-    :put_away => tab.fire_event(css(".desk"), "pagehide")
+    :put_away => tab.fire_event(
+      css(if tab.is_visible("Send flag") { "textarea" } else { ".desk" }),
+      "pagehide",
+    )
     :reload => tab.reload()
     :session_ends => {
       admin.send(Server.people.set_disabled(volunteer_id, true))
@@ -103,7 +106,7 @@ test "whatever becomes of a note, and however the visit ends, the next person fi
   play(() => {
     (admin, (vi, vi_id)) = (signed_in("admin"), invited("vi"))
     admin.send(Server.samples.load())
-    tab = vi.open_tab("/flags")
+    tab = vi.open_tab("/account")
     for label in ["Find help", "Bed", "Yes", "Juniper House"] { tab.click(label) }
     start_a_note(tab, " {note}\n\nat the door. ")
     befall(each(Mishap.all), tab, admin)

@@ -1,5 +1,8 @@
 // The dialogs in which someone flags an entry, and a coordinator closes the flag.
+import fnv
 import icons { Icon }
+import notices { Notice }
+import unicode
 import widgets/dialog
 import widgets/toasts
 import ../../share/flag { Finding, Problem }
@@ -17,12 +20,36 @@ pub view FlagButton(service: Service) {
   }
 }
 
+// Stet quotes typing that would be lost in a notice, which may come after its form has gone and
+// stays from screen to screen. A note may mention a guest, so its quote is dismissed at once.
+task dismiss_quoted_notes {
+  restart on notices.all
+
+  for notice in notices.all.filter(it => may_quote_a_note(it)) { notice.choose(:dismiss) }
+}
+
+// A quote doesn't name its form, so a note is known by a hash, which is all that's kept of it.
+var note_hashes = Map<Int, u64>()  // one for each form that was typed in
+var has_sent_a_flag = false
+
+fn hash_of(text: Str) -> u64 { fnv.hash_64(unicode.trim(text)) }
+
+// Keys that are pressed while a form is being sent never reach its field, so they have no hash.
+fn may_quote_a_note(notice: Notice) -> Bool {
+  if notice.quote.is_empty() { return false }
+  @note_hashes.values().has(hash_of(notice.quote))
+    or (notice.kind is :unsaved_work and @has_sent_a_flag)
+}
+
 view FlagDialog(service: Service, on.close) {
+  var form_number = @note_hashes.size
+
   <dialog.AlertDialog aria-label="Flag {service.details.name}" on.close={on.close()}>
     <form
       key={service.id}
       data-never-store=""
       on.submit={
+        @has_sent_a_flag = true
         _ = await Server.flags.raise(service.id, form)
         toasts.show("Thank you. A coordinator will look into it.", kind: :success)
         await on.close()
@@ -37,7 +64,12 @@ view FlagDialog(service: Service, on.close) {
         }
       </fieldset>
       <label for="note">"What should it say?"</label>
-      <textarea id="note" name="note" autocomplete="off"></textarea>
+      <textarea
+        id="note"
+        name="note"
+        autocomplete="off"
+        on.input={@note_hashes[@form_number] = hash_of(value)}
+      ></textarea>
       <small class="muted">
         "Write about the service, and never about a guest. Only you and the coordinators can read this, until the flag is closed."
       </small>
