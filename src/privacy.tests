@@ -1,10 +1,11 @@
 // A guest's answers are never saved, or shown to another user.
 import test_tabs { BrowserTab, TabStorageArea, css }
 import server/scenarios { checkpoint, move_clock, stored_rows, wait }
-import ./account { joined }
+import ./account { joined, signed_in }
 import ./finder { asked, looking_for_a_bed, names, set_up_town }
 import ./main { play }
 import ./people { invited }
+import ./samples
 
 with scenarios, test_tabs
 
@@ -29,6 +30,22 @@ test "a conversation leaves no trace on the server, on the device or in the addr
     expect stored_rows() == rows and since.log_lines().is_empty()
     expect on_the_device(tab) == stored
     expect tab.address() == "/" and tab.title() == "Who Can Help Tonight"
+  })
+}
+
+// A browser keeps both of these in its history, even if they only last a moment.
+test "the title and the address don't say where a guest was sent" {
+  play(() => {
+    admin = signed_in("admin")
+    admin.send(Server.samples.load())
+    tab = admin.open_tab("/")
+    for label in [
+      "Bed", "Yes", "Juniper House", "Print a slip", "Flag a mistake", "Cancel", "Close",
+      "Finish and forget",
+    ] {
+      tab.click(label)
+      expect tab.address() == "/" and tab.title() == "Who Can Help Tonight"
+    }
   })
 }
 
