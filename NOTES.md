@@ -20,6 +20,7 @@ With a guest:
 - Every other service of the chosen kind is in just one of those three groups, with its reason.
 - A reply counts only for the question that the guest was asked.
 - A guest's answers are never saved or sent, and never shown to another user.
+- The tab's title and address never depend on a conversation.
 - Nothing from one guest's conversation is left for the next person at that device. That includes a flag's note that wasn't sent.
 
 In the directory:

@@ -28,6 +28,9 @@ limits site
   // Nor can it send or store anything itself, even from a task that's outside its views.
   only site/src/ may use network, Storage, Log, Nav, Clipboard, Dom.load, Dom.link
 
+  // Nor may the code that's told which slip is open link anywhere, or change the address.
+  only site/src/app, site/src/directory_screen, site/src/flag_lists, site/src/layout, site/src/questions_screen, site/src/reset_screens, site/src/samples_notice, site/src/service_editor, site/src/service_screen, site/src/sign_in may use Nav, Dom.link
+
   // Nothing uses the browser's own API to read the screen, talk to another tab or set a cookie.
   nobody may use Page, Messages, Cookies
 

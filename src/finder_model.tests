@@ -105,6 +105,7 @@ fn Model.next_topic(self) -> Topic? {
 fn Model.prompt(self) -> Text? { @next_topic().map(it => Text(@wording(it).prompt)) }
 
 fn expect_screen(tab: BrowserTab, model: Model) {
+  expect tab.address() == "/" and tab.title() == "Who Can Help Tonight"
   expect asked(tab) == (model.prompt() else "Nothing more to ask")
   for group in ["suitable", "possible", "ruled_out"] {
     var lines = List<Text>()

@@ -66,6 +66,7 @@ fn requests_during(presses: [Str], ending: Ending) -> List<Text> {
   tab = open_tab("/", browser: presses.join(" "))
   for label in presses + ["Inn", "Flag a mistake", "Wrong conditions", "Send flag", "Close"] {
     tab.click(label)
+    expect tab.address() == "/" and tab.title() == "Who Can Help Tonight"
     wait(1s)
   }
 

@@ -8,6 +8,9 @@ import ./layout { Shell }
 import ./samples_notice { SamplesNotice }
 
 view FinderScreen() at "/" in Shell {
+  // A browser keeps the address in its history. This covers the slip's Flag button too.
+  claim never uses Nav
+
   live directory = await Server.services.directory()
   live is_coordinator = await Server.account.is_coordinator()
 
