@@ -37,7 +37,7 @@ In the directory:
 - A question affects a service that isn't ruled out and has a condition on it. Of two questions that affect as many, one that isn't marked as sensitive comes first, and then the older one.
 - What's open goes by the device's clock and time zone. Today includes a place that opened last night and hasn't closed yet, and "again at" names only an opening before the next 4 AM.
 - From midnight until 4 AM the heading names the night, as in "Bed for Thursday night", Today reads "Tonight", and the later days start with Friday. A shut place reads "Not open again tonight", unless its closure takes in Friday.
-- A later day counts the openings that begin on that calendar day and aren't already over. If they all are, it reads "Has closed for today". The day that was chosen becomes Today at its own 4 AM.
+- A later day counts the openings that begin on that calendar day and aren't already over. One that's under way still reads "Opens at" there, and if they're all over, the place reads "Has closed for today". The day that was chosen becomes Today at its own 4 AM.
 - A place that closes no later than it opens closes on the next day.
 - A place that's open now stays open through any openings that meet or overlap, including those of tomorrow's that have both times. If that lasts over a day, it's "Open for the next 24 hours".
 - A guest's answers carry over to another kind of help or another day. They go when the volunteer finishes, leaves the screen, reloads or is signed out, or after ten minutes with no key, press or scroll.
@@ -48,7 +48,7 @@ In the directory:
 - Two questions can't read the same, and one can't be deleted while a service depends on it.
 - A flag never rules a service out. It shows as a warning until a coordinator closes it.
 - A flag's form asks that the note not be about a guest. Once the flag is closed, the server's files may still hold its note for a day.
-- If a flag's form goes before it's sent, as when its service is deleted, the note goes with it. Other forms' lost typing is quoted, but for keys that are pressed while one is saving, in a tab that has sent a flag.
+- If a flag's form goes before it's sent, as when its service is deleted, the note goes with it. Other forms' lost text is quoted in a notice. But once a tab has sent a flag, keys that are pressed while any form is saving aren't.
 - The whole team sees who flagged what, and the coordinator's reply. The Flags screen keeps the last 50 closed ones in view.
 - One person can't have two open flags for the same problem with a service, and "Something else" needs a note.
 - Deleting a service deletes its flags.
