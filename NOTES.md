@@ -1,12 +1,13 @@
 # Notes
 
 ## Open questions
-- **Should the first screen's tiles say "tonight" after midnight?** They count what's open before 4 AM, and still read "2 of 3 open today", since the ticket didn't list them among the words that change.
+- **Should a full place that's still open at 4 AM give that as its next chance?** The ticket counts only an opening that begins at or after 4 AM. So a hall that's open on Tuesdays from 2 AM to noon, and is marked at 3 AM, reads next week's date, though it's offered again within the hour.
+- **Should a mark that has run out come back if the hours are edited?** It goes by the current hours, so it does: mark a breakfast at 8 AM, move its closing from 9 AM to noon at 10, and it's full again until noon.
 
 ## Rules that must always hold
 Who may do what:
 - A visitor who isn't signed in sees nothing of the directory.
-- A volunteer reads the directory, helps guests with it, flags entries, and withdraws their own open flags.
+- A volunteer reads the directory, helps guests with it, flags entries, withdraws their own open flags, marks a service full and clears anyone's mark.
 - A coordinator also keeps the services and the questions, closes flags, and invites and disables volunteers.
 - An admin also gives out roles.
 
@@ -14,8 +15,9 @@ With a guest:
 - A skipped question never rules a service out.
 - No question is asked unless a remaining service depends on it.
 - The question that's offered affects at least as many remaining services as any other, and isn't one that has been answered or skipped.
-- A service is suitable only if it's open and the guest has met every one of its conditions. It's ruled out only if it's closed or an answer goes against a condition. Any other is possible.
-- For Today, a service is ruled out as closed exactly when it won't be open before the next 4 AM, with blank times read as README.md says.
+- A service is suitable only if a guest can get in and this one has met all of its conditions. It's ruled out only if nobody can get in or an answer goes against a condition. Any other is possible.
+- Under Today, a service is ruled out exactly when an answer goes against it, or its hours, closure, last entries and mark leave no time to get in before the next 4 AM. Blank times are read as README.md says.
+- No mark has any effect past its 4 AM, or once it's cleared.
 - Once there's a real service, of any kind, no sample is offered or counted, or causes a question.
 - Every other service of the chosen kind is in just one of those three groups, with its reason.
 - A reply counts only for the question that the guest was asked.
@@ -26,7 +28,10 @@ With a guest:
 In the directory:
 - Only coordinators can change a service's conditions, or anything else about it, or the wording of a question.
 - No service has a condition on a question that doesn't exist, or two on the same question.
-- No service is added or edited with an opening that has only a closing time.
+- No service is added or edited with an opening that has only a closing time, or a last entry that isn't strictly between its two times.
+- Nobody marks a service full in someone else's name, or clears a mark that they haven't seen.
+- Marking or clearing never changes an entry, or sends a guest's answers.
+- A mark holds only the service, who and when. It survives edits and restarts, and goes when its service is deleted.
 - Nobody flags an entry in someone else's name, and only a coordinator closes a flag.
 - A flag is never edited, and is closed only once. Its note doesn't change while it's open.
 - A flag's note is read only by its writer and by coordinators, and is kept only while the flag is open.
@@ -37,9 +42,17 @@ In the directory:
 - A question affects a service that isn't ruled out and has a condition on it. Of two questions that affect as many, one that isn't marked as sensitive comes first, and then the older one.
 - What's open goes by the device's clock and time zone. Today includes a place that opened last night and hasn't closed yet, and "again at" names only an opening before the next 4 AM.
 - From midnight until 4 AM the heading names the night, as in "Bed for Thursday night", Today reads "Tonight", and the later days start with Friday. A shut place reads "Not open again tonight", unless its closure takes in Friday.
-- A later day counts the openings that begin on that calendar day and aren't already over. One that's under way still reads "Opens at" there, and if they're all over, the place reads "Has closed for today". The day that was chosen becomes Today at its own 4 AM.
+- A later day counts the openings that begin on that calendar day, if a guest could still get in by them. One that's under way still reads "Opens at" there, and if they're all over, the place reads "Has closed for today". The day that was chosen becomes Today at its own 4 AM.
 - A place that closes no later than it opens closes on the next day.
 - A place that's open now stays open through any openings that meet or overlap, including those of tomorrow's that have both times. If that lasts over a day, it's "Open for the next 24 hours".
+- A stretch for getting in that ends at a last entry says so, even if another opening closes just then. "Opens at" leaves out a last entry that's over a day after it.
+- Under Today, a place that its last entry rules out reads "Last entry was at 9:00 PM." until the whole place closes. That's the latest one that has passed, even if its own opening is over.
+- A mark shows for as long as it lasts, under any day, ahead of any other reason. A printed slip leaves out the name.
+- "Has room again" takes the place of "Mark full" while a mark lasts. A newer mark replaces an older one, and clearing one that's already cleared does nothing.
+- A mark's time comes from the server's clock, and is read in the device's time zone.
+- Under Today, a ruled-out place that no answer goes against gives its "Next chance": its first opening that begins at or after the next 4 AM, past any closure. One with neither time counts as beginning at 4 AM, and gives only its day. That's a date if it's seven or more days after today's calendar date.
+- Suitable and Possible list places with no "Opens at" time first, and then the rest, soonest first. Ruled out lists those with a next chance first, soonest first. Ties go by name.
+- The first screen's tiles count the places where a guest can still get in. From midnight until 4 AM they say "open tonight".
 - A guest's answers carry over to another kind of help or another day. They go when the volunteer finishes, leaves the screen, reloads or is signed out, or after ten minutes with no key, press or scroll.
 - If a question is edited during a conversation, the guest's answer to it stops counting.
 - If the offered question changes without a press, as when a place closes, the screen says so, and takes no reply until the volunteer has asked to see the new one.
