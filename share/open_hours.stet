@@ -43,6 +43,12 @@ pub spec fn covers(schedule: Schedule, opening: Opening, day: Date, clock: TimeO
     or (day.plus_days(-1) is some(eve) and begins_on(schedule, opening, eve) and clock < closes)
 }
 
+// It has both its times, and this is strictly between them, counting past midnight.
+pub spec fn falls_within(opening: Opening, clock: TimeOfDay) -> Bool {
+  (some(opens), some(closes)) = (opening.opens, opening.closes) else return false
+  if opens < closes { opens < clock < closes } else { opens < clock or clock < closes }
+}
+
 pub spec fn begins_on(schedule: Schedule, opening: Opening, day: Date) -> Bool {
   (any listed in opening.days { Int(listed) + 1 == day.weekday() })
     and if schedule.closed_through is some(last) { last < day }

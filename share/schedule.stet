@@ -1,7 +1,8 @@
 // When a service is open. Days and times are those on the shelter's own calendar and clock.
 import time { Date, TimeOfDay }
 import ./open_hours {
-  begins_on, can_be_visited, four_am, is_open_at, open_now_or_later, opens_later_today,
+  begins_on, can_be_visited, falls_within, four_am, is_open_at, open_now_or_later,
+  opens_later_today,
 }
 
 pub table Weekday | short: Str | long: Str {
@@ -19,8 +20,22 @@ pub fn weekday_of(day: Date) -> Weekday { Weekday.all[day.weekday() - 1] }
 pub type Days = List<Weekday> where 1 <= it.size <= 7, "Choose the days that it opens."
 
 // If it closes no later than it opens, that's on the next day, as at a night shelter. With no
-// closing time it ends at midnight, and with no opening time it lasts all through its day.
-pub data Opening { key id: Int, days: Days, opens: TimeOfDay? = none, closes: TimeOfDay? = none }
+// closing time it ends at midnight, and with no opening time it lasts all through its day. From
+// its last entry until it closes, it's open but nobody more gets in.
+pub data Opening {
+  key id: Int,
+  days: Days,
+  opens: TimeOfDay? = none,
+  closes: TimeOfDay? = none,
+  last_entry: TimeOfDay? = none,
+}
+
+pub fn Opening.has_stray_last_entry(self) -> Bool {
+  claim result == (@last_entry is some(last) and not falls_within(self, last))
+
+  last = @last_entry else return false
+  @closing() is none or @reaches(last) >= @end()
+}
 
 pub type Openings = List<Opening> where 1 <= it.size <= 21, "Give from 1 to 21 opening times."
 
@@ -197,10 +212,13 @@ fn Opening.closing(self) -> TimeOfDay? {
 
 const ms_per_day = 24h.ms()
 
-// These two count milliseconds from the midnight before it opens.
+// These count milliseconds from the midnight before it opens.
 fn Opening.start(self) -> Int { @opens?.ms_since_midnight() else 0 }
 
-fn Opening.end(self) -> Int {
-  closing = @closing()?.ms_since_midnight() else 0
-  if closing <= @start() { closing + ms_per_day } else { closing }
+fn Opening.end(self) -> Int { @reaches(@closing() else return ms_per_day) }
+
+// When a clock next shows this time, after it has opened.
+fn Opening.reaches(self, clock: TimeOfDay) -> Int {
+  ms = clock.ms_since_midnight()
+  if ms <= @start() { ms + ms_per_day } else { ms }
 }

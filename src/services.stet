@@ -71,9 +71,16 @@ export mutation delete(_: Staff, edit db: State, id: Text, seen: Seen<Details>) 
   db.remove_service(id)
 }
 
-// This isn't a `where`, since an older entry with such hours has to load and be confirmed.
 fn check_hours(details: Details) {
   openings = details.schedule.openings
+  if openings.find_where(it => it.has_stray_last_entry()) is some(row) {
+    fail calls.invalid(
+      "Last entry must fall between the opening and closing times.",
+      field: "schedule.openings[{row}].last_entry",
+    )
+  }
+
+  // This isn't a `where`, since an older entry with such hours has to load and be confirmed.
   if openings.find_where(it => it.opens is none and it.closes is not none) is some(row) {
     fail calls.invalid(
       "Give the opening time too, or leave both blank.",

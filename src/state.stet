@@ -161,6 +161,14 @@ pub State is saved_state.Stored {
     kept_hours = tx.keeps_rule("no entry is written with a closing time alone", hours_are_whole)
     proved require kept_hours
 
+    last_entries_fit = services.all_new_values(
+      before.services,
+      saved => saved.details,
+      details => details.schedule.openings.all(it => not it.has_stray_last_entry()),
+    )
+    kept_last_entries = tx.keeps_rule("a last entry falls within its opening", last_entries_fit)
+    proved require kept_last_entries
+
     in_own_name = flags.all_new_values(before.flags, it => it.reporter_id, id => id == tx.user_id)
       and flag_notes.all_new_values(before.flag_notes, it => it.owner, id => id == tx.user_id)
     kept_names = tx.keeps_rule("nobody flags an entry in someone else's name", in_own_name)

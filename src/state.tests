@@ -89,6 +89,14 @@ test "no entry is written with a closing time alone" {
     == (opens is not none or closes is none)
 }
 
+test "a last entry falls within its opening" {
+  last_entry = each(at(21), at(12))
+  var changed = service_needing("id")
+  changed.details.schedule.openings[0].last_entry = last_entry
+  expect is_allowed("cora", current => current.services.put(each("inn", "new"), changed))
+    == (last_entry == at(21))
+}
+
 test "nobody flags an entry in someone else's name" {
   expect is_allowed("wen", current => current.flags.put("new", flag_by("wen")))
   expect not is_allowed(each("vi", "cora"), current => current.flags.put("new", flag_by("wen")))

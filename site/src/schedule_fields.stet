@@ -21,7 +21,7 @@ pub view ScheduleFields(edit schedule: Draft<Schedule>) {
     </div>
   }
   <small class="muted">
-    "Leave both times blank if you don't know the hours. An opening time alone ends at midnight. For a place that's open overnight, tick the day that it opens, and give both times."
+    "Leave both times blank if you don't know the hours. An opening time alone ends at midnight. For a place that's open overnight, tick the day that it opens, and give both times. Give a last entry only if it stops letting guests in before it closes."
   </small>
   <div>
     <button type="button" on.click={@schedule.openings.add().id.set(Random.below(1 << 50))}>
@@ -49,4 +49,5 @@ view OpeningFields(edit opening: Draft<Opening>) {
   </fieldset>
   <Field label="Opens" type="time" value={edit @opening.opens}/>
   <Field label="Closes" type="time" value={edit @opening.closes}/>
+  <Field label="Last entry" type="time" value={edit @opening.last_entry}/>
 }

@@ -37,7 +37,10 @@ pub fn hours(opens: TimeOfDay?, closes: TimeOfDay?) -> Text {
   }
 }
 
-pub fn opening(times: Opening) -> Text { "{days(times.days)}, {hours(times.opens, times.closes)}" }
+pub fn opening(times: Opening) -> Text {
+  listed: Text = "{days(times.days)}, {hours(times.opens, times.closes)}"
+  if times.last_entry is some(last) { "{listed}, last entry {locale.time(last)}" } else { listed }
+}
 
 // Gives the words that finish "For guests who…".
 pub fn phrase(condition: Condition, questions: [Question]) -> Text {
