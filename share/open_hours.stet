@@ -1,4 +1,4 @@
-// What it means for a service to be open. None of this runs: `stet prove` shows that schedule.stet
+// What it means that a guest can get in. None of this runs: `stet prove` shows that schedule.stet
 // agrees with it. It shares no code with that, so that one slip can't change both.
 import time { Date, TimeOfDay }
 import ./schedule { Opening, Schedule, When }
@@ -22,19 +22,40 @@ pub spec fn can_be_visited(schedule: Schedule, when: When) -> Bool {
   }
 }
 
-// It has closed by this time on the day that it began.
+// It has stopped letting guests in by this time on the day that it began.
 pub spec fn is_over_by(opening: Opening, clock: TimeOfDay) -> Bool {
-  (opening.opens, opening.closes) is (some(opens), some(closes)) and opens < closes <= clock
+  (opening.opens, lets_in_until(opening)) is (some(opens), some(until)) and opens < until <= clock
+}
+
+pub spec fn lets_in_until(opening: Opening) -> TimeOfDay? {
+  if opening.last_entry is some(last) and falls_within(opening, last) { return last }
+  opening.closes
 }
 
 pub spec fn is_open_at(schedule: Schedule, day: Date, clock: TimeOfDay) -> Bool {
   any opening in schedule.openings { covers(schedule, opening, day, clock) }
 }
 
+// It lets guests in then.
 pub spec fn covers(schedule: Schedule, opening: Opening, day: Date, clock: TimeOfDay) -> Bool {
+  spans(schedule, opening, lets_in_until(opening), day, clock)
+}
+
+// It hasn't shut, though it may be past its last entry.
+pub spec fn has_doors_open(schedule: Schedule, day: Date, clock: TimeOfDay) -> Bool {
+  any opening in schedule.openings { spans(schedule, opening, opening.closes, day, clock) }
+}
+
+pub spec fn spans(
+  schedule: Schedule,
+  opening: Opening,
+  until: TimeOfDay?,
+  day: Date,
+  clock: TimeOfDay,
+) -> Bool {
   // With no opening time, it's open all through its own day, whatever is listed for closing.
   opens = opening.opens else return begins_on(schedule, opening, day)
-  closes = opening.closes else midnight
+  closes = until else midnight
   if opens < closes {
     return begins_on(schedule, opening, day) and opens <= clock < closes
   }

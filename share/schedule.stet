@@ -1,7 +1,7 @@
 // When a service is open. Days and times are those on the shelter's own calendar and clock.
 import time { Date, TimeOfDay }
 import ./open_hours {
-  begins_on, can_be_visited, falls_within, four_am, is_open_at, open_now_or_later,
+  begins_on, can_be_visited, falls_within, four_am, has_doors_open, is_open_at, open_now_or_later,
   opens_later_today,
 }
 
@@ -67,21 +67,27 @@ pub fn When.named_day(self) -> Date {
   @day().plus_days(-1) else panic("no device's clock is at the start of the year 0")
 }
 
-// When a place that's open now shuts. `again` is its next opening today, if it has one.
-pub type Shutting = at(TimeOfDay, again: TimeOfDay?) | not_listed | not_for_a_day
+// When a place that's open now stops letting guests in. `again` is its next opening today, if it
+// has one.
+pub type Shutting =
+  | at(TimeOfDay, again: TimeOfDay?)
+  | last_entry(TimeOfDay, again: TimeOfDay?)
+  | not_listed
+  | not_for_a_day
 
 pub type Availability =
   | open_now(Shutting)
-  | opens_at(TimeOfDay?)
+  | opens_at(TimeOfDay?, last_entry: TimeOfDay?)
+  | past_last_entry(TimeOfDay)
   | over_for_today
   | over_for_tonight
   | not_on(Weekday)
   | closed_through(Date)
 
-pub fn Availability.is_open(self) -> Bool { self is :open_now(_) | :opens_at(_) }
+pub fn Availability.is_open(self) -> Bool { self is :open_now(_) | :opens_at(_, _) }
 
 pub fn Schedule.availability(self, when: When) -> Availability {
-  claim (result is :open_now(_) | :opens_at(_)) == can_be_visited(self, when)
+  claim (result is :open_now(_) | :opens_at(_, _)) == can_be_visited(self, when)
   claim (result is :open_now(_)) == (when is :today(today, now) and is_open_at(self, today, now))
 
   // The reason that's given for being closed is true.
@@ -95,11 +101,21 @@ pub fn Schedule.availability(self, when: When) -> Availability {
     any opening in @openings { begins_on(self, opening, when.day()) }
   }
 
+  // A place whose doors are open is ruled out only by a last entry, which is one of its own.
+  claim (result is :past_last_entry(_))
+    == (when is :today(today, now)
+      and not can_be_visited(self, when)
+      and has_doors_open(self, today, now))
+  claim if result is :past_last_entry(last) {
+    any opening in @openings { opening.last_entry == last }
+  }
+
   // In the small hours, a place that's shut says so, unless its closure is still running.
   claim (result is :over_for_tonight)
     == (when is :today(today, now)
       and now < four_am
       and not can_be_visited(self, when)
+      and not has_doors_open(self, today, now)
       and if @closed_through is some(last) { last < today })
 
   day = when.day()
@@ -111,12 +127,18 @@ pub fn Schedule.availability(self, when: When) -> Availability {
         return :open_now(@shutting(day, clock, end, closes))
       }
 
-      next = @next_opening_today(day, clock, after: clock.ms_since_midnight())
-      if next is not none { return :opens_at(next) }
+      if @next_opening_today(day, clock, after: clock.ms_since_midnight()) is some(next) {
+        its_day = day.plus_days(if next > clock { 0 } else { 1 })
+        return :opens_at(next, @last_entry_after(its_day, next))
+      }
+
+      if @missed_last_entry(day, clock) is some(last) { return :past_last_entry(last) }
     }
     :later(_, from) => {
-      left = openings.filter(it => from.ms_since_midnight() < it.end())
-      if left.min_by(it => it.start()) is some(first) { return :opens_at(first.opens) }
+      left = openings.filter(it => from.ms_since_midnight() < it.entry_end())
+      if left.min_by(it => it.start()) is some(first) {
+        return :opens_at(first.opens, @last_entry_after(day, first.opens))
+      }
     }
   }
 
@@ -149,20 +171,20 @@ fn Schedule.first_opening_between(self, day: Date, after: Int, before: Int) -> T
   listed.min_by(it => it.start())?.opens
 }
 
-// Of the openings that are under way, gives when the last ends, and its closing time as it's
-// listed.
+// Of the openings that are letting guests in, gives when the last stops, and its closing time as
+// it's listed.
 fn Schedule.end_of_current(self, day: Date, clock: TimeOfDay) -> (Int, TimeOfDay?)? {
   claim (result is not none) == is_open_at(self, day, clock)
 
   now = clock.ms_since_midnight()
   begun_today =
-    @openings_on(day).filter(it => it.start() <= now).map(it => (it.end(), it.closing()))
-  begun_yesterday = @openings_before(day).map(it => (it.end() - ms_per_day, it.closing()))
+    @openings_on(day).filter(it => it.start() <= now).map(it => (it.entry_end(), it.closing()))
+  begun_yesterday = @openings_before(day).map(it => (it.entry_end() - ms_per_day, it.closing()))
   latest = try (begun_today + begun_yesterday).max_by(it => it.0)
   if now < latest.0 { latest } else { none }
 }
 
-// A place stays open through any opening that begins by the time that it would have closed.
+// Guests can get in through any opening that begins by the time that they no longer could.
 // Tomorrow's count only if both of their times are listed, since a blank one is only a guess.
 fn Schedule.shutting(
   self,
@@ -178,13 +200,50 @@ fn Schedule.shutting(
 
   var end = first_end, closes = first_closes
   for (offset, opening) in today.map(it => (0, it)) + tomorrow.map(it => (ms_per_day, it)) {
-    if offset + opening.start() <= end < offset + opening.end() {
-      (end, closes) = (offset + opening.end(), opening.closing())
+    if offset + opening.start() <= end < offset + opening.entry_end() {
+      (end, closes) = (offset + opening.entry_end(), opening.closing())
     }
   }
 
   if end > clock.ms_since_midnight() + ms_per_day { return :not_for_a_day }
-  :at(closes else return :not_listed, @next_opening_today(day, clock, after: end))
+  again = @next_opening_today(day, clock, after: end)
+  if @last_entries_around(day).first_where(it => it.0 == end) is some((_, last)) {
+    return :last_entry(last, again)
+  }
+
+  :at(closes else return :not_listed, again)
+}
+
+// Gives the last entry that ends the stretch which opens then, if one does.
+fn Schedule.last_entry_after(self, its_day: Date?, opens: TimeOfDay?) -> TimeOfDay? {
+  (day, clock) = (try its_day, try opens)
+  (end, closes) = try @end_of_current(day, clock)
+  if @shutting(day, clock, end, closes) is :last_entry(last, _) { last } else { none }
+}
+
+// While the place is still open, gives the latest last entry that has passed.
+fn Schedule.missed_last_entry(self, day: Date, clock: TimeOfDay) -> TimeOfDay? {
+  now = clock.ms_since_midnight()
+  if not is_any_under_way(@openings_around(day), now) { return none }
+  @last_entries_around(day).filter(it => it.0 <= now).max_by(it => it.0).map(it => it.1)
+}
+
+// Each comes with its milliseconds from the start of `day`.
+fn Schedule.last_entries_around(self, day: Date) -> List<(Int, TimeOfDay)> {
+  @openings_around(day).filter_map(
+    ((offset, opening)) => opening.cutoff().map(last => (offset + opening.entry_end(), last))
+  )
+}
+
+fn is_any_under_way(around: [(Int, Opening)], at: Int) -> Bool {
+  around.any(((offset, opening)) => offset + opening.start() <= at < offset + opening.end())
+}
+
+// The openings of this day and those on either side, each with how far its day is from this one.
+fn Schedule.openings_around(self, day: Date) -> List<(Int, Opening)> {
+  @openings_before(day).map(it => (-ms_per_day, it))
+    + @openings_on(day).map(it => (0, it))
+    + @openings_after(day).map(it => (ms_per_day, it))
 }
 
 fn Schedule.openings_on(self, day: Date) -> List<Opening> {
@@ -210,12 +269,18 @@ fn Opening.closing(self) -> TimeOfDay? {
   if @opens is none { none } else { @closes }
 }
 
+// No saved last entry is stray, but the type allows one.
+fn Opening.cutoff(self) -> TimeOfDay? {
+  if @has_stray_last_entry() { none } else { @last_entry }
+}
+
 const ms_per_day = 24h.ms()
 
 // These count milliseconds from the midnight before it opens.
 fn Opening.start(self) -> Int { @opens?.ms_since_midnight() else 0 }
 
 fn Opening.end(self) -> Int { @reaches(@closing() else return ms_per_day) }
+fn Opening.entry_end(self) -> Int { @reaches(@cutoff() else return @end()) }
 
 // When a clock next shows this time, after it has opened.
 fn Opening.reaches(self, clock: TimeOfDay) -> Int {

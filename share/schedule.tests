@@ -11,11 +11,11 @@ pub fn open_on(days: Days, opens: Int, closes: Int) -> Schedule {
 
 test "a lunch is open from the minute that it starts, and not at the minute that it ends" {
   lunch = open_on([:monday], 12, 14)
-  expect lunch.availability(:today(march(1), at(11, 59))) == :opens_at(at(12))
+  expect lunch.availability(:today(march(1), at(11, 59))) == :opens_at(at(12), none)
   expect lunch.availability(:today(march(1), at(12))) == :open_now(:at(at(14), none))
   expect lunch.availability(:today(march(1), at(14))) == :over_for_today
   expect lunch.availability(:today(march(2), at(13))) == :not_on(:tuesday)
-  expect lunch.availability(:later(march(8), at(0))) == :opens_at(at(12))
+  expect lunch.availability(:later(march(8), at(0))) == :opens_at(at(12), none)
 }
 
 test "Sunday's night shelter is open early on Monday, but isn't a plan for Monday" {
@@ -57,7 +57,7 @@ test "a place is said to open again only if that's before the next 4 AM" {
   expect schedule.availability(:today(march(1), at(22))) == :open_now(:at(at(23), at(1)))
   expect schedule.availability(:today(march(2), at(1))) == :open_now(:at(at(2), at(3)))
   expect schedule.availability(:today(march(2), at(3))) == :open_now(:at(at(4), none))
-  expect schedule.availability(:later(march(2), at(2))) == :opens_at(at(3))
+  expect schedule.availability(:later(march(2), at(2))) == :opens_at(at(3), none)
 }
 
 test "between two sittings the next one is given, whatever order they were entered in" {
@@ -68,7 +68,8 @@ test "between two sittings the next one is given, whatever order they were enter
     closes: at(hour + 1),
   })
 
-  expect Schedule { openings: sittings }.availability(:today(march(1), at(9))) == :opens_at(at(12))
+  expect Schedule { openings: sittings }.availability(:today(march(1), at(9)))
+    == :opens_at(at(12), none)
 }
 
 test "a place whose hours overlap is open until the last of them ends" {
@@ -87,8 +88,34 @@ test "a closure covers its last day and that night, and then ends by itself" {
   shelter = Schedule { ..open_on(Weekday.all, 19, 7), closed_through: march(3) }
   expect shelter.availability(:today(march(3), at(20))) == :closed_through(march(3))
   expect shelter.availability(:today(march(4), at(1))) == :over_for_tonight
-  expect shelter.availability(:today(march(4), at(4))) == :opens_at(at(19))
-  expect shelter.availability(:later(march(4), at(0))) == :opens_at(at(19))
+  expect shelter.availability(:today(march(4), at(4))) == :opens_at(at(19), none)
+  expect shelter.availability(:later(march(4), at(0))) == :opens_at(at(19), none)
+}
+
+// Each is its opening hour, its closing hour and any last entry.
+fn mondays(hours: [(Int, Int, TimeOfDay?)]) -> Schedule {
+  openings = hours.map(((opens, closes, last_entry)) => Opening {
+    id: opens,
+    days: [:monday],
+    opens: at(opens),
+    closes: at(closes),
+    last_entry,
+  })
+
+  Schedule { openings }
+}
+
+test "of several last entries the latest is named, until the whole place closes" {
+  hall = mondays([(17, 6, at(23)), (19, 2, at(1))])
+  expect hall.availability(:today(march(2), each(at(1), at(3), at(5, 59))))
+    == :past_last_entry(at(1))
+  expect hall.availability(:today(march(2), at(6))) == :not_on(:tuesday)
+}
+
+test "a last entry is named even if another opening closes just then" {
+  hall = mondays([(17, 21, none), (19, 7, at(21))])
+  expect hall.availability(:today(march(1), at(9))) == :opens_at(at(17), at(21))
+  expect hall.availability(:today(march(1), at(20))) == :open_now(:last_entry(at(21), none))
 }
 
 type Hour = Int where 0 <= it <= 23
@@ -135,7 +162,7 @@ table Sign        | minute: Int? {
   before_midnight | 23 * 60 + 59
 }
 
-data Posted { days: Days, opens: Sign, closes: Sign }
+data Posted { days: Days, opens: Sign, closes: Sign, last_entry: Sign }
 type Notice = List<Posted> where 1 <= it.size <= 4
 
 // Days are counted from Monday, December 27, so the second week is in another year.
@@ -150,11 +177,25 @@ fn time_of(minute: Int) -> TimeOfDay { at(minute / 60, minute % 60) }
 
 const day_long = 24 * 60
 
+// How long after opening its last entry comes, if a clock shows that before it shows the closing.
+fn Posted.minutes_to_last_entry(self) -> Int? {
+  (opens, closes) = (try @opens.minute, try @closes.minute)
+  for passed in 1..day_long {
+    shown = (opens + passed) % day_long
+    if shown == closes { break }
+    if shown == @last_entry.minute { return passed }
+  }
+
+  none
+}
+
 // An Availability, with its times in minutes since midnight.
 type Told =
   | open_now(until: Int, again: Int?)
+  | last_entry(Int, again: Int?)
   | stays_open
-  | opens_at(Int)
+  | opens_at(Int, last_entry: Int?)
+  | past_last_entry(Int)
   | over
   | over_for_tonight
   | not_on(Weekday)
@@ -163,9 +204,12 @@ type Told =
 fn told(found: Availability) -> Told {
   match found {
     :open_now(:at(until, again)) => :open_now(minute_of(until), again.map(it => minute_of(it)))
+    :open_now(:last_entry(last, again)) =>
+      :last_entry(minute_of(last), again.map(it => minute_of(it)))
     :open_now(:not_listed) => panic("a blank closing time is compared by itself")
     :open_now(:not_for_a_day) => :stays_open
-    :opens_at(start) => :opens_at(minute_of(start))
+    :opens_at(start, last) => :opens_at(minute_of(start), last.map(it => minute_of(it)))
+    :past_last_entry(last) => :past_last_entry(minute_of(last))
     :over_for_today => :over
     :over_for_tonight => :over_for_tonight
     :not_on(day) => :not_on(day)
@@ -175,18 +219,22 @@ fn told(found: Availability) -> Told {
 
 fn minute_of(time: TimeOfDay?) -> Int { Int(time?.hour else 0) * 60 + (time?.minute else 0) }
 
-// What the doors do, counting minutes from the start of one day. `own` has the start and end of
-// each of that day's openings, and `starts` has every listed opening time from that day on.
+// What the doors do, counting minutes from the start of one day. `own` has when each of that day's
+// openings starts and stops letting guests in, and whether its start is listed. `starts` has every
+// listed opening time from that day on. `open` is for getting in, and `lit` for not having shut.
 data Doors {
   day: Int,
   last_closed: DayCount?,
-  own: List<(Int, Int)> = [],
+  own: List<(Int, Int, Bool)> = [],
   starts: List<Int> = [],
+  last_entries: List<Int> = [],
   open: List<Bool>,
+  lit: List<Bool>,
 }
 
 fn watch_doors(notice: Notice, last_closed: DayCount?, day: Int) -> Doors {
-  var doors = Doors { day, last_closed, open: List.filled(3 * day_long, false) }
+  shut = List.filled(3 * day_long, false)
+  var doors = Doors { day, last_closed, open: shut, lit: shut }
   for begun in [day - 1, day, day + 1] {
     if last_closed is some(last) and begun <= last { continue }
     for posted in notice.filter(it => it.days.has(named(begun))) {
@@ -196,37 +244,62 @@ fn watch_doors(notice: Notice, last_closed: DayCount?, day: Int) -> Doors {
       // Nobody is told that a place stays open into tomorrow's hours unless they're known.
       if begun > day and (posted.opens is :blank or posted.closes is :blank) { continue }
       closes = if posted.opens is :blank { 0 } else { posted.closes.minute else 0 }
-      var minute = start
+      last_entry = posted.minutes_to_last_entry().map(it => start + it)
+      if last_entry is some(last) { doors.last_entries.push(last) }
+      var minute = start, is_letting_in = true
       loop {
-        if minute >= 0 { doors.open[minute] = true }
+        if minute == last_entry { is_letting_in = false }
+        if minute >= 0 { doors.lit[minute] = true }
+        if minute >= 0 and is_letting_in { doors.open[minute] = true }
         minute += 1
         if minute.floor_mod(day_long) == closes { break }
       }
 
-      if begun == day { doors.own.push((start, minute)) }
+      if begun == day {
+        doors.own.push((start, last_entry else minute, posted.opens != :blank))
+      }
     }
   }
 
   doors
 }
 
-fn Doors.tell_today(self, now: Int) -> Told {
+fn Doors.last_entry_from(self, start: Int) -> Int? {
+  var until = start
+  while @open[until] { until += 1 }
+  if until - start <= day_long and @last_entries.has(until) { until % day_long } else { none }
+}
+
+fn Doors.tell_today(self, now: Int, tomorrow: Doors) -> Told {
   var end = now + 1
   while end % day_long != 4 * 60 { end += 1 }
   if @open[now] {
     var until = now + 1
     while @open[until] { until += 1 }
     if until - now > day_long { return :stays_open }
-    again = @starts.filter(it => until < it < end).min()
-    return :open_now(until % day_long, again.map(it => it % day_long))
+    again = @starts.filter(it => until < it < end).min().map(it => it % day_long)
+    if @last_entries.has(until) { return :last_entry(until % day_long, again) }
+    return :open_now(until % day_long, again)
   }
 
-  if @starts.filter(it => now < it < end).min() is some(next) { return :opens_at(next % day_long) }
+  if @starts.filter(it => now < it < end).min() is some(next) {
+    its_doors = if next < day_long { self } else { tomorrow }
+    return :opens_at(next % day_long, its_doors.last_entry_from(next % day_long))
+  }
+
+  if @lit[now] {
+    last = @last_entries.filter(it => it <= now).max() else panic("only a last entry does that")
+    return :past_last_entry(last.floor_mod(day_long))
+  }
+
   @why_shut(is_tonight: end < day_long)
 }
 
 fn Doors.tell_later(self, from: Int) -> Told {
-  if @own.filter(((_, end)) => from < end).min() is some((start, _)) { return :opens_at(start) }
+  if @own.filter(it => from < it.1).min_by(it => it.0) is some((start, _, is_listed)) {
+    return :opens_at(start, if is_listed { @last_entry_from(start) } else { none })
+  }
+
   @why_shut(is_tonight: false)
 }
 
@@ -245,22 +318,24 @@ test "it agrees with watching the doors a minute at a time, on each day of a wee
     days: posted.days,
     opens: posted.opens.minute.map(time_of),
     closes: posted.closes.minute.map(time_of),
+    last_entry: posted.last_entry.minute.map(time_of),
   })
 
   schedule = Schedule { openings, closed_through: last_closed.map(date_of) }
   for day in 0..=7 {
     doors = watch_doors(notice, last_closed, day)
+    tomorrow = watch_doors(notice, last_closed, day + 1)
     for now in Sign.all.filter_map(sign => sign.minute) {
       (date, clock) = (date_of(day), time_of(now))
       found = schedule.availability(:today(date, clock))
       if found is :open_now(:not_listed) {
         // "Open today" quotes no times, so it doesn't say when the place opens again.
-        expect doors.tell_today(now) is :open_now(0, _)
+        expect doors.tell_today(now, tomorrow) is :open_now(0, _)
         expect notice.any(
           it => it.days.has(named(day)) and (it.opens is :blank or it.closes is :blank)
         )
       } else {
-        expect told(found) == doors.tell_today(now)
+        expect told(found) == doors.tell_today(now, tomorrow)
       }
 
       if now < 4 * 60 {

@@ -1,14 +1,14 @@
 // A volunteer sits with a guest. Each scene starts on Monday, March 1, just after 9 in the morning.
 import calls { Edit, Seen }
 import test_tabs { BrowserTab, css }
-import time { Date }
+import time { Date, TimeOfDay }
 import server/scenarios { TestClient, kill, start, wait }
 import ../share/question { Question, Wording }
 import ../share/schedule { Opening, Openings, Schedule, Weekday, at, open_on }
 import ../share/service { Details, Name }
 import ./account { joined, signed_in }
 import ./directory { pet }
-import ./main { play }
+import ./main { play, skip_to }
 import ./questions { add_question, photo_id }
 import ./services { details_of, needs, shelter }
 
@@ -41,6 +41,25 @@ pub fn looking_for_a_bed(volunteer: TestClient) -> BrowserTab {
   tab = volunteer.open_tab("/")
   tab.click("Bed")
   tab
+}
+
+// Chooses a kind of help at a time in March.
+pub fn looking_for(kind: Str, day_of_march: Int, clock: TimeOfDay) -> BrowserTab {
+  skip_to(day_of_march, clock)
+  tab = signed_in("admin").open_tab("/")
+  tab.click(kind)
+  tab
+}
+
+// Gives a service's group, and its reason if it's ruled out, or else its hours.
+pub fn result_for(tab: BrowserTab, name: Str) -> (Text, Text) {
+  for (group, part) in [("suitable", "timing"), ("possible", "timing"), ("ruled_out", "reason")] {
+    if names(tab, group).find(name) is some(row) {
+      return (group, tab.texts(css(".{group} .{part}"))[row])
+    }
+  }
+
+  panic("it's in no group")
 }
 
 pub fn asked(tab: BrowserTab) -> Text { tab.texts(css(".asking h2")).join("") }

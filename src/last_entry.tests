@@ -1,13 +1,14 @@
 // Openings that stop letting guests in before they close. March 1 is a Monday.
 import calls { Edit }
-import test_tabs { css }
+import test_tabs { BrowserTab, css }
 import time { TimeOfDay }
 import server/scenarios
 import ../share/schedule { Opening, Schedule, Weekday, at }
 import ../share/service { Details }
 import ./account { signed_in }
-import ./finder { looking_for_a_bed }
+import ./finder { asked, looking_for, looking_for_a_bed, names, result_for }
 import ./main { play }
+import ./samples
 import ./services { details_of, shelter }
 
 with scenarios, test_tabs
@@ -86,5 +87,77 @@ test "the server refuses such a last entry, if it's sent without the form" {
     }
 
     expect details_of(admin, id) == shelter("Inn")
+  })
+}
+
+test "a bed suits until the minute of its last entry" {
+  play(() => {
+    _ = signed_in("admin").send(Server.services.add(inn(at(19), at(7), at(1))))
+    expect result_for(looking_for("Bed", 2, at(0, 59)), "Inn")
+      == ("suitable", "Open now, last entry 1:00 AM")
+    expect result_for(looking_for("Bed", 2, at(1)), "Inn")
+      == ("ruled_out", "Last entry was at 1:00 AM.")
+  })
+}
+
+test "the sample shelter whose beds go by 9 PM is ruled out from then, for the rest of the night" {
+  play(() => {
+    signed_in("admin").send(Server.samples.load())
+    (evening, missed) = ("Opens at 7:00 PM, last entry 9:00 PM", "Last entry was at 9:00 PM.")
+    for (day, clock, group, words) in [
+      (1, at(18), "possible", evening),
+      (1, at(20, 59), "possible", "Open now, last entry 9:00 PM"),
+      (1, at(21), "ruled_out", missed),
+      (2, at(0, 30), "ruled_out", missed),
+      (2, at(5), "possible", evening),
+    ] {
+      tab = looking_for("Bed", day, clock)
+      expect result_for(tab, "Harbor Night Shelter") == (group, words)
+      tab.click("Wed")
+      expect result_for(tab, "Harbor Night Shelter") == ("possible", evening)
+      tab.close()
+    }
+  })
+}
+
+test "nobody is asked about photo ID for a shelter whose last entry has passed" {
+  play(() => {
+    signed_in("admin").send(Server.samples.load())
+    tab = looking_for("Bed", 1, at(21))
+    for (question, reply) in [
+      ("Are you 18 or older?", "Yes"),
+      ("Are any children with you?", "No"),
+      ("Would a women-only place suit you?", "Skip"),
+      ("Could you pass a breath test?", "Skip"),
+    ] {
+      expect asked(tab) == question
+      tab.click(reply)
+    }
+
+    expect asked(tab) == "Nothing more to ask"
+  })
+}
+
+// The first is from 5 to 7 PM, with last entry at 6:30, and the second ends at 9.
+pub fn two_sittings(second_opens: TimeOfDay) -> Details {
+  openings = [
+    Opening { id: 1, days: [:monday], opens: at(17), closes: at(19), last_entry: at(18, 30) },
+    Opening { id: 2, days: [:monday], opens: second_opens, closes: at(21) },
+  ]
+
+  Details { name: "Cafe", kind: :meal, schedule: Schedule { openings } }
+}
+
+test "two sittings are joined only if the second begins by the first's last entry" {
+  play(() => {
+    (second_opens, clock, words) = each(
+      (at(19), at(18), "Last entry 6:30 PM, and again at 7:00 PM"),
+      (at(19), at(18, 45), "Opens at 7:00 PM"),
+      (at(18, 30), at(18), "Open now, until 9:00 PM"),
+      (at(18, 30), at(16), "Opens at 5:00 PM"),
+    )
+
+    _ = signed_in("admin").send(Server.services.add(two_sittings(second_opens)))
+    expect result_for(looking_for("Meal", 1, clock), "Cafe") == ("suitable", words)
   })
 }

@@ -27,6 +27,7 @@ pub data Sample {
   notes: Notes = "",
   days: Days = Weekday.all,
   hours: List<(Int, Int)>,
+  last_entry: TimeOfDay? = none,
   needs_yes: List<Topic> = [],
   needs_no: List<Topic> = [],
 }
@@ -40,6 +41,7 @@ pub const samples: List<Sample> = [
     address: "14 Wharf Street",
     notes: "Line up at the blue side door. Beds go by 9 PM on cold nights.",
     hours: [(19, 7)],
+    last_entry: TimeOfDay.of(21, 0, 0),
     needs_yes: [:adult, :photo_id],
     needs_no: [:children, :pet],
   },
@@ -154,6 +156,7 @@ pub fn Sample.details(self, question_ids: Map<Topic, Text>) -> Details {
     days: @days,
     opens: TimeOfDay.of(opens, 0, 0),
     closes: TimeOfDay.of(closes, 0, 0),
+    last_entry: @last_entry,
   })
 
   Details {

@@ -5,7 +5,7 @@ import server/scenarios { wait }
 import ../share/schedule { Opening, Schedule, at }
 import ../share/service { Details, Name }
 import ./account { signed_in }
-import ./finder { asked, looking_for_a_bed, names, reasons }
+import ./finder { asked, looking_for, looking_for_a_bed, names, reasons }
 import ./main { play, skip_to }
 import ./services
 import ./samples
@@ -23,13 +23,6 @@ fn add_tuesday_meal(
   _ = signed_in("admin").send(Server.services.add(details))
 }
 
-fn looking_for_a_meal(day_of_march: Int, clock: TimeOfDay) -> BrowserTab {
-  skip_to(day_of_march, clock)
-  tab = signed_in("admin").open_tab("/")
-  tab.click("Meal")
-  tab
-}
-
 fn days(tab: BrowserTab) -> List<Text> { tab.texts(css("[aria-label=Day] button")) }
 
 fn chosen_day(tab: BrowserTab) -> List<Text> {
@@ -41,7 +34,7 @@ test "a van that starts after midnight suits a guest before it, unless it's clos
     add_tuesday_meal("Closed Monday", at(0, 30), at(2), closed_through: Date.of(2027, 3, 1))
     add_tuesday_meal("Closed Tuesday", at(0, 30), at(2), closed_through: Date.of(2027, 3, 2))
     add_tuesday_meal("Van", at(0, 30), at(2))
-    tab = looking_for_a_meal(1, at(23, 30))
+    tab = looking_for("Meal", 1, at(23, 30))
     expect names(tab, "suitable") == ["Closed Monday", "Van"]
     expect tab.texts(css(".timing")) == ["Opens at 12:30 AM", "Opens at 12:30 AM"]
     expect reasons(tab, "ruled_out") == ["Closed through Mar 2, 2027."]
@@ -53,7 +46,7 @@ test "a van that has been and gone is ruled out for tonight and for its own day"
     add_tuesday_meal("Closed Monday", at(0, 30), at(2), closed_through: Date.of(2027, 3, 1))
     add_tuesday_meal("Closed Tuesday", at(0, 30), at(2), closed_through: Date.of(2027, 3, 2))
     add_tuesday_meal("Van", at(0, 30), at(2))
-    tab = looking_for_a_meal(2, at(3))
+    tab = looking_for("Meal", 2, at(3))
     expect reasons(tab, "ruled_out")
       == ["Not open again tonight.", "Closed through Mar 2, 2027.", "Not open again tonight."]
     tab.click("Tue")
@@ -70,14 +63,16 @@ test "just after midnight, a guest isn't told to stop at a bed that opens the ne
     tab = looking_for_a_bed(admin)
     expect tab.is_visible("Bed for Thursday night") and chosen_day(tab) == ["Tonight"]
     expect days(tab) == ["Tonight", "Fri", "Sat", "Sun", "Mon", "Tue", "Wed"]
-    expect tab.texts(css(".ruled_out .result"))
-      == ["Armory Weekend Cots Sample Not open again tonight."]
+    expect tab.texts(css(".ruled_out .result")) == [
+      "Armory Weekend Cots Sample Not open again tonight.",
+      "Harbor Night Shelter Sample Last entry was at 9:00 PM.",
+    ]
 
     expect asked(tab) == "Are you 18 or older?"
     tab.click("Yes")
     expect names(tab, "suitable").is_empty() and not tab.screen().contains("you can stop here")
     expect names(tab, "possible")
-      == ["Fresh Start Dormitory", "Harbor Night Shelter", "Juniper House", "Maple Family Lodge"]
+      == ["Fresh Start Dormitory", "Juniper House", "Maple Family Lodge"]
     expect tab.texts(css(".timing"))[0] == "Open now, until 6:00 AM"
 
     tab.click("Fri")
@@ -106,15 +101,15 @@ test "tonight takes in 3:59 but not 4:00, and unknown hours only once their day 
     add_tuesday_meal("Before four", at(3, 59), at(5))
     add_tuesday_meal("From four", at(4), at(5))
     add_tuesday_meal("No hours", none, none)
-    expect names(looking_for_a_meal(1, at(23, 30)), "suitable") == ["Before four"]
-    expect names(looking_for_a_meal(2, at(0, 30)), "suitable") == ["Before four", "No hours"]
+    expect names(looking_for("Meal", 1, at(23, 30)), "suitable") == ["Before four"]
+    expect names(looking_for("Meal", 2, at(0, 30)), "suitable") == ["Before four", "No hours"]
   })
 }
 
 test "a guest who asked about Tuesday still is after midnight, and it's today from 4" {
   play(() => {
     (clock, day, label) = each((at(23, 59), 1, "Tue"), (at(3, 59), 2, "Today"))
-    tab = looking_for_a_meal(day, clock)
+    tab = looking_for("Meal", day, clock)
     tab.click("Tue")
     wait(2m)
     expect tab.is_visible("Meal for Tuesday") and chosen_day(tab) == [label]

@@ -20,7 +20,7 @@ pub proof fn candidates_stand_for_services(
   require candidates.map(it => it.service)
     == directory.services.filter(it => is_considered(it, guest.kind, directory.services))
   require every it in candidates {
-    (it.availability is :open_now(_) | :opens_at(_))
+    (it.availability is :open_now(_) | :opens_at(_, _))
       == can_be_visited(it.service.details.schedule, when)
   }
 

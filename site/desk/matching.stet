@@ -62,7 +62,7 @@ pub fn Candidate.reason(self, replies: Replies) -> Reason {
     :kept_out(closure, unmet) => verdict_due(self, replies) is :ruled_out
       and unmet == conditions.filter(it => is_contradicted(it, replies))
       and closure
-        == if @availability is :open_now(_) | :opens_at(_) { none } else { some(@availability) }
+        == if @availability is :open_now(_) | :opens_at(_, _) { none } else { some(@availability) }
   }
 
   // No guest is turned away, or left in doubt, with nothing said.

@@ -7,7 +7,7 @@ fn asking(id: Str, is_sensitive: Bool = false) -> Question {
 }
 
 // "+id -pet" is a place for guests who have ID and no pet.
-fn place(needs: Str, availability: Availability = :opens_at(none)) -> Candidate {
+fn place(needs: Str, availability: Availability = :opens_at(none, none)) -> Candidate {
   listed = needs.words()
     .list()
     .map(word => Condition { question_id: word[1..], needs_yes: word[0] == '+' })

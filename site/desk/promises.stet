@@ -92,14 +92,14 @@ pub spec fn services_affected(
 
 pub spec fn is_affected(candidate: Candidate, question: Question, replies: Replies) -> Bool {
   conditions = candidate.service.details.conditions
-  candidate.availability is :open_now(_) | :opens_at(_)
+  candidate.availability is :open_now(_) | :opens_at(_, _)
     and (every condition in conditions { not is_contradicted(condition, replies) })
     and (any condition in conditions { condition.question_id == question.id })
 }
 
 pub spec fn verdict_due(candidate: Candidate, replies: Replies) -> Verdict {
   conditions = candidate.service.details.conditions
-  if candidate.availability is not :open_now(_) | :opens_at(_) { return :ruled_out }
+  if candidate.availability is not :open_now(_) | :opens_at(_, _) { return :ruled_out }
   if any condition in conditions { is_contradicted(condition, replies) } { return :ruled_out }
   if every condition in conditions { is_met(condition, replies) } { :suitable } else { :possible }
 }

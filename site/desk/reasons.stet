@@ -44,10 +44,16 @@ pub fn timing(availability: Availability) -> Text {
     :open_now(:at(until, some(again))) =>
       "Open until {locale.time(until)}, and again at {locale.time(again)}"
     :open_now(:at(until, none)) => "Open now, until {locale.time(until)}"
+    :open_now(:last_entry(last, some(again))) =>
+      "Last entry {locale.time(last)}, and again at {locale.time(again)}"
+    :open_now(:last_entry(last, none)) => "Open now, last entry {locale.time(last)}"
     :open_now(:not_listed) => "Open today"
     :open_now(:not_for_a_day) => "Open for the next 24 hours"
-    :opens_at(some(start)) => "Opens at {locale.time(start)}"
-    :opens_at(none) => "Open that day"
+    :opens_at(some(start), some(last)) =>
+      "Opens at {locale.time(start)}, last entry {locale.time(last)}"
+    :opens_at(some(start), none) => "Opens at {locale.time(start)}"
+    :opens_at(none, _) => "Open that day"
+    :past_last_entry(last) => "Last entry was at {locale.time(last)}"
     :over_for_today => "Has closed for today"
     :over_for_tonight => "Not open again tonight"
     :not_on(day) => "Doesn't open on {day.long}s"
