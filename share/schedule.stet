@@ -147,6 +147,29 @@ pub fn Schedule.availability(self, when: When) -> Availability {
   if openings.is_empty() { :not_on(weekday_of(day)) } else { :over_for_today }
 }
 
+// An opening on a particular day.
+pub data Chance { day: Date, opens: TimeOfDay? }
+
+// With no opening time, it counts as beginning at 4 AM.
+pub fn Chance.begins(self) -> Int {
+  start_of(@day) + (@opens?.ms_since_midnight() else night_ends)
+}
+
+// Gives the first opening that begins at or after the next 4 AM, past any closure.
+pub fn Schedule.next_chance(self, today: Date, now: TimeOfDay) -> Chance? {
+  morning = try today.plus_days(if is_small_hours(now) { 0 } else { 1 })
+  first_day = if @closed_through is some(last) { max(morning, last) } else { morning }
+  for ahead in 0..=7 {
+    day = try first_day.plus_days(ahead)
+    chances = @openings_on(day)
+      .map(it => Chance { day, opens: it.opens })
+      .filter(it => it.begins() >= start_of(morning) + night_ends)
+    if chances.min_by(it => it.begins()) is some(first) { return first }
+  }
+
+  none
+}
+
 // Gives the first listed opening time between `after` and the end of today. `after` counts
 // milliseconds from the start of `day`.
 fn Schedule.next_opening_today(self, day: Date, clock: TimeOfDay, after: Int) -> TimeOfDay? {
@@ -275,6 +298,9 @@ fn Opening.cutoff(self) -> TimeOfDay? {
 }
 
 const ms_per_day = 24h.ms()
+
+// To compare times on different days, they're counted in milliseconds from the start of 1970.
+fn start_of(day: Date) -> Int { Int(day.day_number()) * ms_per_day }
 
 // These count milliseconds from the midnight before it opens.
 fn Opening.start(self) -> Int { @opens?.ms_since_midnight() else 0 }

@@ -177,6 +177,12 @@ fn time_of(minute: Int) -> TimeOfDay { at(minute / 60, minute % 60) }
 
 const day_long = 24 * 60
 
+fn next_four_am(after: Int) -> Int {
+  var minute = after + 1
+  while minute.floor_mod(day_long) != 4 * 60 { minute += 1 }
+  minute
+}
+
 // How long after opening its last entry comes, if a clock shows that before it shows the closing.
 fn Posted.minutes_to_last_entry(self) -> Int? {
   (opens, closes) = (try @opens.minute, try @closes.minute)
@@ -271,8 +277,7 @@ fn Doors.last_entry_from(self, start: Int) -> Int? {
 }
 
 fn Doors.tell_today(self, now: Int, tomorrow: Doors) -> Told {
-  var end = now + 1
-  while end % day_long != 4 * 60 { end += 1 }
+  end = next_four_am(now)
   if @open[now] {
     var until = now + 1
     while @open[until] { until += 1 }
@@ -309,10 +314,7 @@ fn Doors.why_shut(self, is_tonight: Bool) -> Told {
   if @own.is_empty() { :not_on(named(@day)) } else { :over }
 }
 
-test "it agrees with watching the doors a minute at a time, on each day of a week" (
-  notice: Notice,
-  last_closed: DayCount?,
-) {
+fn schedule_of(notice: Notice, last_closed: DayCount?) -> Schedule {
   openings = notice.map(posted => Opening {
     id: 1,
     days: posted.days,
@@ -321,7 +323,14 @@ test "it agrees with watching the doors a minute at a time, on each day of a wee
     last_entry: posted.last_entry.minute.map(time_of),
   })
 
-  schedule = Schedule { openings, closed_through: last_closed.map(date_of) }
+  Schedule { openings, closed_through: last_closed.map(date_of) }
+}
+
+test "it agrees with watching the doors a minute at a time, on each day of a week" (
+  notice: Notice,
+  last_closed: DayCount?,
+) {
+  schedule = schedule_of(notice, last_closed)
   for day in 0..=7 {
     doors = watch_doors(notice, last_closed, day)
     tomorrow = watch_doors(notice, last_closed, day + 1)
@@ -343,4 +352,33 @@ test "it agrees with watching the doors a minute at a time, on each day of a wee
       }
     }
   }
+}
+
+test "the next chance agrees with listing three weeks of openings" (
+  notice: Notice,
+  last_closed: DayCount?,
+) {
+  var starts = List<(Int, Chance)>()
+  for day in 0..21 {
+    if last_closed is some(last) and day <= last { continue }
+    for posted in notice.filter(it => it.days.has(named(day))) {
+      chance = Chance { day: date_of(day), opens: posted.opens.minute.map(time_of) }
+      starts.push((day * day_long + (posted.opens.minute else 240), chance))
+    }
+  }
+
+  schedule = schedule_of(notice, last_closed)
+  for day in 0..=7 {
+    for now in [0, 4 * 60 - 1, 4 * 60, day_long - 1] {
+      left = starts.filter(it => it.0 >= next_four_am(day * day_long + now))
+      soonest = left.map(it => it.0).min() else panic("it opens every week")
+      expect schedule.next_chance(date_of(day), time_of(now)) is some(found)
+        and left.has((soonest, found))
+    }
+  }
+}
+
+test "a place that's closed to the end of the calendar has no next chance" {
+  gone = Schedule { ..open_on(Weekday.all, 19, 7), closed_through: Date.of(9999, 12, 31) }
+  expect gone.next_chance(march(1), at(9)) is none
 }

@@ -89,8 +89,8 @@ test "each answer narrows the list, and each service has its reason" {
     expect tab.texts(css(".group h2")) == ["Suitable (1)", "Ruled out (4)"]
     expect tab.texts(css(".result")) == [
       "Inn Opens at 7:00 PM Fits, since they are adults and have ID.",
-      "Barn Doesn't open on Mondays.",
-      "Chapel Doesn't open on Mondays.",
+      "Barn Doesn't open on Mondays. Next chance: Tuesday at 7:00 PM.",
+      "Chapel Doesn't open on Mondays. Next chance: Tuesday at 7:00 PM.",
       "Lodge Only for guests who have no pet.",
       "Nest Only for guests who are under 18.",
     ]
@@ -201,11 +201,11 @@ test "what's open follows the device's clock, in its own time zone" {
     account.join_by_form(tab, "vi")
     tab.click("Clinic")
     expect tab.is_visible("Clinic for Sunday")
-      and reasons(tab, "ruled_out") == ["Has closed for today."]
+      and reasons(tab, "ruled_out") == ["Has closed for today. Next chance: Monday at 9:00 AM."]
     wait(1h)
     tab.click("Clinic")  // The quiet hour has ended the first conversation.
     expect tab.is_visible("Clinic for Sunday night")
-      and reasons(tab, "ruled_out") == ["Not open again tonight."]
+      and reasons(tab, "ruled_out") == ["Not open again tonight. Next chance: Monday at 9:00 AM."]
     tab.click("Mon")
     expect tab.is_visible("Clinic for Monday") and tab.texts(css(".timing")) == ["Opens at 9:00 AM"]
   })
@@ -294,6 +294,7 @@ test "a place that's closed for a year isn't said to reopen tomorrow" {
     admin = signed_in("admin")
     schedule = Schedule { ..shelter("Inn").schedule, closed_through: Date.of(2028, 3, 1) }
     _ = admin.send(Server.services.add(Details { ..shelter("Inn"), schedule }))
-    expect reasons(looking_for_a_bed(admin), "ruled_out") == ["Closed through Mar 1, 2028."]
+    expect reasons(looking_for_a_bed(admin), "ruled_out")
+      == ["Closed through Mar 1, 2028. Next chance: Mar 2, 2028 at 7:00 PM."]
   })
 }

@@ -20,12 +20,12 @@ type Topic = sober | adult | alone
 type Need = nothing | yes | no
 
 // It's Monday, just after 9 in the morning. A late breakfast ends at 9:02.
-table Hours | why_not_today: Str?           | why_not_tuesday: Str? {
-  nightly   | none                          | none
-  mondays   | none                          | "Doesn't open on Tuesdays."
-  breakfast | "Has closed for today."       | none
-  late      | none                          | none
-  reopening | "Closed through Mar 1, 2027." | none
+table Hours | why_not_today: Str?           | why_not_tuesday: Str?       | opens: Str {
+  nightly   | none                          | none                        | "7:00 PM"
+  mondays   | none                          | "Doesn't open on Tuesdays." | "7:00 PM"
+  breakfast | "Has closed for today."       | none                        | "7:00 AM"
+  late      | none                          | none                        | "7:00 AM"
+  reopening | "Closed through Mar 1, 2027." | none                        | "7:00 PM"
 }
 
 data Place { is_bed: Bool, hours: Hours, needs: [Need; 3] }
@@ -78,7 +78,11 @@ fn Model.judge(self, place: Place) -> (Text, Text) {
     against.push("Has closed for today.")
   }
 
-  if not unmet.is_empty() { against.push("Only for guests who {all_of(unmet)}.") }
+  if not unmet.is_empty() {
+    against.push("Only for guests who {all_of(unmet)}.")
+  } else if @is_for_today and not against.is_empty() {
+    against.push("Next chance: Tuesday at {place.hours.opens}.")
+  }
 
   if not against.is_empty() { return ("ruled_out", against.join(" ")) }
   if not unknown.is_empty() { return ("possible", "Only if they {all_of(unknown)}.") }

@@ -96,14 +96,15 @@ test "a bed suits until the minute of its last entry" {
     expect result_for(looking_for("Bed", 2, at(0, 59)), "Inn")
       == ("suitable", "Open now, last entry 1:00 AM")
     expect result_for(looking_for("Bed", 2, at(1)), "Inn")
-      == ("ruled_out", "Last entry was at 1:00 AM.")
+      == ("ruled_out", "Last entry was at 1:00 AM. Next chance: Tuesday at 7:00 PM.")
   })
 }
 
 test "the sample shelter whose beds go by 9 PM is ruled out from then, for the rest of the night" {
   play(() => {
     signed_in("admin").send(Server.samples.load())
-    (evening, missed) = ("Opens at 7:00 PM, last entry 9:00 PM", "Last entry was at 9:00 PM.")
+    evening = "Opens at 7:00 PM, last entry 9:00 PM"
+    missed = "Last entry was at 9:00 PM. Next chance: Tuesday at 7:00 PM."
     for (day, clock, group, words) in [
       (1, at(18), "possible", evening),
       (1, at(20, 59), "possible", "Open now, last entry 9:00 PM"),

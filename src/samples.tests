@@ -46,7 +46,8 @@ test "while there's a real service, the samples are only in the directory" with 
 
     tab.click("Bed")
     expect asked(tab) == "Nothing more to ask"
-    expect tab.texts(css(".group h2, .result")) == ["Ruled out (1)", "Inn Doesn't open on Mondays."]
+    expect tab.texts(css(".group h2, .result"))
+      == ["Ruled out (1)", "Inn Doesn't open on Mondays. Next chance: Saturday at 7:00 PM."]
     tab.click("Directory")
     expect tab.count(css("tbody tr")) == 14 and tab.has_text(css(".notice"), "being left out")
 

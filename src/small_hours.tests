@@ -37,7 +37,8 @@ test "a van that starts after midnight suits a guest before it, unless it's clos
     tab = looking_for("Meal", 1, at(23, 30))
     expect names(tab, "suitable") == ["Closed Monday", "Van"]
     expect tab.texts(css(".timing")) == ["Opens at 12:30 AM", "Opens at 12:30 AM"]
-    expect reasons(tab, "ruled_out") == ["Closed through Mar 2, 2027."]
+    expect reasons(tab, "ruled_out")
+      == ["Closed through Mar 2, 2027. Next chance: Mar 9, 2027 at 12:30 AM."]
   })
 }
 
@@ -47,8 +48,11 @@ test "a van that has been and gone is ruled out for tonight and for its own day"
     add_tuesday_meal("Closed Tuesday", at(0, 30), at(2), closed_through: Date.of(2027, 3, 2))
     add_tuesday_meal("Van", at(0, 30), at(2))
     tab = looking_for("Meal", 2, at(3))
-    expect reasons(tab, "ruled_out")
-      == ["Not open again tonight.", "Closed through Mar 2, 2027.", "Not open again tonight."]
+    expect reasons(tab, "ruled_out") == [
+      "Not open again tonight. Next chance: Mar 9, 2027 at 12:30 AM.",
+      "Closed through Mar 2, 2027. Next chance: Mar 9, 2027 at 12:30 AM.",
+      "Not open again tonight. Next chance: Mar 9, 2027 at 12:30 AM.",
+    ]
     tab.click("Tue")
     expect reasons(tab, "ruled_out")
       == ["Has closed for today.", "Closed through Mar 2, 2027.", "Has closed for today."]
@@ -64,8 +68,8 @@ test "just after midnight, a guest isn't told to stop at a bed that opens the ne
     expect tab.is_visible("Bed for Thursday night") and chosen_day(tab) == ["Tonight"]
     expect days(tab) == ["Tonight", "Fri", "Sat", "Sun", "Mon", "Tue", "Wed"]
     expect tab.texts(css(".ruled_out .result")) == [
-      "Armory Weekend Cots Sample Not open again tonight.",
-      "Harbor Night Shelter Sample Last entry was at 9:00 PM.",
+      "Armory Weekend Cots Sample Not open again tonight. Next chance: Friday at 9:00 PM.",
+      "Harbor Night Shelter Sample Last entry was at 9:00 PM. Next chance: Friday at 7:00 PM.",
     ]
 
     expect asked(tab) == "Are you 18 or older?"

@@ -1,7 +1,7 @@
 // Sorts services by what a guest has said, and chooses the next question. This runs only in the
 // browser. What the claims mean by each word is spelled out apart from the code, in promises.stet.
 import ../../share/question { Question }
-import ../../share/schedule { Availability, When }
+import ../../share/schedule { Availability, Chance, When }
 import ../../share/service { Condition, Kind, Service }
 import ./promises {
   is_affected, is_considered, is_contradicted, is_met, services_affected, verdict_due,
@@ -77,6 +77,21 @@ pub fn Candidate.reason(self, replies: Replies) -> Reason {
       :kept_out(closure, @conditions_that_are(:unmet, replies))
     }
   }
+}
+
+// A guest is told when to come back only if nothing but the time is against them today.
+pub fn Candidate.next_chance(self, when: When, replies: Replies) -> Chance? {
+  claim if when is :today(day, now)
+      and verdict_due(self, replies) is :ruled_out
+      and every it in @service.details.conditions { not is_contradicted(it, replies) } {
+    result == @service.details.schedule.next_chance(day, now)
+  } else {
+    result is none
+  }
+
+  :today(today, clock) = when else return none
+  if @availability.is_open() or @has_condition(:unmet, replies) { return none }
+  @service.details.schedule.next_chance(today, clock)
 }
 
 fn Candidate.conditions_that_are(self, outcome: Outcome, replies: Replies) -> List<Condition> {

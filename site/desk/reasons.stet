@@ -1,7 +1,8 @@
 // Why a service is suitable, possible or ruled out, in words that can be read to the guest.
 import locale
+import time { Date }
 import ../../share/question { Question }
-import ../../share/schedule { Availability }
+import ../../share/schedule { Availability, Chance, weekday_of }
 import ../../share/service { Condition }
 import ./matching { Reason, Replies }
 import ../src/words
@@ -37,6 +38,14 @@ fn why_ruled_out(closure: Availability?, unmet: [Condition], questions: [Questio
   }
 
   sentences.join(" ")
+}
+
+// A day's name would be taken for this week's, so one that's further off has its date.
+pub fn next_chance(chance: Chance, today: Date) -> Text {
+  is_this_week = time.days_between(today, chance.day) < 7
+  day: Text = if is_this_week { weekday_of(chance.day).long } else { locale.date(chance.day) }
+  opens = chance.opens else return "Next chance: {day}."
+  "Next chance: {day} at {locale.time(opens)}."
 }
 
 pub fn timing(availability: Availability) -> Text {

@@ -1,5 +1,7 @@
 // The three groups of services, each with its reason.
 import icons { Icon }
+import ../../share/schedule { Chance }
+import ../src/clock
 import ./matching { Candidate, Verdict }
 import ./reasons
 import ../src/service_facts { SampleBadge, Warnings }
@@ -28,6 +30,7 @@ pub view Results(visit: current_visit) {
                 visit.questions,
                 visit.replies,
               )}
+              next_chance={candidate.next_chance(visit.when, visit.replies)}
               shows_timing={verdict != :ruled_out}
             />
           }
@@ -45,7 +48,7 @@ view VerdictIcon(verdict: Verdict) {
   }
 }
 
-view Result(candidate: Candidate, reason: Str, shows_timing: Bool) {
+view Result(candidate: Candidate, reason: Str, next_chance: Chance?, shows_timing: Bool) {
   live details = candidate.service.details
 
   <li class="result">
@@ -59,7 +62,10 @@ view Result(candidate: Candidate, reason: Str, shows_timing: Bool) {
       }
       <Icon name={icons.chevron_right}/>
     </div>
-    <p class="reason">{reason}</p>
+    <p class="reason">
+      {reason}
+      if next_chance is some(chance) { " {reasons.next_chance(chance, clock.today)}" }
+    </p>
     if shows_timing and not @details.address.is_blank() {
       <small class="muted">{@details.address}</small>
     }

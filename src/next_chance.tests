@@ -1,0 +1,62 @@
+// When a guest could next get in. March 1 is a Monday.
+import calls { Edit }
+import test_tabs
+import time { Date }
+import server/scenarios
+import ../share/schedule { at }
+import ./account { signed_in }
+import ./finder { asked, looking_for, result_for }
+import ./main { play }
+import ./samples
+import ./services
+
+with scenarios, test_tabs
+
+const kitchen = "St. Brendan's Kitchen"
+const hall = "Veterans' Hall Supper"
+const van = "Riverside Soup Van"
+
+test "when every meal is over, each says when it's next served, but not under a later day" {
+  play(() => {
+    signed_in("admin").send(Server.samples.load())
+    tab = looking_for("Meal", 1, at(23, 30))
+    expect [kitchen, hall, van].map(it => result_for(tab, it).1) == [
+      "Has closed for today. Next chance: Tuesday at 7:00 AM.",
+      "Has closed for today. Next chance: Tuesday at 6:00 PM.",
+      "Doesn't open on Mondays. Next chance: Tuesday at 8:00 PM.",
+    ]
+
+    tab.click("Wed")
+    expect result_for(tab, van) == ("ruled_out", "Doesn't open on Wednesdays.")
+  })
+}
+
+test "the next chance comes after a closure, and has its date if it's a week or more away" {
+  play(() => {
+    admin = signed_in("admin")
+    admin.send(Server.samples.load())
+    listed = admin.send(Server.services.directory()).services
+    saved = listed.first_where(it => it.details.name == van) else panic("it's a sample")
+    var closed = copy saved.details
+    closed.schedule.closed_through = Date.of(2027, 3, 6)
+    _ = admin.send(Server.services.update(saved.id, Edit.of(saved.details, closed)))
+
+    // It's counted from the calendar's date, even in the small hours.
+    for (day, clock, named) in [
+      (1, at(23, 30), "Mar 9, 2027"), (2, at(23, 30), "Mar 9, 2027"), (3, at(0, 30), "Tuesday"),
+    ] {
+      expect result_for(looking_for("Meal", day, clock), van).1
+        == "Closed through Mar 6, 2027. Next chance: {named} at 8:00 PM."
+    }
+  })
+}
+
+test "a place that an answer goes against has no next chance" {
+  play(() => {
+    signed_in("admin").send(Server.samples.load())
+    tab = looking_for("Bed", 1, at(23, 30))
+    while asked(tab) != "Is a pet with you?" { tab.click("Skip") }
+    for label in ["Yes", "Meal"] { tab.click(label) }
+    expect result_for(tab, kitchen).1 == "Has closed for today. Only for guests who have no pet."
+  })
+}
