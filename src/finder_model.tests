@@ -89,6 +89,18 @@ fn Model.judge(self, place: Place) -> (Text, Text) {
   ("suitable", if met.is_empty() { "Anyone can go." } else { "Fits, since they {all_of(met)}." })
 }
 
+// How many hours after Monday's 9 AM the guest is told to go, or a week's if they aren't.
+fn Model.hours_to_wait(self, place: Place) -> Int {
+  (group, reason) = @judge(place)
+  is_breakfast = place.hours.opens == "7:00 AM"
+  if group != "ruled_out" and @is_for_today {
+    return if is_breakfast { 0 } else { 10 }
+  }
+
+  if group == "ruled_out" and not reason.contains("Next chance") { return 168 }
+  if is_breakfast { 22 } else { 34 }
+}
+
 fn all_of(phrases: [Text]) -> Text {
   if phrases is [a, b, c] { "{a}, {b}, and {c}" } else { phrases.join(" and ") }
 }
@@ -112,15 +124,16 @@ fn expect_screen(tab: BrowserTab, model: Model) {
   expect tab.address() == "/" and tab.title() == "Who Can Help Tonight"
   expect asked(tab) == (model.prompt() else "Nothing more to ask")
   for group in ["suitable", "possible", "ruled_out"] {
-    var lines = List<Text>()
+    var rows = List<(Int, Text, Text)>()
     for number, place in model.places {
       (its_group, reason) = model.judge(place)
       if place.is_bed == model.wants_bed and its_group == group {
-        lines += ["Place {number}", reason]
+        rows.push((model.hours_to_wait(place), "Place {number}", reason))
       }
     }
 
-    expect tab.texts(css(".{group} h3, .{group} .reason")) == lines
+    expect tab.texts(css(".{group} h3, .{group} .reason"))
+      == rows.sorted().flat_map(((_, name, reason)) => [name, reason])
   }
 }
 

@@ -1,11 +1,12 @@
-// When a guest could next get in. March 1 is a Monday.
+// When a guest could next get in, and the order that this gives. March 1 is a Monday.
 import calls { Edit }
 import test_tabs
 import time { Date }
 import server/scenarios
-import ../share/schedule { at }
+import ../share/schedule { Opening, Schedule, at, open_on }
+import ../share/service { Details, Name }
 import ./account { signed_in }
-import ./finder { asked, looking_for, result_for }
+import ./finder { asked, looking_for, names, result_for }
 import ./main { play }
 import ./samples
 import ./services
@@ -20,6 +21,7 @@ test "when every meal is over, each says when it's next served, but not under a 
   play(() => {
     signed_in("admin").send(Server.samples.load())
     tab = looking_for("Meal", 1, at(23, 30))
+    expect names(tab, "ruled_out") == [kitchen, hall, van]
     expect [kitchen, hall, van].map(it => result_for(tab, it).1) == [
       "Has closed for today. Next chance: Tuesday at 7:00 AM.",
       "Has closed for today. Next chance: Tuesday at 6:00 PM.",
@@ -58,5 +60,41 @@ test "a place that an answer goes against has no next chance" {
     while asked(tab) != "Is a pet with you?" { tab.click("Skip") }
     for label in ["Yes", "Meal"] { tab.click(label) }
     expect result_for(tab, kitchen).1 == "Has closed for today. Only for guests who have no pet."
+    expect names(tab, "ruled_out") == [hall, van, kitchen]
+  })
+}
+
+test "beds that are open come first, by name, and then the rest as they open" {
+  play(() => {
+    signed_in("admin").send(Server.samples.load())
+    expect names(looking_for("Bed", 1, at(18)), "possible") == [
+      "Juniper House",
+      "Maple Family Lodge",
+      "The Lantern",
+      "Harbor Night Shelter",
+      "Fresh Start Dormitory",
+    ]
+  })
+}
+
+test "an opening after midnight comes last today, and first of the listed times on a later day" {
+  play(() => {
+    admin = signed_in("admin")
+    meals: List<(Name, Schedule)> = [
+      ("After midnight", open_on([:tuesday], 0, 2)),
+      ("Late", open_on([:monday, :tuesday], 23, 0)),
+      ("Supper B", open_on([:monday, :tuesday], 18, 19)),
+      ("Supper A", open_on([:monday, :tuesday], 18, 20)),
+      ("Unlisted", Schedule { openings: [Opening { id: 1, days: [:monday, :tuesday] }] }),
+    ]
+
+    for (name, schedule) in meals {
+      _ = admin.send(Server.services.add(Details { name, kind: :meal, schedule }))
+    }
+
+    tab = looking_for("Meal", 1, at(12))
+    expect names(tab, "suitable") == ["Unlisted", "Supper A", "Supper B", "Late", "After midnight"]
+    tab.click("Tue")
+    expect names(tab, "suitable") == ["Unlisted", "After midnight", "Supper A", "Supper B", "Late"]
   })
 }

@@ -17,7 +17,7 @@ test "a coordinator tries the samples, and deleting them leaves a real service" 
     tab.click("Bed")
     expect asked(tab) == "Are you 18 or older?"
     expect tab.count(css(".result .badge", text: "Sample")) == 6
-    expect tab.texts(css(".timing"))[3] == "Open until 10:00 AM, and again at 4:00 PM"
+    expect tab.texts(css(".timing"))[0] == "Open until 10:00 AM, and again at 4:00 PM"
 
     _ = admin.send(Server.services.add(shelter("Inn")))
     tab.click("Delete the samples")

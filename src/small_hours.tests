@@ -68,8 +68,8 @@ test "just after midnight, a guest isn't told to stop at a bed that opens the ne
     expect tab.is_visible("Bed for Thursday night") and chosen_day(tab) == ["Tonight"]
     expect days(tab) == ["Tonight", "Fri", "Sat", "Sun", "Mon", "Tue", "Wed"]
     expect tab.texts(css(".ruled_out .result")) == [
-      "Armory Weekend Cots Sample Not open again tonight. Next chance: Friday at 9:00 PM.",
       "Harbor Night Shelter Sample Last entry was at 9:00 PM. Next chance: Friday at 7:00 PM.",
+      "Armory Weekend Cots Sample Not open again tonight. Next chance: Friday at 9:00 PM.",
     ]
 
     expect asked(tab) == "Are you 18 or older?"
@@ -106,7 +106,7 @@ test "tonight takes in 3:59 but not 4:00, and unknown hours only once their day 
     add_tuesday_meal("From four", at(4), at(5))
     add_tuesday_meal("No hours", none, none)
     expect names(looking_for("Meal", 1, at(23, 30)), "suitable") == ["Before four"]
-    expect names(looking_for("Meal", 2, at(0, 30)), "suitable") == ["Before four", "No hours"]
+    expect names(looking_for("Meal", 2, at(0, 30)), "suitable") == ["No hours", "Before four"]
   })
 }
 

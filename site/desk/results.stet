@@ -3,6 +3,7 @@ import icons { Icon }
 import ../../share/schedule { Chance }
 import ../src/clock
 import ./matching { Candidate, Verdict }
+import ./order { soonest_first }
 import ./reasons
 import ../src/service_facts { SampleBadge, Warnings }
 import ./slip
@@ -22,7 +23,7 @@ pub view Results(visit: current_visit) {
       <div class="group {verdict.name}" role="group" aria-label={heading(verdict)}>
         <h2><VerdictIcon verdict={verdict}/>"{heading(verdict)} ({group.size})"</h2>
         <ul>
-          for candidate in group key candidate.service.id {
+          for candidate in soonest_first(group, visit.when, visit.replies) key candidate.service.id {
             <Result
               candidate={candidate}
               reason={reasons.in_words(
