@@ -34,6 +34,10 @@ pub data Details {
   conditions: Conditions = [],
 }
 
+// Someone said that the service was full. The server doesn't know the shelter's time zone, so it
+// keeps the latest mark, and the page works out whether that still lasts.
+pub data Mark { made_by: Text, at: Moment }
+
 pub data Service {
   key id: Text,
   details: Details,
@@ -41,6 +45,7 @@ pub data Service {
   checked_at: Moment,
   is_sample: Bool = false,
   warnings: List<Problem> = [],  // what its open flags are about
+  mark: Mark? = none,
 }
 
 // The page gets all of this at once and narrows it there, so no request says what a guest needs.

@@ -6,7 +6,7 @@ import server/backend { User }
 import server/private_rows
 import ../share/flag { Problem }
 import ../share/question { Question }
-import ../share/service { Service }
+import ../share/service { Mark, Service }
 import ./account
 import ./roles { Role }
 import ./state { SavedFlag, SavedService, State }
@@ -38,11 +38,14 @@ pub spec fn lists_services(listed: [Service], db: State) -> Bool {
   }
 }
 
-// A made-up service isn't passed off as real, and there's a warning for just the open flags.
+// A made-up service isn't passed off as real, it has just its own mark, and there's a warning for
+// just the open flags.
 pub spec fn is_shown_truly(entry: Service, saved: SavedService, db: State) -> Bool {
   entry.details == saved.details
     and entry.is_sample == saved.is_sample
     and entry.checked_at == saved.checked_at
+    and entry.mark == db.marks.row(entry.id)
+      .map(it => Mark { made_by: db.names.row(it.marker_id) else "", at: it.at })
     and every problem: Problem {
       entry.warnings.has(problem) == any flag_id: Text {
         db.flags.row(flag_id) is some(flag)
@@ -70,7 +73,13 @@ fn shown(db: State, id: Str, saved: SavedService) -> Service {
     checked_at: saved.checked_at,
     is_sample: saved.is_sample,
     warnings: Problem.all.filter(problem => open_flags.any(flag => flag.problem == problem)),
+    mark: mark(db, id),
   }
+}
+
+pub fn mark(db: State, service_id: Str) -> Mark? {
+  saved = try db.marks.get(service_id)
+  Mark { made_by: account.name_of(db, saved.marker_id), at: saved.at }
 }
 
 pub fn flag_note(db: State, user: User, flag_id: Str) -> Text? {

@@ -2,6 +2,7 @@ import server/access_test { Customer }
 import server/scenarios { anonymous, served_routes }
 import server/two_worlds
 import ../share/question { Prompt, Wording }
+import ../share/schedule { at }
 import ./account { joined, signed_in }
 import ./main { play }
 import ./people { invited }
@@ -21,6 +22,8 @@ test "each route keeps users apart" with scenarios {
     :shared("/_calls/flags/open_count"),
     :shared("/_calls/flags/raise"),
     :shared("/_calls/flags/recently_closed"),
+    :shared("/_calls/marks/clear"),
+    :shared("/_calls/marks/mark_full"),
     :shared("/_calls/questions/list"),
     :shared("/_calls/services/directory"),
     :shared("/_calls/services/one"),
@@ -92,7 +95,9 @@ fn set_up_users(name: Str) -> Customer {
     needs(add_question(admin, Wording { ..photo_id, prompt }), true)
   })
 
-  _ = admin.send(Server.services.add(shelter("Inn", conditions)))
+  var inn = shelter("Inn", conditions)
+  inn.schedule.openings[0].last_entry = at(21)
+  _ = admin.send(Server.services.add(inn))
   Customer {
     people: [user],
     staff: [copy admin, copy clerk],  // They may see every user's data.

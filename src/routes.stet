@@ -5,6 +5,7 @@ import ./account
 import ./account_mail
 import ./questions
 import ./flags
+import ./marks
 import ./people
 import ./reset
 import ./samples
@@ -23,6 +24,7 @@ pub fn add(edit router: backend.Router) {
   account.add_routes(edit router)
   questions.add_routes(edit router)
   flags.add_routes(edit router)
+  marks.add_routes(edit router)
   people.add_routes(edit router)
   reset.add_routes(edit router)
   samples.add_routes(edit router)

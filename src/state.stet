@@ -58,6 +58,8 @@ pub FlagIndexes is store.Indexes<Text, SavedFlag> {
 
 pub data FlagNote { text: Remark }
 
+pub data SavedMark { marker_id: Text, at: Moment }
+
 // There's no table for guests or their answers, which never reach the server.
 pub type State {
   // By user id. Show these to others, and not email addresses.
@@ -68,6 +70,9 @@ pub type State {
 
   // By the flag's id. A note is the one place where a volunteer might mention a guest.
   pub flag_notes: store.Table<Text, Private<FlagNote>> = store.Table(),
+
+  // By the service's id. A mark that it's full is no part of its entry.
+  pub marks: store.Table<Text, SavedMark> = store.Table(),
 }
 
 pub State is store.Tables
@@ -113,6 +118,7 @@ pub fn State.remove_service(edit self, id: Str) {
     @remove_flag(flag_id)
   }
 
+  @marks.remove(id)
   @services.remove(id)
 }
 
@@ -138,7 +144,7 @@ pub State is saved_state.Stored {
   // nothing is saved. Each `proved require` has `stet prove` show that no mutation breaks its rule.
   fn rules(before: State, after: State, edit tx: saved_state.Tx) {
     // A new table won't compile until it's listed here.
-    State { names, questions, services, flags, flag_notes } = after
+    State { names, questions, services, flags, flag_notes, marks } = after
     is_coordinator = tx.role >= Role.coordinator.rank()
 
     only_own_name = names.all_changes(before.names, (member_id, _, _) => member_id == tx.user_id)
@@ -200,11 +206,26 @@ pub State is saved_state.Stored {
     )
     kept_notes = tx.keeps_rule("a note doesn't change while its flag is open", notes_stand)
     proved require kept_notes
+
+    marks_are_own = marks.all_changes(before.marks, (_, _, new_mark) => {
+      mark = new_mark else return true
+      mark.marker_id == tx.user_id
+    })
+
+    kept_marks = tx.keeps_rule("nobody marks a service in someone else's name", marks_are_own)
+    proved require kept_marks
+
+    marks_stand_apart = marks.all_changes(before.marks, (id, _, _) => {
+      not services.has(id) or services.get(id) == before.services.get(id)
+    })
+
+    kept_apart = tx.keeps_rule("an entry and its mark never change together", marks_stand_apart)
+    proved require kept_apart
   }
 
   // These run after every change too, and on all the rows when a new release starts.
   fn invariants(before: State, after: State, edit checks: saved_state.Checks) {
-    State { questions, services, flags, flag_notes, .. } = after
+    State { questions, services, flags, flag_notes, marks, .. } = after
 
     questions_exist = services.all_new_values(
       before.services,
@@ -230,6 +251,11 @@ pub State is saved_state.Stored {
     kept_services_exist = checks.keeps_rule("a flag's service exists", services_exist)
     proved require kept_services_exist
 
+    marked_exist = marks.all_changes(before.marks, (id, _, _) => not after.has_stray_mark(id))
+      and services.all_changes(before.services, (id, _, _) => not after.has_stray_mark(id))
+    kept_marked_exist = checks.keeps_rule("a mark's service exists", marked_exist)
+    proved require kept_marked_exist
+
     no_stray_notes = flag_notes.all_changes(
       before.flag_notes,
       (id, _, _) => not after.has_stray_note(id),
@@ -248,6 +274,8 @@ fn is_own_and_open(flag: SavedFlag?, user_id: Str) -> Bool {
 fn State.has_stray_note(self, flag_id: Str) -> Bool {
   @flag_notes.has(flag_id) and not @is_flag_open(flag_id)
 }
+
+fn State.has_stray_mark(self, id: Str) -> Bool { @marks.has(id) and not @services.has(id) }
 
 fn State.is_flag_open(self, id: Str) -> Bool {
   @flags.get(id) is some(saved) and saved.closing is none

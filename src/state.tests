@@ -18,6 +18,8 @@ fn flag_by(reporter_id: Str) -> SavedFlag {
 
 fn note_by(writer_id: Str) -> Private<FlagNote> { Private(writer_id, FlagNote { text: "Shut." }) }
 
+fn mark_by(marker_id: Str) -> SavedMark { SavedMark { marker_id, at: Moment.epoch() } }
+
 fn closed_flag() -> SavedFlag {
   closing = Closing { finding: :corrected, reply: "", closer_id: "cora", at: Moment.epoch() }
   SavedFlag { ..flag_by("vi"), closing }
@@ -31,13 +33,14 @@ fn raise_with_note(edit current: State, writer_id: Str) {
 }
 
 // The inn needs ID, and no service depends on the spare question. Vi has flagged the inn twice,
-// and one of those is closed.
+// and one of those is closed. Vi has also marked it full.
 fn sample_state() -> State {
   var sample = State {}
   sample.services.insert("inn", service_needing("id"))
   sample.flags.insert("flag", flag_by("vi"))
   sample.flags.insert("closed", closed_flag())
   sample.flag_notes.insert("flag", note_by("vi"))
+  sample.marks.insert("inn", mark_by("vi"))
   sample.questions.insert("spare", SavedQuestion { wording: photo_id })
   sample.questions.insert("id", SavedQuestion { wording: photo_id })
   sample
@@ -138,4 +141,27 @@ test "a note is kept only while its flag is open" {
   expect not is_allowed("cora", current => close_flag(edit current))
   expect not is_allowed("vi", current => current.flags.remove("flag"))
   expect not is_allowed("vi", current => current.flag_notes.put("new", note_by("vi")))
+}
+
+test "nobody marks a service in someone else's name, but anyone can clear a mark" {
+  expect is_allowed("wen", current => current.marks.put("inn", mark_by("wen")))
+  expect not is_allowed(each("vi", "cora"), current => current.marks.put("inn", mark_by("wen")))
+  renewed = SavedMark { marker_id: "vi", at: Moment.epoch() + 1h }
+  expect not is_allowed("wen", current => current.marks.put("inn", renewed))
+  expect is_allowed("wen", current => current.marks.remove("inn"))
+}
+
+test "an entry and its mark never change together" {
+  expect not is_allowed("cora", current => {
+    current.services.put("inn", service_needing("spare"))
+    current.marks.remove("inn")
+  })
+}
+
+test "a mark's service exists" {
+  expect not is_allowed("vi", current => current.marks.put("gone", mark_by("vi")))
+  expect not is_allowed("cora", current => {
+    current.remove_service("inn")
+    current.marks.put("inn", mark_by("cora"))
+  })
 }
