@@ -1,7 +1,7 @@
 // What it means that a guest can get in. None of this runs: `stet prove` shows that schedule.stet
 // agrees with it. It shares no code with that, so that one slip can't change both.
 import time { Date, TimeOfDay }
-import ./schedule { Opening, Schedule, When }
+import ./schedule { LocalTime, Opening, Schedule, When }
 
 // Today, it's open at some time from now until the next 4 AM. An opening with no opening time
 // counts only once its own day has come. On a later day, an opening begins that isn't already over.
@@ -62,6 +62,30 @@ pub spec fn spans(
 
   (begins_on(schedule, opening, day) and opens <= clock)
     or (day.plus_days(-1) is some(eve) and begins_on(schedule, opening, eve) and clock < closes)
+}
+
+// A mark was made, and nothing since has ended it.
+pub spec fn is_full_at(schedule: Schedule, marked: LocalTime?, today: Date, now: TimeOfDay) -> Bool {
+  marked is some(made) and not any day: Date {
+    any clock: TimeOfDay {
+      instant(made.day, made.clock) < instant(day, clock) <= instant(today, now)
+        and (clock == four_am or shuts_at(schedule, day, clock))
+    }
+  }
+}
+
+// An opening comes to its listed closing time, and no other keeps the doors open.
+pub spec fn shuts_at(schedule: Schedule, day: Date, clock: TimeOfDay) -> Bool {
+  not has_doors_open(schedule, day, clock) and any opening in schedule.openings {
+    opening.opens is some(opens)
+      and opening.closes == clock
+      and day.plus_days(if opens < clock { 0 } else { -1 }) is some(its_day)
+      and begins_on(schedule, opening, its_day)
+  }
+}
+
+pub spec fn instant(day: Date, clock: TimeOfDay) -> Int {
+  day.day_number() * 86_400_000 + clock.ms_since_midnight()
 }
 
 // It has both its times, and this is strictly between them, counting past midnight.

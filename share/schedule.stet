@@ -1,7 +1,8 @@
 // When a service is open. Days and times are those on the shelter's own calendar and clock.
+import locale
 import time { Date, TimeOfDay }
 import ./open_hours {
-  begins_on, can_be_visited, falls_within, four_am, has_doors_open, is_open_at, open_now_or_later,
+  begins_on, can_be_visited, falls_within, four_am, has_doors_open, is_full_at, is_open_at, open_now_or_later,
   opens_later_today,
 }
 
@@ -145,6 +146,35 @@ pub fn Schedule.availability(self, when: When) -> Availability {
   if @closed_through is some(last) and day <= last { return :closed_through(last) }
   if when.is_tonight() { return :over_for_tonight }
   if openings.is_empty() { :not_on(weekday_of(day)) } else { :over_for_today }
+}
+
+// What the shelter's calendar and clock show at some moment.
+pub data LocalTime { day: Date, clock: TimeOfDay }
+
+// It's in the device's time zone, as that was then, since the clocks may have changed in the night.
+pub fn local_time(at: Moment) -> LocalTime {
+  local = at + (locale.utc_offset(at) else 0s)
+  LocalTime { day: time.date(local), clock: time.time_of_day(local) }
+}
+
+// Whether a mark that it's full, which was made at `marked`, still lasts.
+pub fn Schedule.is_full(self, marked: LocalTime, today: Date, now: TimeOfDay) -> Bool {
+  claim result == is_full_at(self, marked, today, now)
+
+  start_of(today) + now.ms_since_midnight() < @full_until(marked)
+}
+
+// A mark lasts until the next 4 AM, or until the place shuts at a listed time, if that's sooner.
+fn Schedule.full_until(self, marked: LocalTime) -> Int {
+  made = marked.clock.ms_since_midnight()
+  morning = if made < night_ends { night_ends } else { ms_per_day + night_ends }
+  around = @openings_around(marked.day)
+  shuttings = around
+    .filter(((_, opening)) => opening.closing() is not none)
+    .map(((offset, opening)) => offset + opening.end())
+    .filter(end => made < end < morning and not is_any_under_way(around, end))
+
+  start_of(marked.day) + (shuttings.min() else morning)
 }
 
 // An opening on a particular day.

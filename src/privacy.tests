@@ -40,8 +40,8 @@ test "the title and the address don't say where a guest was sent" {
     admin.send(Server.samples.load())
     tab = admin.open_tab("/")
     for label in [
-      "Bed", "Yes", "Juniper House", "Print a slip", "Flag a mistake", "Cancel", "Close",
-      "Finish and forget",
+      "Bed", "Yes", "Juniper House", "Print a slip", "Flag a mistake", "Cancel", "Mark full",
+      "Has room again", "Close", "Finish and forget",
     ] {
       tab.click(label)
       expect tab.address() == "/" and tab.title() == "Who Can Help Tonight"

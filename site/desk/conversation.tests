@@ -5,8 +5,7 @@ import test_tabs { open_tab, wait }
 
 with test_tabs, Server = Eavesdropper {}
 
-const inn = `
-  {
+const entry = `
     "id": "inn", "checked_by": "Cora", "checked_at": "2027-03-01T08:00:00Z",
     "details": {
       "name": "Inn", "kind": "bed", "schedule": {"openings": [{"id": 1, "days": ["monday"]}]},
@@ -14,8 +13,9 @@ const inn = `
         {"question_id": "age", "needs_yes": true}, {"question_id": "pet", "needs_yes": false}
       ]
     }
-  }
   `
+
+const mark = `"mark": {"made_by": "Vi", "at": "2027-03-01T09:00:00Z"}`
 
 const questions = `
   [
@@ -29,17 +29,20 @@ const questions = `
   ]
   `
 
-shared type Eavesdropper { heard: List<TestRequest> = [] }
+shared type Eavesdropper { heard: List<TestRequest> = [], is_marked: Bool = false }
 
 Eavesdropper is Server {
   fn handle(edit self, request: TestRequest) -> TestResponse? {
     @heard.push(request)
+    if request.path.strip_prefix("/_calls/marks/") is some(call) { @is_marked = call != "clear" }
+    inn: Text = if @is_marked { "\{{entry}, {mark}}" } else { "\{{entry}}" }
     body: Text = match request.path {
       "/_calls/account/my_name" => `"Vi"`
       "/_calls/account/is_coordinator" => "false"
       "/_calls/flags/open" | "/_calls/flags/recently_closed" => "[]"
       "/_calls/flags/open_count" => "0"
       "/_calls/flags/raise" => `"flag"`
+      "/_calls/marks/mark_full" | "/_calls/marks/clear" => "null"
       "/_calls/questions/list" => questions
       "/_calls/services/directory" => "\{\"services\": [{inn}], \"questions\": {questions}}"
       "/_calls/services/one" => inn
@@ -59,12 +62,15 @@ fn described(request: TestRequest) -> Text {
 
 type Ending = finish | go_quiet | leave_the_screen
 
-// After those presses the volunteer flags the inn, ends the conversation and goes round the other
-// screens, since an answer could be kept and sent with any of that.
+// After those presses the volunteer marks, clears and flags the inn, ends the conversation and goes
+// round the other screens, since an answer could be kept and sent with any of that.
 fn requests_during(presses: [Str], ending: Ending) -> List<Text> {
   Server.heard = []
   tab = open_tab("/", browser: presses.join(" "))
-  for label in presses + ["Inn", "Flag a mistake", "Wrong conditions", "Send flag", "Close"] {
+  for label in presses + [
+    "Inn", "Mark full", "Has room again", "Flag a mistake", "Wrong conditions", "Send flag",
+    "Close",
+  ] {
     tab.click(label)
     expect tab.address() == "/" and tab.title() == "Who Can Help Tonight"
     wait(1s)
@@ -86,7 +92,7 @@ fn requests_during(presses: [Str], ending: Ending) -> List<Text> {
 }
 
 test "the page sends just the same requests, whether or not a guest says anything" {
-  set_time_limit(2m)
+  set_time_limit(5m)
   ending = each(Ending.finish, Ending.go_quiet, Ending.leave_the_screen)
 
   // Which slips are opened or printed would tell much the same as the answers.
@@ -96,5 +102,6 @@ test "the page sends just the same requests, whether or not a guest says anythin
   ]
   in_silence = requests_during(talk.map(_ => "Bed"), ending)
   expect in_silence.any(request => request.contains(`{"service_id":"inn","problem":"conditions"`))
+  expect in_silence.count(request => request.contains("/_calls/marks/")) == 2
   expect requests_during(talk, ending) == in_silence
 }

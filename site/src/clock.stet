@@ -1,12 +1,12 @@
 // The time at the shelter, which is taken from the device, since that's where the guest is sitting.
-import locale
 import time { Date, TimeOfDay }
+import ../../share/schedule { local_time }
 
 pub var now = Clock.now()
 
-live local: Moment = @now + (locale.utc_offset(@now) else 0s)
-pub live today: Date = time.date(@local)
-pub live time_of_day: TimeOfDay = time.time_of_day(@local)
+live local = local_time(@now)
+pub live today: Date = @local.day
+pub live time_of_day: TimeOfDay = @local.clock
 
 // A tick falls on each new minute. Those in between catch up soon after the device has slept.
 const tick = 5s

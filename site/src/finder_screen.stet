@@ -4,11 +4,12 @@ import ../../src/services
 import ../desk/conversation { Conversation }
 import ../desk/slip { Slip }
 import ./flag_forms { FlagButton }
+import ./fullness { Fullness }
 import ./layout { Shell }
 import ./samples_notice { SamplesNotice }
 
 view FinderScreen() at "/" in Shell {
-  // A browser keeps the address in its history. This covers the slip's Flag button too.
+  // A browser keeps the address in its history. This covers the slip's buttons too.
   claim never uses Nav
 
   live directory = await Server.services.directory()
@@ -20,6 +21,6 @@ view FinderScreen() at "/" in Shell {
   // A conversation doesn't outlast the volunteer's session.
   if not Server.session_ended {
     <Conversation directory={@directory}/>
-    <Slip directory={@directory} flag_button={FlagButton}/>
+    <Slip directory={@directory} fullness={Fullness} flag_button={FlagButton}/>
   }
 }

@@ -11,6 +11,7 @@ import ../../src/questions
 import ../../src/services
 import ./flag_forms { FlagButton }
 import ./flag_lists { OpenFlags }
+import ./fullness { Fullness }
 import ./layout { Shell }
 import ./service_facts { Facts, SampleBadge }
 
@@ -34,6 +35,7 @@ view ServiceScreen(id: Text) at "/services/{id}" in Shell {
     </hgroup>
     if @is_coordinator { <CoordinatorButtons service={@service}/> }
   </header>
+  <Fullness service={@service}/>
   <div class="card"><Facts details={@details} questions={@listed}/></div>
   <section>
     <header>
