@@ -5,20 +5,45 @@ import ./schedule { LocalTime, Opening, Schedule, When }
 
 // Today, it's open at some time from now until the next 4 AM. An opening with no opening time
 // counts only once its own day has come. On a later day, an opening begins that isn't already over.
-pub spec fn can_be_visited(schedule: Schedule, when: When) -> Bool {
+// No time counts while a mark lasts.
+pub spec fn can_be_visited(schedule: Schedule, marked: LocalTime?, when: When) -> Bool {
   match when {
     :today(day, now) if now < four_am => any clock: TimeOfDay {
-      now <= clock < four_am and is_open_at(schedule, day, clock)
+      now <= clock < four_am and can_get_in(schedule, marked, day, clock)
     }
-    :today(day, now) => (any clock: TimeOfDay { now <= clock and is_open_at(schedule, day, clock) })
+    :today(day, now) => (any clock: TimeOfDay {
+      now <= clock and can_get_in(schedule, marked, day, clock)
+    })
       or (day.plus_days(1) is some(morrow) and any clock: TimeOfDay {
-        clock < four_am and any opening in schedule.openings {
-          opening.opens is not none and covers(schedule, opening, morrow, clock)
-        }
+        clock < four_am
+          and not is_full_at(schedule, marked, morrow, clock)
+          and any opening in schedule.openings {
+            opening.opens is not none and covers(schedule, opening, morrow, clock)
+          }
       })
     :later(day, from) => any opening in schedule.openings {
-      begins_on(schedule, opening, day) and not is_over_by(opening, from)
+      begins_on(schedule, opening, day)
+        and not is_over_by(opening, from)
+        and not lasts_until(schedule, marked, last_moment(opening, day))
     }
+  }
+}
+
+pub spec fn can_get_in(
+  schedule: Schedule,
+  marked: LocalTime?,
+  day: Date,
+  clock: TimeOfDay,
+) -> Bool {
+  is_open_at(schedule, day, clock) and not is_full_at(schedule, marked, day, clock)
+}
+
+// The last instant at which it lets guests in, if it begins on this day.
+pub spec fn last_moment(opening: Opening, day: Date) -> Int {
+  match (opening.opens, lets_in_until(opening)) {
+    (some(opens), some(until)) if opens < until => instant(day, until) - 1
+    (some(_), some(until)) => instant(day, until) + a_day - 1
+    else => instant(day, midnight) + a_day - 1
   }
 }
 
@@ -64,11 +89,20 @@ pub spec fn spans(
     or (day.plus_days(-1) is some(eve) and begins_on(schedule, opening, eve) and clock < closes)
 }
 
-// A mark was made, and nothing since has ended it.
-pub spec fn is_full_at(schedule: Schedule, marked: LocalTime?, today: Date, now: TimeOfDay) -> Bool {
+pub spec fn is_full_at(
+  schedule: Schedule,
+  marked: LocalTime?,
+  today: Date,
+  now: TimeOfDay,
+) -> Bool {
+  lasts_until(schedule, marked, instant(today, now))
+}
+
+// A mark was made, and nothing has ended it by this instant.
+pub spec fn lasts_until(schedule: Schedule, marked: LocalTime?, at: Int) -> Bool {
   marked is some(made) and not any day: Date {
     any clock: TimeOfDay {
-      instant(made.day, made.clock) < instant(day, clock) <= instant(today, now)
+      instant(made.day, made.clock) < instant(day, clock) <= at
         and (clock == four_am or shuts_at(schedule, day, clock))
     }
   }
@@ -85,7 +119,7 @@ pub spec fn shuts_at(schedule: Schedule, day: Date, clock: TimeOfDay) -> Bool {
 }
 
 pub spec fn instant(day: Date, clock: TimeOfDay) -> Int {
-  day.day_number() * 86_400_000 + clock.ms_since_midnight()
+  day.day_number() * a_day + clock.ms_since_midnight()
 }
 
 // It has both its times, and this is strictly between them, counting past midnight.
@@ -99,6 +133,7 @@ pub spec fn begins_on(schedule: Schedule, opening: Opening, day: Date) -> Bool {
     and if schedule.closed_through is some(last) { last < day }
 }
 
+const a_day = 86_400_000
 const midnight = TimeOfDay { hour: 0, minute: 0, second: 0, ms: 0 }
 pub const four_am = TimeOfDay { hour: 4, minute: 0, second: 0, ms: 0 }
 
@@ -117,6 +152,6 @@ pub spec fn opens_later_today(schedule: Schedule, day: Date, now: TimeOfDay) -> 
 
 // A place that's shut can only become open at the start of an opening.
 pub proof fn open_now_or_later(schedule: Schedule, day: Date, now: TimeOfDay) {
-  claim can_be_visited(schedule, :today(day, now))
+  claim can_be_visited(schedule, none, :today(day, now))
     == (is_open_at(schedule, day, now) or opens_later_today(schedule, day, now))
 }

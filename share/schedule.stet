@@ -2,8 +2,8 @@
 import locale
 import time { Date, TimeOfDay }
 import ./open_hours {
-  begins_on, can_be_visited, falls_within, four_am, has_doors_open, is_full_at, is_open_at, open_now_or_later,
-  opens_later_today,
+  begins_on, can_be_visited, falls_within, four_am, has_doors_open, instant, is_full_at, is_open_at,
+  open_now_or_later, opens_later_today,
 }
 
 pub table Weekday | short: Str | long: Str {
@@ -54,6 +54,12 @@ pub fn When.day(self) -> Date {
   }
 }
 
+pub fn When.clock(self) -> TimeOfDay {
+  match self {
+    :today(_, clock) | :later(_, clock) => clock
+  }
+}
+
 // Today runs on for this long after midnight.
 const night_ends = 4h.ms()
 
@@ -79,6 +85,7 @@ pub type Shutting =
 pub type Availability =
   | open_now(Shutting)
   | opens_at(TimeOfDay?, last_entry: TimeOfDay?)
+  | full
   | past_last_entry(TimeOfDay)
   | over_for_today
   | over_for_tonight
@@ -87,8 +94,38 @@ pub type Availability =
 
 pub fn Availability.is_open(self) -> Bool { self is :open_now(_) | :opens_at(_, _) }
 
-pub fn Schedule.availability(self, when: When) -> Availability {
-  claim (result is :open_now(_) | :opens_at(_, _)) == can_be_visited(self, when)
+// `marked` is when it was last marked full, however long ago.
+pub fn Schedule.availability(self, when: When, marked: LocalTime? = none) -> Availability {
+  claim (result is :open_now(_) | :opens_at(_, _)) == can_be_visited(self, marked, when)
+  claim (result is :open_now(_))
+    == (when is :today(today, now)
+      and is_open_at(self, today, now)
+      and not is_full_at(self, marked, today, now))
+
+  // It's said to be full just when that's all that's in the way. Any other reason stands.
+  claim (result is :full)
+    == (can_be_visited(self, none, when) and not can_be_visited(self, marked, when))
+  claim if not can_be_visited(self, none, when) { result == @by_the_hours(when) }
+
+  // No mark has any effect past its 4 AM, or once it's cleared.
+  claim if marked is none { result == @by_the_hours(when) }
+  claim every morning: Date {
+    if marked is some(made)
+        and instant(made.day, made.clock)
+          < instant(morning, four_am)
+          <= instant(when.day(), when.clock()) {
+      result == @by_the_hours(when)
+    }
+  }
+
+  unmarked = @by_the_hours(when)
+  free = @full_until(marked else return unmarked) - start_of(when.day())
+  if free <= when.clock().ms_since_midnight() or not unmarked.is_open() { return unmarked }
+  @next_way_in(when, after: free) else :full
+}
+
+fn Schedule.by_the_hours(self, when: When) -> Availability {
+  claim (result is :open_now(_) | :opens_at(_, _)) == can_be_visited(self, none, when)
   claim (result is :open_now(_)) == (when is :today(today, now) and is_open_at(self, today, now))
 
   // The reason that's given for being closed is true.
@@ -105,7 +142,7 @@ pub fn Schedule.availability(self, when: When) -> Availability {
   // A place whose doors are open is ruled out only by a last entry, which is one of its own.
   claim (result is :past_last_entry(_))
     == (when is :today(today, now)
-      and not can_be_visited(self, when)
+      and not can_be_visited(self, none, when)
       and has_doors_open(self, today, now))
   claim if result is :past_last_entry(last) {
     any opening in @openings { opening.last_entry == last }
@@ -115,37 +152,39 @@ pub fn Schedule.availability(self, when: When) -> Availability {
   claim (result is :over_for_tonight)
     == (when is :today(today, now)
       and now < four_am
-      and not can_be_visited(self, when)
+      and not can_be_visited(self, none, when)
       and not has_doors_open(self, today, now)
       and if @closed_through is some(last) { last < today })
 
-  day = when.day()
-  openings = @openings_on(day)
-  match when {
-    :today(_, clock) => {
-      proof open_now_or_later(self, day, clock)
-      if @end_of_current(day, clock) is some((end, closes)) {
-        return :open_now(@shutting(day, clock, end, closes))
-      }
+  (day, clock) = (when.day(), when.clock())
+  proof open_now_or_later(self, day, clock)
+  if when is :today(_, _) and @end_of_current(day, clock) is some((end, closes)) {
+    return :open_now(@shutting(day, clock, end, closes))
+  }
 
-      if @next_opening_today(day, clock, after: clock.ms_since_midnight()) is some(next) {
-        its_day = day.plus_days(if next > clock { 0 } else { 1 })
-        return :opens_at(next, @last_entry_after(its_day, next))
-      }
-
-      if @missed_last_entry(day, clock) is some(last) { return :past_last_entry(last) }
-    }
-    :later(_, from) => {
-      left = openings.filter(it => from.ms_since_midnight() < it.entry_end())
-      if left.min_by(it => it.start()) is some(first) {
-        return :opens_at(first.opens, @last_entry_after(day, first.opens))
-      }
-    }
+  if @next_way_in(when, after: clock.ms_since_midnight()) is some(found) { return found }
+  if when is :today(_, _) and @missed_last_entry(day, clock) is some(last) {
+    return :past_last_entry(last)
   }
 
   if @closed_through is some(last) and day <= last { return :closed_through(last) }
   if when.is_tonight() { return :over_for_tonight }
-  if openings.is_empty() { :not_on(weekday_of(day)) } else { :over_for_today }
+  if @openings_on(day).is_empty() { :not_on(weekday_of(day)) } else { :over_for_today }
+}
+
+// `after` counts milliseconds from the start of the day. Today, nobody can get in just then.
+fn Schedule.next_way_in(self, when: When, after: Int) -> Availability? {
+  match when {
+    :today(day, clock) => {
+      next = try @next_opening_today(day, clock, after)
+      its_day = day.plus_days(if next > clock { 0 } else { 1 })
+      :opens_at(next, @last_entry_after(its_day, next))
+    }
+    :later(day, _) => {
+      first = try @openings_on(day).filter(it => after < it.entry_end()).min_by(it => it.start())
+      :opens_at(first.opens, @last_entry_after(day, first.opens))
+    }
+  }
 }
 
 // What the shelter's calendar and clock show at some moment.

@@ -201,6 +201,7 @@ type Told =
   | last_entry(Int, again: Int?)
   | stays_open
   | opens_at(Int, last_entry: Int?)
+  | full
   | past_last_entry(Int)
   | over
   | over_for_tonight
@@ -215,6 +216,7 @@ fn told(found: Availability) -> Told {
     :open_now(:not_listed) => panic("a blank closing time is compared by itself")
     :open_now(:not_for_a_day) => :stays_open
     :opens_at(start, last) => :opens_at(minute_of(start), last.map(it => minute_of(it)))
+    :full => :full
     :past_last_entry(last) => :past_last_entry(minute_of(last))
     :over_for_today => :over
     :over_for_tonight => :over_for_tonight
@@ -234,6 +236,7 @@ data Doors {
   own: List<(Int, Int, Bool)> = [],
   starts: List<Int> = [],
   last_entries: List<Int> = [],
+  closings: List<Int> = [],
   open: List<Bool>,
   lit: List<Bool>,
 }
@@ -261,6 +264,7 @@ fn watch_doors(notice: Notice, last_closed: DayCount?, day: Int) -> Doors {
         if minute.floor_mod(day_long) == closes { break }
       }
 
+      if posted.opens != :blank and posted.closes != :blank { doors.closings.push(minute) }
       if begun == day {
         doors.own.push((start, last_entry else minute, posted.opens != :blank))
       }
@@ -287,17 +291,28 @@ fn Doors.tell_today(self, now: Int, tomorrow: Doors) -> Told {
     return :open_now(until % day_long, again)
   }
 
-  if @starts.filter(it => now < it < end).min() is some(next) {
-    its_doors = if next < day_long { self } else { tomorrow }
-    return :opens_at(next % day_long, its_doors.last_entry_from(next % day_long))
-  }
-
+  if @first_between(now, end, tomorrow) is some(found) { return found }
   if @lit[now] {
     last = @last_entries.filter(it => it <= now).max() else panic("only a last entry does that")
     return :past_last_entry(last.floor_mod(day_long))
   }
 
   @why_shut(is_tonight: end < day_long)
+}
+
+fn Doors.first_between(self, after: Int, before: Int, tomorrow: Doors) -> Told? {
+  next = try @starts.filter(it => after < it < before).min()
+  its_doors = if next < day_long { self } else { tomorrow }
+  :opens_at(next % day_long, its_doors.last_entry_from(next % day_long))
+}
+
+fn Doors.end_of_mark(self, made: Int, tomorrow: Doors) -> Int {
+  for minute in made + 1..next_four_am(made) {
+    is_lit = if minute < day_long { @lit[minute] } else { tomorrow.lit[minute - day_long] }
+    if @closings.has(minute) and not is_lit { return minute }
+  }
+
+  next_four_am(made)
 }
 
 fn Doors.tell_later(self, from: Int) -> Told {
@@ -349,6 +364,40 @@ test "it agrees with watching the doors a minute at a time, on each day of a wee
 
       if now < 4 * 60 {
         expect told(schedule.availability(:later(date, clock))) == doors.tell_later(now)
+      }
+    }
+  }
+}
+
+// Some of the times are before the mark, as on a device whose clock is behind the server's.
+test "a mark agrees with watching the doors until they shut or it's 4 AM" (
+  notice: Notice,
+  last_closed: DayCount?,
+  day: DayCount,
+) {
+  schedule = schedule_of(notice, last_closed)
+  doors = [0, 1, 2].map(ahead => watch_doors(notice, last_closed, day + ahead))
+  minutes = Sign.all.filter_map(sign => sign.minute)
+  for made in minutes {
+    marked = LocalTime { day: date_of(day), clock: time_of(made) }
+    for ahead in [0, 1] {
+      free = doors[0].end_of_mark(made, doors[1]) - ahead * day_long
+      for now in minutes {
+        (date, clock) = (date_of(day + ahead), time_of(now))
+        expect schedule.is_full(marked, date, clock) == (now < free)
+        today = doors[ahead].first_between(free, next_four_am(now), doors[ahead + 1]) else :full
+        later = doors[ahead].tell_later(free)
+        for (when, while_full) in [
+          (When.today(date, clock), today),
+          (When.later(date, clock), if later is :over { Told.full } else { later }),
+        ] {
+          (found, unmarked) = (schedule.availability(when, marked), schedule.availability(when))
+          if now < free and unmarked.is_open() {
+            expect told(found) == while_full
+          } else {
+            expect found == unmarked
+          }
+        }
       }
     }
   }

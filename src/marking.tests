@@ -2,14 +2,15 @@
 import calls { Edit }
 import test_tabs { BrowserTab, css }
 import time { TimeOfDay }
-import server/scenarios { wait }
-import ../share/schedule { Weekday, at, open_on }
+import server/scenarios { kill, start, wait }
+import ../share/schedule { Opening, Schedule, Weekday, at, open_on }
 import ../share/service { Details }
 import ./account { joined, signed_in }
-import ./finder { looking_for_a_bed }
+import ./finder { asked, looking_for, looking_for_a_bed, reasons, result_for }
 import ./last_entry { two_sittings }
 import ./main { play, skip_to }
 import ./marks { mark_on }
+import ./samples
 import ./services { details_of, shelter }
 
 with scenarios, test_tabs
@@ -107,5 +108,118 @@ test "a screen that still shows an older mark can't clear the newer one" {
 
     tab.click("Has room again")
     expect mark_on(vi, id) is none and shown_mark(tab) == ""
+  })
+}
+
+fn mark_from_slip(tab: BrowserTab, name: Str) {
+  for label in [name, "Mark full", "Close"] { tab.click(label) }
+}
+
+fn bed_tile(tab: BrowserTab) -> Text {
+  tab.click("Finish and forget")
+  tab.texts(css(".tile small"))[0]
+}
+
+test "a shelter that's marked full is ruled out on every screen until 4 AM" {
+  set_time_limit(2m)
+  play(() => {
+    skip_to(1, at(20, 10))
+    signed_in("admin").send(Server.samples.load())
+    (tab, other) = (looking_for_a_bed(joined("vi")), looking_for_a_bed(joined("wen")))
+    tab.click("Yes")
+    mark_from_slip(tab, "Juniper House")
+    expect tab.texts(css(".answers li")) == ["Are you 18 or older? Yes"]
+    wait(15s)
+    full = ("ruled_out", "Marked full by vi at 8:10 PM. Next chance: Tuesday at 5:00 PM.")
+    expect [tab, other].all(it => result_for(it, "Juniper House") == full)
+    expect bed_tile(other) == "4 of 6 open today"
+    while asked(tab) != "Nothing more to ask" {
+      expect asked(tab) != "Would a women-only place suit you?"
+      tab.click("Skip")
+    }
+
+    tab.click("Tue")
+    expect result_for(tab, "Juniper House") == ("possible", "Opens at 5:00 PM")
+    for open in [tab, other] { open.close() }
+
+    kill()
+    start([])
+    night = looking_for("Bed", 2, at(3, 59))
+    expect result_for(night, "Juniper House") == full and bed_tile(night) == "3 of 6 open today"
+    night.click("Bed")
+    wait(1m)
+    expect result_for(night, "Juniper House").0 == "possible"
+    night.click("Juniper House")
+    expect not night.screen().contains("Marked full")
+  })
+}
+
+test "a kitchen that's full at breakfast is still offered for supper" {
+  play(() => {
+    skip_to(1, at(8))
+    signed_in("admin").send(Server.samples.load())
+    (kitchen, no_pet) = ("St. Brendan's Kitchen", "Only if they have no pet.")
+    supper = ("possible", "Opens at 5:00 PM")
+    mark_from_slip(looking_for("Meal", 1, at(8)), kitchen)
+    for (clock, mark) in [(at(8, 59), "Marked full by Admin at 8:00 AM. "), (at(9), "")] {
+      morning = looking_for("Meal", 1, clock)
+      expect result_for(morning, kitchen) == supper
+      expect reasons(morning, "possible")[0] == "{mark}{no_pet}"
+    }
+
+    tab = looking_for("Meal", 1, at(15))
+    mark_from_slip(tab, kitchen)
+    expect result_for(tab, kitchen)
+      == ("ruled_out", "Marked full by Admin at 3:00 PM. Next chance: Tuesday at 7:00 AM.")
+    other = joined("wen").open_tab("/")
+    for label in ["Meal", kitchen, "Has room again"] { other.click(label) }
+    wait(15s)
+    expect result_for(tab, kitchen) == supper
+  })
+}
+
+test "a full meal is ruled out for a second sitting that meets the first" {
+  play(() => {
+    _ = add(two_sittings(at(19)))
+    tab = looking_for("Meal", 1, at(18))
+    mark_from_slip(tab, "Cafe")
+    expect result_for(tab, "Cafe")
+      == ("ruled_out", "Marked full by Admin at 6:00 PM. Next chance: Mar 8, 2027 at 5:00 PM.")
+  })
+}
+
+test "a mark is given beside any other reason, and clearing it keeps the guest's answers" {
+  play(() => {
+    signed_in("admin").send(Server.samples.load())
+    (tab, harbor) = (looking_for("Bed", 1, at(22)), "Harbor Night Shelter")
+    others = "Last entry was at 9:00 PM. Only for guests who are 18 or older."
+    tab.click("No")
+    mark_from_slip(tab, harbor)
+    expect result_for(tab, harbor).1 == "Marked full by Admin at 10:00 PM. {others}"
+    for label in [harbor, "Has room again", "Close"] { tab.click(label) }
+    expect result_for(tab, harbor).1 == others
+  })
+}
+
+test "a bed with no listed times stays full past midnight" {
+  play(() => {
+    schedule = Schedule { openings: [Opening { id: 1, days: Weekday.all }] }
+    _ = add(Details { ..shelter("Inn"), schedule })
+    mark_from_slip(looking_for("Bed", 1, at(22)), "Inn")
+    expect result_for(looking_for("Bed", 2, at(0, 30)), "Inn")
+      == ("ruled_out", "Marked full by Admin at 10:00 PM. Next chance: Tuesday.")
+  })
+}
+
+test "a van that's full after midnight is ruled out for tonight and for its own day" {
+  play(() => {
+    openings = [Opening { id: 1, days: [:tuesday], opens: at(0, 30), closes: at(2) }]
+    _ = add(Details { name: "Van", kind: :meal, schedule: Schedule { openings } })
+    tab = looking_for("Meal", 2, at(1))
+    mark_from_slip(tab, "Van")
+    expect result_for(tab, "Van")
+      == ("ruled_out", "Marked full by Admin at 1:00 AM. Next chance: Mar 9, 2027 at 12:30 AM.")
+    tab.click("Tue")
+    expect result_for(tab, "Van") == ("ruled_out", "Marked full by Admin at 1:00 AM.")
   })
 }

@@ -5,7 +5,7 @@ import ../../share/schedule { When }
 import ../../share/service { Directory }
 import ./guest { Guest }
 import ./lemmas
-import ./matching { Candidate, Verdict, with_verdict }
+import ./matching { Candidate, Marks, Verdict, with_verdict }
 import ./promises { belongs_in, depending_on, is_considered, is_unasked }
 
 pub data Advice {
@@ -23,7 +23,7 @@ pub fn Advice.group(self, verdict: Verdict) -> [Candidate] {
   }
 }
 
-pub fn advise(directory: Directory, guest: Guest, when: When) -> Advice {
+pub fn advise(directory: Directory, guest: Guest, marks: Marks, when: When) -> Advice {
   // A panic would leave the screen blank.
   claim never panics
 
@@ -31,14 +31,14 @@ pub fn advise(directory: Directory, guest: Guest, when: When) -> Advice {
   claim every verdict: Verdict {
     result.group(verdict).map(it => it.service) == directory.services.filter(
       it => is_considered(it, guest.kind, directory.services)
-        and belongs_in(it, guest, directory.questions, when) == verdict
+        and belongs_in(it, guest, directory.questions, marks, when) == verdict
     )
   }
 
   // The hours that are given with a service are its own, for that day.
   claim every verdict: Verdict {
     every it in result.group(verdict) {
-      it.availability == it.service.details.schedule.availability(when)
+      it.availability == it.service.details.schedule.availability(when, marks.get(it.service.id))
     }
   }
 
@@ -47,18 +47,20 @@ pub fn advise(directory: Directory, guest: Guest, when: When) -> Advice {
   claim if result.question is some(chosen) {
     directory.questions.has(chosen)
       and is_unasked(chosen, guest, directory)
-      and depending_on(chosen, guest, directory, when) > 0
+      and depending_on(chosen, guest, directory, marks, when) > 0
       and every other in directory.questions {
         if is_unasked(other, guest, directory) {
-          depending_on(other, guest, directory, when)
-            <= depending_on(chosen, guest, directory, when)
+          depending_on(other, guest, directory, marks, when)
+            <= depending_on(chosen, guest, directory, marks, when)
         }
       }
   }
 
   claim if result.question is none {
     every other in directory.questions {
-      if is_unasked(other, guest, directory) { depending_on(other, guest, directory, when) == 0 }
+      if is_unasked(other, guest, directory) {
+        depending_on(other, guest, directory, marks, when) == 0
+      }
     }
   }
 
@@ -75,9 +77,9 @@ pub fn advise(directory: Directory, guest: Guest, when: When) -> Advice {
   }
 
   kind = guest.kind else return Advice {}
-  candidates = matching.candidates_for(directory.services, kind, when)
+  candidates = matching.candidates_for(directory.services, kind, marks, when)
   replies = guest.replies(directory.questions)
-  proof lemmas.candidates_stand_for_services(directory, guest, when, candidates, replies)
+  proof lemmas.candidates_stand_for_services(directory, guest, marks, when, candidates, replies)
   Advice {
     suitable: with_verdict(candidates, :suitable, replies),
     possible: with_verdict(candidates, :possible, replies),

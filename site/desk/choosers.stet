@@ -9,7 +9,7 @@ import ./visit { current_visit }
 pub view KindTiles(visit: current_visit, services: [Service]) {
   <div class="tiles">
     for kind in Kind.all {
-      candidates = matching.candidates_for(services, kind, visit.when)
+      candidates = matching.candidates_for(services, kind, visit.marks, visit.when)
       open = candidates.count(candidate => candidate.availability.is_open())
       <button class="plain tile" aria-label={kind.label} on.click={visit.choose_kind(kind)}>
         <KindIcon kind={kind}/>

@@ -4,7 +4,7 @@ import ../../share/question { Question }
 import ../../share/schedule { When }
 import ../../share/service { Directory, Service }
 import ./guest { Guest }
-import ./matching { Candidate, Replies, Reply, Verdict }
+import ./matching { Candidate, Marks, Replies, Reply, Verdict }
 import ./promises {
   belongs_in, depending_on, has_said, is_affected, is_considered, services_affected, verdict_due,
 }
@@ -13,6 +13,7 @@ import ./promises {
 pub proof fn candidates_stand_for_services(
   directory: Directory,
   guest: Guest,
+  marks: Marks,
   when: When,
   candidates: [Candidate],
   replies: Replies,
@@ -21,7 +22,7 @@ pub proof fn candidates_stand_for_services(
     == directory.services.filter(it => is_considered(it, guest.kind, directory.services))
   require every it in candidates {
     (it.availability is :open_now(_) | :opens_at(_, _))
-      == can_be_visited(it.service.details.schedule, when)
+      == can_be_visited(it.service.details.schedule, marks.get(it.service.id), when)
   }
 
   require every id: Text {
@@ -34,7 +35,7 @@ pub proof fn candidates_stand_for_services(
     candidates.filter(it => verdict_due(it, replies) == verdict).map(it => it.service)
       == directory.services.filter(
         it => is_considered(it, guest.kind, directory.services)
-          and belongs_in(it, guest, directory.questions, when) == verdict
+          and belongs_in(it, guest, directory.questions, marks, when) == verdict
       )
   } by {
     same_choice(
@@ -43,13 +44,13 @@ pub proof fn candidates_stand_for_services(
       it => it.service,
       it => is_considered(it, guest.kind, directory.services),
       it => verdict_due(it, replies) == verdict,
-      it => belongs_in(it, guest, directory.questions, when) == verdict,
+      it => belongs_in(it, guest, directory.questions, marks, when) == verdict,
     )
   }
 
   claim every question: Question {
     services_affected(question, candidates, replies)
-      == depending_on(question, guest, directory, when)
+      == depending_on(question, guest, directory, marks, when)
   } by {
     same_choice(
       candidates,
@@ -57,7 +58,7 @@ pub proof fn candidates_stand_for_services(
       it => it.service,
       it => is_considered(it, guest.kind, directory.services),
       it => is_affected(it, question, replies),
-      service => belongs_in(service, guest, directory.questions, when) != :ruled_out
+      service => belongs_in(service, guest, directory.questions, marks, when) != :ruled_out
         and any it in service.details.conditions { it.question_id == question.id },
     )
   }

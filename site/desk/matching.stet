@@ -1,7 +1,7 @@
 // Sorts services by what a guest has said, and chooses the next question. This runs only in the
 // browser. What the claims mean by each word is spelled out apart from the code, in promises.stet.
 import ../../share/question { Question }
-import ../../share/schedule { Availability, Chance, When }
+import ../../share/schedule { Availability, Chance, LocalTime, When, local_time }
 import ../../share/service { Condition, Kind, Service }
 import ./promises {
   is_affected, is_considered, is_contradicted, is_met, services_affected, verdict_due,
@@ -25,17 +25,35 @@ pub type Verdict = suitable | possible | ruled_out
 // A service of the kind that the guest needs.
 pub data Candidate { service: Service, availability: Availability }
 
-pub fn candidates_for(services: [Service], kind: Kind, when: When) -> List<Candidate> {
+// When each service was last marked full, by its id. These are passed beside the directory, since
+// reading them needs the device's time zone.
+pub type Marks = Map<Text, LocalTime>
+
+pub fn marks_on(services: [Service]) -> Marks {
+  var marks = Marks()
+  for service in services {
+    if service.mark is some(mark) { marks[service.id] = local_time(mark.at) }
+  }
+
+  marks
+}
+
+pub fn candidates_for(
+  services: [Service],
+  kind: Kind,
+  marks: Marks,
+  when: When,
+) -> List<Candidate> {
   // Each service that's considered is listed once, in order, with its own hours on that day.
   claim result.map(it => it.service) == services.filter(it => is_considered(it, kind, services))
   claim every it in result {
-    it.availability == it.service.details.schedule.availability(when)
+    it.availability == it.service.details.schedule.availability(when, marks.get(it.service.id))
   }
 
   offered = services.filter(it => it.details.kind == kind and is_offered(it, services))
   offered.map(service => Candidate {
     service,
-    availability: service.details.schedule.availability(when),
+    availability: service.details.schedule.availability(when, marks.get(service.id)),
   })
 }
 

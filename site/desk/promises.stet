@@ -5,7 +5,7 @@ import ../../share/question { Question }
 import ../../share/schedule { When }
 import ../../share/service { Condition, Directory, Kind, Service }
 import ./guest { Guest }
-import ./matching { Candidate, Replies, Reply, Verdict }
+import ./matching { Candidate, Marks, Replies, Reply, Verdict }
 
 // The guest gave this reply to the question with this id, in the words that it has now.
 pub spec fn has_said(guest: Guest, questions: [Question], id: Str, reply: Reply) -> Bool {
@@ -24,6 +24,7 @@ pub spec fn belongs_in(
   service: Service,
   guest: Guest,
   questions: [Question],
+  marks: Marks,
   when: When,
 ) -> Verdict {
   is_refused = any it in service.details.conditions {
@@ -34,7 +35,10 @@ pub spec fn belongs_in(
     has_said(guest, questions, it.question_id, if it.needs_yes { :yes } else { :no })
   }
 
-  if is_refused or not can_be_visited(service.details.schedule, when) { return :ruled_out }
+  if is_refused or not can_be_visited(service.details.schedule, marks.get(service.id), when) {
+    return :ruled_out
+  }
+
   if is_accepted { :suitable } else { :possible }
 }
 
@@ -51,11 +55,12 @@ pub spec fn depending_on(
   question: Question,
   guest: Guest,
   directory: Directory,
+  marks: Marks,
   when: When,
 ) -> Int {
   directory.services.count(
     service => is_considered(service, guest.kind, directory.services)
-      and belongs_in(service, guest, directory.questions, when) != :ruled_out
+      and belongs_in(service, guest, directory.questions, marks, when) != :ruled_out
       and any it in service.details.conditions { it.question_id == question.id }
   )
 }
@@ -63,10 +68,12 @@ pub spec fn depending_on(
 // Whatever the directory and the day, going from `before` to `after` rules out no service.
 pub spec fn loses_nothing(before: Guest, after: Guest) -> Bool {
   every directory: Directory {
-    every when: When {
-      every service in directory.services {
-        if belongs_in(service, after, directory.questions, when) is :ruled_out {
-          belongs_in(service, before, directory.questions, when) is :ruled_out
+    every marks: Marks {
+      every when: When {
+        every service in directory.services {
+          if belongs_in(service, after, directory.questions, marks, when) is :ruled_out {
+            belongs_in(service, before, directory.questions, marks, when) is :ruled_out
+          }
         }
       }
     }

@@ -1,17 +1,18 @@
 // Why a service is suitable, possible or ruled out, in words that can be read to the guest.
 import locale
-import time { Date }
+import time
 import ../../share/question { Question }
 import ../../share/schedule { Availability, Chance, weekday_of }
-import ../../share/service { Condition }
+import ../../share/service { Condition, Mark }
 import ./matching { Reason, Replies }
+import ../src/clock
 import ../src/words
 
-pub fn in_words(reason: Reason, questions: [Question], replies: Replies) -> Text {
+pub fn in_words(reason: Reason, next: Chance?, questions: [Question], replies: Replies) -> Text {
   match reason {
     :all_met(conditions) => why_suitable(conditions, questions)
     :not_known(conditions) => why_possible(conditions, questions, replies)
-    :kept_out(closure, unmet) => why_ruled_out(closure, unmet, questions)
+    :kept_out(closure, unmet) => why_ruled_out(closure, unmet, next, questions)
   }
 }
 
@@ -30,19 +31,34 @@ fn why_possible(conditions: [Condition], questions: [Question], replies: Replies
 }
 
 // If it's both closed and not for this guest, both are said, so that they don't try another day.
-fn why_ruled_out(closure: Availability?, unmet: [Condition], questions: [Question]) -> Text {
+fn why_ruled_out(
+  closure: Availability?,
+  unmet: [Condition],
+  next: Chance?,
+  questions: [Question],
+) -> Text {
   var sentences = List<Text>()
-  if closure is some(availability) { sentences.push("{timing(availability)}.") }
+
+  // A mark is shown ahead of the reason, in any group.
+  if closure is some(availability) and availability != :full {
+    sentences.push("{timing(availability)}.")
+  }
+
   if not unmet.is_empty() {
     sentences.push("Only for guests who {words.phrases(unmet, questions)}.")
   }
 
+  if next is some(chance) { sentences.push(next_chance(chance)) }
   sentences.join(" ")
 }
 
+pub fn marked_full(mark: Mark) -> Text {
+  "Marked full by {mark.made_by} at {locale.moment_time(mark.at)}."
+}
+
 // A day's name would be taken for this week's, so one that's further off has its date.
-pub fn next_chance(chance: Chance, today: Date) -> Text {
-  is_this_week = time.days_between(today, chance.day) < 7
+fn next_chance(chance: Chance) -> Text {
+  is_this_week = time.days_between(clock.today, chance.day) < 7
   day: Text = if is_this_week { weekday_of(chance.day).long } else { locale.date(chance.day) }
   opens = chance.opens else return "Next chance: {day}."
   "Next chance: {day} at {locale.time(opens)}."
@@ -62,6 +78,7 @@ pub fn timing(availability: Availability) -> Text {
       "Opens at {locale.time(start)}, last entry {locale.time(last)}"
     :opens_at(some(start), none) => "Opens at {locale.time(start)}"
     :opens_at(none, _) => "Open that day"
+    :full => "Marked full"
     :past_last_entry(last) => "Last entry was at {locale.time(last)}"
     :over_for_today => "Has closed for today"
     :over_for_tonight => "Not open again tonight"

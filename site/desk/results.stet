@@ -1,6 +1,6 @@
 // The three groups of services, each with its reason.
 import icons { Icon }
-import ../../share/schedule { Chance }
+import ../../share/schedule { local_time }
 import ../src/clock
 import ./matching { Candidate, Verdict }
 import ./order { soonest_first }
@@ -23,15 +23,16 @@ pub view Results(visit: current_visit) {
       <div class="group {verdict.name}" role="group" aria-label={heading(verdict)}>
         <h2><VerdictIcon verdict={verdict}/>"{heading(verdict)} ({group.size})"</h2>
         <ul>
-          for candidate in soonest_first(group, visit.when, visit.replies) key candidate.service.id {
+          for candidate in soonest_first(group, visit.when, visit.replies)
+              key candidate.service.id {
             <Result
               candidate={candidate}
               reason={reasons.in_words(
                 candidate.reason(visit.replies),
+                candidate.next_chance(visit.when, visit.replies),
                 visit.questions,
                 visit.replies,
               )}
-              next_chance={candidate.next_chance(visit.when, visit.replies)}
               shows_timing={verdict != :ruled_out}
             />
           }
@@ -49,7 +50,7 @@ view VerdictIcon(verdict: Verdict) {
   }
 }
 
-view Result(candidate: Candidate, reason: Str, next_chance: Chance?, shows_timing: Bool) {
+view Result(candidate: Candidate, reason: Str, shows_timing: Bool) {
   live details = candidate.service.details
 
   <li class="result">
@@ -64,8 +65,11 @@ view Result(candidate: Candidate, reason: Str, next_chance: Chance?, shows_timin
       <Icon name={icons.chevron_right}/>
     </div>
     <p class="reason">
+      if candidate.service.mark is some(mark)
+          and @details.schedule.is_full(local_time(mark.at), clock.today, clock.time_of_day) {
+        <strong>{reasons.marked_full(mark)}</strong> " "
+      }
       {reason}
-      if next_chance is some(chance) { " {reasons.next_chance(chance, clock.today)}" }
     </p>
     if shows_timing and not @details.address.is_blank() {
       <small class="muted">{@details.address}</small>

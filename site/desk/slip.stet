@@ -11,9 +11,10 @@ var opened_id: Text? = none
 pub fn open(service_id: Str) { @opened_id = service_id }
 pub fn close() { @opened_id = none }
 
-// Marking and flagging need the server, so the caller draws their buttons. The slip's service is all
-// that ever leaves this folder.
-pub view Slip(directory: Directory, fullness: view(Service), flag_button: view(Service)) uses Intl, Window.print {
+// Marking and flagging need the server, so the caller draws their buttons. The slip's service is
+// all that ever leaves this folder.
+pub view Slip(directory: Directory, fullness: view(Service), flag_button: view(Service))
+    uses Intl, Window.print {
   live opened =
     directory.services.first_where(it => it.id == @opened_id and is_offered(it, directory.services))
 

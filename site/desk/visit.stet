@@ -5,7 +5,7 @@ import ../../share/service { Directory, Kind }
 import ../src/clock
 import ./advice { advise }
 import ./guest { Guest }
-import ./matching { Reply }
+import ./matching { Reply, marks_on }
 import ./slip
 
 // Whoever next sits at the desk mustn't find the last guest's answers on the screen.
@@ -20,10 +20,11 @@ pub helper current_visit(directory: Directory) {
 
   pub live kind = @guest.kind
   pub live when = @guest.when(clock.today, clock.time_of_day)
+  pub live marks = marks_on(directory.services)
   pub live questions = directory.questions
   pub live answers = @guest.current_answers(@questions)
   pub live replies = @guest.replies(@questions)
-  pub live advice = advise(directory, @guest, @when)
+  pub live advice = advise(directory, @guest, @marks, @when)
 
   // A place may close, or a coordinator save a change, while the volunteer is facing the guest.
   pub live has_question_changed = @advice.question != @question_in_hand
