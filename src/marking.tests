@@ -145,7 +145,7 @@ test "a shelter that's marked full is ruled out on every screen until 4 AM" {
     kill()
     start([])
     night = looking_for("Bed", 2, at(3, 59))
-    expect result_for(night, "Juniper House") == full and bed_tile(night) == "3 of 6 open today"
+    expect result_for(night, "Juniper House") == full and bed_tile(night) == "3 of 6 open tonight"
     night.click("Bed")
     wait(1m)
     expect result_for(night, "Juniper House").0 == "possible"

@@ -119,3 +119,17 @@ test "a guest who asked about Tuesday still is after midnight, and it's today fr
     expect tab.is_visible("Meal for Tuesday") and chosen_day(tab) == [label]
   })
 }
+
+test "the first screen's tiles say tonight from midnight until 4" {
+  play(() => {
+    signed_in("admin").send(Server.samples.load())
+    for (day, clock, beds) in [
+      (1, at(23, 59), "4 of 6 open today"),
+      (2, at(0), "4 of 6 open tonight"),
+      (2, at(4), "5 of 6 open today"),
+    ] {
+      skip_to(day, clock)
+      expect signed_in("admin").open_tab("/").texts(css(".tile small"))[0] == beds
+    }
+  })
+}

@@ -17,6 +17,8 @@ pub view KindTiles(visit: current_visit, services: [Service]) {
         <small>
           if candidates.is_empty() {
             "None listed"
+          } else if visit.when.is_tonight() {
+            "{open} of {candidates.size} open tonight"
           } else {
             "{open} of {candidates.size} open today"
           }
