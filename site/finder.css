@@ -50,6 +50,8 @@
 .toolbar { display: flex; flex-wrap: wrap; justify-content: space-between; gap: 0.5rem 1rem }
 .toolbar .segmented { flex-wrap: nowrap; max-width: 100%; overflow-x: auto }
 .toolbar button { flex: none }
+.toolbar .kinds { flex-wrap: wrap }
+.toolbar .kinds button { flex-grow: 1 }
 .desk { display: grid; gap: 1.5rem 2rem; align-items: start; padding-top: 0.5rem }
 @media (min-width: 52rem) {
   .desk {

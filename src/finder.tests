@@ -298,3 +298,13 @@ test "a place that's closed for a year isn't said to reopen tomorrow" {
       == ["Closed through Mar 1, 2028. Next chance: Mar 2, 2028 at 7:00 PM."]
   })
 }
+
+test "a phone shows all five kinds of help without scrolling sideways" {
+  play(() => {
+    tab = looking_for_a_bed(set_up_town().admin)
+    tab.resize(390, 800)
+    boxes = tab.bounding_boxes(css(".kinds button"))
+    expect boxes.size == 5 and boxes.all(it => it.x >= 0.0 and it.x + it.width <= 390.0)
+    expect not tab.overflows_horizontally(css(".kinds"))
+  })
+}

@@ -29,7 +29,7 @@ pub view KindTiles(visit: current_visit, services: [Service]) {
 }
 
 pub view KindButtons(visit: current_visit) {
-  <div class="segmented" role="group" aria-label="Kind of help">
+  <div class="segmented kinds" role="group" aria-label="Kind of help">
     for kind in Kind.all {
       <button aria-pressed={visit.kind == kind} on.click={visit.choose_kind(kind)}>
         <KindIcon kind={kind}/>
