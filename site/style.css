@@ -48,7 +48,7 @@ fieldset[name=code] { display: contents }
 @media print { .unprinted { display: none !important } }
 
 /* A service's form. Each day is a checkbox that's drawn as a button. */
-.editor { max-width: 52rem }
+.editor { max-width: 56rem }
 .pair {
   display: grid;
   grid-template-columns: repeat(auto-fill, minmax(min(20rem, 100%), 1fr));
@@ -91,7 +91,7 @@ fieldset[name=code] { display: contents }
 }
 .days label:has(:focus-visible) { outline: 2px solid var(--ring); outline-offset: 2px }
 
-/* Flags, and the notice about samples. */
+/* Flags, and the notices about samples and marks. */
 .flagged {
   display: flex;
   align-items: baseline;
@@ -113,4 +113,4 @@ fieldset[name=code] { display: contents }
   border-radius: var(--radius);
   background: light-dark(#fff4dc, #3a2d12);
 }
-.notice p { margin: 0 }
+.notice p { margin: 0; overflow-wrap: anywhere }
