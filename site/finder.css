@@ -14,7 +14,7 @@
 .welcome { padding: clamp(1.25rem, 5vw, 3.5rem) }
 :is(.welcome, .asking, .result, .answers) :is(h1, h2, p) { margin: 0 }
 .welcome h1 { padding-bottom: 1rem; font-size: clamp(1.75rem, 4vw, 2.75rem) }
-.welcome h1, .asking h2 { outline: none }
+.welcome h1, .asking h2, .slip h2 { outline: none }
 .eyebrow { color: var(--lamp); font-weight: 600 }
 
 .tiles { display: grid; grid-template-columns: repeat(auto-fit, minmax(8.5rem, 1fr)); gap: 0.75rem }

@@ -223,3 +223,14 @@ test "a van that's full after midnight is ruled out for tonight and for its own 
     expect result_for(tab, "Van") == ("ruled_out", "Marked full by Admin at 1:00 AM.")
   })
 }
+
+test "a second Enter, after the one that opened a slip, marks nothing" {
+  play(() => {
+    (vi, id) = (joined("vi"), add(shelter("Inn")))
+    tab = looking_for_a_bed(vi)
+    tab.press_in("Inn", "enter")
+    wait(2s)
+    tab.press("enter")
+    expect tab.is_visible("Mark full") and mark_on(vi, id) is none
+  })
+}

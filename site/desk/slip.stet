@@ -31,7 +31,8 @@ pub view Slip(directory: Directory, fullness: view(Service), flag_button: view(S
   if @opened is some(service) {
     <dialog.Dialog class="slip" aria-label={service.details.name} on.close={close()}>
       <div class="stack">
-        <h2>
+        // The heading takes the focus, so that a stray key can't mark it full or clear its mark.
+        <h2 tabindex="-1" autofocus>
           {service.details.name} if service.is_sample { <SampleBadge/> }
         </h2>
         fullness(service)
