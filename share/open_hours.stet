@@ -102,15 +102,23 @@ pub spec fn is_full_at(
 pub spec fn lasts_until(schedule: Schedule, marked: LocalTime?, at: Int) -> Bool {
   marked is some(made) and not any day: Date {
     any clock: TimeOfDay {
-      instant(made.day, made.clock) < instant(day, clock) <= at
-        and (clock == four_am or shuts_at(schedule, day, clock))
+      instant(day, clock) <= at and ends_mark(schedule, made, day, clock)
     }
   }
 }
 
+pub spec fn ends_mark(schedule: Schedule, made: LocalTime, day: Date, clock: TimeOfDay) -> Bool {
+  instant(made.day, made.clock) < instant(day, clock)
+    and (clock == four_am or shuts_at(schedule, day, clock))
+}
+
 // An opening comes to its listed closing time, and no other keeps the doors open.
 pub spec fn shuts_at(schedule: Schedule, day: Date, clock: TimeOfDay) -> Bool {
-  not has_doors_open(schedule, day, clock) and any opening in schedule.openings {
+  is_closing_time(schedule, day, clock) and not has_doors_open(schedule, day, clock)
+}
+
+pub spec fn is_closing_time(schedule: Schedule, day: Date, clock: TimeOfDay) -> Bool {
+  any opening in schedule.openings {
     opening.opens is some(opens)
       and opening.closes == clock
       and day.plus_days(if opens < clock { 0 } else { -1 }) is some(its_day)
@@ -137,21 +145,48 @@ const a_day = 86_400_000
 const midnight = TimeOfDay { hour: 0, minute: 0, second: 0, ms: 0 }
 pub const four_am = TimeOfDay { hour: 4, minute: 0, second: 0, ms: 0 }
 
-// An opening with a listed time begins after now, and before the next 4 AM.
-pub spec fn opens_later_today(schedule: Schedule, day: Date, now: TimeOfDay) -> Bool {
+// The rest of this file is steps in the proofs. `after` counts milliseconds from the day's start.
+pub spec fn has_way_in_after(schedule: Schedule, when: When, after: Int) -> Bool {
+  match when {
+    :today(day, now) => opens_later_today(schedule, day, now, after)
+    :later(day, _) => any opening in schedule.openings {
+      begins_on(schedule, opening, day)
+        and instant(day, midnight) + after <= last_moment(opening, day)
+    }
+  }
+}
+
+// An opening with a listed time begins after that, and before the next 4 AM.
+pub spec fn opens_later_today(schedule: Schedule, day: Date, now: TimeOfDay, after: Int) -> Bool {
   (any opening in schedule.openings {
     begins_on(schedule, opening, day)
       and opening.opens is some(opens)
-      and now < opens
+      and after < opens.ms_since_midnight()
       and if now < four_am { opens < four_am }
   })
     or (four_am <= now and day.plus_days(1) is some(morrow) and any opening in schedule.openings {
-      begins_on(schedule, opening, morrow) and opening.opens is some(opens) and opens < four_am
+      begins_on(schedule, opening, morrow)
+        and opening.opens is some(opens)
+        and after < a_day + opens.ms_since_midnight()
+        and opens < four_am
     })
 }
 
 // A place that's shut can only become open at the start of an opening.
 pub proof fn open_now_or_later(schedule: Schedule, day: Date, now: TimeOfDay) {
   claim can_be_visited(schedule, none, :today(day, now))
-    == (is_open_at(schedule, day, now) or opens_later_today(schedule, day, now))
+    == (is_open_at(schedule, day, now)
+      or opens_later_today(schedule, day, now, now.ms_since_midnight()))
+}
+
+// A mark ends with today, or else with the place shut, so it takes a new opening to get in today.
+pub proof fn open_after_mark(schedule: Schedule, made: LocalTime, end: LocalTime, when: When) {
+  require every at: Int {
+    lasts_until(schedule, made, at) == (at < instant(end.day, end.clock))
+  }
+
+  require instant(when.day(), when.clock()) < instant(end.day, end.clock)
+  require end.clock == four_am or not is_open_at(schedule, end.day, end.clock)
+  claim can_be_visited(schedule, made, when)
+    == has_way_in_after(schedule, when, instant(end.day, end.clock) - instant(when.day(), midnight))
 }

@@ -2,8 +2,9 @@
 import locale
 import time { Date, TimeOfDay }
 import ./open_hours {
-  begins_on, can_be_visited, falls_within, four_am, has_doors_open, instant, is_full_at, is_open_at,
-  open_now_or_later, opens_later_today,
+  begins_on, can_be_visited, ends_mark, falls_within, four_am, has_doors_open, has_way_in_after,
+  instant, is_closing_time, is_full_at, is_open_at, open_after_mark, open_now_or_later,
+  opens_later_today, shuts_at,
 }
 
 pub table Weekday | short: Str | long: Str {
@@ -62,6 +63,7 @@ pub fn When.clock(self) -> TimeOfDay {
 
 // Today runs on for this long after midnight.
 const night_ends = 4h.ms()
+const daybreak = TimeOfDay.from_ms_since_midnight(night_ends)
 
 pub fn is_small_hours(clock: TimeOfDay) -> Bool { clock.ms_since_midnight() < night_ends }
 
@@ -119,9 +121,19 @@ pub fn Schedule.availability(self, when: When, marked: LocalTime? = none) -> Ava
   }
 
   unmarked = @by_the_hours(when)
-  free = @full_until(marked else return unmarked) - start_of(when.day())
-  if free <= when.clock().ms_since_midnight() or not unmarked.is_open() { return unmarked }
-  @next_way_in(when, after: free) else :full
+  made = marked else return unmarked
+  if not unmarked.is_open() or not @is_full(made, when.day(), when.clock()) { return unmarked }
+  @way_in_after_mark(when, made) else :full
+}
+
+fn Schedule.way_in_after_mark(self, when: When, made: LocalTime) -> Availability? {
+  proved require is_full_at(self, made, when.day(), when.clock())
+  claim result is none | some(:opens_at(_, _))
+  claim (result is not none) == can_be_visited(self, made, when)
+
+  end = try @end_of_mark(made)
+  proof open_after_mark(self, made, end, when)
+  @next_way_in(when, after: end.ms_from(when.day()))
 }
 
 fn Schedule.by_the_hours(self, when: When) -> Availability {
@@ -174,6 +186,10 @@ fn Schedule.by_the_hours(self, when: When) -> Availability {
 
 // `after` counts milliseconds from the start of the day. Today, nobody can get in just then.
 fn Schedule.next_way_in(self, when: When, after: Int) -> Availability? {
+  require after >= 0
+  claim result is none | some(:opens_at(_, _))
+  claim (result is not none) == has_way_in_after(self, when, after)
+
   match when {
     :today(day, clock) => {
       next = try @next_opening_today(day, clock, after)
@@ -200,20 +216,78 @@ pub fn local_time(at: Moment) -> LocalTime {
 pub fn Schedule.is_full(self, marked: LocalTime, today: Date, now: TimeOfDay) -> Bool {
   claim result == is_full_at(self, marked, today, now)
 
-  start_of(today) + now.ms_since_midnight() < @full_until(marked)
+  end = @end_of_mark(marked) else return true
+  now.ms_since_midnight() < end.ms_from(today)
+}
+
+fn LocalTime.ms_from(self, day: Date) -> Int {
+  start_of(@day) - start_of(day) + @clock.ms_since_midnight()
 }
 
 // A mark lasts until the next 4 AM, or until the place shuts at a listed time, if that's sooner.
-fn Schedule.full_until(self, marked: LocalTime) -> Int {
-  made = marked.clock.ms_since_midnight()
-  morning = if made < night_ends { night_ends } else { ms_per_day + night_ends }
-  around = @openings_around(marked.day)
-  shuttings = around
-    .filter(((_, opening)) => opening.closing() is not none)
-    .map(((offset, opening)) => offset + opening.end())
-    .filter(end => made < end < morning and not is_any_under_way(around, end))
+// This is none only if the calendar ends first.
+fn Schedule.end_of_mark(self, made: LocalTime) -> LocalTime? {
+  claim if result is some(end) { ends_mark(self, made, end.day, end.clock) }
+  claim every day: Date {
+    every clock: TimeOfDay {
+      if ends_mark(self, made, day, clock) {
+        result is some(end) and instant(end.day, end.clock) <= instant(day, clock)
+      }
+    }
+  }
 
-  start_of(marked.day) + (shuttings.min() else morning)
+  after = made.clock.ms_since_midnight()
+  if is_small_hours(made.clock) {
+    return LocalTime { ..made, clock: @first_shutting(made.day, after, night_ends) else daybreak }
+  }
+
+  if @first_shutting(made.day, after, ms_per_day) is some(clock) {
+    return LocalTime { ..made, clock }
+  }
+
+  morrow = try made.day.plus_days(1)
+  LocalTime { day: morrow, clock: @first_shutting(morrow, -1, night_ends) else daybreak }
+}
+
+fn Schedule.first_shutting(self, day: Date, after: Int, before: Int) -> TimeOfDay? {
+  claim if result is some(first) {
+    after < first.ms_since_midnight() < before and shuts_at(self, day, first)
+  }
+
+  claim every clock: TimeOfDay {
+    if after < clock.ms_since_midnight() < before and shuts_at(self, day, clock) {
+      result is some(first) and first.ms_since_midnight() <= clock.ms_since_midnight()
+    }
+  }
+
+  @closings_on(day)
+    .filter(it => after < it.ms_since_midnight() < before and not @is_under_way(day, it))
+    .min_by(it => it.ms_since_midnight())
+}
+
+fn Schedule.closings_on(self, day: Date) -> List<TimeOfDay> {
+  claim every clock: TimeOfDay { result.has(clock) == is_closing_time(self, day, clock) }
+
+  closings(@openings_before(day), overnight: true) + closings(@openings_on(day), overnight: false)
+}
+
+fn closings(openings: [Opening], overnight: Bool) -> List<TimeOfDay> {
+  claim every clock: TimeOfDay {
+    result.has(clock) == any it in openings {
+      it.opens is some(opens) and it.closes == clock and overnight == (clock <= opens)
+    }
+  }
+
+  openings.filter_map(it => if overnight == (it.end() >= ms_per_day) { it.closing() } else { none })
+}
+
+// Whether some opening has begun and not closed, even if it's past its last entry.
+fn Schedule.is_under_way(self, day: Date, clock: TimeOfDay) -> Bool {
+  claim result == has_doors_open(self, day, clock)
+
+  now = clock.ms_since_midnight()
+  @openings_on(day).any(it => it.start() <= now < it.end())
+    or @openings_before(day).any(it => now + ms_per_day < it.end())
 }
 
 // An opening on a particular day.
@@ -226,6 +300,13 @@ pub fn Chance.begins(self) -> Int {
 
 // Gives the first opening that begins at or after the next 4 AM, past any closure.
 pub fn Schedule.next_chance(self, today: Date, now: TimeOfDay) -> Chance? {
+  // Nobody is told to come back when the place won't be opening.
+  claim if result is some(chance) {
+    any opening in @openings {
+      begins_on(self, opening, chance.day) and opening.opens == chance.opens
+    }
+  }
+
   morning = try today.plus_days(if is_small_hours(now) { 0 } else { 1 })
   first_day = if @closed_through is some(last) { max(morning, last) } else { morning }
   for ahead in 0..=7 {
@@ -243,9 +324,7 @@ pub fn Schedule.next_chance(self, today: Date, now: TimeOfDay) -> Chance? {
 // milliseconds from the start of `day`.
 fn Schedule.next_opening_today(self, day: Date, clock: TimeOfDay, after: Int) -> TimeOfDay? {
   require after >= 0
-  claim if after == clock.ms_since_midnight() {
-    (result is not none) == opens_later_today(self, day, clock)
-  }
+  claim (result is not none) == opens_later_today(self, day, clock, after)
 
   if is_small_hours(clock) { return @first_opening_between(day, after, night_ends) }
   if @first_opening_between(day, after, ms_per_day) is some(opens) { return opens }
@@ -315,27 +394,46 @@ fn Schedule.last_entry_after(self, its_day: Date?, opens: TimeOfDay?) -> TimeOfD
 
 // While the place is still open, gives the latest last entry that has passed.
 fn Schedule.missed_last_entry(self, day: Date, clock: TimeOfDay) -> TimeOfDay? {
+  claim if result is some(last) {
+    has_doors_open(self, day, clock) and any opening in @openings { opening.last_entry == last }
+  }
+
+  claim if has_doors_open(self, day, clock) and not is_open_at(self, day, clock) {
+    result is not none
+  }
+
+  if not @is_under_way(day, clock) { return none }
   now = clock.ms_since_midnight()
-  if not is_any_under_way(@openings_around(day), now) { return none }
   @last_entries_around(day).filter(it => it.0 <= now).max_by(it => it.0).map(it => it.1)
 }
 
-// Each comes with its milliseconds from the start of `day`.
+// Those of this day and the days on either side, each with its milliseconds from this one's start.
 fn Schedule.last_entries_around(self, day: Date) -> List<(Int, TimeOfDay)> {
-  @openings_around(day).filter_map(
-    ((offset, opening)) => opening.cutoff().map(last => (offset + opening.entry_end(), last))
-  )
+  claim every (_, last) in result {
+    any opening in @openings { opening.last_entry == last }
+  }
+
+  claim every clock: TimeOfDay {
+    if has_doors_open(self, day, clock) and not is_open_at(self, day, clock) {
+      any (at, _) in result { at <= clock.ms_since_midnight() }
+    }
+  }
+
+  last_entries(@openings_before(day), -ms_per_day)
+    + last_entries(@openings_on(day), 0)
+    + last_entries(@openings_after(day), ms_per_day)
 }
 
-fn is_any_under_way(around: [(Int, Opening)], at: Int) -> Bool {
-  around.any(((offset, opening)) => offset + opening.start() <= at < offset + opening.end())
-}
+fn last_entries(openings: [Opening], offset: Int) -> List<(Int, TimeOfDay)> {
+  claim every (_, last) in result {
+    any opening in openings { opening.last_entry == last }
+  }
 
-// The openings of this day and those on either side, each with how far its day is from this one.
-fn Schedule.openings_around(self, day: Date) -> List<(Int, Opening)> {
-  @openings_before(day).map(it => (-ms_per_day, it))
-    + @openings_on(day).map(it => (0, it))
-    + @openings_after(day).map(it => (ms_per_day, it))
+  claim every it in openings {
+    if it.cutoff() is some(last) { result.has((offset + it.entry_end(), last)) }
+  }
+
+  openings.filter_map(it => it.cutoff().map(last => (offset + it.entry_end(), last)))
 }
 
 fn Schedule.openings_on(self, day: Date) -> List<Opening> {

@@ -146,6 +146,10 @@ pub const samples: List<Sample> = [
 
 // `question_ids` has the id of each topic's question.
 pub fn Sample.details(self, question_ids: Map<Topic, Text>) -> Details {
+  claim every it in result.conditions {
+    any topic: Topic { question_ids.get(topic) == it.question_id }
+  }
+
   conditions = (@needs_yes + @needs_no).map(topic => Condition {
     question_id: question_ids.get(topic) else panic("every topic has a question"),
     needs_yes: @needs_yes.has(topic),

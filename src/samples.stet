@@ -4,6 +4,7 @@ import server/backend { Staff, Tx }
 import ../share/service { Details }
 import ./questions
 import ./sample_town { Topic, samples }
+import ./services { check_hours }
 import ./state { SavedQuestion, SavedService, State }
 
 export mutation load(_: Staff, edit db: State, edit tx: Tx) {
@@ -23,6 +24,7 @@ export mutation load(_: Staff, edit db: State, edit tx: Tx) {
 
   for sample in samples {
     details = sample.details(question_ids)
+    check_hours(details)
     saved = SavedService { details, checker_id: tx.user_id, checked_at: tx.now, is_sample: true }
     db.services.insert(tx.new_id(), saved)
   }

@@ -71,7 +71,7 @@ export mutation delete(_: Staff, edit db: State, id: Text, seen: Seen<Details>) 
   db.remove_service(id)
 }
 
-fn check_hours(details: Details) {
+pub fn check_hours(details: Details) {
   openings = details.schedule.openings
   if openings.find_where(it => it.has_stray_last_entry()) is some(row) {
     fail calls.invalid(
