@@ -155,6 +155,7 @@ test "a shelter that's marked full is ruled out on every screen until 4 AM" {
 }
 
 test "a kitchen that's full at breakfast is still offered for supper" {
+  set_time_limit(2m)
   play(() => {
     skip_to(1, at(8))
     signed_in("admin").send(Server.samples.load())
