@@ -48,8 +48,8 @@ In the directory:
 - A stretch for getting in that ends at a last entry says so, even if another opening closes just then. "Opens at" leaves out a last entry that's over a day after it.
 - Under Today, a place that its last entry rules out reads "Last entry was at 9:00 PM." until the whole place closes. That's the latest one that has passed, even if its own opening is over.
 - A mark shows for as long as it lasts, under any day, ahead of any other reason. A printed slip leaves out the name.
-- "Has room again" takes the place of "Mark full" while a mark lasts. A newer mark replaces an older one, and clearing one that's already cleared does nothing.
-- A mark's time comes from the server's clock, and is read in the device's time zone.
+- "Has room again" takes the place of "Mark full" while a mark lasts. A newer mark replaces an older one, and clearing one that's already cleared does nothing. If a mark is replaced while it's on the screen, the next "Has room again" is stopped once, and says why.
+- A mark's time comes from the server's clock, and is read in the device's time zone. The server doesn't know that zone, so it keeps a mark that has run out, unseen, until it's replaced or its service is deleted.
 - Under Today, a ruled-out place that no answer goes against gives its "Next chance": its first opening that begins at or after the next 4 AM, past any closure. One with neither time counts as beginning at 4 AM, and gives only its day. That's a date if it's seven or more days after today's calendar date.
 - Suitable and Possible list places with no "Opens at" time first, and then the rest, soonest first. Ruled out lists those with a next chance first, soonest first. Ties go by name.
 - The first screen's tiles count the places where a guest can still get in. From midnight until 4 AM they say "open tonight".
