@@ -1,8 +1,7 @@
 # Notes
 
 ## Open questions
-- **Should a full place that's still open at 4 AM give that as its next chance?** The ticket counts only an opening that begins at or after 4 AM. So a hall that's open on Tuesdays from 2 AM to noon, and is marked at 3 AM, reads next week's date, though it's offered again within the hour.
-- **Should a mark that has run out come back if the hours are edited?** It goes by the current hours, so it does: mark a breakfast at 8 AM, move its closing from 9 AM to noon at 10, and it's full again until noon.
+- **Should a flag's line be worded differently for a service with conditions?** The ticket asks for the result as it reads, but "Ruled out. Only for guests who can pass a breath test." would save a guest's answer and show it to coordinators. Even the group, a "(skipped)" or a missing next chance gives one away. That rule comes first, so the line is always the result as it reads before any answers. It can therefore say "Possible" when the screen said "Suitable" or "Ruled out". The form says that it leaves the answers out.
 
 ## Rules that must always hold
 Who may do what:
@@ -21,7 +20,7 @@ With a guest:
 - Once there's a real service, of any kind, no sample is offered or counted, or causes a question.
 - Every other service of the chosen kind is in just one of those three groups, with its reason.
 - A reply counts only for the question that the guest was asked.
-- A guest's answers are never saved or sent, and never shown to another user.
+- A guest's answers are never saved or sent, and never shown to another user. So the line that starts a flag's note never depends on them.
 - The tab's title and address never depend on a conversation.
 - Nothing from one guest's conversation is left for the next person at that device. That includes a flag's note that wasn't sent.
 
@@ -34,7 +33,8 @@ In the directory:
 - A mark holds only the service, who and when. It survives edits and restarts, and goes when its service is deleted.
 - Nobody flags an entry in someone else's name, and only a coordinator closes a flag.
 - A flag is never edited, and is closed only once. Its note doesn't change while it's open.
-- A flag's note is read only by its writer and by coordinators, and is kept only while the flag is open.
+- The note that's saved is what its box held when "Send flag" was pressed.
+- A flag's note, with any line that the finder began it with, is read only by its writer and by coordinators, and is kept only while the flag is open.
 - Nobody overwrites or deletes a change to a service or a question that they haven't seen.
 
 ## Other rules that a user would notice
@@ -47,10 +47,11 @@ In the directory:
 - A place that's open now stays open through any openings that meet or overlap, including those of tomorrow's that have both times. If that lasts over a day, it's "Open for the next 24 hours".
 - A stretch for getting in that ends at a last entry says so, even if another opening closes just then. "Opens at" leaves out a last entry that's over a day after it.
 - Under Today, a place that its last entry rules out reads "Last entry was at 9:00 PM." until the whole place closes. That's the latest one that has passed, even if its own opening is over.
+- A mark goes by the current hours, so longer hours can bring it back before its 4 AM.
 - A mark shows for as long as it lasts, under any day, ahead of any other reason. A printed slip leaves out the name.
 - "Has room again" takes the place of "Mark full" while a mark lasts. A newer mark replaces an older one, and clearing one that's already cleared does nothing. If a mark is replaced while it's on the screen, the next "Has room again" is stopped once, and says why.
 - A mark's time comes from the server's clock, and is read in the device's time zone. The server doesn't know that zone, so it keeps a mark that has run out, unseen, until it's replaced or its service is deleted.
-- Under Today, a ruled-out place that no answer goes against gives its "Next chance": its first opening that begins at or after the next 4 AM, past any closure. One with neither time counts as beginning at 4 AM, and gives only its day. That's a date if it's seven or more days after today's calendar date.
+- Under Today, a ruled-out place that no answer goes against gives its "Next chance": its first opening that begins at or after the next 4 AM, past any closure. One with neither time counts as beginning at 4 AM, and gives only its day. One that begins from the midnight before that 4 AM on, and still lets guests in at that 4 AM, counts as beginning then. The day is given as a date if it's seven or more days after today's calendar date.
 - Suitable and Possible list places with no "Opens at" time first, and then the rest, soonest first. Ruled out lists those with a next chance first, soonest first. Ties go by name.
 - The first screen's tiles count the places where a guest can still get in. From midnight until 4 AM they say "open tonight".
 - A guest's answers carry over to another kind of help or another day. They go when the volunteer finishes, leaves the screen, reloads or is signed out, or after ten minutes with no key, press or scroll.
@@ -60,9 +61,11 @@ In the directory:
 - A service's form is kept on the device until it's saved or canceled, or the coordinator signs out.
 - Two questions can't read the same, and one can't be deleted while a service depends on it.
 - A flag never rules a service out. It shows as a warning until a coordinator closes it.
+- From a slip, a flag's note starts with one line: "The finder said:", the group, and the result's time, mark and reason, each ending in a full stop. It's for the day that's chosen, which isn't one of the guest's answers. If it's over 300 characters, it's the first 299 and "…". From a service's own page, the note starts blank.
+- That line is written when the form opens, and doesn't change by itself. The volunteer can add to it, change it or delete it.
 - A flag's form asks that the note not be about a guest. Once the flag is closed, the server's files may still hold its note for a day.
 - If a flag's form goes before it's sent, as when its service is deleted, the note goes with it. Other forms' lost text is quoted in a notice. But once a tab has sent a flag, keys that are pressed while any form is saving aren't.
 - The whole team sees who flagged what, and the coordinator's reply. The Flags screen keeps the last 50 closed ones in view.
-- One person can't have two open flags for the same problem with a service, and "Something else" needs a note.
+- One person can't have two open flags for the same problem with a service, and "Something else" needs a note. The form doesn't count the finder's line alone as one, even with blank space around it.
 - Deleting a service deletes its flags.
 - Sample services go only into an empty directory, and stay marked as samples even if they're edited. The Directory screen keeps them until they're deleted. Beside a real service, their notice says that they're being left out, and a sample's slip closes.
