@@ -419,12 +419,34 @@ test "the next chance agrees with listing three weeks of openings" (
   schedule = schedule_of(notice, last_closed)
   for day in 0..=7 {
     for now in [0, 4 * 60 - 1, 4 * 60, day_long - 1] {
-      left = starts.filter(it => it.0 >= next_four_am(day * day_long + now))
+      morning = next_four_am(day * day_long + now)
+      var left = starts.filter(it => it.0 >= morning)
+      its_day = morning / day_long
+      doors = watch_doors(notice, last_closed, its_day)
+      if doors.own.any(((start, end, is_listed)) => is_listed and start < 4 * 60 < end) {
+        left.push((morning, Chance { day: date_of(its_day), opens: at(4) }))
+      }
+
       soonest = left.map(it => it.0).min() else panic("it opens every week")
       expect schedule.next_chance(date_of(day), time_of(now)) is some(found)
         and left.has((soonest, found))
     }
   }
+}
+
+test "an opening counts from the next 4 AM only if it began since midnight and still lets guests in" {
+  late_on_sunday = (Date.of(2027, 2, 28) else never, at(23))
+  (today, now) = each(late_on_sunday, (march(1), at(3)))
+  at_four = Chance { day: march(1), opens: at(4) }
+  expect mondays([(0, 0, none)]).next_chance(today, now) == at_four
+  expect mondays([(2, 12, at(4, 1))]).next_chance(today, now) == at_four
+  expect mondays([each((2, 12, some(at(4))), (2, 4, none))]).next_chance(today, now)
+    == Chance { day: march(8), opens: at(2) }
+  expect open_on([:sunday], 23, 12).next_chance(today, now)
+    == Chance { day: march(7), opens: at(23) }
+
+  closed = Schedule { ..open_on(Weekday.all, 2, 12), closed_through: march(1) }
+  expect closed.next_chance(today, now) == Chance { day: march(2), opens: at(2) }
 }
 
 test "a place that's closed to the end of the calendar has no next chance" {

@@ -6,7 +6,7 @@ import server/scenarios { kill, start, wait }
 import ../share/schedule { Opening, Schedule, Weekday, at, open_on }
 import ../share/service { Details }
 import ./account { joined, signed_in }
-import ./finder { asked, looking_for, looking_for_a_bed, reasons, result_for }
+import ./finder { asked, looking_for, looking_for_a_bed, names, reasons, result_for }
 import ./last_entry { two_sittings }
 import ./main { play, skip_to }
 import ./marks { mark_on }
@@ -56,6 +56,21 @@ test "a mark goes by the hours as they are now" {
     wait(15s)
     expect shown_at(tab, 1, at(21, 59)) == "Marked full by vi at 8:00 PM."
     expect shown_at(tab, 1, at(22)) == ""
+  })
+}
+
+test "longer hours bring back a mark that had run out" {
+  play(() => {
+    skip_to(1, at(8))
+    breakfast = Details { name: "Cafe", kind: :meal, schedule: open_on(Weekday.all, 7, 9) }
+    id = add(breakfast)
+    tab = joined("vi").open_tab("/services/{id}")
+    tab.click("Mark full")
+    expect shown_at(tab, 1, at(10)) == ""
+    longer = Details { ..breakfast, schedule: open_on(Weekday.all, 7, 12) }
+    _ = signed_in("admin").send(Server.services.update(id, Edit.of(breakfast, longer)))
+    wait(15s)
+    expect shown_mark(tab) == "Marked full by vi at 8:00 AM."
   })
 }
 
@@ -209,6 +224,33 @@ test "a bed with no listed times stays full past midnight" {
     mark_from_slip(looking_for("Bed", 1, at(22)), "Inn")
     expect result_for(looking_for("Bed", 2, at(0, 30)), "Inn")
       == ("ruled_out", "Marked full by Admin at 10:00 PM. Next chance: Tuesday.")
+  })
+}
+
+test "a full bed that's listed from midnight to midnight has its next chance at 4 AM" {
+  play(() => {
+    _ = add(Details { name: "Inn", kind: :bed, schedule: open_on(Weekday.all, 0, 0) })
+    _ = add(Details { name: "Barn", kind: :bed, schedule: open_on([:tuesday], 5, 9) })
+    mark_from_slip(looking_for("Bed", 1, at(22)), "Inn")
+    for (day, clock) in [(1, at(22, 1)), (2, at(1))] {
+      tab = looking_for("Bed", day, clock)
+      expect names(tab, "ruled_out") == ["Inn", "Barn"]
+      expect result_for(tab, "Inn").1
+        == "Marked full by Admin at 10:00 PM. Next chance: Tuesday at 4:00 AM."
+      expect result_for(tab, "Barn").1.ends_with("Next chance: Tuesday at 5:00 AM.")
+    }
+  })
+}
+
+test "a hall that's full at 3 AM has its next chance at 4, unless that's its last entry" {
+  play(() => {
+    (last_entry, next) = each((none, "Tuesday at 4:00 AM"), (some(at(4)), "Mar 9, 2027 at 2:00 AM"))
+    openings = [Opening { id: 1, days: [:tuesday], opens: at(2), closes: at(12), last_entry }]
+    _ = add(Details { name: "Hall", kind: :meal, schedule: Schedule { openings } })
+    tab = looking_for("Meal", 2, at(3))
+    mark_from_slip(tab, "Hall")
+    expect result_for(tab, "Hall")
+      == ("ruled_out", "Marked full by Admin at 3:00 AM. Next chance: {next}.")
   })
 }
 
