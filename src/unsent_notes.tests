@@ -4,6 +4,7 @@ import test_tabs { BrowserTab, css }
 import server/scenarios { TestClient, wait }
 import ./account { joined, signed_in }
 import ./finder { looking_for_a_bed, set_up_town }
+import ./flag_line { line_on_screen }
 import ./flags { Flagged, set_up_flag }
 import ./main { play }
 import ./people { invited }
@@ -99,6 +100,9 @@ fn expect_no_trace(tab: BrowserTab) {
   for words in ["17-year-old", "qq", "You had typed"] {
     expect not left.any(it => it.contains(words))
   }
+
+  // A form that's open has a line of its own.
+  expect tab.is_visible("Send flag") or not left.any(it => it.contains("finder said"))
 }
 
 test "whatever becomes of a note, and however the visit ends, the next person finds none of it" {
@@ -119,9 +123,28 @@ test "whatever becomes of a note, and however the visit ends, the next person fi
     for label in ["Find help", "Bed"] { tab.click(label) }
     expect tab.count(css(".answers li")) == 0
     listed = tab.texts(css(".result h3 button"))
-    tab.click(listed.first_where(it => it == "Juniper House") else listed[0])
-    tab.click("Flag a mistake")
-    expect tab.value("What should it say?") == ""
+    name = listed.first_where(it => it == "Juniper House") else listed[0]
+    line = line_on_screen(tab, name)
+    for label in [name, "Flag a mistake"] { tab.click(label) }
+    expect tab.value("What should it say?") == line
+    expect_no_trace(tab)
+  })
+}
+
+test "nor is the finder's line left, whether or not words were added to it" {
+  set_time_limit(2m)
+  play(() => {
+    (admin, (vi, vi_id)) = (signed_in("admin"), invited("vi"))
+    admin.send(Server.samples.load())
+    tab = looking_for_a_bed(vi)
+    for label in ["Yes", "Juniper House", "Flag a mistake", "Wrong conditions"] { tab.click(label) }
+    if each(true, false) {
+      tab.type("What should it say?", "{tab.value("What should it say?")} {note}")
+    }
+
+    befall(each(Mishap.all), tab, admin)
+    end_visit(:finish, tab, admin, vi_id)
+    expect tab.is_visible("What does the guest need?")
     expect_no_trace(tab)
   })
 }

@@ -1,7 +1,7 @@
 // A guest's answers never reach the server. A scene can't see what a page sends, so here the page
 // talks to a stand-in, which keeps every request whole.
 import test_server { Server, TestRequest, TestResponse, text_response }
-import test_tabs { open_tab, wait }
+import test_tabs { BrowserTab, open_tab, wait }
 
 with test_tabs, Server = Eavesdropper {}
 
@@ -62,19 +62,25 @@ fn described(request: TestRequest) -> Text {
 
 type Ending = finish | go_quiet | leave_the_screen
 
-// After those presses the volunteer marks, clears and flags the inn, ends the conversation and goes
-// round the other screens, since an answer could be kept and sent with any of that.
-fn requests_during(presses: [Str], ending: Ending) -> List<Text> {
-  Server.heard = []
-  tab = open_tab("/", browser: presses.join(" "))
-  for label in presses + [
-    "Inn", "Mark full", "Has room again", "Flag a mistake", "Wrong conditions", "Send flag",
-    "Close",
-  ] {
+fn press_each(tab: BrowserTab, labels: [Str]) {
+  for label in labels {
     tab.click(label)
     expect tab.address() == "/" and tab.title() == "Who Can Help Tonight"
     wait(1s)
   }
+}
+
+// After those presses the volunteer marks, clears and flags the inn, ends the conversation and goes
+// round the other screens, since an answer could be kept and sent with any of that. A flag's line
+// is for the day that's chosen, so it's deleted from the first flag, and sent with a second under
+// Today.
+fn requests_during(presses: [Str], ending: Ending) -> List<Text> {
+  Server.heard = []
+  tab = open_tab("/", browser: presses.join(" "))
+  press_each(tab, presses + ["Inn", "Mark full", "Has room again", "Flag a mistake"])
+  tab.type("What should it say?", "")
+  press_each(tab, ["Wrong conditions", "Send flag", "Close"])
+  press_each(tab, ["Today", "Inn", "Flag a mistake", "No longer running", "Send flag", "Close"])
 
   match ending {
     :finish => tab.click("Finish and forget")
@@ -102,6 +108,7 @@ test "the page sends just the same requests, whether or not a guest says anythin
   ]
   in_silence = requests_during(talk.map(_ => "Bed"), ending)
   expect in_silence.any(request => request.contains(`{"service_id":"inn","problem":"conditions"`))
+  expect in_silence.count(request => request.contains("The finder said: Possible.")) == 1
   expect in_silence.count(request => request.contains("/_calls/marks/")) == 2
   expect requests_during(talk, ending) == in_silence
 }

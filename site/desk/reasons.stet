@@ -2,17 +2,23 @@
 import locale
 import time
 import ../../share/question { Question }
-import ../../share/schedule { Availability, Chance, weekday_of }
-import ../../share/service { Condition, Mark }
-import ./matching { Reason, Replies }
+import ../../share/schedule { Availability, Chance, When, local_time, weekday_of }
+import ../../share/service { Condition, Service }
+import ./matching { Candidate, Replies, Verdict }
 import ../src/clock
 import ../src/words
 
-pub fn in_words(reason: Reason, next: Chance?, questions: [Question], replies: Replies) -> Text {
-  match reason {
+pub table heading(verdict: Verdict) -> Str {
+  :suitable  => "Suitable"
+  :possible  => "Possible"
+  :ruled_out => "Ruled out"
+}
+
+pub fn in_words(candidate: Candidate, when: When, questions: [Question], replies: Replies) -> Text {
+  match candidate.reason(replies) {
     :all_met(conditions) => why_suitable(conditions, questions)
     :not_known(conditions) => why_possible(conditions, questions, replies)
-    :kept_out(closure, unmet) => why_ruled_out(closure, unmet, next, questions)
+    :kept_out(closure, unmet) => why_ruled_out(closure, unmet, candidate.next_chance(when, replies), questions)
   }
 }
 
@@ -52,7 +58,11 @@ fn why_ruled_out(
   sentences.join(" ")
 }
 
-pub fn marked_full(mark: Mark) -> Text {
+// This is none unless a mark still lasts.
+pub fn marked_full(service: Service) -> Text? {
+  mark = try service.mark
+  hours = service.details.schedule
+  if not hours.is_full(local_time(mark.at), clock.today, clock.time_of_day) { return none }
   "Marked full by {mark.made_by} at {locale.moment_time(mark.at)}."
 }
 

@@ -1,19 +1,12 @@
 // The three groups of services, each with its reason.
 import icons { Icon }
-import ../../share/schedule { local_time }
-import ../src/clock
+import time { Date }
 import ./matching { Candidate, Verdict }
 import ./order { soonest_first }
-import ./reasons
+import ./reasons { heading }
 import ../src/service_facts { SampleBadge, Warnings }
 import ./slip
 import ./visit { current_visit }
-
-table heading(verdict: Verdict) -> Str {
-  :suitable  => "Suitable"
-  :possible  => "Possible"
-  :ruled_out => "Ruled out"
-}
 
 pub view Results(visit: current_visit) {
   <div class="results">
@@ -27,12 +20,8 @@ pub view Results(visit: current_visit) {
               key candidate.service.id {
             <Result
               candidate={candidate}
-              reason={reasons.in_words(
-                candidate.reason(visit.replies),
-                candidate.next_chance(visit.when, visit.replies),
-                visit.questions,
-                visit.replies,
-              )}
+              reason={reasons.in_words(candidate, visit.when, visit.questions, visit.replies)}
+              day={visit.day}
               shows_timing={verdict != :ruled_out}
             />
           }
@@ -50,13 +39,13 @@ view VerdictIcon(verdict: Verdict) {
   }
 }
 
-view Result(candidate: Candidate, reason: Str, shows_timing: Bool) {
+view Result(candidate: Candidate, reason: Str, day: Date?, shows_timing: Bool) {
   live details = candidate.service.details
 
   <li class="result">
     <div class="row">
       <h3>
-        <button class="plain" on.click={slip.open(candidate.service.id)}>{@details.name}</button>
+        <button class="plain" on.click={slip.open(candidate.service.id, day)}>{@details.name}</button>
       </h3>
       if candidate.service.is_sample { <SampleBadge/> }
       if shows_timing {
@@ -65,10 +54,7 @@ view Result(candidate: Candidate, reason: Str, shows_timing: Bool) {
       <Icon name={icons.chevron_right}/>
     </div>
     <p class="reason">
-      if candidate.service.mark is some(mark)
-          and @details.schedule.is_full(local_time(mark.at), clock.today, clock.time_of_day) {
-        <strong>{reasons.marked_full(mark)}</strong> " "
-      }
+      if reasons.marked_full(candidate.service) is some(mark) { <strong>{mark}</strong> " " }
       {reason}
     </p>
     if shows_timing and not @details.address.is_blank() {

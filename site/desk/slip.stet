@@ -1,19 +1,29 @@
 // One service in full, to read out or to print for the guest. It's a dialog and not a link, since
 // leaving the screen would end the conversation.
 import icons { Icon }
+import time { Date }
 import widgets/dialog
 import ../../share/service { Directory, Service }
 import ../src/service_facts { Facts, SampleBadge, Warnings }
+import ./flag_line { finder_said }
 import ./matching { is_offered }
 
 var opened_id: Text? = none
+var chosen_day: Date? = none
 
-pub fn open(service_id: Str) { @opened_id = service_id }
-pub fn close() { @opened_id = none }
+pub fn open(service_id: Str, day: Date?) {
+  @opened_id = service_id
+  @chosen_day = day
+}
 
-// Marking and flagging need the server, so the caller draws their buttons. The slip's service is
-// all that ever leaves this folder.
-pub view Slip(directory: Directory, fullness: view(Service), flag_button: view(Service))
+pub fn close() {
+  @opened_id = none
+  @chosen_day = none
+}
+
+// Marking and flagging need the server, so the caller draws their buttons. The slip's service and
+// the line for its flag are all that ever leave this folder.
+pub view Slip(directory: Directory, fullness: view(Service), flag_button: view(Service, Str))
     uses Intl, Window.print {
   live opened =
     directory.services.first_where(it => it.id == @opened_id and is_offered(it, directory.services))
@@ -39,7 +49,7 @@ pub view Slip(directory: Directory, fullness: view(Service), flag_button: view(S
         <Warnings problems={service.warnings}/>
         <Facts details={service.details} questions={directory.questions}/>
         <div class="row unprinted">
-          flag_button(service)
+          flag_button(service, finder_said(service, directory.questions, @chosen_day))
           <button class="end" on.click={close()}>"Close"</button>
           <button class="primary" on.click={Window.print()}>
             <Icon name={icons.printer}/>

@@ -19,6 +19,7 @@ pub helper current_visit(directory: Directory) {
   pub var was_left_idle = false
 
   pub live kind = @guest.kind
+  pub live day = @guest.day
   pub live when = @guest.when(clock.today, clock.time_of_day)
   pub live marks = marks_on(directory.services)
   pub live questions = directory.questions
@@ -38,8 +39,8 @@ pub helper current_visit(directory: Directory) {
     @quiet_for = 0s
   }
 
-  pub fn choose_day(day: Date) {
-    @guest.day = day
+  pub fn choose_day(chosen: Date) {
+    @guest.day = chosen
     take_up_question()
   }
 

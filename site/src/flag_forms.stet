@@ -1,22 +1,24 @@
 // The dialogs in which someone flags an entry, and a coordinator closes the flag.
+import calls
 import fnv
 import icons { Icon }
 import notices { Notice }
 import unicode
 import widgets/dialog
 import widgets/toasts
-import ../../share/flag { Finding, Problem }
+import ../../share/flag { Finding, Problem, Remark }
 import ../../share/service { Service }
 import ../../src/flags { OpenFlag }
 
-pub view FlagButton(service: Service) {
+// `first_line` is what the note starts as.
+pub view FlagButton(service: Service, first_line: Str) {
   var is_flagging = false
 
   <button on.click={@is_flagging = true}>
     <Icon name={icons.flag}/>"Flag a mistake"
   </button>
   if @is_flagging {
-    <FlagDialog service={service} on.close={@is_flagging = false}/>
+    <FlagDialog service={service} first_line={first_line} on.close={@is_flagging = false}/>
   }
 }
 
@@ -41,19 +43,27 @@ fn may_quote_a_note(notice: Notice) -> Bool {
     or (notice.kind is :unsaved_work and @has_sent_a_flag)
 }
 
-view FlagDialog(service: Service, on.close) {
+view FlagDialog(service: Service, first_line: Str, on.close) {
   var form_number = @note_hashes.size
+  var line_at_opening = Text(first_line)
+
+  fn send(problem: Problem, note: Remark) {
+    // The server can't tell the finder's words from the volunteer's own.
+    if problem is :other and unicode.trim(note) == unicode.trim(@line_at_opening) {
+      fail calls.invalid("Say what's wrong.", field: "note")
+    }
+
+    @has_sent_a_flag = true
+    _ = await Server.flags.raise(service.id, problem, note)
+    toasts.show("Thank you. A coordinator will look into it.", kind: :success)
+    await on.close()
+  }
 
   <dialog.AlertDialog aria-label="Flag {service.details.name}" on.close={on.close()}>
     <form
       key={service.id}
       data-never-store=""
-      on.submit={
-        @has_sent_a_flag = true
-        _ = await Server.flags.raise(service.id, form)
-        toasts.show("Thank you. A coordinator will look into it.", kind: :success)
-        await on.close()
-      }
+      on.submit={await send(form)}
     >
       <h2>"What's wrong with {service.details.name}?"</h2>
       <fieldset name="problem" aria-label="Problem">
@@ -68,9 +78,13 @@ view FlagDialog(service: Service, on.close) {
         id="note"
         name="note"
         autocomplete="off"
+        value={@line_at_opening}
         on.input={@note_hashes[@form_number] = hash_of(value)}
       ></textarea>
       <small class="muted">
+        if not @line_at_opening.is_empty() {
+          "The finder's line is what it says before a guest has answered anything. "
+        }
         "Write about the service, and never about a guest. Only you and the coordinators can read this, until the flag is closed."
       </small>
       <footer>

@@ -40,7 +40,7 @@ view ServiceScreen(id: Text) at "/services/{id}" in Shell {
   <section>
     <header>
       <h2>"Open flags"</h2>
-      <FlagButton service={@service}/>
+      <FlagButton service={@service} first_line=""/>
     </header>
     if @its_flags.is_empty() {
       <p class="muted">"There are none. If this entry proves wrong, flag it for a coordinator."</p>

@@ -1,0 +1,39 @@
+// The line that starts a flag's note, so that a coordinator knows what the finder said.
+import time { Date }
+import ../../share/question { Question }
+import ../../share/service { Service }
+import ../src/clock
+import ./guest { Guest }
+import ./matching { Candidate, marks_on }
+import ./reasons
+
+// A note is saved, and a service's group and reason would give away the guest's answers. So this is
+// its result for a guest who has said nothing. `day` is none for today.
+pub fn finder_said(service: Service, questions: [Question], day: Date?) -> Text {
+  var stranger = Guest()
+  stranger.day = day
+  (when, replies) = (stranger.when(clock.today, clock.time_of_day), stranger.replies(questions))
+  marked = marks_on([service]).get(service.id)
+  availability = service.details.schedule.availability(when, marked)
+  candidate = Candidate { service, availability }
+  verdict = candidate.verdict(replies)
+
+  var parts: List<Text> = [reasons.heading(verdict)]
+  if verdict != :ruled_out { parts.push(reasons.timing(availability)) }
+  if reasons.marked_full(service) is some(mark) { parts.push(mark) }
+  parts.push(reasons.in_words(candidate, when, questions, replies))
+  line_of(parts)
+}
+
+// A run of blank space becomes one space, as it does on the screen.
+fn line_of(parts: [Text]) -> Text {
+  sentences =
+    parts.filter(it => not it.is_empty()).map(it => if it.ends_with(".") { it } else { "{it}." })
+  shortened("The finder said: {sentences.join(" ")}".words().list().join(" "))
+}
+
+const longest_line = 300
+
+fn shortened(line: Str) -> Text {
+  if line.char_count() <= longest_line { line } else { "{line.first_chars(longest_line - 1)}…" }
+}

@@ -1,0 +1,173 @@
+// The line with which the finder starts a flag's note. March 1 is a Monday.
+import test_tabs { BrowserTab, css }
+import time { TimeOfDay }
+import server/scenarios { wait }
+import ../share/schedule { at }
+import ./account { joined, signed_in }
+import ./finder { asked, names }
+import ./flags
+import ./main { play, skip_to }
+import ./samples
+
+with scenarios, test_tabs
+
+const box = "What should it say?"
+const van = "Street Nurse Van"
+const van_is_open = "The finder said: Suitable. Open now, until 11:00 PM. Anyone can go."
+
+// A volunteer opens the finder on Monday, with the samples loaded, and presses these.
+fn pressing(clock: TimeOfDay, labels: [Str]) -> BrowserTab {
+  skip_to(1, clock)
+  signed_in("admin").send(Server.samples.load())
+  tab = joined("vi").open_tab("/")
+  for label in labels { tab.click(label) }
+  tab
+}
+
+fn saved_notes() -> List<Text?> {
+  signed_in("admin").send(Server.flags.open()).map(it => it.note)
+}
+
+test "the line is read by a coordinator and no other volunteer, and goes when the flag is closed" {
+  set_time_limit(2m)
+  play(() => {
+    tab = pressing(at(19, 10), ["Clinic", van, "Flag a mistake"])
+    expect tab.value(box) == van_is_open
+    for label in ["Wrong days or hours", "Send flag", "Close", "Flags"] { tab.click(label) }
+    (office, other) = (signed_in("admin").open_tab("/flags"), joined("wen").open_tab("/flags"))
+    expect [tab, office].all(it => it.texts(css(".flags .typed")) == [van_is_open])
+    expect other.texts(css(".flags li")) == ["{van}: Wrong days or hours Flagged by vi, now"]
+
+    for label in ["Close…", "Corrected", "Close flag"] { office.click(label) }
+    wait(15s)
+    for open in [tab, office, other] {
+      expect not open.screen().contains("finder said")
+      open.click("Recently closed")
+      expect open.count(css(".flags li")) == 1 and not open.screen().contains("finder said")
+    }
+
+    expect not other.received_text().contains("finder said")
+  })
+}
+
+test "the line is written when the form opens, and is saved as it stood" {
+  play(() => {
+    tab = pressing(at(17, 59), ["Clinic", van, "Flag a mistake"])
+    opens_soon = "The finder said: Suitable. Opens at 6:00 PM. Anyone can go."
+    expect tab.value(box) == opens_soon
+    wait(2m)
+    expect tab.value(box) == opens_soon
+    if each(true, false) {
+      for label in ["Cancel", "Flag a mistake"] { tab.click(label) }
+      expect tab.value(box) == van_is_open
+    } else {
+      for label in ["Something else is wrong", "Send flag"] { tab.click(label) }
+      expect tab.is_visible("Say what's wrong.")
+      for label in ["Wrong days or hours", "Send flag"] { tab.click(label) }
+      expect saved_notes() == [some(opens_soon)]
+    }
+  })
+}
+
+test "something else needs the volunteer's own words, which are saved with the line" {
+  play(() => {
+    tab = pressing(at(19, 10), ["Meal", "Riverside Soup Van", "Flag a mistake"])
+    line = "The finder said: Ruled out. Doesn't open on Mondays. Next chance: Tuesday at 8:00 PM."
+    expect tab.value(box) == line
+    for label in ["Something else is wrong", "Send flag"] { tab.click(label) }
+    expect tab.texts(css(".field-error")) == ["Say what's wrong."] and tab.value(box) == line
+
+    for wordless in ["{line} \n", "", " "] {
+      tab.type(box, wordless)
+      tab.click("Send flag")
+      expect tab.texts(css(".field-error")) == ["Say what's wrong."] and saved_notes().is_empty()
+    }
+
+    note: Text = "{line}\nIt comes on Mondays now. "
+    tab.type(box, note)
+    tab.click("Send flag")
+    expect saved_notes() == [some(note)]
+  })
+}
+
+test "the line gives a mark that was just made, and can be deleted" {
+  play(() => {
+    tab = pressing(at(19, 10), ["Clinic", van, "Mark full", "Flag a mistake"])
+    expect tab.value(box)
+      == "The finder said: Ruled out. Marked full by vi at 7:10 PM. Next chance: Wednesday at 6:00 PM."
+    tab.type(box, "")
+    for label in ["No longer running", "Send flag"] { tab.click(label) }
+    expect saved_notes() == [none]
+  })
+}
+
+test "a flag from a service's own page starts blank" {
+  play(() => {
+    tab = pressing(at(19, 10), ["Clinic", van, "Close", "Directory", van, "Flag a mistake"])
+    expect tab.value(box) == "" and not tab.screen().contains("The finder's line")
+  })
+}
+
+fn line_for(tab: BrowserTab, name: Str) -> Text {
+  for label in [name, "Flag a mistake"] { tab.click(label) }
+  line = tab.value(box)
+  for label in ["Cancel", "Close"] { tab.click(label) }
+  line
+}
+
+test "the line is for the day that's chosen, with the time ahead of the mark" {
+  play(() => {
+    tab = pressing(at(19, 10), ["Clinic", van, "Mark full", "Close", "Wed"])
+    mark = "Marked full by vi at 7:10 PM."
+    expect line_for(tab, van)
+      == "The finder said: Suitable. Opens at 6:00 PM. {mark} Anyone can go."
+    tab.click("Tue")
+    expect line_for(tab, van) == "The finder said: Ruled out. {mark} Doesn't open on Tuesdays."
+  })
+}
+
+// Puts a line together from a result, as the screen shows it.
+pub fn line_on_screen(tab: BrowserTab, name: Str) -> Text {
+  for (group, heading) in [
+    ("suitable", "Suitable"), ("possible", "Possible"), ("ruled_out", "Ruled out"),
+  ] {
+    row = names(tab, group).find_where(it => it.starts_with(name)) else continue
+    timing = tab.texts(css(".{group} .timing")).get(row).map(it => " {it}.") else ""
+    return "The finder said: {heading}.{timing} {tab.texts(css(".{group} .reason"))[row]}"
+  }
+
+  panic("it's in no group")
+}
+
+// Answers would change these three's groups, reasons, times and next chances.
+test "whatever a guest answers, the line is the result as it read before they did" {
+  set_time_limit(2m)
+  play(() => {
+    tab = pressing(at(22), ["Bed"])
+    beds = ["Juniper House", "The Lantern", "Harbor Night Shelter"]
+    unanswered = beds.map(it => line_on_screen(tab, it))
+    expect beds.map(it => line_for(tab, it)) == unanswered
+
+    reply = each("Yes", "No", "Skip")
+    while asked(tab) != "Nothing more to ask" { tab.click(reply) }
+    expect beds.map(it => line_on_screen(tab, it)) != unanswered
+    expect beds.map(it => line_for(tab, it)) == unanswered
+
+    for label in ["The Lantern", "Flag a mistake", "Wrong conditions", "Send flag"] {
+      tab.click(label)
+    }
+
+    expect saved_notes()
+      == [some("The finder said: Possible. Open now, until 8:00 AM. Only if they are under 18.")]
+  })
+}
+
+test "a flag's warning isn't in the next line, and a slip is printed without the line" {
+  play(() => {
+    tab = pressing(at(19, 10), ["Clinic", van, "Flag a mistake", "Wrong conditions", "Send flag"])
+    tab.click("Flag a mistake")
+    expect tab.count(css(".result .flagged")) == 1 and tab.value(box) == van_is_open
+    tab.set_printing(true)
+    expect not tab.is_visible(css("textarea"))
+  })
+}
