@@ -3,7 +3,7 @@ import locale
 import time { Date, TimeOfDay }
 import ./open_hours {
   begins_on, can_be_visited, covers, ends_mark, falls_within, four_am, has_doors_open,
-  has_way_in_after, instant, is_closing_time, is_full_at, is_open_at, open_after_mark,
+  has_way_in_after, instant, is_closing_time, is_full_at, is_open_at, is_over_by, open_after_mark,
   open_now_or_later, opens_later_today, shuts_at,
 }
 
@@ -332,6 +332,13 @@ pub fn Schedule.next_chance(self, today: Date, now: TimeOfDay) -> Chance? {
 
 // Its opening time, or 4 AM if it opens before then and is still letting guests in.
 fn Opening.opens_by_day(self) -> TimeOfDay? {
+  claim result
+    == if @opens is some(opens) and opens < four_am and not is_over_by(self, four_am) {
+      some(four_am)
+    } else {
+      @opens
+    }
+
   if @opens is not none and @start() < night_ends < @entry_end() { daybreak } else { @opens }
 }
 

@@ -35,5 +35,7 @@ fn line_of(parts: [Text]) -> Text {
 const longest_line = 300
 
 fn shortened(line: Str) -> Text {
+  claim result.char_count() <= 300
+
   if line.char_count() <= longest_line { line } else { "{line.first_chars(longest_line - 1)}…" }
 }

@@ -18,7 +18,8 @@ pub fn in_words(candidate: Candidate, when: When, questions: [Question], replies
   match candidate.reason(replies) {
     :all_met(conditions) => why_suitable(conditions, questions)
     :not_known(conditions) => why_possible(conditions, questions, replies)
-    :kept_out(closure, unmet) => why_ruled_out(closure, unmet, candidate.next_chance(when, replies), questions)
+    :kept_out(closure, unmet) =>
+      why_ruled_out(closure, unmet, candidate.next_chance(when, replies), questions)
   }
 }
 

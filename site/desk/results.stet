@@ -45,7 +45,9 @@ view Result(candidate: Candidate, reason: Str, day: Date?, shows_timing: Bool) {
   <li class="result">
     <div class="row">
       <h3>
-        <button class="plain" on.click={slip.open(candidate.service.id, day)}>{@details.name}</button>
+        <button class="plain" on.click={slip.open(candidate.service.id, day)}>
+          {@details.name}
+        </button>
       </h3>
       if candidate.service.is_sample { <SampleBadge/> }
       if shows_timing {

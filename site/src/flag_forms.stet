@@ -60,11 +60,8 @@ view FlagDialog(service: Service, first_line: Str, on.close) {
   }
 
   <dialog.AlertDialog aria-label="Flag {service.details.name}" on.close={on.close()}>
-    <form
-      key={service.id}
-      data-never-store=""
-      on.submit={await send(form)}
-    >
+    // allow(unchecked-edit): it adds a flag, and its first line replaces nothing that's saved
+    <form key={service.id} data-never-store="" on.submit={await send(form)}>
       <h2>"What's wrong with {service.details.name}?"</h2>
       <fieldset name="problem" aria-label="Problem">
         for problem in Problem.all {
