@@ -1,13 +1,19 @@
 // The line with which the finder starts a flag's note. March 1 is a Monday.
+import calls { Seen }
 import test_tabs { BrowserTab, css }
 import time { TimeOfDay }
 import server/scenarios { wait }
+import ../share/question { Phrase, Prompt, Wording }
 import ../share/schedule { at }
+import ../share/service { Conditions }
 import ./account { joined, signed_in }
-import ./finder { asked, names }
+import ./finder { asked, looking_for_a_bed, names }
 import ./flags
 import ./main { play, skip_to }
+import ./marks
+import ./questions { add_question }
 import ./samples
+import ./services { details_of, needs, shelter }
 
 with scenarios, test_tabs
 
@@ -169,5 +175,37 @@ test "a flag's warning isn't in the next line, and a slip is printed without the
     expect tab.count(css(".result .flagged")) == 1 and tab.value(box) == van_is_open
     tab.set_printing(true)
     expect not tab.is_visible(css("textarea"))
+  })
+}
+
+test "a line that's cut short outlasts someone else's mark, and is sent or lost with its note" {
+  set_time_limit(2m)
+  play(() => {
+    admin = signed_in("admin")
+    conditions = ["a", "é", "i", "o"].map(letter => {
+      prompt = Prompt.of("Are you {letter}?") else never
+      if_yes = Phrase.of(letter.repeat(80)) else never
+      needs(add_question(admin, Wording { prompt, if_yes, if_no: "aren't" }), true)
+    })
+
+    id = admin.send(Server.services.add(shelter("Inn", Conditions.of(conditions) else never)))
+    tab = looking_for_a_bed(joined("vi"))
+    line: Text = "{line_on_screen(tab, "Inn").first_chars(299)}…"
+    for label in ["Inn", "Flag a mistake", "Something else is wrong"] { tab.click(label) }
+    admin.send(Server.marks.mark_full(id))
+    wait(15s)
+    tab.click("Send flag")
+    expect tab.is_visible("Say what's wrong.") and tab.value(box) == line
+
+    note: Text = "{line}{"z".repeat(200)}"
+    tab.type(box, note)
+    if each(true, false) {
+      tab.click("Send flag")
+      expect saved_notes() == [some(note)]
+    } else {
+      admin.send(Server.services.delete(id, Seen.of(details_of(admin, id))))
+      wait(15s)
+      expect not tab.screen().contains("finder said") and not tab.screen().contains("zz")
+    }
   })
 }
