@@ -17,3 +17,26 @@ Each of these follows README.md or NOTES.md, and I saw each happen. They could s
 3. **Blank times mislead after midnight.** At 1 AM on Monday night, a bed that opens daily at 7 PM with no closing time is ruled out as "Not open again tonight". So is a Monday bed with no times. A Tuesday bed with no times is Suitable and "Open today", so a guest could be sent to a locked door.
 4. **A flag's line can differ from what the volunteer saw.** After Bed and No, The Lantern is Suitable, but its line starts "The finder said: Possible." That's NOTES.md's open question. The line doesn't name the chosen day either, so on a Monday at 7:10 PM, under Wed, Street Nurse Van's says "Opens at 6:00 PM." while the van is open. A coordinator could take that for wrong hours.
 5. **An unsent note is lost without a word.** If a volunteer is called away from a slip's flag form for ten minutes, it closes. The screen says only that the guest's answers were forgotten.
+
+## 2027-01-09, at dc13b80
+This looked where the review above didn't, mostly by driving the built server in Chromium with real keys and taps.
+- The service's form: the conditions box, two-digit years, a half-cleared time across a reload, two coordinators adding and removing openings, and a question that's deleted under it.
+- Accounts: inviting the same address twice or a pending admin's, a disabled invitee's link, Back after signing out, signing out offline, and Escape once a session has ended.
+- Leaving a screen while a flag, a reply, an edit or a mark can't get through, double taps on a phone, printing in dark mode, four other locales, and the Directory's search.
+- Running it: plain http on a local name, nine tabs at once, starting on data from before last entries and marks, and whether a closed flag's note leaves the disk. I couldn't try `stet deploy docker` or a backup, since this machine lacks that tool.
+
+I found one bug. The one above is still open.
+
+### Bug
+**1. A condition that's typed in but not picked from the list is dropped without a word, and the finder then says "Anyone can go."**
+- Input: load the samples, and as a coordinator edit Street Nurse Van. Type "have photo ID" in "Only for guests who…", which is exactly one of its choices. Press Tab and then Save. The box still reads "have photo ID" when Save is pressed, and looks like any other filled-in field.
+- Right: the condition is saved, or else the form stops and says that it hasn't been chosen, as it does for a half-typed time or year. SPEC.md has coordinators keep the conditions that guests are sorted by, and no owner would want a form to show one and save none. Nothing on the form, or in README.md or NOTES.md, says that it has to be picked.
+- Seen: it saves with no message, and the entry reads "For: Anyone". Under Clinic on a Monday, the van is Suitable with "Anyone can go.", and photo ID is never asked about. So a guest with no ID is sent there. Those steps were in a scene. In Chromium it was dropped in the same way from Riverside Soup Van and from a new service, with or without the Tab. Only picking the choice, as with Enter, kept it.
+- The form's own way to add a missing condition ends the same. On a new bed that opens today, type "are men", which matches nothing, and press "Add a question that's missing". Add "Are you a man?", with "are men" and "are not men". The form now reads "Only for guests who… are men". After "Add service", the finder says "Nothing more to ask", and lists the bed as Suitable with "Anyone can go."
+- Pressing Enter on words that match nothing saves the whole form at once, also without them.
+
+### For the owner to decide
+I saw each of these happen. None breaks a written rule, but each could hurt someone.
+1. **A closure drops off the entry at midnight, while that night's bed is still shut.** Close Juniper House through Friday. At 1:16 AM on Saturday the finder rightly says "Not open again tonight", but its slip and its page in the Directory show just "Every day, 5:00 PM to 9:00 AM". Someone who goes by those would send a guest to a locked door.
+2. **An unsent note on a service's own page has no time limit.** "Turned away a 17-year-old" was still in its form after two untouched hours, for the next person at the desk to read. On a slip it goes after ten minutes.
+3. **A finder that's left open through an upgrade keeps the old rules, and doesn't say so.** I opened one on the release before 190673a, and then upgraded the server. Juniper House was marked full and given a last entry, but 20 seconds later that tab still offered it as "Open now, until 9:00 AM". An old form does say to reload when it's saved. README.md doesn't tell whoever upgrades to reload the desk's screens.
