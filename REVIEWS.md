@@ -38,5 +38,5 @@ I found one bug. The one above is still open.
 ### For the owner to decide
 I saw each of these happen. None breaks a written rule, but each could hurt someone.
 1. **A closure drops off the entry at midnight, while that night's bed is still shut.** Close Juniper House through Friday. At 1:16 AM on Saturday the finder rightly says "Not open again tonight", but its slip and its page in the Directory show just "Every day, 5:00 PM to 9:00 AM". Someone who goes by those would send a guest to a locked door.
-2. **An unsent note on a service's own page has no time limit.** "Turned away a 17-year-old" was still in its form after two untouched hours, for the next person at the desk to read. On a slip it goes after ten minutes.
+2. **An unsent note on a service's own page has no time limit.** "Turned away a 17-year-old" was still in its form after two untouched hours, for the next person at the desk to read. On a slip it goes after ten minutes. I took NOTES.md's rule on unsent notes to cover only a conversation in the finder.
 3. **A finder that's left open through an upgrade keeps the old rules, and doesn't say so.** I opened one on the release before 190673a, and then upgraded the server. Juniper House was marked full and given a last entry, but 20 seconds later that tab still offered it as "Open now, until 9:00 AM". An old form does say to reload when it's saved. README.md doesn't tell whoever upgrades to reload the desk's screens.
