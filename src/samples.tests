@@ -1,13 +1,19 @@
 import calls { Edit }
 import test_tabs { css }
-import server/scenarios { wait }
+import server/scenarios { TestClient, wait }
 import ../share/schedule { at, open_on }
+import ../share/service { Service }
 import ./account { joined, signed_in }
 import ./finder { asked, names }
 import ./main { play, skip_to }
 import ./services { shelter }
 
 with scenarios
+
+pub fn sample_named(reader: TestClient, name: Str) -> Service {
+  listed = reader.send(Server.services.directory()).services
+  listed.first_where(it => it.details.name == name) else panic("no sample has that name")
+}
 
 test "a coordinator tries the samples, and deleting them leaves a real service" with test_tabs {
   play(() => {

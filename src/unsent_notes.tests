@@ -10,7 +10,7 @@ import ./main { play }
 import ./people { invited }
 import ./privacy { on_the_device }
 import ./services { details_of, shelter }
-import ./samples
+import ./samples { sample_named }
 
 with scenarios, test_tabs
 
@@ -55,8 +55,7 @@ fn befall(mishap: Mishap, tab: BrowserTab, admin: TestClient) {
   }
 
   if mishap is :service_deleted | :service_deleted_in_mid_word | :service_deleted_while_sending {
-    listed = admin.send(Server.services.directory()).services
-    juniper = listed.first_where(it => it.details.name == "Juniper House") else never
+    juniper = sample_named(admin, "Juniper House")
     admin.send(Server.services.delete(juniper.id, Seen.of(juniper.details)))
   }
 
