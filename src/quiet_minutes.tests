@@ -1,13 +1,18 @@
 // The ten quiet minutes run from the last thing that a person did. A browser also scrolls by itself
 // when a list changes, so a scene that measures the page runs in Chromium.
+import calls { Edit, Seen }
 import test_tabs { BrowserTab, css }
 import time { TimeOfDay }
-import server/scenarios { TestClient, wait }
+import server/scenarios { TestClient, move_clock, wait }
 import ../share/schedule { at }
+import ../share/service { Details }
 import ./account { joined, signed_in }
+import ./finder { looking_for_a_bed, set_up_town }
+import ./flags
 import ./main { play, skip_to }
 import ./samples { sample_named }
 import ./marks
+import ./services
 
 with scenarios, test_tabs
 
@@ -34,12 +39,89 @@ fn expect_forgetting_in(time_left: Duration, tab: BrowserTab) {
   expect tab.is_visible("The guest's answers were forgotten after 10 quiet minutes.")
 }
 
-test "someone else's mark doesn't keep the answers on a phone that's scrolled to the bottom" {
+type Happening = mark | flag | edited_entry | deleted_entry | resized_window
+
+test "nothing that moves the page by itself keeps the answers on it" {
+  set_time_limit(5m)
+  play(() => {
+    (admin, phone) = leave_a_phone(1, at(22))
+    (juniper, left_at) = (sample_named(admin, "Juniper House"), scrolled_by(phone))
+    wait(6m)
+    match each(Happening.all) {
+      :mark => admin.send(Server.marks.mark_full(juniper.id))
+      :flag => _ = admin.send(Server.flags.raise(juniper.id, :conditions, ""))
+      :edited_entry => {
+        change = Edit.of(juniper.details, Details { ..juniper.details, address: "" })
+        _ = admin.send(Server.services.update(juniper.id, change))
+      }
+      :deleted_entry => admin.send(Server.services.delete(juniper.id, Seen.of(juniper.details)))
+      :resized_window => phone.resize(390, 800)
+    }
+
+    wait(15s)
+    expect scrolled_by(phone) != left_at
+    expect_forgetting_in(4m - 15s, phone)
+  })
+}
+
+test "nor does a place that closes" {
   set_time_limit(2m)
+  play(() => {
+    (_, phone) = leave_a_phone(1, at(5, 54))
+    left_at = scrolled_by(phone)
+    wait(7m)
+    expect scrolled_by(phone) != left_at
+    expect_forgetting_in(3m, phone)
+  })
+}
+
+test "a person's scrolling starts the ten minutes again, with a wheel or a finger" {
+  set_time_limit(5m)
   play(() => {
     (admin, phone) = leave_a_phone(1, at(22))
     wait(6m)
     admin.send(Server.marks.mark_full(sample_named(admin, "Juniper House").id))
-    expect_forgetting_in(4m, phone)
+    wait(1m)
+    left_at = scrolled_by(phone)
+    if each(true, false) {
+      phone.scroll_by(css(".answers"), 0.0, -60.0)
+    } else {
+      phone.finger_down(css(".answers"), 20.0, 10.0)
+      phone.finger_move(css(".answers"), 20.0, 90.0)
+      phone.finger_up()
+    }
+
+    expect scrolled_by(phone) < left_at
+    expect_forgetting_in(10m, phone)
+  })
+}
+
+// A screen reader clicks with no pointer, and dictation enters text with no key.
+table Sign    | is_a_person: Bool {
+  keydown     | true
+  pointerdown | true
+  pointerup   | true
+  click       | true
+  input       | true
+  wheel       | true
+  touchmove   | true
+  scroll      | false
+  scrollend   | false
+  resize      | false
+  focus       | false
+  pointerover | false
+}
+
+test "only an event that takes a person starts the ten minutes again, even in a dialog" {
+  set_time_limit(5m)
+  play(() => {
+    tab = looking_for_a_bed(set_up_town().admin)
+    for label in ["Yes", "Inn"] { tab.click(label) }
+    move_clock(6m)
+    sign = each(Sign.all)
+    if sign is :keydown { tab.press("shift") } else { tab.fire_event(css(".slip h2"), sign.name) }
+    move_clock(4m)
+    wait(10s)
+    expect tab.count(css(".answers li")) == if sign.is_a_person { 1 } else { 0 }
   })
 }
