@@ -54,7 +54,8 @@ In the directory:
 - Under Today, a ruled-out place that no answer goes against gives its "Next chance": its first opening that begins at or after the next 4 AM, past any closure. One with neither time counts as beginning at 4 AM, and gives only its day. One that begins from the midnight before that 4 AM on, and still lets guests in at that 4 AM, counts as beginning then. The day is given as a date if it's seven or more days after today's calendar date.
 - Suitable and Possible list places with no "Opens at" time first, and then the rest, soonest first. Ruled out lists those with a next chance first, soonest first. Ties go by name.
 - The first screen's tiles count the places where a guest can still get in. From midnight until 4 AM they say "open tonight".
-- A guest's answers carry over to another kind of help or another day. They go when the volunteer finishes, leaves the screen, reloads or is signed out, or after ten minutes with no key, press or scroll.
+- A guest's answers carry over to another kind of help or another day. They go when the volunteer finishes, leaves the screen, reloads or is signed out, or after ten quiet minutes.
+- The ten quiet minutes run from a person's last key, press, dictation or scroll in that tab. Nothing that happens by itself extends them, even if it moves the page, and nor does using another tab or only moving the mouse.
 - If a question is edited during a conversation, the guest's answer to it stops counting.
 - If the offered question changes without a press, as when a place closes, the screen says so, and takes no reply until the volunteer has asked to see the new one.
 - A printed slip leaves out the service's conditions, which could tell a stranger about the guest.

@@ -127,6 +127,7 @@ test "the first press after the device has slept forgets the answers, and isn't 
     tab = looking_for_a_bed(set_up_town().admin)
     tab.click("Yes")
     move_clock(11m)
+    wait(1s)  // By now the page's clock has followed, but it hasn't ticked.
     tab.click("Yes")
     expect tab.is_visible("The guest's answers were forgotten after 10 quiet minutes.")
     expect has_forgotten(tab)

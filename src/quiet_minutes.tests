@@ -118,6 +118,7 @@ test "only an event that takes a person starts the ten minutes again, even in a 
     tab = looking_for_a_bed(set_up_town().admin)
     for label in ["Yes", "Inn"] { tab.click(label) }
     move_clock(6m)
+    wait(1s)  // The page's clock only follows at the next step.
     sign = each(Sign.all)
     if sign is :keydown { tab.press("shift") } else { tab.fire_event(css(".slip h2"), sign.name) }
     move_clock(4m)

@@ -5,11 +5,12 @@ import ../../share/service { Directory, Kind, Service }
 import ./asking { Answers, Asking }
 import ./choosers { DayButtons, KindButtons, KindTiles }
 import ../src/clock
+import ../src/quiet { quiet_minutes }
 import ./results { Results }
-import ./visit { current_visit, idle_minutes }
+import ./visit { current_visit }
 
-pub view Conversation(directory: Directory)
-    uses Clock, Intl, Window.wait_for, Window.wait_for_input {
+// `quiet_spells` goes up each time that the screen has been left alone for too long.
+pub view Conversation(directory: Directory, quiet_spells: Int) uses Intl, Window.wait_for {
   // The answers live in this view. Neither it nor anything that it draws can reach a server, store
   // anything on the device, write to the log or change the address.
   claim never uses network
@@ -17,7 +18,7 @@ pub view Conversation(directory: Directory)
   claim never uses Log
   claim never uses Nav
 
-  live visit = current_visit(directory)
+  live visit = current_visit(directory, quiet_spells)
 
   if @visit.kind is some(kind) {
     <Desk visit={@visit} kind={kind}/>
@@ -29,7 +30,7 @@ pub view Conversation(directory: Directory)
 view Welcome(visit: current_visit, services: [Service]) {
   if visit.was_left_idle {
     <p class="alert" role="status">
-      "The guest's answers were forgotten after {idle_minutes} quiet minutes."
+      "The guest's answers were forgotten after {quiet_minutes} quiet minutes."
     </p>
   }
   <div class="welcome dark">

@@ -8,14 +8,9 @@ import ./guest { Guest }
 import ./matching { Reply, marks_on }
 import ./slip
 
-// Whoever next sits at the desk mustn't find the last guest's answers on the screen.
-pub const idle_minutes = 10
-
-pub helper current_visit(directory: Directory) {
+pub helper current_visit(directory: Directory, quiet_spells: Int) {
   var guest = Guest()
   var question_in_hand: Question? = none  // what was offered after the volunteer's last press
-  var quiet_for = 0s
-  var counted_until = Clock.now()
   pub var was_left_idle = false
 
   pub live kind = @guest.kind
@@ -36,7 +31,6 @@ pub helper current_visit(directory: Directory) {
     @guest.kind = chosen
     take_up_question()
     @was_left_idle = false
-    @quiet_for = 0s
   }
 
   pub fn choose_day(chosen: Date) {
@@ -60,20 +54,12 @@ pub helper current_visit(directory: Directory) {
     slip.close()
   }
 
-  // The time is added up a tick at a time, since the device's clock may be set back.
-  fn forget_if_idle() {
-    now = Clock.now()
-    @quiet_for += max(now - @counted_until, 0s)
-    @counted_until = now
-    if @kind is none or @quiet_for < 1m * idle_minutes { return }
+  task forget_when_quiet {
+    restart on quiet_spells
+
+    if @kind is none { return }
     forget()
     @was_left_idle = true
-  }
-
-  task watch_the_clock {
-    restart on clock.now
-
-    forget_if_idle()
   }
 
   // A browser may keep a page that has been left, and bring it back whole for its Back button.
@@ -81,22 +67,6 @@ pub helper current_visit(directory: Directory) {
     loop {
       await Window.wait_for(["pagehide"])
       forget()
-    }
-  }
-
-  // After the device has slept, the screen may be seen or pressed before the clock's next tick.
-  task watch_for_waking {
-    loop {
-      await Window.wait_for(["visibilitychange", "focus"])
-      forget_if_idle()
-    }
-  }
-
-  task watch_for_use {
-    loop {
-      _ = await Window.wait_for_input(false)
-      forget_if_idle()
-      @quiet_for = 0s
     }
   }
 }
