@@ -92,6 +92,22 @@ test "a half-entered service is still there after a reload" {
   })
 }
 
+test "a half-edited service is still there after an untouched hour" {
+  set_time_limit(2m)
+  play(() => {
+    admin = signed_in("admin")
+    _ = add_question(admin, photo_id)
+    tab = admin.open_tab("/services/{admin.send(Server.services.add(shelter("Inn")))}/edit")
+    fill_in(tab, :everything)
+    wait(1h)
+    expect save(tab)[1..] == [
+      "555-0100",
+      "Closed through Apr 1, 2027 Mon, Wed–Sun, 7:00 PM to 7:00 AM Sun, hours not listed",
+      "Guests who have ID",
+    ]
+  })
+}
+
 type Parts = phone | kind | more_hours | closure | condition | everything
 type Interruption = reload | look_elsewhere_and_go_back | close_the_tab
 

@@ -161,3 +161,43 @@ test "a note from a service's own screen isn't left either, but other lost typin
     expect replying.screen().contains("You had typed: “It opens at nine.”")
   })
 }
+
+const discarded = "An unsent flag was discarded after 10 quiet minutes."
+
+fn open_junipers_page(admin: TestClient, volunteer: TestClient) -> BrowserTab {
+  admin.send(Server.samples.load())
+  tab = volunteer.open_tab("/services")
+  tab.click("Juniper House")
+  tab
+}
+
+test "a note on a service's own page is discarded after ten quiet minutes, and the page says so" {
+  set_time_limit(2m)
+  play(() => {
+    admin = signed_in("admin")
+    tab = open_junipers_page(admin, joined("vi"))
+    start_a_note(tab, note)
+    wait(570s)
+    expect tab.value("What should it say?") == note and not tab.is_visible(discarded)
+    wait(1m)
+    expect tab.count(css("dialog")) == 0 and tab.is_visible(discarded)
+    expect admin.send(Server.flags.open()).is_empty()
+    expect_no_trace(tab)
+    tab.click("Flag a mistake")
+    expect tab.value("What should it say?") == "" and not tab.is_visible(discarded)
+  })
+}
+
+test "another letter starts those ten minutes again" {
+  set_time_limit(2m)
+  play(() => {
+    tab = open_junipers_page(signed_in("admin"), joined("vi"))
+    start_a_note(tab, note)
+    wait(9m)
+    tab.press("s")
+    wait(570s)
+    expect tab.value("What should it say?") == "{note}s"
+    wait(1m)
+    expect tab.is_visible(discarded)
+  })
+}
