@@ -1,7 +1,7 @@
 // A flag's note may mention the guest, so one that isn't sent mustn't outlast their answers.
 import calls { Seen }
 import test_tabs { BrowserTab, css }
-import server/scenarios { TestClient, wait }
+import server/scenarios { TestClient, move_clock, wait }
 import ./account { joined, signed_in }
 import ./finder { looking_for_a_bed, set_up_town }
 import ./flag_line { line_on_screen }
@@ -199,5 +199,60 @@ test "another letter starts those ten minutes again" {
     expect tab.value("What should it say?") == "{note}s"
     wait(1m)
     expect tab.is_visible(discarded)
+  })
+}
+
+// What the page does while nobody is there.
+type Absence = left_open | asleep | on_another_screen | put_away | signed_out
+
+fn be_away(absence: Absence, tab: BrowserTab, admin: TestClient, volunteer_id: Str) {
+  match absence {
+    :left_open => let_ten_minutes_pass()
+    :asleep => {
+      tab.hide()
+      move_clock(10m)
+      tab.show()
+    }
+    :on_another_screen => {
+      tab.back()
+      let_ten_minutes_pass()
+      tab.forward()
+    }
+
+    // No timer runs in a page that a browser is keeping, so nothing may be left in it.
+    :put_away =>
+      tab.fire_event(css(if tab.is_visible("Send flag") { "textarea" } else { "h1" }), "pagehide")
+    :signed_out => {
+      admin.send(Server.people.set_disabled(volunteer_id, true))
+      wait(1m)
+      let_ten_minutes_pass()
+      admin.send(Server.people.set_disabled(volunteer_id, false))
+      account.sign_in_by_form(tab, "vi", "a-password")
+    }
+  }
+}
+
+fn let_ten_minutes_pass() {
+  move_clock(10m)
+  wait(6s)
+}
+
+test "whatever becomes of a note on a service's page, whoever comes later finds none of it" {
+  set_time_limit(5m)
+  play(() => {
+    (admin, (vi, vi_id)) = (signed_in("admin"), invited("vi"))
+    tab = open_junipers_page(admin, vi)
+    start_a_note(tab, " {note}\n\nat the door. ")
+    befall(each(Mishap.all), tab, admin)
+    be_away(each(Absence.all), tab, admin, vi_id)
+    expect not tab.is_visible("Send flag")
+    expect_no_trace(tab)
+
+    // A flag that was being sent may fail only now.
+    wait(1m)
+    expect_no_trace(tab)
+    if tab.is_visible("That service is no longer in the directory.") { return }
+    tab.click("Flag a mistake")
+    expect tab.value("What should it say?") == ""
   })
 }
