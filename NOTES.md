@@ -23,6 +23,7 @@ With a guest:
 - A guest's answers are never saved or sent, and never shown to another user. So the line that starts a flag's note never depends on them.
 - The tab's title and address never depend on a conversation.
 - Nothing from one guest's conversation is left for the next person at that device. That includes a flag's note that wasn't sent.
+- Ten minutes after a person last used a device, no guest's answer or unsent flag's note is left on it, whatever else has happened.
 
 In the directory:
 - Only coordinators can change a service's conditions, or anything else about it, or the wording of a question.
@@ -65,6 +66,7 @@ In the directory:
 - From a slip, a flag's note starts with one line: "The finder said:", the group, and the result's time, mark and reason, each ending in a full stop. It's for the day that's chosen, which isn't one of the guest's answers. If it's over 300 characters, it's the first 299 and "…". From a service's own page, the note starts blank.
 - That line is written when the form opens, and doesn't change by itself. The volunteer can add to it, change it or delete it.
 - A flag's form asks that the note not be about a guest. Once the flag is closed, the server's files may still hold its note for a day.
+- After ten quiet minutes a flag's form closes, even if it's blank, and no other form does. A service's page then says that an unsent flag was discarded, until the form is opened again or the page is left. A flag that was stuck on its way to the server may still arrive.
 - If a flag's form goes before it's sent, as when its service is deleted, the note goes with it. Other forms' lost text is quoted in a notice. But once a tab has sent a flag, keys that are pressed while any form is saving aren't.
 - The whole team sees who flagged what, and the coordinator's reply. The Flags screen keeps the last 50 closed ones in view.
 - One person can't have two open flags for the same problem with a service, and "Something else" needs a note. The form doesn't count the finder's line alone as one, even with blank space around it.

@@ -100,6 +100,7 @@ fieldset[name=code] { display: contents }
   font-size: 0.9rem;
 }
 .flagged svg { flex: none; translate: 0 0.15em }
+.discarded { flex-basis: 100%; max-width: none }
 .flags li > :first-child { flex: 1 1 18rem }
 .flags li > .row { flex: none }
 .flags p { margin-block: 0.25rem }

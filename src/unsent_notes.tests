@@ -203,7 +203,7 @@ test "another letter starts those ten minutes again" {
 }
 
 // What the page does while nobody is there.
-type Absence = left_open | asleep | on_another_screen | put_away | signed_out
+type Absence = left_open | asleep | woken_by_typing | on_another_screen | put_away | signed_out
 
 fn be_away(absence: Absence, tab: BrowserTab, admin: TestClient, volunteer_id: Str) {
   match absence {
@@ -212,6 +212,13 @@ fn be_away(absence: Absence, tab: BrowserTab, admin: TestClient, volunteer_id: S
       tab.hide()
       move_clock(10m)
       tab.show()
+    }
+    :woken_by_typing => {
+      move_clock(10m)
+      for _ in 0..3 {
+        wait(100ms)
+        tab.press("q")
+      }
     }
     :on_another_screen => {
       tab.back()

@@ -9,16 +9,24 @@ import widgets/toasts
 import ../../share/flag { Finding, Problem, Remark }
 import ../../share/service { Service }
 import ../../src/flags { OpenFlag }
+import ./quiet { QuietTimer, quiet_minutes }
+
+type FlagForm = closed | open | discarded
 
 // `first_line` is what the note starts as.
 pub view FlagButton(service: Service, first_line: Str) {
-  var is_flagging = false
+  var flag_form = FlagForm.closed
 
-  <button on.click={@is_flagging = true}>
+  <button on.click={@flag_form = :open}>
     <Icon name={icons.flag}/>"Flag a mistake"
   </button>
-  if @is_flagging {
-    <FlagDialog service={service} first_line={first_line} on.close={@is_flagging = false}/>
+  if @flag_form is :open {
+    <QuietTimer on.run_out={@flag_form = :discarded}/>
+    <FlagDialog service={service} first_line={first_line} on.close={@flag_form = :closed}/>
+  } else if @flag_form is :discarded {
+    <p class="alert discarded" role="status">
+      "An unsent flag was discarded after {quiet_minutes} quiet minutes."
+    </p>
   }
 }
 
@@ -56,6 +64,12 @@ view FlagDialog(service: Service, first_line: Str, on.close) {
     @has_sent_a_flag = true
     _ = await Server.flags.raise(service.id, problem, note)
     toasts.show("Thank you. A coordinator will look into it.", kind: :success)
+    await on.close()
+  }
+
+  // A browser may keep a page that has been left, with its timers stopped.
+  task watch_for_leaving {
+    await Window.wait_for(["pagehide"])
     await on.close()
   }
 
