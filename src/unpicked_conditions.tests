@@ -1,11 +1,14 @@
 // A service is never saved without a condition that its form shows.
 import test_tabs { BrowserTab, css, role }
-import server/scenarios
+import unicode
+import server/scenarios { wait }
 import ./account { signed_in }
+import ./directory { pet }
 import ./finder { reasons, result_for }
 import ./main { play }
+import ./questions { add_question, photo_id }
 import ./samples { sample_named }
-import ./services { details_of }
+import ./services { details_of, needs, shelter }
 
 with scenarios, test_tabs
 
@@ -61,5 +64,80 @@ test "words that match nothing stop a new service, even once their question has 
     tab.type(box, " ")
     tab.click("Add service")
     expect tab.texts(css("h1, dd")) == ["Lodge", "Mon, hours not listed", "Anyone"]
+  })
+}
+
+test "Enter picks a highlighted choice, and doesn't send the form" {
+  play(() => {
+    admin = signed_in("admin")
+    _ = add_question(admin, photo_id)
+    tab = admin.open_tab("/services/{admin.send(Server.services.add(shelter("Inn")))}/edit")
+    tab.type(box, "have no ID")
+    tab.press("enter")
+    expect tab.is_visible("Remove: have no ID") and tab.value(box) == ""
+    tab.press("enter")
+    expect tab.texts(css("dd"))[1] == "Guests who have no ID"
+  })
+}
+
+table Words   | text: Str {
+  a_choice    | "have ID"
+  part_of_one | "have"
+  no_choice   | " are men "
+  blank_space | " \u{a0}\u{3000}"
+  nothing     | ""
+}
+
+type Key = tab | escape | backspace | down | left
+type Step = type_in(Words) | paste(Words) | press(Key) | pick | remove_a_choice | reload
+
+const phrases: List<Text> = ["have ID", "have no ID", "have a pet", "have no pet"]
+
+fn picked(tab: BrowserTab) -> List<Text> { phrases.filter(it => tab.is_visible("Remove: {it}")) }
+
+fn take_step(step: Step, tab: BrowserTab) {
+  match step {
+    :type_in(words) => tab.type(box, words.text)
+    :paste(words) => tab.paste(box, words.text)
+    :press(key) => tab.press_in(box, key.name)
+    :pick => {
+      tab.click(box)
+      offered = phrases.map(it => role(:option, it))
+      if offered.first_where(it => tab.is_visible(it)) is some(first) { tab.click(first) }
+    }
+    :remove_a_choice => if picked(tab).first() is some(first) { tab.click("Remove: {first}") }
+    :reload => tab.reload()
+  }
+
+  wait(1s)
+}
+
+test "whatever is done in the box, the form saves just what it shows, or else nothing" (
+  is_new: Bool,
+  first: Words,
+  steps: [Step; 3],
+) {
+  set_time_limit(5m)
+  play(() => {
+    admin = signed_in("admin")
+    (_, animal) = (add_question(admin, photo_id), add_question(admin, pet))
+    id = admin.send(Server.services.add(shelter("Inn", [needs(animal, false)])))
+    before = admin.send(Server.services.directory())
+    tab = admin.open_tab(if is_new { "/services/new" } else { "/services/{id}/edit" })
+    tab.type("Name", "Lodge")
+    tab.click("Tue")
+    tab.type(box, first.text)
+    for step in steps { take_step(step, tab) }
+
+    (words, shown) = (tab.value(box), picked(tab))
+    tab.press_in(css("form footer .primary"), "enter")
+    if unicode.trim(words).is_empty() {
+      who = tab.texts(css("dd"))[1]
+      expect phrases.filter(it => who.contains(it)) == shown
+    } else {
+      expect admin.send(Server.services.directory()) == before
+      expect_refusal(tab, words)
+      expect picked(tab) == shown and tab.value("Name") == "Lodge"
+    }
   })
 }
