@@ -28,6 +28,7 @@ With a guest:
 In the directory:
 - Only coordinators can change a service's conditions, or anything else about it, or the wording of a question.
 - No service has a condition on a question that doesn't exist, or two on the same question.
+- A service is never saved without a condition that its form shows.
 - No service is added or edited with an opening that has only a closing time, or a last entry that isn't strictly between its two times.
 - Nobody marks a service full in someone else's name, or clears a mark that they haven't seen.
 - Marking or clearing never changes an entry, or sends a guest's answers.
@@ -61,6 +62,7 @@ In the directory:
 - If the offered question changes without a press, as when a place closes, the screen says so, and takes no reply until the volunteer has asked to see the new one.
 - A printed slip leaves out the service's conditions, which could tell a stranger about the guest.
 - A service's form is kept on the device until it's saved or canceled, or the coordinator signs out.
+- While "Only for guests who…" holds words that haven't been picked, even an exact match, the form saves nothing and says "Pick this from the list, or clear it." Blank space alone doesn't count, and Enter picks a highlighted choice. Unlike the rest of the form, those words don't come back after a reload or a look at another screen.
 - Two questions can't read the same, and one can't be deleted while a service depends on it.
 - A flag never rules a service out. It shows as a warning until a coordinator closes it.
 - From a slip, a flag's note starts with one line: "The finder said:", the group, and the result's time, mark and reason, each ending in a full stop. It's for the day that's chosen, which isn't one of the guest's answers. If it's over 300 characters, it's the first 299 and "…". From a service's own page, the note starts blank.

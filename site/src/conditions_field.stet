@@ -1,6 +1,7 @@
 // The part of a service's form that says which guests it takes.
 import editing { Draft }
 import text_search
+import unicode
 import widgets/combobox { MultiSelect, Option }
 import ../../share/question { Question }
 import ../../share/service { Condition, Conditions }
@@ -13,6 +14,7 @@ pub view ConditionsField(
   questions: [Question],
 ) {
   var search = ""
+  live has_unpicked_words = not unicode.trim(@search).is_empty()
   live chosen = @conditions.value() else []
 
   // Once one answer to a question is chosen, the other isn't offered.
@@ -35,6 +37,7 @@ pub view ConditionsField(
   <MultiSelect
     id="conditions"
     form-part={edit @conditions}
+    form-problem={if @has_unpicked_words { "Pick this from the list, or clear it." }}
     chosen={@chosen.map(condition => option_for(condition, questions))}
     options={@options}
     on.search={@search = value}
