@@ -4,7 +4,7 @@ import test_tabs { BrowserTab, css }
 import time { TimeOfDay }
 import server/scenarios { kill, start, wait }
 import ../share/schedule { Opening, Schedule, Weekday, at, open_on }
-import ../share/service { Details }
+import ../share/service { Details, Name }
 import ./account { joined, signed_in }
 import ./finder { asked, looking_for, looking_for_a_bed, names, reasons, result_for }
 import ./last_entry { two_sittings }
@@ -239,6 +239,30 @@ test "a full bed that's listed from midnight to midnight has its next chance at 
         == "Marked full by Admin at 10:00 PM. Next chance: Tuesday at 4:00 AM."
       expect result_for(tab, "Barn").1.ends_with("Next chance: Tuesday at 5:00 AM.")
     }
+  })
+}
+
+fn all_day_bed(name: Name, closes: TimeOfDay) -> Details {
+  openings = [Opening { id: 1, days: Weekday.all, opens: at(0), closes }]
+  Details { name, kind: :bed, schedule: Schedule { openings } }
+}
+
+test "a full bed that's listed until 11:59 PM stays full past midnight, but not one until 11:58" {
+  set_time_limit(2m)
+  play(() => {
+    _ = (add(all_day_bed("Inn", at(23, 59))), add(all_day_bed("Barn", at(23, 58))))
+    tab = looking_for("Bed", 1, at(22))
+    for name in ["Inn", "Barn"] { mark_from_slip(tab, name) }
+    full = ("ruled_out", "Marked full by Admin at 10:00 PM. Next chance: Tuesday at 4:00 AM.")
+    expect result_for(tab, "Inn") == full
+    expect result_for(tab, "Barn") == ("suitable", "Opens at 12:00 AM")
+    for (day, clock) in [(1, at(23, 59)), (2, at(1))] {
+      expect result_for(looking_for("Bed", day, clock), "Inn") == full
+    }
+
+    morning = looking_for("Bed", 2, at(4))
+    expect result_for(morning, "Inn") == ("suitable", "Open until 11:59 PM, and again at 12:00 AM")
+    expect not morning.screen().contains("Marked full")
   })
 }
 
