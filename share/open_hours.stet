@@ -112,9 +112,19 @@ pub spec fn ends_mark(schedule: Schedule, made: LocalTime, day: Date, clock: Tim
     and (clock == four_am or shuts_at(schedule, day, clock))
 }
 
-// An opening comes to its listed closing time, and no other keeps the doors open.
+// An opening comes to its listed closing time, and no other keeps the doors open. The minute from
+// 11:59 PM to midnight is no gap.
 pub spec fn shuts_at(schedule: Schedule, day: Date, clock: TimeOfDay) -> Bool {
-  is_closing_time(schedule, day, clock) and not has_doors_open(schedule, day, clock)
+  is_closing_time(schedule, day, clock)
+    and not has_doors_open(schedule, day, clock)
+    and not (clock == a_minute_to_midnight and reopens_at_midnight(schedule, day))
+}
+
+// An opening is listed to begin at 12:00 AM on the next day.
+pub spec fn reopens_at_midnight(schedule: Schedule, day: Date) -> Bool {
+  day.plus_days(1) is some(morrow) and any opening in schedule.openings {
+    opening.opens == midnight and begins_on(schedule, opening, morrow)
+  }
 }
 
 pub spec fn is_closing_time(schedule: Schedule, day: Date, clock: TimeOfDay) -> Bool {
@@ -143,6 +153,7 @@ pub spec fn begins_on(schedule: Schedule, opening: Opening, day: Date) -> Bool {
 
 const a_day = 86_400_000
 const midnight = TimeOfDay { hour: 0, minute: 0, second: 0, ms: 0 }
+const a_minute_to_midnight = TimeOfDay { hour: 23, minute: 59, second: 0, ms: 0 }
 pub const four_am = TimeOfDay { hour: 4, minute: 0, second: 0, ms: 0 }
 
 // The rest of this file is steps in the proofs. `after` counts milliseconds from the day's start.

@@ -309,7 +309,8 @@ fn Doors.first_between(self, after: Int, before: Int, tomorrow: Doors) -> Told? 
 fn Doors.end_of_mark(self, made: Int, tomorrow: Doors) -> Int {
   for minute in made + 1..next_four_am(made) {
     is_lit = if minute < day_long { @lit[minute] } else { tomorrow.lit[minute - day_long] }
-    if @closings.has(minute) and not is_lit { return minute }
+    runs_on = minute == day_long - 1 and @starts.has(day_long)
+    if @closings.has(minute) and not is_lit and not runs_on { return minute }
   }
 
   next_four_am(made)
@@ -401,6 +402,41 @@ test "a mark agrees with watching the doors until they shut or it's 4 AM" (
       }
     }
   }
+}
+
+type Minute = Int where 0 <= it < day_long
+
+fn listed(days: Days, opens: TimeOfDay?, closes: TimeOfDay?) -> Opening {
+  Opening { id: 1, days, opens, closes }
+}
+
+test "however a night's unbroken hours are written, a full place isn't offered before 4 AM" (
+  made: Minute,
+) {
+  evening_ends = each(some(at(23, 59)), some(at(0)), none)
+  morning_ends = each(some(at(4)), some(at(23, 59)), some(at(0)), none)
+  schedule = Schedule {
+    openings: [listed([:monday], at(0), evening_ends), listed([:tuesday], at(0), morning_ends)],
+  }
+
+  marked = LocalTime { day: march(1), clock: time_of(made) }
+  for now in made..next_four_am(made) {
+    when = When.today(march(1 + now / day_long), time_of(now % day_long))
+    expect schedule.availability(when, marked) is :full
+  }
+}
+
+test "any other gap still ends a mark" {
+  (closes, next) = each(
+    (at(23, 58), listed([:tuesday], at(0), at(7))),
+    (at(23, 59), listed([:tuesday], at(0, 1), at(7))),
+    (at(23, 59), listed([:wednesday], at(0), at(7))),
+    (at(23, 59), listed([:tuesday], none, none)),
+    (at(22, 59), listed([:monday], at(23), at(7))),
+  )
+
+  schedule = Schedule { openings: [listed([:monday], at(0), closes), next] }
+  expect not schedule.is_full(LocalTime { day: march(1), clock: at(22) }, march(1), closes)
 }
 
 test "the next chance agrees with listing three weeks of openings" (
