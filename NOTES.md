@@ -16,6 +16,7 @@ With a guest:
 - The question that's offered affects at least as many remaining services as any other, and isn't one that has been answered or skipped.
 - A service is suitable only if a guest can get in and this one has met all of its conditions. It's ruled out only if nobody can get in or an answer goes against a condition. Any other is possible.
 - Under Today, a service is ruled out exactly when an answer goes against it, or its hours, closure, last entries and mark leave no time to get in before the next 4 AM. Blank times are read as README.md says.
+- A place that's marked full isn't offered under Today before its next 4 AM, unless it shuts first, as README.md defines that.
 - No mark has any effect past its 4 AM, or once it's cleared.
 - Once there's a real service, of any kind, no sample is offered or counted, or causes a question.
 - Every other service of the chosen kind is in just one of those three groups, with its reason.

@@ -4,7 +4,7 @@ import time { Date, TimeOfDay }
 import ./open_hours {
   begins_on, can_be_visited, covers, ends_mark, falls_within, four_am, has_doors_open,
   has_way_in_after, instant, is_closing_time, is_full_at, is_open_at, is_over_by, open_after_mark,
-  open_now_or_later, opens_later_today, shuts_at,
+  open_now_or_later, opens_later_today, reopens_at_midnight, shuts_at,
 }
 
 pub table Weekday | short: Str | long: Str {
@@ -262,7 +262,17 @@ fn Schedule.first_shutting(self, day: Date, after: Int, before: Int) -> TimeOfDa
 
   @closings_on(day)
     .filter(it => after < it.ms_since_midnight() < before and not @is_under_way(day, it))
+    .filter(it => not (it == last_minute and @opens_next_midnight(day)))
     .min_by(it => it.ms_since_midnight())
+}
+
+// People write 11:59 PM for the end of the day, so a place that opens a minute later hasn't shut.
+const last_minute = TimeOfDay.from_ms_since_midnight(ms_per_day - 1m.ms())
+
+fn Schedule.opens_next_midnight(self, day: Date) -> Bool {
+  claim result == reopens_at_midnight(self, day)
+
+  @openings_after(day).any(it => it.opens is not none and it.start() == 0)
 }
 
 fn Schedule.closings_on(self, day: Date) -> List<TimeOfDay> {
