@@ -136,6 +136,15 @@ pub spec fn is_closing_time(schedule: Schedule, day: Date, clock: TimeOfDay) -> 
   }
 }
 
+// An opening that's listed for `eve` would run past midnight, and not have closed by this time.
+pub spec fn would_run_on(schedule: Schedule, eve: Date, day: Date, clock: TimeOfDay) -> Bool {
+  eve.plus_days(1) == day and any opening in schedule.openings {
+    (any listed in opening.days { Int(listed) + 1 == eve.weekday() })
+      and (opening.opens, opening.closes) is (some(opens), some(closes))
+      and clock < closes <= opens
+  }
+}
+
 pub spec fn instant(day: Date, clock: TimeOfDay) -> Int {
   day.day_number() * a_day + clock.ms_since_midnight()
 }

@@ -4,7 +4,7 @@ import time { Date, TimeOfDay }
 import ./open_hours {
   begins_on, can_be_visited, covers, ends_mark, falls_within, four_am, has_doors_open,
   has_way_in_after, instant, is_closing_time, is_full_at, is_open_at, is_over_by, open_after_mark,
-  open_now_or_later, opens_later_today, reopens_at_midnight, shuts_at,
+  open_now_or_later, opens_later_today, reopens_at_midnight, shuts_at, would_run_on,
 }
 
 pub table Weekday | short: Str | long: Str {
@@ -298,6 +298,27 @@ fn Schedule.is_under_way(self, day: Date, clock: TimeOfDay) -> Bool {
   now = clock.ms_since_midnight()
   @openings_on(day).any(it => it.start() <= now < it.end())
     or @openings_before(day).any(it => now + ms_per_day < it.end())
+}
+
+// Each has the last closed day. After its midnight, only the rest of that night is still closed.
+pub type Closure = through(Date) | night_of(Date)
+
+// Gives the closure to show with its hours.
+pub fn Schedule.closure(self, today: Date, now: TimeOfDay) -> Closure? {
+  claim every last: Date {
+    (result == Closure.through(last)) == (@closed_through == last and today <= last)
+      and (result == Closure.night_of(last))
+        == (@closed_through == last and would_run_on(self, last, today, now))
+  }
+
+  // If the hours say that it's open, and no closure is shown, then it is.
+  claim if result is none and has_doors_open(Schedule { openings: @openings }, today, now) {
+    has_doors_open(self, today, now)
+  }
+
+  last = try @closed_through
+  if today <= last { return :through(last) }
+  none
 }
 
 // An opening on a particular day.

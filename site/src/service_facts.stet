@@ -1,6 +1,5 @@
 // What the directory and the finder both show of a service.
 import icons { Icon }
-import locale
 import ../../share/flag { Problem }
 import ../../share/question { Question }
 import ../../share/schedule { Schedule }
@@ -53,8 +52,8 @@ pub view Warnings(problems: [Problem]) {
 }
 
 pub view OpeningTimes(schedule: Schedule) {
-  if schedule.closed_through is some(last) and clock.today <= last {
-    <div class="warning">"Closed through {locale.date(last)}"</div>
+  if schedule.closure(clock.today, clock.time_of_day) is some(closure) {
+    <div class="warning">{words.closure(closure)}</div>
   }
   for i, opening in schedule.openings key i { <div>{words.opening(opening)}</div> }
 }

@@ -2,7 +2,7 @@
 import locale
 import time { TimeOfDay }
 import ../../share/question { Question }
-import ../../share/schedule { Opening, Weekday }
+import ../../share/schedule { Closure, Opening, Weekday }
 import ../../share/service { Condition }
 
 // Gives "Every day", "Mon–Fri" or "Mon, Wed, Sat".
@@ -40,6 +40,13 @@ pub fn hours(opens: TimeOfDay?, closes: TimeOfDay?) -> Text {
 pub fn opening(times: Opening) -> Text {
   listed: Text = "{days(times.days)}, {hours(times.opens, times.closes)}"
   if times.last_entry is some(last) { "{listed}, last entry {locale.time(last)}" } else { listed }
+}
+
+pub fn closure(shown: Closure) -> Text {
+  match shown {
+    :through(last) => "Closed through {locale.date(last)}"
+    :night_of(last) => "Closed through {locale.date(last)}, including that night"
+  }
 }
 
 // Gives the words that finish "For guests who…".
