@@ -1,7 +1,7 @@
 # Notes
 
 ## Open questions
-- **Should a flag's line be worded differently for a service with conditions?** The ticket asks for the result as it reads, but "Ruled out. Only for guests who can pass a breath test." would save a guest's answer and show it to coordinators. Even the group, a "(skipped)" or a missing next chance gives one away. That rule comes first, so the line is always the result as it reads before any answers. It can therefore say "Possible" when the screen said "Suitable" or "Ruled out". The form says that it leaves the answers out.
+None.
 
 ## Rules that must always hold
 Who may do what:

@@ -318,7 +318,9 @@ pub fn Schedule.closure(self, today: Date, now: TimeOfDay) -> Closure? {
 
   last = try @closed_through
   if today <= last { return :through(last) }
-  none
+  canceled = @openings.filter(it => it.days.has(weekday_of(last)))
+  passed = LocalTime { day: today, clock: now }.ms_from(last)
+  if canceled.any(it => passed < it.end()) { :night_of(last) } else { none }
 }
 
 // An opening on a particular day.

@@ -118,6 +118,19 @@ test "a last entry is named even if another opening closes just then" {
   expect hall.availability(:today(march(1), at(20))) == :open_now(:last_entry(at(21), none))
 }
 
+test "a closure is shown until the last of that night's openings would have closed" {
+  hall = Schedule { ..mondays([(17, 6, at(21)), (19, 2, none)]), closed_through: march(1) }
+  expect hall.closure(march(1), at(23, 59)) == Closure.through(march(1))
+  expect hall.closure(march(2), each(at(0), at(2), at(5, 59))) == Closure.night_of(march(1))
+  expect hall.closure(march(2), at(6)) is none and hall.closure(march(3), at(1)) is none
+}
+
+test "a closure goes at midnight if its last day's hours end by then" {
+  (opens, closes) = each<(TimeOfDay?, TimeOfDay?)>((at(19), at(0)), (at(19), none), (none, at(7)))
+  hall = Schedule { openings: [listed(Weekday.all, opens, closes)], closed_through: march(1) }
+  expect hall.closure(march(2), at(0)) is none
+}
+
 type Hour = Int where 0 <= it <= 23
 data Shift { day: Weekday, opens: Hour, closes: Hour }
 
