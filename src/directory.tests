@@ -3,10 +3,10 @@ import test_tabs { css }
 import time { Date }
 import server/scenarios { wait }
 import ../share/question { Wording }
-import ../share/schedule { Schedule, open_on }
+import ../share/schedule { Schedule, at, open_on }
 import ../share/service { Details }
 import ./account { joined, signed_in }
-import ./main { play }
+import ./main { play, skip_to }
 import ./questions { add_question, photo_id }
 import ./services { needs, shelter }
 
@@ -56,6 +56,9 @@ test "a closure shows until it has passed, and a coordinator then confirms the e
     tab = admin.open_tab("/services/{id}")
     expect tab.is_visible("Closed through Mar 1, 2027")
     wait(16h, jumps: 2)
+    expect tab.is_visible("Closed through Mar 1, 2027, including that night")
+    skip_to(2, at(7))
+    wait(6s)
     expect not tab.has_text(css("main"), "Closed through")
     tab.click("It's still right")
     expect tab.is_visible("Bed · Checked by Admin on Mar 2, 2027")
