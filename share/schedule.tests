@@ -1,13 +1,4 @@
-// March 1, 2027 is a Monday.
-fn march(day: Int) -> Date { Date.of(2027, 3, day) else panic("March has that day") }
-
-pub fn at(hour: Int, minute: Int = 0) -> TimeOfDay {
-  TimeOfDay.of(hour, minute, 0) else panic("a clock shows that time")
-}
-
-pub fn open_on(days: Days, opens: Int, closes: Int) -> Schedule {
-  Schedule { openings: [Opening { id: 1, days, opens: at(opens), closes: at(closes) }] }
-}
+import ./helpers { at, march, open_on }
 
 test "a lunch is open from the minute that it starts, and not at the minute that it ends" {
   lunch = open_on([:monday], 12, 14)

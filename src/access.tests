@@ -1,15 +1,15 @@
 import server/access_test { Customer }
 import server/scenarios { anonymous, served_routes }
 import server/two_worlds
+import ../share/helpers { at }
 import ../share/question { Prompt, Wording }
-import ../share/schedule { at }
 import ./account { joined, signed_in }
+import ./flags
+import ./helpers/entries { add_question, add_service, needs, photo_id, shelter }
 import ./main { play }
 import ./people { invited }
-import ./questions { add_question, photo_id }
-import ./services { needs, shelter }
-import ./flags
 import ./samples
+import ./services
 
 // This fails if a user can see or change what's another's, or use what's only for coordinators.
 // It finds each export by itself, so whatever the whole team is meant to share is listed here.
@@ -65,7 +65,7 @@ test "another volunteer can't tell what a flag's note says, or whether it has on
   set_time_limit(5m)
   two_worlds.run(play, worlds => {
     (vi, wen) = (joined("vi"), joined("wen"))
-    inn = signed_in("admin").send(Server.services.add(shelter("Inn")))
+    inn = add_service(shelter("Inn"))
     _ = worlds.secretly_either(
       owner: vi,
       outsiders: [wen, anonymous()],

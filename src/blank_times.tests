@@ -5,23 +5,19 @@ import server/rules
 import server/saved_state
 import server/scenarios { start }
 import server/store
-import ../share/schedule { Opening, Schedule, Weekday, at }
-import ../share/service { Details }
+import ../share/helpers { at }
 import ./account { joined, signed_in }
 import ./finder { looking_for_a_bed, names }
-import ./main { play, scene_settings, skip_to }
-import ./services { details_of, shelter }
-import ./state { SavedService }
 import ./flags
+import ./helpers/entries { details_of, one_opening, shelter }
+import ./main { play, scene_settings, skip_to }
+import ./services
+import ./state { SavedService }
 
 with scenarios, test_tabs
 
 const refusal = "Give the opening time too, or leave both blank."
-
-fn until_seven() -> Details {
-  schedule = Schedule { openings: [Opening { id: 1, days: Weekday.all, closes: at(7) }] }
-  Details { ..shelter("Inn"), schedule }
-}
+const until_seven = one_opening("Inn", none, at(7))
 
 test "the form refuses a closing time alone, and keeps what was typed" {
   play(() => {
@@ -44,10 +40,10 @@ test "the form refuses a closing time alone, and keeps what was typed" {
 test "the server refuses a closing time alone, if it's sent without the form" {
   play(() => {
     admin = signed_in("admin")
-    expect admin.send(Server.services.add(until_seven())) fails e and e.message == refusal
+    expect admin.send(Server.services.add(until_seven)) fails e and e.message == refusal
 
     id = admin.send(Server.services.add(shelter("Inn")))
-    change = Edit.of(shelter("Inn"), until_seven())
+    change = Edit.of(shelter("Inn"), until_seven)
     expect admin.send(Server.services.update(id, change)) fails e and e.message == refusal
     expect details_of(admin, id) == shelter("Inn")
   })
@@ -86,7 +82,7 @@ EarlierState is saved_state.Stored {
 fn save_as_an_earlier_release() {
   database = saved_state.Database<EarlierState>.new()
   with saved_state.Store = database.open() {
-    saved = SavedService { details: until_seven(), checker_id: "cora", checked_at: Clock.now() }
+    saved = SavedService { details: until_seven, checker_id: "cora", checked_at: Clock.now() }
     database.change(rules.no_caller(), (earlier, _) => earlier.services.insert("inn", saved))
     database.close()
   }
@@ -130,7 +126,7 @@ test "an edit to such an entry is saved only with its opening time given or its 
     tab = admin.open_tab("/services/inn/edit")
     tab.type("Phone", "555-0100")
     tab.click("Save")
-    expect tab.has_text(css("form"), refusal) and details_of(admin, "inn") == until_seven()
+    expect tab.has_text(css("form"), refusal) and details_of(admin, "inn") == until_seven
 
     (field, entry, hours) =
       each(("Opens", "19:00", "7:00 PM to 7:00 AM"), ("Closes", "", "hours not listed"))

@@ -1,27 +1,12 @@
 // A closure is shown wherever a service's hours are, for as long as it keeps the place shut.
-import calls { Edit }
 import test_tabs { BrowserTab, css, in_row }
-import time { Date }
 import server/scenarios
-import ../share/schedule { at }
-import ./account { signed_in }
+import ../share/helpers { at, march }
 import ./finder { looking_for, result_for }
+import ./helpers/entries { close_sample, load_samples }
 import ./main { play }
-import ./samples { sample_named }
-import ./services
 
 with scenarios, test_tabs
-
-fn close_through_monday(names: [Str]) {
-  admin = signed_in("admin")
-  admin.send(Server.samples.load())
-  for name in names {
-    service = sample_named(admin, name)
-    var closed = copy service.details
-    closed.schedule.closed_through = Date.of(2027, 3, 1)
-    _ = admin.send(Server.services.update(service.id, Edit.of(service.details, closed)))
-  }
-}
 
 // Gives the closure on its slip, its printed slip, its row in the Directory and its page.
 fn closures_shown(tab: BrowserTab, kind: Str, name: Str) -> List<Text> {
@@ -41,7 +26,8 @@ test "a closed bed says so until its last night would have ended" {
   set_time_limit(2m)
   play(() => {
     (juniper, van, armory) = ("Juniper House", "Street Nurse Van", "Armory Weekend Cots")
-    close_through_monday([juniper, van, armory])
+    load_samples()
+    for name in [juniper, van, armory] { close_sample(name, through: march(1)) }
     closed = "Closed through Mar 1, 2027"
     overnight = "Closed through Mar 1, 2027, including that night"
     (day, clock, junipers, others, group) = each(

@@ -2,17 +2,15 @@
 import test_tabs { css }
 import time { Date }
 import server/scenarios { wait }
-import ../share/question { Wording }
-import ../share/schedule { Schedule, at, open_on }
+import ../share/helpers { at, open_on }
+import ../share/schedule { Schedule }
 import ../share/service { Details }
 import ./account { joined, signed_in }
+import ./helpers/entries { add_question, needs, pet, photo_id, shelter }
 import ./main { play, skip_to }
-import ./questions { add_question, photo_id }
-import ./services { needs, shelter }
+import ./services
 
 with scenarios, test_tabs
-
-pub const pet = Wording { prompt: "Is a pet with you?", if_yes: "have a pet", if_no: "have no pet" }
 
 test "the directory lists each service with its hours and conditions, and can be searched" {
   play(() => {

@@ -4,11 +4,10 @@ import test_tabs { BrowserTab, css, role }
 import server/scenarios { wait }
 import ../share/service { Details }
 import ./account { joined, signed_in }
-import ./directory { pet }
+import ./helpers/entries { add_question, add_service, details_of, needs, pet, photo_id, shelter }
 import ./main { play }
 import ./people { invited }
-import ./questions { add_question, photo_id }
-import ./services { details_of, needs, shelter }
+import ./services
 
 with scenarios, test_tabs
 
@@ -200,7 +199,7 @@ test "a form starts afresh once it's been canceled or saved, or its writer has s
 
 test "a volunteer who opens the form's address is told why there's no form" {
   play(() => {
-    id = signed_in("admin").send(Server.services.add(shelter("Inn")))
+    id = add_service(shelter("Inn"))
     tab = joined("vi").open_tab(each("/services/new", "/services/{id}/edit"))
     expect tab.is_visible("Only a coordinator can change the directory.")
     expect tab.count(css("form")) == 0

@@ -3,39 +3,19 @@ import calls { Edit, Seen }
 import test_tabs { BrowserTab, css }
 import time { Date, TimeOfDay }
 import server/scenarios { TestClient, kill, start, wait }
-import ../share/question { Question, Wording }
-import ../share/schedule { Opening, Openings, Schedule, Weekday, at, open_on }
+import ../share/helpers { at, open_on }
+import ../share/question { Wording }
+import ../share/schedule { Openings, Schedule, Weekday }
 import ../share/service { Details, Name }
 import ./account { joined, signed_in }
-import ./directory { pet }
+import ./helpers/entries {
+  add_question, add_service, adult, details_of, needs, one_opening, pet, set_up_town, shelter,
+}
 import ./main { play, skip_to }
-import ./questions { add_question, photo_id }
-import ./services { details_of, needs, shelter }
+import ./questions
+import ./services
 
 with scenarios, test_tabs
-
-const adult = Wording { prompt: "Are you an adult?", if_yes: "are adults", if_no: "are under 18" }
-
-pub data Town { admin: TestClient, age: Question, inn_id: Text }
-
-// Age matters to three of Monday's shelters, ID to two and a pet to one. If the two that open on
-// Tuesday or the clinic were counted too, another question would come first.
-pub fn set_up_town() -> Town {
-  admin = signed_in("admin")
-  (animal, id, age) =
-    (add_question(admin, pet), add_question(admin, photo_id), add_question(admin, adult))
-  (tuesday, daytime) = (open_on([:tuesday], 19, 7), open_on(Weekday.all, 9, 17))
-  ids = [
-    shelter("Inn", [needs(age, true), needs(id, true)]),
-    shelter("Lodge", [needs(age, true), needs(id, true), needs(animal, false)]),
-    shelter("Nest", [needs(age, false)]),
-    Details { ..shelter("Chapel", [needs(id, true)]), schedule: tuesday },
-    Details { ..shelter("Barn", [needs(id, true)]), schedule: tuesday },
-    Details { name: "Clinic", kind: :clinic, schedule: daytime, conditions: [needs(id, true)] },
-  ].map(details => admin.send(Server.services.add(details)))
-
-  Town { admin, age, inn_id: ids[0] }
-}
 
 pub fn looking_for_a_bed(volunteer: TestClient) -> BrowserTab {
   tab = volunteer.open_tab("/")
@@ -170,12 +150,9 @@ test "if the question changes while it's being asked, the reply isn't taken for 
   play(() => {
     admin = signed_in("admin")
     (animal, age) = (add_question(admin, pet), add_question(admin, adult))
-    closing_soon = Opening { id: 1, days: [:monday], opens: at(7), closes: at(9, 2) }
+    closing_soon = one_opening("Inn", at(7), at(9, 2), days: [:monday])
     for details in [
-      Details {
-        ..shelter("Inn", [needs(animal, false)]),
-        schedule: Schedule { openings: [closing_soon] },
-      },
+      Details { ..closing_soon, conditions: [needs(animal, false)] },
       shelter("Lodge", [needs(age, true)]),
     ] {
       _ = admin.send(Server.services.add(details))
@@ -257,8 +234,7 @@ test "a sensitive question comes with advice, and names only a few of many servi
 test "a service whose hours aren't known is offered all through its days" {
   play(() => {
     admin = signed_in("admin")
-    schedule = Schedule { openings: [Opening { id: 1, days: [:monday, :tuesday] }] }
-    _ = admin.send(Server.services.add(Details { ..shelter("Inn"), schedule }))
+    _ = add_service(one_opening("Inn", none, none, days: [:monday, :tuesday]))
     tab = looking_for_a_bed(admin)
     expect tab.texts(css(".suitable .timing")) == ["Open today"]
     tab.click("Tue")

@@ -4,14 +4,16 @@ import calls { Edit }
 import test_tabs { BrowserTab, css, role }
 import time { Date }
 import server/scenarios { TestClient, wait }
+import ../share/helpers { at, open_on }
 import ../share/question { Question, Wording }
-import ../share/schedule { Opening, Schedule, Weekday, at, open_on }
+import ../share/schedule { Opening, Schedule, Weekday }
 import ../share/service { Conditions, Details, Name }
 import ./account { signed_in }
 import ./finder { asked, looking_for_a_bed }
+import ./helpers/entries { add_question, adult, needs }
 import ./main { play }
-import ./questions { add_question }
-import ./services { needs }
+import ./questions
+import ./services
 
 with scenarios, test_tabs
 

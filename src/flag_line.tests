@@ -3,17 +3,16 @@ import calls { Seen }
 import test_tabs { BrowserTab, css }
 import time { TimeOfDay }
 import server/scenarios { wait }
+import ../share/helpers { at }
 import ../share/question { Phrase, Prompt, Wording }
-import ../share/schedule { at }
 import ../share/service { Conditions }
 import ./account { joined, signed_in }
 import ./finder { asked, looking_for_a_bed, names }
 import ./flags
+import ./helpers/entries { Flagged, add_question, details_of, load_samples, needs, shelter }
 import ./main { play, skip_to }
 import ./marks
-import ./questions { add_question }
-import ./samples
-import ./services { details_of, needs, shelter }
+import ./services
 
 with scenarios, test_tabs
 
@@ -24,7 +23,7 @@ const van_is_open = "The finder said: Suitable. Open now, until 11:00 PM. Anyone
 // A volunteer opens the finder on Monday, with the samples loaded, and presses these.
 fn pressing(clock: TimeOfDay, labels: [Str]) -> BrowserTab {
   skip_to(1, clock)
-  signed_in("admin").send(Server.samples.load())
+  load_samples()
   tab = joined("vi").open_tab("/")
   for label in labels { tab.click(label) }
   tab

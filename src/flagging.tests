@@ -2,10 +2,11 @@
 import test_tabs { css, in_row }
 import server/scenarios { wait }
 import ./account { joined }
-import ./finder { looking_for_a_bed, names, set_up_town }
-import ./flags { Flagged, set_up_flag }
+import ./finder { looking_for_a_bed, names }
+import ./flags
+import ./helpers/entries { Flagged, set_up_flag, set_up_town, shelter }
 import ./main { play }
-import ./services { shelter }
+import ./services
 
 with scenarios, test_tabs
 

@@ -1,22 +1,13 @@
 import calls { Seen }
 import tasks
-import server/scenarios { TestClient, anonymous, stored_rows }
-import ./account { joined, signed_in }
+import server/scenarios { anonymous, stored_rows }
+import ./account { joined }
+import ./helpers/entries { Flagged, details_of, set_up_flag, shelter }
 import ./main { play }
 import ./people { invited }
-import ./services { details_of, shelter }
+import ./services
 
 with scenarios
-
-// Vi has flagged the inn, with a note.
-pub data Flagged { admin: TestClient, vi: TestClient, inn_id: Text, flag_id: Text }
-
-pub fn set_up_flag() -> Flagged {
-  (admin, vi) = (signed_in("admin"), joined("vi"))
-  inn_id = admin.send(Server.services.add(shelter("Inn")))
-  flag_id = vi.send(Server.flags.raise(inn_id, :hours, "The door was locked at eight."))
-  Flagged { admin, vi, inn_id, flag_id }
-}
 
 test "a flag changes nothing about its service, and only its writer and coordinators get its note" {
   play(() => {

@@ -1,24 +1,19 @@
 // Openings that stop letting guests in before they close. March 1 is a Monday.
 import calls { Edit }
-import test_tabs { BrowserTab, css }
-import time { TimeOfDay }
+import test_tabs { css }
 import server/scenarios
-import ../share/schedule { Opening, Schedule, Weekday, at }
-import ../share/service { Details }
+import ../share/helpers { at }
 import ./account { signed_in }
-import ./finder { asked, looking_for, looking_for_a_bed, names, result_for }
+import ./finder { asked, looking_for, looking_for_a_bed, result_for }
+import ./helpers/entries {
+  add_service, details_of, load_samples, one_opening, shelter, two_sittings,
+}
 import ./main { play }
-import ./samples
-import ./services { details_of, shelter }
+import ./services
 
 with scenarios, test_tabs
 
 const refusal = "Last entry must fall between the opening and closing times."
-
-fn inn(opens: TimeOfDay?, closes: TimeOfDay?, last_entry: TimeOfDay) -> Details {
-  openings = [Opening { id: 1, days: Weekday.all, opens, closes, last_entry }]
-  Details { ..shelter("Inn"), schedule: Schedule { openings } }
-}
 
 test "a last entry after midnight is saved, and is shown wherever the hours are" {
   play(() => {
@@ -74,12 +69,12 @@ test "the server refuses such a last entry, if it's sent without the form" {
     admin = signed_in("admin")
     id = admin.send(Server.services.add(shelter("Inn")))
     for stray in [
-      inn(at(19), at(7), at(19)),
-      inn(at(19), at(7), at(7)),
-      inn(at(19), at(7), at(12)),
-      inn(at(19), none, at(21)),
-      inn(none, at(7), at(1)),
-      inn(none, none, at(21)),
+      one_opening("Inn", at(19), at(7), last_entry: at(19)),
+      one_opening("Inn", at(19), at(7), last_entry: at(7)),
+      one_opening("Inn", at(19), at(7), last_entry: at(12)),
+      one_opening("Inn", at(19), none, last_entry: at(21)),
+      one_opening("Inn", none, at(7), last_entry: at(1)),
+      one_opening("Inn", none, none, last_entry: at(21)),
     ] {
       expect admin.send(Server.services.add(stray)) fails e and e.message == refusal
       change = Edit.of(shelter("Inn"), stray)
@@ -92,7 +87,7 @@ test "the server refuses such a last entry, if it's sent without the form" {
 
 test "a bed suits until the minute of its last entry" {
   play(() => {
-    _ = signed_in("admin").send(Server.services.add(inn(at(19), at(7), at(1))))
+    _ = add_service(one_opening("Inn", at(19), at(7), last_entry: at(1)))
     expect result_for(looking_for("Bed", 2, at(0, 59)), "Inn")
       == ("suitable", "Open now, last entry 1:00 AM")
     expect result_for(looking_for("Bed", 2, at(1)), "Inn")
@@ -102,7 +97,7 @@ test "a bed suits until the minute of its last entry" {
 
 test "the sample shelter whose beds go by 9 PM is ruled out from then, for the rest of the night" {
   play(() => {
-    signed_in("admin").send(Server.samples.load())
+    load_samples()
     evening = "Opens at 7:00 PM, last entry 9:00 PM"
     missed = "Last entry was at 9:00 PM. Next chance: Tuesday at 7:00 PM."
     for (day, clock, group, words) in [
@@ -123,7 +118,7 @@ test "the sample shelter whose beds go by 9 PM is ruled out from then, for the r
 
 test "nobody is asked about photo ID for a shelter whose last entry has passed" {
   play(() => {
-    signed_in("admin").send(Server.samples.load())
+    load_samples()
     tab = looking_for("Bed", 1, at(21))
     for (question, reply) in [
       ("Are you 18 or older?", "Yes"),
@@ -139,16 +134,6 @@ test "nobody is asked about photo ID for a shelter whose last entry has passed" 
   })
 }
 
-// The first is from 5 to 7 PM, with last entry at 6:30, and the second ends at 9.
-pub fn two_sittings(second_opens: TimeOfDay) -> Details {
-  openings = [
-    Opening { id: 1, days: [:monday], opens: at(17), closes: at(19), last_entry: at(18, 30) },
-    Opening { id: 2, days: [:monday], opens: second_opens, closes: at(21) },
-  ]
-
-  Details { name: "Cafe", kind: :meal, schedule: Schedule { openings } }
-}
-
 test "two sittings are joined only if the second begins by the first's last entry" {
   play(() => {
     (second_opens, clock, words) = each(
@@ -158,7 +143,7 @@ test "two sittings are joined only if the second begins by the first's last entr
       (at(18, 30), at(16), "Opens at 5:00 PM"),
     )
 
-    _ = signed_in("admin").send(Server.services.add(two_sittings(second_opens)))
+    _ = add_service(two_sittings(second_opens))
     expect result_for(looking_for("Meal", 1, clock), "Cafe") == ("suitable", words)
   })
 }

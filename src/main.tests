@@ -1,6 +1,7 @@
 // Scenes run the real main on a simulated network, disk and clock.
-import time { Date, TimeOfDay }
+import time { TimeOfDay }
 import server/scenarios
+import ../share/helpers { march }
 import ./account { joined }  // so that stet eval has it
 
 // Put any settings that the server needs here, as in "LIMIT=5".
@@ -20,6 +21,5 @@ pub fn play(scene: fn()) { scenarios.run(main, settings: scene_settings(), scene
 // Sets every clock to a time in March 2027, whose first day is a Monday. Call it before anyone
 // signs in, or their session may have ended.
 pub fn skip_to(day_of_march: Int, clock: TimeOfDay) {
-  day = Date.of(2027, 3, day_of_march) else panic("March has that day")
-  scenarios.move_clock(day.at(clock) - Clock.now())
+  scenarios.move_clock(march(day_of_march).at(clock) - Clock.now())
 }

@@ -3,19 +3,19 @@ import calls { Edit }
 import test_tabs { BrowserTab, css }
 import time { TimeOfDay }
 import server/scenarios { kill, start, wait }
-import ../share/schedule { Opening, Schedule, Weekday, at, open_on }
-import ../share/service { Details, Name }
+import ../share/helpers { at, open_on }
+import ../share/schedule { Weekday }
+import ../share/service { Details }
 import ./account { joined, signed_in }
 import ./finder { asked, looking_for, looking_for_a_bed, names, reasons, result_for }
-import ./last_entry { two_sittings }
+import ./helpers/entries {
+  add_service, details_of, load_samples, mark_on, one_opening, shelter, two_sittings,
+}
 import ./main { play, skip_to }
-import ./marks { mark_on }
-import ./samples
-import ./services { details_of, shelter }
+import ./services
 
 with scenarios, test_tabs
 
-fn add(details: Details) -> Text { signed_in("admin").send(Server.services.add(details)) }
 fn shown_mark(tab: BrowserTab) -> Text { tab.texts(css(".fullness p")).join("") }
 
 fn shown_at(tab: BrowserTab, day_of_march: Int, clock: TimeOfDay) -> Text {
@@ -26,7 +26,7 @@ fn shown_at(tab: BrowserTab, day_of_march: Int, clock: TimeOfDay) -> Text {
 
 test "a slip says who marked it and when, and a printed one leaves out the name" {
   play(() => {
-    _ = add(shelter("Inn"))
+    _ = add_service(shelter("Inn"))
     tab = looking_for_a_bed(joined("vi"))
     for label in ["Inn", "Mark full"] { tab.click(label) }
     expect shown_mark(tab) == "Marked full by vi at 9:00 AM."
@@ -38,7 +38,7 @@ test "a slip says who marked it and when, and a printed one leaves out the name"
 test "a mark lasts through a last entry and two sittings that meet, until the place shuts" {
   play(() => {
     skip_to(1, at(18))
-    tab = joined("vi").open_tab("/services/{add(two_sittings(at(19)))}")
+    tab = joined("vi").open_tab("/services/{add_service(two_sittings(at(19)))}")
     tab.click("Mark full")
     expect shown_at(tab, 1, at(20, 59)) == "Marked full by vi at 6:00 PM."
     expect shown_at(tab, 1, at(21)) == "" and not tab.is_visible("Has room again")
@@ -48,7 +48,7 @@ test "a mark lasts through a last entry and two sittings that meet, until the pl
 test "a mark goes by the hours as they are now" {
   play(() => {
     skip_to(1, at(20))
-    id = add(shelter("Inn"))
+    id = add_service(shelter("Inn"))
     tab = joined("vi").open_tab("/services/{id}")
     tab.click("Mark full")
     shorter = Details { ..shelter("Inn"), schedule: open_on(Weekday.all, 19, 22) }
@@ -62,8 +62,8 @@ test "a mark goes by the hours as they are now" {
 test "longer hours bring back a mark that had run out" {
   play(() => {
     skip_to(1, at(8))
-    breakfast = Details { name: "Cafe", kind: :meal, schedule: open_on(Weekday.all, 7, 9) }
-    id = add(breakfast)
+    breakfast = one_opening("Cafe", at(7), at(9), kind: :meal)
+    id = add_service(breakfast)
     tab = joined("vi").open_tab("/services/{id}")
     tab.click("Mark full")
     expect shown_at(tab, 1, at(10)) == ""
@@ -78,7 +78,7 @@ test "longer hours bring back a mark that had run out" {
 test "a mark ends at the shelter's own 4 AM, even on the night that the clocks change" {
   play(() => {
     skip_to(13, at(8, 30))
-    id = add(shelter("Inn"))
+    id = add_service(shelter("Inn"))
     tab = test_tabs.open_blank_tab()
     tab.set_time_zone("America/New_York")
     tab.visit("/services/{id}")
@@ -94,7 +94,7 @@ test "a mark ends at the shelter's own 4 AM, even on the night that the clocks c
 
 test "a mark doesn't get in the way of a coordinator who has the form open" {
   play(() => {
-    (admin, id) = (signed_in("admin"), add(shelter("Inn")))
+    (admin, id) = (signed_in("admin"), add_service(shelter("Inn")))
     (office, tab) = (admin.open_tab("/services/{id}/edit"), joined("vi").open_tab("/services/{id}"))
     office.type("Phone", "555-0100")
     tab.click("Mark full")
@@ -109,7 +109,7 @@ test "a mark doesn't get in the way of a coordinator who has the form open" {
 test "a screen that still shows an older mark can't clear the newer one" {
   set_time_limit(2m)
   play(() => {
-    (vi, id) = (joined("vi"), add(shelter("Inn")))
+    (vi, id) = (joined("vi"), add_service(shelter("Inn")))
     tab = vi.open_tab("/services/{id}")
     tab.click("Mark full")
     tab.set_network(:lost_request(1000), only: "/_calls/live")
@@ -139,7 +139,7 @@ test "a shelter that's marked full is ruled out on every screen until 4 AM" {
   set_time_limit(2m)
   play(() => {
     skip_to(1, at(20, 10))
-    signed_in("admin").send(Server.samples.load())
+    load_samples()
     (tab, other) = (looking_for_a_bed(joined("vi")), looking_for_a_bed(joined("wen")))
     tab.click("Yes")
     mark_from_slip(tab, "Juniper House")
@@ -173,7 +173,7 @@ test "a kitchen that's full at breakfast is still offered for supper" {
   set_time_limit(2m)
   play(() => {
     skip_to(1, at(8))
-    signed_in("admin").send(Server.samples.load())
+    load_samples()
     (kitchen, no_pet) = ("St. Brendan's Kitchen", "Only if they have no pet.")
     supper = ("possible", "Opens at 5:00 PM")
     mark_from_slip(looking_for("Meal", 1, at(8)), kitchen)
@@ -196,7 +196,7 @@ test "a kitchen that's full at breakfast is still offered for supper" {
 
 test "a full meal is ruled out for a second sitting that meets the first" {
   play(() => {
-    _ = add(two_sittings(at(19)))
+    _ = add_service(two_sittings(at(19)))
     tab = looking_for("Meal", 1, at(18))
     mark_from_slip(tab, "Cafe")
     expect result_for(tab, "Cafe")
@@ -206,7 +206,7 @@ test "a full meal is ruled out for a second sitting that meets the first" {
 
 test "a mark is given beside any other reason, and clearing it keeps the guest's answers" {
   play(() => {
-    signed_in("admin").send(Server.samples.load())
+    load_samples()
     (tab, harbor) = (looking_for("Bed", 1, at(22)), "Harbor Night Shelter")
     others = "Last entry was at 9:00 PM. Only for guests who are 18 or older."
     tab.click("No")
@@ -219,8 +219,7 @@ test "a mark is given beside any other reason, and clearing it keeps the guest's
 
 test "a bed with no listed times stays full past midnight" {
   play(() => {
-    schedule = Schedule { openings: [Opening { id: 1, days: Weekday.all }] }
-    _ = add(Details { ..shelter("Inn"), schedule })
+    _ = add_service(one_opening("Inn", none, none))
     mark_from_slip(looking_for("Bed", 1, at(22)), "Inn")
     expect result_for(looking_for("Bed", 2, at(0, 30)), "Inn")
       == ("ruled_out", "Marked full by Admin at 10:00 PM. Next chance: Tuesday.")
@@ -229,8 +228,8 @@ test "a bed with no listed times stays full past midnight" {
 
 test "a full bed that's listed from midnight to midnight has its next chance at 4 AM" {
   play(() => {
-    _ = add(Details { name: "Inn", kind: :bed, schedule: open_on(Weekday.all, 0, 0) })
-    _ = add(Details { name: "Barn", kind: :bed, schedule: open_on([:tuesday], 5, 9) })
+    _ = add_service(one_opening("Inn", at(0), at(0)))
+    _ = add_service(one_opening("Barn", at(5), at(9), days: [:tuesday]))
     mark_from_slip(looking_for("Bed", 1, at(22)), "Inn")
     for (day, clock) in [(1, at(22, 1)), (2, at(1))] {
       tab = looking_for("Bed", day, clock)
@@ -242,15 +241,11 @@ test "a full bed that's listed from midnight to midnight has its next chance at 
   })
 }
 
-fn all_day_bed(name: Name, closes: TimeOfDay) -> Details {
-  openings = [Opening { id: 1, days: Weekday.all, opens: at(0), closes }]
-  Details { name, kind: :bed, schedule: Schedule { openings } }
-}
-
 test "a full bed that's listed until 11:59 PM stays full past midnight, but not one until 11:58" {
   set_time_limit(2m)
   play(() => {
-    _ = (add(all_day_bed("Inn", at(23, 59))), add(all_day_bed("Barn", at(23, 58))))
+    _ = add_service(one_opening("Inn", at(0), at(23, 59)))
+    _ = add_service(one_opening("Barn", at(0), at(23, 58)))
     tab = looking_for("Bed", 1, at(22))
     for name in ["Inn", "Barn"] { mark_from_slip(tab, name) }
     full = ("ruled_out", "Marked full by Admin at 10:00 PM. Next chance: Tuesday at 4:00 AM.")
@@ -269,8 +264,7 @@ test "a full bed that's listed until 11:59 PM stays full past midnight, but not 
 test "a hall that's full at 3 AM has its next chance at 4, unless that's its last entry" {
   play(() => {
     (last_entry, next) = each((none, "Tuesday at 4:00 AM"), (some(at(4)), "Mar 9, 2027 at 2:00 AM"))
-    openings = [Opening { id: 1, days: [:tuesday], opens: at(2), closes: at(12), last_entry }]
-    _ = add(Details { name: "Hall", kind: :meal, schedule: Schedule { openings } })
+    _ = add_service(one_opening("Hall", at(2), at(12), last_entry, days: [:tuesday], kind: :meal))
     tab = looking_for("Meal", 2, at(3))
     mark_from_slip(tab, "Hall")
     expect result_for(tab, "Hall")
@@ -280,8 +274,7 @@ test "a hall that's full at 3 AM has its next chance at 4, unless that's its las
 
 test "a van that's full after midnight is ruled out for tonight and for its own day" {
   play(() => {
-    openings = [Opening { id: 1, days: [:tuesday], opens: at(0, 30), closes: at(2) }]
-    _ = add(Details { name: "Van", kind: :meal, schedule: Schedule { openings } })
+    _ = add_service(one_opening("Van", at(0, 30), at(2), days: [:tuesday], kind: :meal))
     tab = looking_for("Meal", 2, at(1))
     mark_from_slip(tab, "Van")
     expect result_for(tab, "Van")
@@ -293,7 +286,7 @@ test "a van that's full after midnight is ruled out for tonight and for its own 
 
 test "a second Enter, after the one that opened a slip, marks nothing" {
   play(() => {
-    (vi, id) = (joined("vi"), add(shelter("Inn")))
+    (vi, id) = (joined("vi"), add_service(shelter("Inn")))
     tab = looking_for_a_bed(vi)
     tab.press_in("Inn", "enter")
     wait(2s)

@@ -4,13 +4,12 @@ import tasks
 import server/scenarios { TestClient, anonymous, kill, start, wait }
 import ../share/service { Service }
 import ./account { joined, signed_in }
+import ./helpers/entries { add_service, mark_on, shelter }
 import ./main { play }
 import ./samples
-import ./services { shelter }
+import ./services
 
 with scenarios
-
-pub fn mark_on(reader: TestClient, id: Str) -> Mark? { reader.send(Server.services.one(id)).mark }
 
 fn marked(marker: TestClient, id: Str) -> Mark {
   marker.send(Server.marks.mark_full(id))
@@ -38,7 +37,7 @@ test "a mark changes nothing in the entry, and outlasts an edit, a check and a r
 test "a newer mark replaces an older one, and is cleared only by someone who has seen it" {
   play(() => {
     (vi, wen) = (joined("vi"), joined("wen"))
-    id = signed_in("admin").send(Server.services.add(shelter("Inn")))
+    id = add_service(shelter("Inn"))
     first = marked(vi, id)
     wait(1s)
     second = marked([vi, wen][each(0, 1)], id)
@@ -54,7 +53,7 @@ test "if one volunteer clears a mark just as another marks it again, the new mar
   play(() => {
     simulate(only: [], () => {
       (vi, wen) = (joined("vi"), joined("wen"))
-      id = signed_in("admin").send(Server.services.add(shelter("Inn")))
+      id = add_service(shelter("Inn"))
       first = marked(vi, id)
       _ = tasks.map_index(2, i => {
         if i == 0 { return vi.post_call(Server.marks.clear(id, Seen.of(first))) }

@@ -1,14 +1,13 @@
 // When a guest could next get in, and the order that this gives. March 1 is a Monday.
-import calls { Edit }
 import test_tabs
-import time { Date }
 import server/scenarios
-import ../share/schedule { Opening, Schedule, at, open_on }
+import ../share/helpers { at, march, open_on }
+import ../share/schedule { Opening, Schedule }
 import ../share/service { Details, Name }
 import ./account { signed_in }
 import ./finder { asked, looking_for, names, result_for }
+import ./helpers/entries { close_sample, load_samples }
 import ./main { play }
-import ./samples
 import ./services
 
 with scenarios, test_tabs
@@ -19,7 +18,7 @@ const van = "Riverside Soup Van"
 
 test "when every meal is over, each says when it's next served, but not under a later day" {
   play(() => {
-    signed_in("admin").send(Server.samples.load())
+    load_samples()
     tab = looking_for("Meal", 1, at(23, 30))
     expect names(tab, "ruled_out") == [kitchen, hall, van]
     expect [kitchen, hall, van].map(it => result_for(tab, it).1) == [
@@ -35,13 +34,8 @@ test "when every meal is over, each says when it's next served, but not under a 
 
 test "the next chance comes after a closure, and has its date if it's a week or more away" {
   play(() => {
-    admin = signed_in("admin")
-    admin.send(Server.samples.load())
-    listed = admin.send(Server.services.directory()).services
-    saved = listed.first_where(it => it.details.name == van) else panic("it's a sample")
-    var closed = copy saved.details
-    closed.schedule.closed_through = Date.of(2027, 3, 6)
-    _ = admin.send(Server.services.update(saved.id, Edit.of(saved.details, closed)))
+    load_samples()
+    close_sample(van, through: march(6))
 
     // It's counted from the calendar's date, even in the small hours.
     for (day, clock, named) in [
@@ -55,7 +49,7 @@ test "the next chance comes after a closure, and has its date if it's a week or 
 
 test "a place that an answer goes against has no next chance" {
   play(() => {
-    signed_in("admin").send(Server.samples.load())
+    load_samples()
     tab = looking_for("Bed", 1, at(23, 30))
     while asked(tab) != "Is a pet with you?" { tab.click("Skip") }
     for label in ["Yes", "Meal"] { tab.click(label) }
@@ -66,7 +60,7 @@ test "a place that an answer goes against has no next chance" {
 
 test "beds that are open come first, by name, and then the rest as they open" {
   play(() => {
-    signed_in("admin").send(Server.samples.load())
+    load_samples()
     expect names(looking_for("Bed", 1, at(18)), "possible") == [
       "Juniper House",
       "Maple Family Lodge",

@@ -2,7 +2,8 @@
 import test_tabs { BrowserTab, TabStorageArea, css }
 import server/scenarios { checkpoint, move_clock, stored_rows, wait }
 import ./account { joined, signed_in }
-import ./finder { asked, looking_for_a_bed, names, set_up_town }
+import ./finder { asked, looking_for_a_bed, names }
+import ./helpers/entries { set_up_town }
 import ./main { play }
 import ./people { invited }
 import ./samples

@@ -1,15 +1,10 @@
 import test_tabs { css, open_tab }
-import server/scenarios { TestClient, anonymous }
+import server/scenarios { anonymous }
 import ./account { join_by_form, joined, signed_in }
+import ./helpers/entries { add_question, photo_id }
 import ./main { play }
 
 with scenarios
-
-pub const photo_id = Wording { prompt: "Do you have ID?", if_yes: "have ID", if_no: "have no ID" }
-
-pub fn add_question(coordinator: TestClient, wording: Wording) -> Question {
-  Question { id: coordinator.send(Server.questions.add(wording)), wording }
-}
 
 test "a new server has no questions, and a visitor can't ask for them" with test_tabs {
   play(() => {

@@ -4,14 +4,15 @@ import calls { Edit, Seen }
 import test_tabs { BrowserTab, css }
 import time { TimeOfDay }
 import server/scenarios { TestClient, move_clock, wait }
-import ../share/schedule { at }
+import ../share/helpers { at }
 import ../share/service { Details }
 import ./account { joined, signed_in }
-import ./finder { looking_for_a_bed, set_up_town }
+import ./finder { looking_for_a_bed }
 import ./flags
+import ./helpers/entries { sample_named, set_up_town }
 import ./main { play, skip_to }
-import ./samples { sample_named }
 import ./marks
+import ./samples
 import ./services
 
 with scenarios, test_tabs

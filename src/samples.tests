@@ -1,19 +1,15 @@
 import calls { Edit }
 import test_tabs { css }
-import server/scenarios { TestClient, wait }
-import ../share/schedule { at, open_on }
-import ../share/service { Service }
+import server/scenarios { wait }
+import ../share/helpers { at, open_on }
 import ./account { joined, signed_in }
 import ./finder { asked, names }
+import ./helpers/entries { shelter }
 import ./main { play, skip_to }
-import ./services { shelter }
+import ./questions
+import ./services
 
 with scenarios
-
-pub fn sample_named(reader: TestClient, name: Str) -> Service {
-  listed = reader.send(Server.services.directory()).services
-  listed.first_where(it => it.details.name == name) else panic("no sample has that name")
-}
 
 test "a coordinator tries the samples, and deleting them leaves a real service" with test_tabs {
   play(() => {

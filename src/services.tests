@@ -1,28 +1,14 @@
 // Calls to the server that don't go through the page, as anyone could make them.
 import tasks
-import server/scenarios { TestClient, anonymous, kill, start, wait }
-import ../share/question { Question }
-import ../share/schedule { Weekday, open_on }
-import ../share/service { Condition, Conditions, Name }
+import server/scenarios { anonymous, kill, start, wait }
+import ../share/service { Condition, Conditions }
 import ./account { joined, signed_in }
+import ./helpers/entries { add_question, details_of, needs, photo_id, shelter }
 import ./main { play }
 import ./people { invited }
-import ./questions { add_question, photo_id }
+import ./questions
 
 with scenarios
-
-// It's open every night from seven to seven.
-pub fn shelter(name: Name, conditions: Conditions = []) -> Details {
-  Details { name, kind: :bed, schedule: open_on(Weekday.all, 19, 7), conditions }
-}
-
-pub fn needs(question: Question, needs_yes: Bool) -> Condition {
-  Condition { question_id: question.id, needs_yes }
-}
-
-pub fn details_of(reader: TestClient, id: Str) -> Details {
-  reader.send(Server.services.one(id)).details
-}
 
 test "a volunteer reads a service, but can't change it in any way" {
   play(() => {

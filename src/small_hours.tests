@@ -1,27 +1,16 @@
 // Today runs until 4 in the morning. March 1 is a Monday, and March 5 a Friday.
 import test_tabs { BrowserTab, css }
-import time { Date, TimeOfDay }
+import time { Date }
 import server/scenarios { wait }
-import ../share/schedule { Opening, Schedule, at }
-import ../share/service { Details, Name }
+import ../share/helpers { at, march }
+import ../share/service { Name }
 import ./account { signed_in }
 import ./finder { asked, looking_for, looking_for_a_bed, names, reasons }
+import ./helpers/entries { add_service, load_samples, one_opening }
 import ./main { play, skip_to }
-import ./services
 import ./samples
 
 with scenarios, test_tabs
-
-fn add_tuesday_meal(
-  name: Name,
-  opens: TimeOfDay?,
-  closes: TimeOfDay?,
-  closed_through: Date? = none,
-) {
-  openings = [Opening { id: 1, days: [:tuesday], opens, closes }]
-  details = Details { name, kind: :meal, schedule: Schedule { openings, closed_through } }
-  _ = signed_in("admin").send(Server.services.add(details))
-}
 
 fn days(tab: BrowserTab) -> List<Text> { tab.texts(css("[aria-label=Day] button")) }
 
@@ -29,11 +18,20 @@ fn chosen_day(tab: BrowserTab) -> List<Text> {
   tab.texts(css("[aria-label=Day] [aria-pressed=true]"))
 }
 
+// Each comes from 12:30 to 2 AM on Tuesdays.
+fn add_three_vans() {
+  vans: List<(Name, Date?)> = [
+    ("Closed Monday", march(1)), ("Closed Tuesday", march(2)), ("Van", none),
+  ]
+  for (name, last) in vans {
+    van = one_opening(name, at(0, 30), at(2), days: [:tuesday], kind: :meal, closed_through: last)
+    _ = add_service(van)
+  }
+}
+
 test "a van that starts after midnight suits a guest before it, unless it's closed on that day" {
   play(() => {
-    add_tuesday_meal("Closed Monday", at(0, 30), at(2), closed_through: Date.of(2027, 3, 1))
-    add_tuesday_meal("Closed Tuesday", at(0, 30), at(2), closed_through: Date.of(2027, 3, 2))
-    add_tuesday_meal("Van", at(0, 30), at(2))
+    add_three_vans()
     tab = looking_for("Meal", 1, at(23, 30))
     expect names(tab, "suitable") == ["Closed Monday", "Van"]
     expect tab.texts(css(".timing")) == ["Opens at 12:30 AM", "Opens at 12:30 AM"]
@@ -44,9 +42,7 @@ test "a van that starts after midnight suits a guest before it, unless it's clos
 
 test "a van that has been and gone is ruled out for tonight and for its own day" {
   play(() => {
-    add_tuesday_meal("Closed Monday", at(0, 30), at(2), closed_through: Date.of(2027, 3, 1))
-    add_tuesday_meal("Closed Tuesday", at(0, 30), at(2), closed_through: Date.of(2027, 3, 2))
-    add_tuesday_meal("Van", at(0, 30), at(2))
+    add_three_vans()
     tab = looking_for("Meal", 2, at(3))
     expect reasons(tab, "ruled_out") == [
       "Not open again tonight. Next chance: Mar 9, 2027 at 12:30 AM.",
@@ -102,9 +98,9 @@ test "at 4 in the morning a new day begins" {
 
 test "tonight takes in 3:59 but not 4:00, and unknown hours only once their day has begun" {
   play(() => {
-    add_tuesday_meal("Before four", at(3, 59), at(5))
-    add_tuesday_meal("From four", at(4), at(5))
-    add_tuesday_meal("No hours", none, none)
+    _ = add_service(one_opening("Before four", at(3, 59), at(5), days: [:tuesday], kind: :meal))
+    _ = add_service(one_opening("From four", at(4), at(5), days: [:tuesday], kind: :meal))
+    _ = add_service(one_opening("No hours", none, none, days: [:tuesday], kind: :meal))
     expect names(looking_for("Meal", 1, at(23, 30)), "suitable") == ["Before four"]
     expect names(looking_for("Meal", 2, at(0, 30)), "suitable") == ["No hours", "Before four"]
   })
@@ -122,7 +118,7 @@ test "a guest who asked about Tuesday still is after midnight, and it's today fr
 
 test "the first screen's tiles say tonight from midnight until 4" {
   play(() => {
-    signed_in("admin").send(Server.samples.load())
+    load_samples()
     for (day, clock, beds) in [
       (1, at(23, 59), "4 of 6 open today"),
       (2, at(0), "4 of 6 open tonight"),

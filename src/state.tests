@@ -1,10 +1,10 @@
 // These tests break each rule on purpose. The mutations never do, so nothing else would notice if
 // one were weakened.
 
-import ../share/schedule { Opening, at, open_on }
+import ../share/helpers { at, open_on }
+import ../share/schedule { Opening }
 import ../share/service { Condition }
-
-const photo_id = Wording { prompt: "Do you have ID?", if_yes: "have ID", if_no: "have no ID" }
+import ./helpers/entries { photo_id }
 
 fn service_needing(question_id: Str) -> SavedService {
   conditions = [Condition { question_id, needs_yes: true }]

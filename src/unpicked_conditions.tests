@@ -3,12 +3,11 @@ import test_tabs { BrowserTab, css, role }
 import unicode
 import server/scenarios { wait }
 import ./account { signed_in }
-import ./directory { pet }
 import ./finder { reasons, result_for }
+import ./helpers/entries { add_question, details_of, needs, pet, photo_id, sample_named, shelter }
 import ./main { play }
-import ./questions { add_question, photo_id }
-import ./samples { sample_named }
-import ./services { details_of, needs, shelter }
+import ./samples
+import ./services
 
 with scenarios, test_tabs
 

@@ -3,14 +3,15 @@ import calls { Seen }
 import test_tabs { BrowserTab, css }
 import server/scenarios { TestClient, move_clock, wait }
 import ./account { joined, signed_in }
-import ./finder { looking_for_a_bed, set_up_town }
+import ./finder { looking_for_a_bed }
 import ./flag_line { line_on_screen }
-import ./flags { Flagged, set_up_flag }
+import ./flags
+import ./helpers/entries { Flagged, details_of, sample_named, set_up_flag, set_up_town, shelter }
 import ./main { play }
 import ./people { invited }
 import ./privacy { on_the_device }
-import ./services { details_of, shelter }
-import ./samples { sample_named }
+import ./samples
+import ./services
 
 with scenarios, test_tabs
 

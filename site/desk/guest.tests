@@ -1,5 +1,5 @@
+import ../../share/helpers { at }
 import ../../share/question { Wording }
-import ../../share/schedule { at }
 
 test "a guest who chose tomorrow is asking about today once its 4 AM has come" {
   (monday, tuesday) = (Date { year: 2027, month: 3, day: 1 }, Date { year: 2027, month: 3, day: 2 })

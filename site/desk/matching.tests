@@ -1,5 +1,5 @@
+import ../../share/helpers { open_on }
 import ../../share/question { Wording }
-import ../../share/schedule { open_on }
 import ../../share/service { Conditions, Details }
 
 fn asking(id: Str, is_sensitive: Bool = false) -> Question {
