@@ -6,10 +6,10 @@ import server/saved_state
 import server/scenarios { start }
 import server/store
 import ../share/helpers { at }
-import ./account { joined, signed_in }
-import ./finder { looking_for_a_bed, names }
+import ./account { admin_at, joined, signed_in }
 import ./flags
 import ./helpers/entries { details_of, one_opening, shelter }
+import ./helpers/screens { looking_for, names }
 import ./main { play, scene_settings, skip_to }
 import ./services
 import ./state { SavedService }
@@ -61,9 +61,7 @@ test "an opening time alone is saved, and ends at midnight" {
     form.close()
 
     for (day, clock, group) in [(1, at(23), "suitable"), (2, at(0, 30), "ruled_out")] {
-      skip_to(day, clock)
-      tab = signed_in("admin").open_tab("/")
-      tab.click("Meal")
+      tab = looking_for("Meal", admin_at(day, clock))
       expect names(tab, group) == ["Cafe"]
       tab.close()
     }
@@ -99,7 +97,7 @@ fn play_on_earlier_data(scene: fn()) {
 test "a bed that was saved with a closing time alone is offered as if it had neither time" {
   play_on_earlier_data(() => {
     skip_to(1, at(20))
-    tab = looking_for_a_bed(joined("vi"))
+    tab = looking_for("Bed", joined("vi"))
     expect tab.texts(css(".suitable .result")) == ["Inn Open today Anyone can go."]
     tab.click("Inn")
     expect tab.texts(css("dialog dd"))[0] == "Every day, until 7:00 AM"

@@ -2,8 +2,9 @@
 import test_tabs { BrowserTab, css, in_row }
 import server/scenarios
 import ../share/helpers { at, march }
-import ./finder { looking_for, result_for }
+import ./account { admin_at }
 import ./helpers/entries { close_sample, load_samples }
+import ./helpers/screens { looking_for, result_for }
 import ./main { play }
 
 with scenarios, test_tabs
@@ -37,7 +38,7 @@ test "a closed bed says so until its last night would have ended" {
       (2, at(9), "", "", "possible"),
     )
 
-    tab = looking_for("Bed", day, clock)
+    tab = looking_for("Bed", admin_at(day, clock))
     expect result_for(tab, juniper).0 == group
     expect closures_shown(tab, "Bed", juniper) == List<Text>.filled(4, junipers)
     expect closures_shown(tab, "Clinic", van) == List<Text>.filled(4, others)

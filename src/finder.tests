@@ -1,8 +1,8 @@
 // A volunteer sits with a guest. Each scene starts on Monday, March 1, just after 9 in the morning.
 import calls { Edit, Seen }
-import test_tabs { BrowserTab, css }
-import time { Date, TimeOfDay }
-import server/scenarios { TestClient, kill, start, wait }
+import test_tabs { css }
+import time { Date }
+import server/scenarios { kill, start, wait }
 import ../share/helpers { at, open_on }
 import ../share/question { Wording }
 import ../share/schedule { Openings, Schedule, Weekday }
@@ -11,40 +11,12 @@ import ./account { joined, signed_in }
 import ./helpers/entries {
   add_question, add_service, adult, details_of, needs, one_opening, pet, set_up_town, shelter,
 }
-import ./main { play, skip_to }
+import ./helpers/screens { asked, looking_for, names, reasons }
+import ./main { play }
 import ./questions
 import ./services
 
 with scenarios, test_tabs
-
-pub fn looking_for_a_bed(volunteer: TestClient) -> BrowserTab {
-  tab = volunteer.open_tab("/")
-  tab.click("Bed")
-  tab
-}
-
-// Chooses a kind of help at a time in March.
-pub fn looking_for(kind: Str, day_of_march: Int, clock: TimeOfDay) -> BrowserTab {
-  skip_to(day_of_march, clock)
-  tab = signed_in("admin").open_tab("/")
-  tab.click(kind)
-  tab
-}
-
-// Gives a service's group, and its reason if it's ruled out, or else its hours.
-pub fn result_for(tab: BrowserTab, name: Str) -> (Text, Text) {
-  for (group, part) in [("suitable", "timing"), ("possible", "timing"), ("ruled_out", "reason")] {
-    if names(tab, group).find(name) is some(row) {
-      return (group, tab.texts(css(".{group} .{part}"))[row])
-    }
-  }
-
-  panic("it's in no group")
-}
-
-pub fn asked(tab: BrowserTab) -> Text { tab.texts(css(".asking h2")).join("") }
-pub fn names(tab: BrowserTab, group: Str) -> List<Text> { tab.texts(css(".{group} h3")) }
-pub fn reasons(tab: BrowserTab, group: Str) -> List<Text> { tab.texts(css(".{group} .reason")) }
 
 test "each answer narrows the list, and each service has its reason" {
   play(() => {
@@ -79,7 +51,7 @@ test "each answer narrows the list, and each service has its reason" {
 
 test "a guest who is under 18 isn't asked about ID or pets, since no place that's left cares" {
   play(() => {
-    tab = looking_for_a_bed(set_up_town().admin)
+    tab = looking_for("Bed", set_up_town().admin)
     tab.click("No")
     expect asked(tab) == "Nothing more to ask" and names(tab, "suitable") == ["Nest"]
   })
@@ -87,7 +59,7 @@ test "a guest who is under 18 isn't asked about ID or pets, since no place that'
 
 test "a guest who skips everything loses no option" {
   play(() => {
-    tab = looking_for_a_bed(set_up_town().admin)
+    tab = looking_for("Bed", set_up_town().admin)
     for _ in 0..3 { tab.click("Skip") }
     expect tab.has_text(css(".why"), "3 places are still possible.")
     expect names(tab, "possible") == ["Inn", "Lodge", "Nest"]
@@ -97,7 +69,7 @@ test "a guest who skips everything loses no option" {
 
 test "answers carry over to another kind of help and another day, and can be taken back" {
   play(() => {
-    tab = looking_for_a_bed(set_up_town().admin)
+    tab = looking_for("Bed", set_up_town().admin)
     tab.click("Yes")
     tab.click("No")
     expect tab.has_text(css(".why"), "Nothing in the directory fits.")
@@ -117,7 +89,7 @@ test "answers carry over to another kind of help and another day, and can be tak
 
 test "a double click answers only one question" {
   play(() => {
-    tab = looking_for_a_bed(set_up_town().admin)
+    tab = looking_for("Bed", set_up_town().admin)
     tab.double_click("Yes")
     expect tab.texts(css(".answers li")) == ["Are you an adult? Yes"]
   })
@@ -126,7 +98,7 @@ test "a double click answers only one question" {
 test "a coordinator's change reaches a conversation, and a reworded question is asked again" {
   play(() => {
     town = set_up_town()
-    tab = looking_for_a_bed(joined("vi"))
+    tab = looking_for("Bed", joined("vi"))
     tab.click("Yes")
     inn = details_of(town.admin, town.inn_id)
     _ = town.admin.send(Server.services.update(town.inn_id, Edit.of(inn, shelter("Inn"))))
@@ -158,7 +130,7 @@ test "if the question changes while it's being asked, the reply isn't taken for 
       _ = admin.send(Server.services.add(details))
     }
 
-    tab = looking_for_a_bed(admin)
+    tab = looking_for("Bed", admin)
     expect asked(tab) == "Is a pet with you?"
     wait(2m)
     expect not tab.is_visible("No")
@@ -191,7 +163,7 @@ test "what's open follows the device's clock, in its own time zone" {
 test "a service opens over the conversation, and closes if it's deleted meanwhile" {
   play(() => {
     town = set_up_town()
-    tab = looking_for_a_bed(joined("vi"))
+    tab = looking_for("Bed", joined("vi"))
     tab.click("Yes")
     tab.click("Inn")
     expect tab.texts(css("dialog dd"))
@@ -206,7 +178,7 @@ test "a service opens over the conversation, and closes if it's deleted meanwhil
 
 test "a conversation carries on while the server is down, and after it's back" {
   play(() => {
-    tab = looking_for_a_bed(set_up_town().admin)
+    tab = looking_for("Bed", set_up_town().admin)
     tab.click("Yes")
     kill()
     wait(2m)
@@ -225,7 +197,7 @@ test "a sensitive question comes with advice, and names only a few of many servi
       _ = admin.send(Server.services.add(shelter(Name.of(name) else never, [condition])))
     }
 
-    tab = looking_for_a_bed(admin)
+    tab = looking_for("Bed", admin)
     expect tab.is_visible("Ask quietly, and say that they may skip it")
     expect tab.has_text(css(".why"), "It matters to 6 of the 6 left: A, B, C, D, and 2 others.")
   })
@@ -235,7 +207,7 @@ test "a service whose hours aren't known is offered all through its days" {
   play(() => {
     admin = signed_in("admin")
     _ = add_service(one_opening("Inn", none, none, days: [:monday, :tuesday]))
-    tab = looking_for_a_bed(admin)
+    tab = looking_for("Bed", admin)
     expect tab.texts(css(".suitable .timing")) == ["Open today"]
     tab.click("Tue")
     expect tab.texts(css(".suitable .timing")) == ["Open that day"]
@@ -260,7 +232,7 @@ test "a place isn't said to close at a time when it stays open" {
       }))
     }
 
-    expect looking_for_a_bed(admin).texts(css(".timing"))
+    expect looking_for("Bed", admin).texts(css(".timing"))
       == ["Open for the next 24 hours", "Open now, until 6:00 AM", "Open now, until 12:00 PM"]
   })
 }
@@ -270,14 +242,14 @@ test "a place that's closed for a year isn't said to reopen tomorrow" {
     admin = signed_in("admin")
     schedule = Schedule { ..shelter("Inn").schedule, closed_through: Date.of(2028, 3, 1) }
     _ = admin.send(Server.services.add(Details { ..shelter("Inn"), schedule }))
-    expect reasons(looking_for_a_bed(admin), "ruled_out")
+    expect reasons(looking_for("Bed", admin), "ruled_out")
       == ["Closed through Mar 1, 2028. Next chance: Mar 2, 2028 at 7:00 PM."]
   })
 }
 
 test "a phone shows all five kinds of help without scrolling sideways" {
   play(() => {
-    tab = looking_for_a_bed(set_up_town().admin)
+    tab = looking_for("Bed", set_up_town().admin)
     tab.resize(390, 800)
     boxes = tab.bounding_boxes(css(".kinds button"))
     expect boxes.size == 5 and boxes.all(it => it.x >= 0.0 and it.x + it.width <= 390.0)

@@ -9,8 +9,8 @@ import ../share/question { Question, Wording }
 import ../share/schedule { Opening, Schedule, Weekday }
 import ../share/service { Conditions, Details, Name }
 import ./account { signed_in }
-import ./finder { asked, looking_for_a_bed }
 import ./helpers/entries { add_question, adult, needs }
+import ./helpers/screens { asked, looking_for }
 import ./main { play }
 import ./questions
 import ./services
@@ -230,7 +230,7 @@ test "the screen agrees with a plain model after every press" (
       office.service_ids.push(admin.send(Server.services.add(details_of(place, number, questions))))
     }
 
-    tab = looking_for_a_bed(admin)
+    tab = looking_for("Bed", admin)
     expect_screen(tab, model)
     for (said, news, step) in rounds {
       take_step(:say(said), edit model, tab)

@@ -2,14 +2,14 @@
 import calls { Seen }
 import test_tabs { BrowserTab, css }
 import time { TimeOfDay }
-import server/scenarios { wait }
+import server/scenarios { TestClient, wait }
 import ../share/helpers { at }
 import ../share/question { Phrase, Prompt, Wording }
 import ../share/service { Conditions }
 import ./account { joined, signed_in }
-import ./finder { asked, looking_for_a_bed, names }
 import ./flags
 import ./helpers/entries { Flagged, add_question, details_of, load_samples, needs, shelter }
+import ./helpers/screens { asked, line_on_screen, looking_for }
 import ./main { play, skip_to }
 import ./marks
 import ./services
@@ -20,13 +20,10 @@ const box = "What should it say?"
 const van = "Street Nurse Van"
 const van_is_open = "The finder said: Suitable. Open now, until 11:00 PM. Anyone can go."
 
-// A volunteer opens the finder on Monday, with the samples loaded, and presses these.
-fn pressing(clock: TimeOfDay, labels: [Str]) -> BrowserTab {
-  skip_to(1, clock)
+fn volunteer_with_samples(on_monday_at: TimeOfDay) -> TestClient {
+  skip_to(1, on_monday_at)
   load_samples()
-  tab = joined("vi").open_tab("/")
-  for label in labels { tab.click(label) }
-  tab
+  joined("vi")
 }
 
 fn saved_notes() -> List<Text?> {
@@ -36,7 +33,8 @@ fn saved_notes() -> List<Text?> {
 test "the line is read by a coordinator and no other volunteer, and goes when the flag is closed" {
   set_time_limit(2m)
   play(() => {
-    tab = pressing(at(19, 10), ["Clinic", van, "Flag a mistake"])
+    tab = looking_for("Clinic", volunteer_with_samples(at(19, 10)))
+    for label in [van, "Flag a mistake"] { tab.click(label) }
     expect tab.value(box) == van_is_open
     for label in ["Wrong days or hours", "Send flag", "Close", "Flags"] { tab.click(label) }
     (office, other) = (signed_in("admin").open_tab("/flags"), joined("wen").open_tab("/flags"))
@@ -57,7 +55,8 @@ test "the line is read by a coordinator and no other volunteer, and goes when th
 
 test "the line is written when the form opens, and is saved as it stood" {
   play(() => {
-    tab = pressing(at(17, 59), ["Clinic", van, "Flag a mistake"])
+    tab = looking_for("Clinic", volunteer_with_samples(at(17, 59)))
+    for label in [van, "Flag a mistake"] { tab.click(label) }
     opens_soon = "The finder said: Suitable. Opens at 6:00 PM. Anyone can go."
     expect tab.value(box) == opens_soon
     wait(2m)
@@ -76,7 +75,8 @@ test "the line is written when the form opens, and is saved as it stood" {
 
 test "something else needs the volunteer's own words, which are saved with the line" {
   play(() => {
-    tab = pressing(at(19, 10), ["Meal", "Riverside Soup Van", "Flag a mistake"])
+    tab = looking_for("Meal", volunteer_with_samples(at(19, 10)))
+    for label in ["Riverside Soup Van", "Flag a mistake"] { tab.click(label) }
     line = "The finder said: Ruled out. Doesn't open on Mondays. Next chance: Tuesday at 8:00 PM."
     expect tab.value(box) == line
     for label in ["Something else is wrong", "Send flag"] { tab.click(label) }
@@ -97,7 +97,8 @@ test "something else needs the volunteer's own words, which are saved with the l
 
 test "the line gives a mark that was just made, and can be deleted" {
   play(() => {
-    tab = pressing(at(19, 10), ["Clinic", van, "Mark full", "Flag a mistake"])
+    tab = looking_for("Clinic", volunteer_with_samples(at(19, 10)))
+    for label in [van, "Mark full", "Flag a mistake"] { tab.click(label) }
     expect tab.value(box)
       == "The finder said: Ruled out. Marked full by vi at 7:10 PM. Next chance: Wednesday at 6:00 PM."
     tab.type(box, "")
@@ -108,7 +109,8 @@ test "the line gives a mark that was just made, and can be deleted" {
 
 test "a flag from a service's own page starts blank" {
   play(() => {
-    tab = pressing(at(19, 10), ["Clinic", van, "Close", "Directory", van, "Flag a mistake"])
+    tab = looking_for("Clinic", volunteer_with_samples(at(19, 10)))
+    for label in [van, "Close", "Directory", van, "Flag a mistake"] { tab.click(label) }
     expect tab.value(box) == "" and not tab.screen().contains("The finder's line")
   })
 }
@@ -122,7 +124,8 @@ fn line_for(tab: BrowserTab, name: Str) -> Text {
 
 test "the line is for the day that's chosen, with the time ahead of the mark" {
   play(() => {
-    tab = pressing(at(19, 10), ["Clinic", van, "Mark full", "Close", "Wed"])
+    tab = looking_for("Clinic", volunteer_with_samples(at(19, 10)))
+    for label in [van, "Mark full", "Close", "Wed"] { tab.click(label) }
     mark = "Marked full by vi at 7:10 PM."
     expect line_for(tab, van)
       == "The finder said: Suitable. Opens at 6:00 PM. {mark} Anyone can go."
@@ -131,24 +134,11 @@ test "the line is for the day that's chosen, with the time ahead of the mark" {
   })
 }
 
-// Puts a line together from a result, as the screen shows it.
-pub fn line_on_screen(tab: BrowserTab, name: Str) -> Text {
-  for (group, heading) in [
-    ("suitable", "Suitable"), ("possible", "Possible"), ("ruled_out", "Ruled out"),
-  ] {
-    row = names(tab, group).find_where(it => it.starts_with(name)) else continue
-    timing = tab.texts(css(".{group} .timing")).get(row).map(it => " {it}.") else ""
-    return "The finder said: {heading}.{timing} {tab.texts(css(".{group} .reason"))[row]}"
-  }
-
-  panic("it's in no group")
-}
-
 // Answers would change these three's groups, reasons, times and next chances.
 test "whatever a guest answers, the line is the result as it read before they did" {
   set_time_limit(2m)
   play(() => {
-    tab = pressing(at(22), ["Bed"])
+    tab = looking_for("Bed", volunteer_with_samples(at(22)))
     beds = ["Juniper House", "The Lantern", "Harbor Night Shelter"]
     unanswered = beds.map(it => line_on_screen(tab, it))
     expect beds.map(it => line_for(tab, it)) == unanswered
@@ -169,7 +159,8 @@ test "whatever a guest answers, the line is the result as it read before they di
 
 test "a flag's warning isn't in the next line, and a slip is printed without the line" {
   play(() => {
-    tab = pressing(at(19, 10), ["Clinic", van, "Flag a mistake", "Wrong conditions", "Send flag"])
+    tab = looking_for("Clinic", volunteer_with_samples(at(19, 10)))
+    for label in [van, "Flag a mistake", "Wrong conditions", "Send flag"] { tab.click(label) }
     tab.click("Flag a mistake")
     expect tab.count(css(".result .flagged")) == 1 and tab.value(box) == van_is_open
     tab.set_printing(true)
@@ -188,7 +179,7 @@ test "a line that's cut short outlasts someone else's mark, and is sent or lost 
     })
 
     id = admin.send(Server.services.add(shelter("Inn", Conditions.of(conditions) else never)))
-    tab = looking_for_a_bed(joined("vi"))
+    tab = looking_for("Bed", joined("vi"))
     line: Text = "{line_on_screen(tab, "Inn").first_chars(299)}…"
     for label in ["Inn", "Flag a mistake", "Something else is wrong"] { tab.click(label) }
     admin.send(Server.marks.mark_full(id))

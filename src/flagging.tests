@@ -2,9 +2,9 @@
 import test_tabs { css, in_row }
 import server/scenarios { wait }
 import ./account { joined }
-import ./finder { looking_for_a_bed, names }
 import ./flags
 import ./helpers/entries { Flagged, set_up_flag, set_up_town, shelter }
+import ./helpers/screens { looking_for, names }
 import ./main { play }
 import ./services
 
@@ -13,7 +13,7 @@ with scenarios, test_tabs
 test "a volunteer flags an entry in mid-conversation, which warns others and rules nothing out" {
   play(() => {
     town = set_up_town()
-    (tab, other) = (looking_for_a_bed(joined("vi")), looking_for_a_bed(joined("wen")))
+    (tab, other) = (looking_for("Bed", joined("vi")), looking_for("Bed", joined("wen")))
     tab.click("Yes")
     tab.click("Inn")
     tab.click("Flag a mistake")

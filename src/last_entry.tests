@@ -3,11 +3,11 @@ import calls { Edit }
 import test_tabs { css }
 import server/scenarios
 import ../share/helpers { at }
-import ./account { signed_in }
-import ./finder { asked, looking_for, looking_for_a_bed, result_for }
+import ./account { admin_at, signed_in }
 import ./helpers/entries {
   add_service, details_of, load_samples, one_opening, shelter, two_sittings,
 }
+import ./helpers/screens { asked, looking_for, result_for }
 import ./main { play }
 import ./services
 
@@ -27,7 +27,7 @@ test "a last entry after midnight is saved, and is shown wherever the hours are"
     office.click("Directory")
     expect office.has_text(css("tbody tr"), hours)
 
-    tab = looking_for_a_bed(admin)
+    tab = looking_for("Bed", admin)
     tab.click("Inn")
     tab.set_printing(true)
     expect tab.texts(css("dd")) == [hours]
@@ -88,9 +88,9 @@ test "the server refuses such a last entry, if it's sent without the form" {
 test "a bed suits until the minute of its last entry" {
   play(() => {
     _ = add_service(one_opening("Inn", at(19), at(7), last_entry: at(1)))
-    expect result_for(looking_for("Bed", 2, at(0, 59)), "Inn")
+    expect result_for(looking_for("Bed", admin_at(2, at(0, 59))), "Inn")
       == ("suitable", "Open now, last entry 1:00 AM")
-    expect result_for(looking_for("Bed", 2, at(1)), "Inn")
+    expect result_for(looking_for("Bed", admin_at(2, at(1))), "Inn")
       == ("ruled_out", "Last entry was at 1:00 AM. Next chance: Tuesday at 7:00 PM.")
   })
 }
@@ -107,7 +107,7 @@ test "the sample shelter whose beds go by 9 PM is ruled out from then, for the r
       (2, at(0, 30), "ruled_out", missed),
       (2, at(5), "possible", evening),
     ] {
-      tab = looking_for("Bed", day, clock)
+      tab = looking_for("Bed", admin_at(day, clock))
       expect result_for(tab, "Harbor Night Shelter") == (group, words)
       tab.click("Wed")
       expect result_for(tab, "Harbor Night Shelter") == ("possible", evening)
@@ -119,7 +119,7 @@ test "the sample shelter whose beds go by 9 PM is ruled out from then, for the r
 test "nobody is asked about photo ID for a shelter whose last entry has passed" {
   play(() => {
     load_samples()
-    tab = looking_for("Bed", 1, at(21))
+    tab = looking_for("Bed", admin_at(1, at(21)))
     for (question, reply) in [
       ("Are you 18 or older?", "Yes"),
       ("Are any children with you?", "No"),
@@ -144,6 +144,6 @@ test "two sittings are joined only if the second begins by the first's last entr
     )
 
     _ = add_service(two_sittings(second_opens))
-    expect result_for(looking_for("Meal", 1, clock), "Cafe") == ("suitable", words)
+    expect result_for(looking_for("Meal", admin_at(1, clock)), "Cafe") == ("suitable", words)
   })
 }

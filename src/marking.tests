@@ -6,11 +6,11 @@ import server/scenarios { kill, start, wait }
 import ../share/helpers { at, open_on }
 import ../share/schedule { Weekday }
 import ../share/service { Details }
-import ./account { joined, signed_in }
-import ./finder { asked, looking_for, looking_for_a_bed, names, reasons, result_for }
+import ./account { admin_at, joined, signed_in }
 import ./helpers/entries {
   add_service, details_of, load_samples, mark_on, one_opening, shelter, two_sittings,
 }
+import ./helpers/screens { asked, looking_for, names, reasons, result_for }
 import ./main { play, skip_to }
 import ./services
 
@@ -27,7 +27,7 @@ fn shown_at(tab: BrowserTab, day_of_march: Int, clock: TimeOfDay) -> Text {
 test "a slip says who marked it and when, and a printed one leaves out the name" {
   play(() => {
     _ = add_service(shelter("Inn"))
-    tab = looking_for_a_bed(joined("vi"))
+    tab = looking_for("Bed", joined("vi"))
     for label in ["Inn", "Mark full"] { tab.click(label) }
     expect shown_mark(tab) == "Marked full by vi at 9:00 AM."
     tab.set_printing(true)
@@ -140,7 +140,7 @@ test "a shelter that's marked full is ruled out on every screen until 4 AM" {
   play(() => {
     skip_to(1, at(20, 10))
     load_samples()
-    (tab, other) = (looking_for_a_bed(joined("vi")), looking_for_a_bed(joined("wen")))
+    (tab, other) = (looking_for("Bed", joined("vi")), looking_for("Bed", joined("wen")))
     tab.click("Yes")
     mark_from_slip(tab, "Juniper House")
     expect tab.texts(css(".answers li")) == ["Are you 18 or older? Yes"]
@@ -159,7 +159,7 @@ test "a shelter that's marked full is ruled out on every screen until 4 AM" {
 
     kill()
     start([])
-    night = looking_for("Bed", 2, at(3, 59))
+    night = looking_for("Bed", admin_at(2, at(3, 59)))
     expect result_for(night, "Juniper House") == full and bed_tile(night) == "3 of 6 open tonight"
     night.click("Bed")
     wait(1m)
@@ -176,14 +176,14 @@ test "a kitchen that's full at breakfast is still offered for supper" {
     load_samples()
     (kitchen, no_pet) = ("St. Brendan's Kitchen", "Only if they have no pet.")
     supper = ("possible", "Opens at 5:00 PM")
-    mark_from_slip(looking_for("Meal", 1, at(8)), kitchen)
+    mark_from_slip(looking_for("Meal", admin_at(1, at(8))), kitchen)
     for (clock, mark) in [(at(8, 59), "Marked full by Admin at 8:00 AM. "), (at(9), "")] {
-      morning = looking_for("Meal", 1, clock)
+      morning = looking_for("Meal", admin_at(1, clock))
       expect result_for(morning, kitchen) == supper
       expect reasons(morning, "possible")[0] == "{mark}{no_pet}"
     }
 
-    tab = looking_for("Meal", 1, at(15))
+    tab = looking_for("Meal", admin_at(1, at(15)))
     mark_from_slip(tab, kitchen)
     expect result_for(tab, kitchen)
       == ("ruled_out", "Marked full by Admin at 3:00 PM. Next chance: Tuesday at 7:00 AM.")
@@ -197,7 +197,7 @@ test "a kitchen that's full at breakfast is still offered for supper" {
 test "a full meal is ruled out for a second sitting that meets the first" {
   play(() => {
     _ = add_service(two_sittings(at(19)))
-    tab = looking_for("Meal", 1, at(18))
+    tab = looking_for("Meal", admin_at(1, at(18)))
     mark_from_slip(tab, "Cafe")
     expect result_for(tab, "Cafe")
       == ("ruled_out", "Marked full by Admin at 6:00 PM. Next chance: Mar 8, 2027 at 5:00 PM.")
@@ -207,7 +207,7 @@ test "a full meal is ruled out for a second sitting that meets the first" {
 test "a mark is given beside any other reason, and clearing it keeps the guest's answers" {
   play(() => {
     load_samples()
-    (tab, harbor) = (looking_for("Bed", 1, at(22)), "Harbor Night Shelter")
+    (tab, harbor) = (looking_for("Bed", admin_at(1, at(22))), "Harbor Night Shelter")
     others = "Last entry was at 9:00 PM. Only for guests who are 18 or older."
     tab.click("No")
     mark_from_slip(tab, harbor)
@@ -220,8 +220,8 @@ test "a mark is given beside any other reason, and clearing it keeps the guest's
 test "a bed with no listed times stays full past midnight" {
   play(() => {
     _ = add_service(one_opening("Inn", none, none))
-    mark_from_slip(looking_for("Bed", 1, at(22)), "Inn")
-    expect result_for(looking_for("Bed", 2, at(0, 30)), "Inn")
+    mark_from_slip(looking_for("Bed", admin_at(1, at(22))), "Inn")
+    expect result_for(looking_for("Bed", admin_at(2, at(0, 30))), "Inn")
       == ("ruled_out", "Marked full by Admin at 10:00 PM. Next chance: Tuesday.")
   })
 }
@@ -230,9 +230,9 @@ test "a full bed that's listed from midnight to midnight has its next chance at 
   play(() => {
     _ = add_service(one_opening("Inn", at(0), at(0)))
     _ = add_service(one_opening("Barn", at(5), at(9), days: [:tuesday]))
-    mark_from_slip(looking_for("Bed", 1, at(22)), "Inn")
+    mark_from_slip(looking_for("Bed", admin_at(1, at(22))), "Inn")
     for (day, clock) in [(1, at(22, 1)), (2, at(1))] {
-      tab = looking_for("Bed", day, clock)
+      tab = looking_for("Bed", admin_at(day, clock))
       expect names(tab, "ruled_out") == ["Inn", "Barn"]
       expect result_for(tab, "Inn").1
         == "Marked full by Admin at 10:00 PM. Next chance: Tuesday at 4:00 AM."
@@ -246,16 +246,16 @@ test "a full bed that's listed until 11:59 PM stays full past midnight, but not 
   play(() => {
     _ = add_service(one_opening("Inn", at(0), at(23, 59)))
     _ = add_service(one_opening("Barn", at(0), at(23, 58)))
-    tab = looking_for("Bed", 1, at(22))
+    tab = looking_for("Bed", admin_at(1, at(22)))
     for name in ["Inn", "Barn"] { mark_from_slip(tab, name) }
     full = ("ruled_out", "Marked full by Admin at 10:00 PM. Next chance: Tuesday at 4:00 AM.")
     expect result_for(tab, "Inn") == full
     expect result_for(tab, "Barn") == ("suitable", "Opens at 12:00 AM")
     for (day, clock) in [(1, at(23, 59)), (2, at(1))] {
-      expect result_for(looking_for("Bed", day, clock), "Inn") == full
+      expect result_for(looking_for("Bed", admin_at(day, clock)), "Inn") == full
     }
 
-    morning = looking_for("Bed", 2, at(4))
+    morning = looking_for("Bed", admin_at(2, at(4)))
     expect result_for(morning, "Inn") == ("suitable", "Open until 11:59 PM, and again at 12:00 AM")
     expect not morning.screen().contains("Marked full")
   })
@@ -265,7 +265,7 @@ test "a hall that's full at 3 AM has its next chance at 4, unless that's its las
   play(() => {
     (last_entry, next) = each((none, "Tuesday at 4:00 AM"), (some(at(4)), "Mar 9, 2027 at 2:00 AM"))
     _ = add_service(one_opening("Hall", at(2), at(12), last_entry, days: [:tuesday], kind: :meal))
-    tab = looking_for("Meal", 2, at(3))
+    tab = looking_for("Meal", admin_at(2, at(3)))
     mark_from_slip(tab, "Hall")
     expect result_for(tab, "Hall")
       == ("ruled_out", "Marked full by Admin at 3:00 AM. Next chance: {next}.")
@@ -275,7 +275,7 @@ test "a hall that's full at 3 AM has its next chance at 4, unless that's its las
 test "a van that's full after midnight is ruled out for tonight and for its own day" {
   play(() => {
     _ = add_service(one_opening("Van", at(0, 30), at(2), days: [:tuesday], kind: :meal))
-    tab = looking_for("Meal", 2, at(1))
+    tab = looking_for("Meal", admin_at(2, at(1)))
     mark_from_slip(tab, "Van")
     expect result_for(tab, "Van")
       == ("ruled_out", "Marked full by Admin at 1:00 AM. Next chance: Mar 9, 2027 at 12:30 AM.")
@@ -287,7 +287,7 @@ test "a van that's full after midnight is ruled out for tonight and for its own 
 test "a second Enter, after the one that opened a slip, marks nothing" {
   play(() => {
     (vi, id) = (joined("vi"), add_service(shelter("Inn")))
-    tab = looking_for_a_bed(vi)
+    tab = looking_for("Bed", vi)
     tab.press_in("Inn", "enter")
     wait(2s)
     tab.press("enter")

@@ -4,9 +4,9 @@ import server/scenarios
 import ../share/helpers { at, march, open_on }
 import ../share/schedule { Opening, Schedule }
 import ../share/service { Details, Name }
-import ./account { signed_in }
-import ./finder { asked, looking_for, names, result_for }
+import ./account { admin_at, signed_in }
 import ./helpers/entries { close_sample, load_samples }
+import ./helpers/screens { asked, looking_for, names, result_for }
 import ./main { play }
 import ./services
 
@@ -19,7 +19,7 @@ const van = "Riverside Soup Van"
 test "when every meal is over, each says when it's next served, but not under a later day" {
   play(() => {
     load_samples()
-    tab = looking_for("Meal", 1, at(23, 30))
+    tab = looking_for("Meal", admin_at(1, at(23, 30)))
     expect names(tab, "ruled_out") == [kitchen, hall, van]
     expect [kitchen, hall, van].map(it => result_for(tab, it).1) == [
       "Has closed for today. Next chance: Tuesday at 7:00 AM.",
@@ -41,7 +41,7 @@ test "the next chance comes after a closure, and has its date if it's a week or 
     for (day, clock, named) in [
       (1, at(23, 30), "Mar 9, 2027"), (2, at(23, 30), "Mar 9, 2027"), (3, at(0, 30), "Tuesday"),
     ] {
-      expect result_for(looking_for("Meal", day, clock), van).1
+      expect result_for(looking_for("Meal", admin_at(day, clock)), van).1
         == "Closed through Mar 6, 2027. Next chance: {named} at 8:00 PM."
     }
   })
@@ -50,7 +50,7 @@ test "the next chance comes after a closure, and has its date if it's a week or 
 test "a place that an answer goes against has no next chance" {
   play(() => {
     load_samples()
-    tab = looking_for("Bed", 1, at(23, 30))
+    tab = looking_for("Bed", admin_at(1, at(23, 30)))
     while asked(tab) != "Is a pet with you?" { tab.click("Skip") }
     for label in ["Yes", "Meal"] { tab.click(label) }
     expect result_for(tab, kitchen).1 == "Has closed for today. Only for guests who have no pet."
@@ -61,7 +61,7 @@ test "a place that an answer goes against has no next chance" {
 test "beds that are open come first, by name, and then the rest as they open" {
   play(() => {
     load_samples()
-    expect names(looking_for("Bed", 1, at(18)), "possible") == [
+    expect names(looking_for("Bed", admin_at(1, at(18))), "possible") == [
       "Juniper House",
       "Maple Family Lodge",
       "The Lantern",
@@ -86,7 +86,7 @@ test "an opening after midnight comes last today, and first of the listed times 
       _ = admin.send(Server.services.add(Details { name, kind: :meal, schedule }))
     }
 
-    tab = looking_for("Meal", 1, at(12))
+    tab = looking_for("Meal", admin_at(1, at(12)))
     expect names(tab, "suitable") == ["Unlisted", "Supper A", "Supper B", "Late", "After midnight"]
     tab.click("Tue")
     expect names(tab, "suitable") == ["Unlisted", "After midnight", "Supper A", "Supper B", "Late"]

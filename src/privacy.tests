@@ -1,9 +1,9 @@
 // A guest's answers are never saved, or shown to another user.
-import test_tabs { BrowserTab, TabStorageArea, css }
+import test_tabs { BrowserTab, css }
 import server/scenarios { checkpoint, move_clock, stored_rows, wait }
 import ./account { joined, signed_in }
-import ./finder { asked, looking_for_a_bed, names }
 import ./helpers/entries { set_up_town }
+import ./helpers/screens { asked, looking_for, names, on_the_device }
 import ./main { play }
 import ./people { invited }
 import ./samples
@@ -13,10 +13,6 @@ with scenarios, test_tabs
 fn has_forgotten(tab: BrowserTab) -> Bool {
   tab.click("Bed")
   asked(tab) == "Are you an adult?" and tab.count(css(".answers li")) == 0
-}
-
-pub fn on_the_device(tab: BrowserTab) -> List<Text?> {
-  TabStorageArea.all.flat_map(area => tab.stored_keys(area).map(key => tab.stored(area, key)))
 }
 
 test "a conversation leaves no trace on the server, on the device or in the address" {
@@ -63,7 +59,7 @@ test "two volunteers with two guests each see only their own guest's answers" {
   play(() => {
     _ = set_up_town()
     (vi, wen) = (joined("vi"), joined("wen"))
-    (first, second) = (looking_for_a_bed(vi), looking_for_a_bed(wen))
+    (first, second) = (looking_for("Bed", vi), looking_for("Bed", wen))
     first.click("Yes")
     second.click("No")
     wait(15s)
@@ -77,7 +73,7 @@ type Ending = finish | reload | leave_and_go_back | load_another_page_and_go_bac
 
 test "the answers are gone once the volunteer finishes, reloads or leaves the screen" {
   play(() => {
-    tab = looking_for_a_bed(set_up_town().admin)
+    tab = looking_for("Bed", set_up_town().admin)
     tab.click("Yes")
     match each(
       Ending.finish, Ending.reload, Ending.leave_and_go_back, Ending.load_another_page_and_go_back,
@@ -100,7 +96,7 @@ test "the answers are gone once the volunteer finishes, reloads or leaves the sc
 
 test "the answers are forgotten after ten quiet minutes, but not while the screen is in use" {
   play(() => {
-    tab = looking_for_a_bed(set_up_town().admin)
+    tab = looking_for("Bed", set_up_town().admin)
     tab.click("Yes")
     wait(9m)
     tab.click("Inn")
@@ -116,7 +112,7 @@ test "the answers are forgotten after ten quiet minutes, but not while the scree
 // Going Back in a test loads the page afresh, so this sends the event to a page that stays.
 test "the answers are forgotten before a browser puts the page away for its Back button" {
   play(() => {
-    tab = looking_for_a_bed(set_up_town().admin)
+    tab = looking_for("Bed", set_up_town().admin)
     tab.click("Yes")
     tab.fire_event(css(".desk"), "pagehide")
     expect has_forgotten(tab)
@@ -125,7 +121,7 @@ test "the answers are forgotten before a browser puts the page away for its Back
 
 test "the first press after the device has slept forgets the answers, and isn't one itself" {
   play(() => {
-    tab = looking_for_a_bed(set_up_town().admin)
+    tab = looking_for("Bed", set_up_town().admin)
     tab.click("Yes")
     move_clock(11m)
     wait(1s)  // By now the page's clock has followed, but it hasn't ticked.
@@ -137,7 +133,7 @@ test "the first press after the device has slept forgets the answers, and isn't 
 
 test "whoever wakes a device that has slept doesn't see the last guest's answers" {
   play(() => {
-    tab = looking_for_a_bed(set_up_town().admin)
+    tab = looking_for("Bed", set_up_town().admin)
     tab.click("Yes")
     tab.hide()
     move_clock(11m)
@@ -148,7 +144,7 @@ test "whoever wakes a device that has slept doesn't see the last guest's answers
 
 test "the answers are forgotten after ten quiet minutes, even if the clock is set back" {
   play(() => {
-    tab = looking_for_a_bed(set_up_town().admin)
+    tab = looking_for("Bed", set_up_town().admin)
     tab.click("Yes")
     move_clock(0s - 1h)
     wait(11m)
@@ -164,7 +160,7 @@ type Spell = awake | asleep | awake_with_the_clock_set_back | awake_after_a_pres
 test "the answers show exactly until ten minutes have passed with no press" (spells: [Spell; 3]) {
   set_time_limit(5m)
   play(() => {
-    tab = looking_for_a_bed(set_up_town().admin)
+    tab = looking_for("Bed", set_up_town().admin)
     tab.click("Yes")
     var quiet_for = 0s
     for next in spells {
@@ -196,7 +192,7 @@ test "the answers show exactly until ten minutes have passed with no press" (spe
 test "the answers go when the volunteer's session ends" {
   play(() => {
     (town, (vi, vi_id)) = (set_up_town(), invited("vi"))
-    tab = looking_for_a_bed(vi)
+    tab = looking_for("Bed", vi)
     tab.click("Yes")
     town.admin.send(Server.people.set_disabled(vi_id, true))
     wait(1m)
@@ -208,7 +204,7 @@ test "the answers go when the volunteer's session ends" {
 
 test "a printed slip has neither the answers nor the conditions that they met" {
   play(() => {
-    tab = looking_for_a_bed(set_up_town().admin)
+    tab = looking_for("Bed", set_up_town().admin)
     tab.click("Yes")
     tab.click("Inn")
     tab.set_printing(true)

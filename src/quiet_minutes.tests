@@ -6,11 +6,11 @@ import time { TimeOfDay }
 import server/scenarios { TestClient, move_clock, wait }
 import ../share/helpers { at }
 import ../share/service { Details }
-import ./account { joined, signed_in }
-import ./finder { looking_for_a_bed }
+import ./account { admin_at, joined }
 import ./flags
 import ./helpers/entries { sample_named, set_up_town }
-import ./main { play, skip_to }
+import ./helpers/screens { looking_for }
+import ./main { play }
 import ./marks
 import ./samples
 import ./services
@@ -19,8 +19,7 @@ with scenarios, test_tabs
 
 // Gives a coordinator at another device, and a phone that's scrolled to the last of three answers.
 fn leave_a_phone(day_of_march: Int, clock: TimeOfDay) -> (TestClient, BrowserTab) {
-  skip_to(day_of_march, clock)
-  admin = signed_in("admin")
+  admin = admin_at(day_of_march, clock)
   admin.send(Server.samples.load())
   phone = joined("vi").open_tab("/")
   phone.resize(390, 700)
@@ -116,7 +115,7 @@ table Sign    | is_a_person: Bool {
 test "only an event that takes a person starts the ten minutes again, even in a dialog" {
   set_time_limit(5m)
   play(() => {
-    tab = looking_for_a_bed(set_up_town().admin)
+    tab = looking_for("Bed", set_up_town().admin)
     for label in ["Yes", "Inn"] { tab.click(label) }
     move_clock(6m)
     wait(1s)  // The page's clock only follows at the next step.

@@ -2,10 +2,10 @@ import calls { Edit }
 import test_tabs { css }
 import server/scenarios { wait }
 import ../share/helpers { at, open_on }
-import ./account { joined, signed_in }
-import ./finder { asked, names }
+import ./account { admin_at, joined, signed_in }
 import ./helpers/entries { shelter }
-import ./main { play, skip_to }
+import ./helpers/screens { asked, names }
+import ./main { play }
 import ./questions
 import ./services
 
@@ -37,8 +37,7 @@ fn saturday_bed() -> Details {
 
 test "while there's a real service, the samples are only in the directory" with test_tabs {
   play(() => {
-    skip_to(1, at(20))
-    admin = signed_in("admin")
+    admin = admin_at(1, at(20))
     admin.send(Server.samples.load())
     id = admin.send(Server.services.add(saturday_bed()))
     tab = joined("vi").open_tab("/")

@@ -4,10 +4,10 @@ import time { Date }
 import server/scenarios { wait }
 import ../share/helpers { at, march }
 import ../share/service { Name }
-import ./account { signed_in }
-import ./finder { asked, looking_for, looking_for_a_bed, names, reasons }
+import ./account { admin_at }
 import ./helpers/entries { add_service, load_samples, one_opening }
-import ./main { play, skip_to }
+import ./helpers/screens { asked, looking_for, names, reasons }
+import ./main { play }
 import ./samples
 
 with scenarios, test_tabs
@@ -32,7 +32,7 @@ fn add_three_vans() {
 test "a van that starts after midnight suits a guest before it, unless it's closed on that day" {
   play(() => {
     add_three_vans()
-    tab = looking_for("Meal", 1, at(23, 30))
+    tab = looking_for("Meal", admin_at(1, at(23, 30)))
     expect names(tab, "suitable") == ["Closed Monday", "Van"]
     expect tab.texts(css(".timing")) == ["Opens at 12:30 AM", "Opens at 12:30 AM"]
     expect reasons(tab, "ruled_out")
@@ -43,7 +43,7 @@ test "a van that starts after midnight suits a guest before it, unless it's clos
 test "a van that has been and gone is ruled out for tonight and for its own day" {
   play(() => {
     add_three_vans()
-    tab = looking_for("Meal", 2, at(3))
+    tab = looking_for("Meal", admin_at(2, at(3)))
     expect reasons(tab, "ruled_out") == [
       "Not open again tonight. Next chance: Mar 9, 2027 at 12:30 AM.",
       "Closed through Mar 2, 2027. Next chance: Mar 9, 2027 at 12:30 AM.",
@@ -57,10 +57,9 @@ test "a van that has been and gone is ruled out for tonight and for its own day"
 
 test "just after midnight, a guest isn't told to stop at a bed that opens the next evening" {
   play(() => {
-    skip_to(5, at(0, 30))
-    admin = signed_in("admin")
+    admin = admin_at(5, at(0, 30))
     admin.send(Server.samples.load())
-    tab = looking_for_a_bed(admin)
+    tab = looking_for("Bed", admin)
     expect tab.is_visible("Bed for Thursday night") and chosen_day(tab) == ["Tonight"]
     expect days(tab) == ["Tonight", "Fri", "Sat", "Sun", "Mon", "Tue", "Wed"]
     expect tab.texts(css(".ruled_out .result")) == [
@@ -86,10 +85,9 @@ test "just after midnight, a guest isn't told to stop at a bed that opens the ne
 
 test "at 4 in the morning a new day begins" {
   play(() => {
-    skip_to(5, at(4))
-    admin = signed_in("admin")
+    admin = admin_at(5, at(4))
     admin.send(Server.samples.load())
-    tab = looking_for_a_bed(admin)
+    tab = looking_for("Bed", admin)
     expect tab.is_visible("Bed for Friday") and chosen_day(tab) == ["Today"]
     expect days(tab) == ["Today", "Sat", "Sun", "Mon", "Tue", "Wed", "Thu"]
     expect names(tab, "possible").has("Armory Weekend Cots")
@@ -101,15 +99,16 @@ test "tonight takes in 3:59 but not 4:00, and unknown hours only once their day 
     _ = add_service(one_opening("Before four", at(3, 59), at(5), days: [:tuesday], kind: :meal))
     _ = add_service(one_opening("From four", at(4), at(5), days: [:tuesday], kind: :meal))
     _ = add_service(one_opening("No hours", none, none, days: [:tuesday], kind: :meal))
-    expect names(looking_for("Meal", 1, at(23, 30)), "suitable") == ["Before four"]
-    expect names(looking_for("Meal", 2, at(0, 30)), "suitable") == ["No hours", "Before four"]
+    expect names(looking_for("Meal", admin_at(1, at(23, 30))), "suitable") == ["Before four"]
+    expect names(looking_for("Meal", admin_at(2, at(0, 30))), "suitable")
+      == ["No hours", "Before four"]
   })
 }
 
 test "a guest who asked about Tuesday still is after midnight, and it's today from 4" {
   play(() => {
     (clock, day, label) = each((at(23, 59), 1, "Tue"), (at(3, 59), 2, "Today"))
-    tab = looking_for("Meal", day, clock)
+    tab = looking_for("Meal", admin_at(day, clock))
     tab.click("Tue")
     wait(2m)
     expect tab.is_visible("Meal for Tuesday") and chosen_day(tab) == [label]
@@ -124,8 +123,7 @@ test "the first screen's tiles say tonight from midnight until 4" {
       (2, at(0), "4 of 6 open tonight"),
       (2, at(4), "5 of 6 open today"),
     ] {
-      skip_to(day, clock)
-      expect signed_in("admin").open_tab("/").texts(css(".tile small"))[0] == beds
+      expect admin_at(day, clock).open_tab("/").texts(css(".tile small"))[0] == beds
     }
   })
 }

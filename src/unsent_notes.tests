@@ -3,13 +3,11 @@ import calls { Seen }
 import test_tabs { BrowserTab, css }
 import server/scenarios { TestClient, move_clock, wait }
 import ./account { joined, signed_in }
-import ./finder { looking_for_a_bed }
-import ./flag_line { line_on_screen }
 import ./flags
 import ./helpers/entries { Flagged, details_of, sample_named, set_up_flag, set_up_town, shelter }
+import ./helpers/screens { line_on_screen, looking_for, on_the_device }
 import ./main { play }
 import ./people { invited }
-import ./privacy { on_the_device }
 import ./samples
 import ./services
 
@@ -25,7 +23,7 @@ fn start_a_note(tab: BrowserTab, text: Str) {
 test "a note on a service that's deleted meanwhile is gone once the answers are" {
   play(() => {
     town = set_up_town()
-    tab = looking_for_a_bed(joined("vi"))
+    tab = looking_for("Bed", joined("vi"))
     tab.click("Inn")
     start_a_note(tab, note)
     seen = Seen.of(details_of(town.admin, town.inn_id))
@@ -136,7 +134,7 @@ test "nor is the finder's line left, whether or not words were added to it" {
   play(() => {
     (admin, (vi, vi_id)) = (signed_in("admin"), invited("vi"))
     admin.send(Server.samples.load())
-    tab = looking_for_a_bed(vi)
+    tab = looking_for("Bed", vi)
     for label in ["Yes", "Juniper House", "Flag a mistake", "Wrong conditions"] { tab.click(label) }
     if each(true, false) {
       tab.type("What should it say?", "{tab.value("What should it say?")} {note}")
