@@ -1,19 +1,15 @@
-// A guest's answers are never saved, or shown to another user.
-import test_tabs { BrowserTab, css }
-import server/scenarios { checkpoint, move_clock, stored_rows, wait }
+// A guest's answers are never saved, or shown to another user. For the ten quiet minutes, see
+// quiet_minutes.tests.
+import test_tabs { css }
+import server/scenarios { checkpoint, stored_rows, wait }
 import ./account { joined, signed_in }
 import ./helpers/entries { set_up_town }
-import ./helpers/screens { asked, looking_for, names, on_the_device }
+import ./helpers/screens { has_forgotten, looking_for, names, on_the_device }
 import ./main { play }
 import ./people { invited }
 import ./samples
 
 with scenarios, test_tabs
-
-fn has_forgotten(tab: BrowserTab) -> Bool {
-  tab.click("Bed")
-  asked(tab) == "Are you an adult?" and tab.count(css(".answers li")) == 0
-}
 
 test "a conversation leaves no trace on the server, on the device or in the address" {
   play(() => {
@@ -94,21 +90,6 @@ test "the answers are gone once the volunteer finishes, reloads or leaves the sc
   })
 }
 
-test "the answers are forgotten after ten quiet minutes, but not while the screen is in use" {
-  play(() => {
-    tab = looking_for("Bed", set_up_town().admin)
-    tab.click("Yes")
-    wait(9m)
-    tab.click("Inn")
-    wait(9m)
-    expect tab.count(css(".answers li")) == 1
-    wait(70s)
-    expect tab.count(css("dialog")) == 0
-    expect tab.is_visible("The guest's answers were forgotten after 10 quiet minutes.")
-    expect has_forgotten(tab)
-  })
-}
-
 // Going Back in a test loads the page afresh, so this sends the event to a page that stays.
 test "the answers are forgotten before a browser puts the page away for its Back button" {
   play(() => {
@@ -116,76 +97,6 @@ test "the answers are forgotten before a browser puts the page away for its Back
     tab.click("Yes")
     tab.fire_event(css(".desk"), "pagehide")
     expect has_forgotten(tab)
-  })
-}
-
-test "the first press after the device has slept forgets the answers, and isn't one itself" {
-  play(() => {
-    tab = looking_for("Bed", set_up_town().admin)
-    tab.click("Yes")
-    move_clock(11m)
-    wait(1s)  // By now the page's clock has followed, but it hasn't ticked.
-    tab.click("Yes")
-    expect tab.is_visible("The guest's answers were forgotten after 10 quiet minutes.")
-    expect has_forgotten(tab)
-  })
-}
-
-test "whoever wakes a device that has slept doesn't see the last guest's answers" {
-  play(() => {
-    tab = looking_for("Bed", set_up_town().admin)
-    tab.click("Yes")
-    tab.hide()
-    move_clock(11m)
-    tab.show()
-    expect tab.texts(css(".answers li")) == []
-  })
-}
-
-test "the answers are forgotten after ten quiet minutes, even if the clock is set back" {
-  play(() => {
-    tab = looking_for("Bed", set_up_town().admin)
-    tab.click("Yes")
-    move_clock(0s - 1h)
-    wait(11m)
-    expect tab.texts(css(".answers li")) == []
-  })
-}
-
-// Two such spells come to less than ten minutes, and three to more.
-const spell = 4m
-
-type Spell = awake | asleep | awake_with_the_clock_set_back | awake_after_a_press
-
-test "the answers show exactly until ten minutes have passed with no press" (spells: [Spell; 3]) {
-  set_time_limit(5m)
-  play(() => {
-    tab = looking_for("Bed", set_up_town().admin)
-    tab.click("Yes")
-    var quiet_for = 0s
-    for next in spells {
-      match next {
-        :awake => wait(spell)
-        :asleep => {
-          tab.hide()
-          move_clock(spell)
-          tab.show()
-        }
-        :awake_with_the_clock_set_back => {
-          move_clock(0s - 1h)
-          wait(spell)
-        }
-        :awake_after_a_press => {
-          tab.press("shift")
-          quiet_for = 0s
-          wait(spell)
-        }
-      }
-
-      quiet_for += spell
-      expect (tab.count(css(".answers li")) == 1) == (quiet_for < 10m)
-      if quiet_for >= 10m { return }
-    }
   })
 }
 

@@ -43,6 +43,12 @@ pub fn line_on_screen(tab: BrowserTab, name: Str) -> Text {
   "The finder said: {shown.heading}.{timing} {shown.reason}"
 }
 
+// In the town of set_up_town, a new conversation starts with no answers.
+pub fn has_forgotten(tab: BrowserTab) -> Bool {
+  tab.click("Bed")
+  asked(tab) == "Are you an adult?" and tab.count(css(".answers li")) == 0
+}
+
 pub fn on_the_device(tab: BrowserTab) -> List<Text?> {
   TabStorageArea.all.flat_map(area => tab.stored_keys(area).map(key => tab.stored(area, key)))
 }
