@@ -1,7 +1,10 @@
+// Raising, withdrawing and closing flags without the page, as anyone could.
 import calls { Seen }
 import tasks
 import server/scenarios { anonymous, stored_rows }
+import ../share/flag { Remark }
 import ./account { joined }
+import ./flags
 import ./helpers/entries { Flagged, details_of, set_up_flag, shelter }
 import ./main { play }
 import ./people { invited }

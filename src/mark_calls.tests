@@ -1,11 +1,12 @@
 // Marking and clearing without the page, as anyone could.
-import calls { Edit }
+import calls { Edit, Seen }
 import tasks
 import server/scenarios { TestClient, anonymous, kill, start, wait }
-import ../share/service { Service }
+import ../share/service { Mark, Service }
 import ./account { joined, signed_in }
 import ./helpers/entries { add_service, mark_on, shelter }
 import ./main { play }
+import ./marks
 import ./samples
 import ./services
 
