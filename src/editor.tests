@@ -2,9 +2,12 @@
 import calls { Edit, Seen }
 import test_tabs { BrowserTab, css, role }
 import server/scenarios { wait }
+import ../share/question { Wording }
 import ../share/service { Details }
 import ./account { joined, signed_in }
-import ./helpers/entries { add_question, add_service, details_of, needs, pet, photo_id, shelter }
+import ./helpers/entries {
+  add_question, add_service, details_of, load_samples, needs, pet, photo_id, sample_named, shelter,
+}
 import ./main { play }
 import ./people { invited }
 import ./services
@@ -44,6 +47,48 @@ test "a coordinator adds a service with two sets of hours and a new question" {
     expect tab.texts(css("dd"))
       == ["Tue, 12:00 PM to 1:30 PM Sun, hours not listed", "Guests who have ID and have no pet"]
     expect tab.has_text(css("hgroup"), "Meal")
+  })
+}
+
+test "an opening is removed by Save and not by Cancel, and the last one can't be" {
+  play(() => {
+    load_samples()
+    admin = signed_in("admin")
+    page: Text = "/services/{sample_named(admin, "St. Brendan's Kitchen").id}"
+    tab = admin.open_tab(page)
+    for label in ["Edit", "Remove opening time 1", "Cancel"] { tab.click(label) }
+    expect tab.address() == page
+    expect tab.texts(css("dd div"))
+      == ["Every day, 7:00 AM to 9:00 AM", "Every day, 5:00 PM to 8:00 PM"]
+
+    for label in ["Edit", "Remove opening time 1"] { tab.click(label) }
+    expect tab.count(css(".opening")) == 1 and tab.count(css(".opening button")) == 0
+    tab.click("Save")
+    expect tab.texts(css("dd div")) == ["Every day, 5:00 PM to 8:00 PM"]
+
+    for label in ["Directory", "New service", "Cancel"] { tab.click(label) }
+    expect tab.address() == "/services"
+  })
+}
+
+test "a condition whose question is deleted meanwhile has to be taken off" {
+  play(() => {
+    admin = signed_in("admin")
+    man = Wording { prompt: "Are you a man?", if_yes: "are men", if_no: "are not men" }
+    _ = add_question(admin, man)
+    (tab, other) = (admin.open_tab("/services/new"), admin.open_tab("/questions"))
+    tab.type("Name", "Lodge")
+    tab.click("Mon")
+    add_condition(tab, "are men")
+    for label in ["Delete Are you a man?", "Delete"] { other.click(label) }
+    wait(15s)
+    tab.click("Add service")
+    expect tab.is_visible(
+      "One of these conditions' questions has been deleted. Take it off, and save again."
+    )
+
+    for label in ["Remove: (a deleted question)", "Add service"] { tab.click(label) }
+    expect tab.texts(css("h1, dd")) == ["Lodge", "Mon, hours not listed", "Anyone"]
   })
 }
 

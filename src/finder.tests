@@ -18,6 +18,17 @@ import ./services
 
 with scenarios, test_tabs
 
+test "an empty directory says so, and has nothing to ask" {
+  play(() => {
+    tab = joined("vi").open_tab("/")
+    expect tab.is_visible("The directory is empty. Ask a coordinator to add some services.")
+    expect tab.texts(css(".tile small")) == List<Text>.filled(5, "None listed")
+    tab.click("Bed")
+    expect asked(tab) == "Nothing more to ask"
+    expect tab.is_visible("The directory has no services of this kind yet.")
+  })
+}
+
 test "each answer narrows the list, and each service has its reason" {
   play(() => {
     _ = set_up_town()

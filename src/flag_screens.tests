@@ -1,9 +1,9 @@
 // Flags, through the page.
 import test_tabs { css, in_row }
 import server/scenarios { wait }
-import ./account { joined }
+import ./account { joined, signed_in }
 import ./flags
-import ./helpers/entries { Flagged, set_up_flag, set_up_town, shelter }
+import ./helpers/entries { Flagged, load_samples, set_up_flag, set_up_town, shelter }
 import ./helpers/screens { looking_for, names }
 import ./main { play }
 import ./services
@@ -34,6 +34,28 @@ test "a volunteer flags an entry in mid-conversation, which warns others and rul
     expect other.texts(css(".flags li")) == ["Inn: Wrong days or hours Flagged by vi, now"]
     expect not other.received_text().contains("eight now")
     expect town.admin.open_tab("/flags").is_visible("They open at eight now.")
+  })
+}
+
+test "a note has up to 500 characters, and a slip warns of each problem, which is flagged once" {
+  play(() => {
+    load_samples()
+    tab = looking_for("Bed", joined("vi"))
+    for label in ["Juniper House", "Flag a mistake", "Wrong address or phone"] { tab.click(label) }
+    tab.type("What should it say?", "a".repeat(501))
+    tab.click("Send flag")
+    expect tab.is_visible("Keep this to 500 characters.")
+    tab.type("What should it say?", "a".repeat(500))
+    tab.click("Send flag")
+    expect signed_in("admin").send(Server.flags.open()).map(it => it.note)
+      == [some("a".repeat(500))]
+
+    flag_its_hours = ["Flag a mistake", "Wrong days or hours", "Send flag"]
+    for label in flag_its_hours { tab.click(label) }
+    expect tab.texts(css(".slip .flagged"))
+      == ["Flagged, so check first: wrong days or hours; wrong address or phone."]
+    for label in flag_its_hours { tab.click(label) }
+    expect tab.is_visible("You've already flagged that, and it's waiting for a coordinator.")
   })
 }
 

@@ -3,12 +3,12 @@ import calls { Edit }
 import test_tabs { BrowserTab, css }
 import time { TimeOfDay }
 import server/scenarios { kill, start, wait }
-import ../share/helpers { at, open_on }
+import ../share/helpers { at, march, open_on }
 import ../share/schedule { Weekday }
 import ../share/service { Details }
 import ./account { admin_at, joined, signed_in }
 import ./helpers/entries {
-  add_service, details_of, load_samples, mark_on, one_opening, shelter, two_sittings,
+  add_service, close_sample, details_of, load_samples, mark_on, one_opening, shelter, two_sittings,
 }
 import ./helpers/screens { asked, looking_for, names, reasons, result_for }
 import ./main { play, skip_to }
@@ -214,6 +214,40 @@ test "a mark is given beside any other reason, and clearing it keeps the guest's
     expect result_for(tab, harbor).1 == "Marked full by Admin at 10:00 PM. {others}"
     for label in [harbor, "Has room again", "Close"] { tab.click(label) }
     expect result_for(tab, harbor).1 == others
+  })
+}
+
+test "a closed bed that's marked full gives both, and by morning only its slip has the closure" {
+  play(() => {
+    harbor = "Harbor Night Shelter"
+    load_samples()
+    close_sample(harbor, through: march(1))
+    tab = looking_for("Bed", admin_at(1, at(20)))
+    mark_from_slip(tab, harbor)
+    why = "Marked full by Admin at 8:00 PM. Closed through Mar 1, 2027. Next chance: Tuesday at 7:00 PM."
+    expect result_for(tab, harbor) == ("ruled_out", why)
+    for label in [harbor, "Flag a mistake"] { tab.click(label) }
+    expect tab.value("What should it say?") == "The finder said: Ruled out. {why}"
+
+    morning = looking_for("Bed", admin_at(2, at(6)))
+    expect result_for(morning, harbor) == ("possible", "Opens at 7:00 PM, last entry 9:00 PM")
+    morning.click(harbor)
+    expect morning.is_visible("Closed through Mar 1, 2027, including that night")
+    expect not morning.screen().contains("Marked full")
+  })
+}
+
+test "a mark ends at 11:59 PM if nothing opens a minute later" {
+  play(() => {
+    _ = add_service(one_opening("Inn", at(0), at(23, 59), days: [:monday]))
+    mark_from_slip(looking_for("Bed", admin_at(1, at(22))), "Inn")
+    next = "Next chance: Mar 8, 2027 at 12:00 AM."
+    tab = looking_for("Bed", admin_at(1, at(23, 58)))
+    expect result_for(tab, "Inn") == ("ruled_out", "Marked full by Admin at 10:00 PM. {next}")
+    wait(1m)
+    expect result_for(tab, "Inn") == ("ruled_out", "Has closed for today. {next}")
+    tab.click("Inn")
+    expect tab.is_visible("Mark full")
   })
 }
 

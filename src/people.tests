@@ -43,6 +43,25 @@ test "an admin invites a coordinator, demotes them, and disables them" with scen
   })
 }
 
+test "an invitation that's withdrawn leaves the list, and its link stops working"
+    with scenarios, test_tabs {
+  play(() => {
+    (office, since) = (signed_in("admin").open_tab("/people"), checkpoint())
+    office.type("Their name", "Ann")
+    office.type("Their email", "ann@example.com")
+    office.click("Invite")
+    admin = "Admin admin@example.com Admin Active"
+    expect office.texts(css("tbody tr")) == [admin, "Ann ann@example.com Volunteer Invited"]
+
+    tab = open_tab("/reset#{mailed_code("ann", since)}", browser: "Ann's phone")
+    for label in ["Change ann@example.com", "Withdraw the invitation"] { office.click(label) }
+    expect office.texts(css("tbody tr")) == [admin]
+    tab.type("Password", "a-password")
+    tab.click("Set password")
+    expect tab.is_visible("This link has been used or has expired.")
+  })
+}
+
 test "a coordinator invites and disables a volunteer, who can do neither" with scenarios {
   play(() => {
     ((cora, _), (_, wen_id), since) = (invited("cora", :coordinator), invited("wen"), checkpoint())
