@@ -1,0 +1,25 @@
+// How long a spell of closed days is shown with a service's hours.
+part of schedule
+
+// Each has the last closed day. After its midnight, only the rest of that night is still closed.
+pub type Closure = through(Date) | night_of(Date)
+
+// Gives the closure to show with its hours.
+pub fn Schedule.closure(self, today: Date, now: TimeOfDay) -> Closure? {
+  claim every last: Date {
+    (result == Closure.through(last)) == (@closed_through == last and today <= last)
+      and (result == Closure.night_of(last))
+        == (@closed_through == last and would_run_on(self, last, today, now))
+  }
+
+  // If the hours say that it's open, and no closure is shown, then it is.
+  claim if result is none and has_doors_open(Schedule { openings: @openings }, today, now) {
+    has_doors_open(self, today, now)
+  }
+
+  last = try @closed_through
+  if today <= last { return :through(last) }
+  canceled = @openings.filter(it => it.days.has(weekday_of(last)))
+  passed = LocalTime { day: today, clock: now }.ms_from(last)
+  if canceled.any(it => passed < it.end()) { :night_of(last) } else { none }
+}
