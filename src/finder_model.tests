@@ -74,8 +74,8 @@ fn Model.judge(self, place: Place) -> (Text, Text) {
   }
 
   var against = List<Text>()
-  closure = if @is_for_today { place.hours.why_not_today } else { place.hours.why_not_tuesday }
-  if closure is some(sentence) { against.push(sentence) }
+  why_not = if @is_for_today { place.hours.why_not_today } else { place.hours.why_not_tuesday }
+  if why_not is some(sentence) { against.push(sentence) }
   if place.hours is :late and @is_for_today and @is_past_two_minutes {
     against.push("Has closed for today.")
   }

@@ -3,14 +3,14 @@ part of schedule
 
 // When a place that's open now stops letting guests in. `again` is its next opening today, if it
 // has one.
-pub type Shutting =
+pub type OpenUntil =
   | at(TimeOfDay, again: TimeOfDay?)
   | last_entry(TimeOfDay, again: TimeOfDay?)
   | not_listed
   | not_for_a_day
 
 pub type Availability =
-  | open_now(Shutting)
+  | open_now(OpenUntil)
   | opens_at(TimeOfDay?, last_entry: TimeOfDay?)
   | full
   | past_last_entry(TimeOfDay)
@@ -96,7 +96,7 @@ fn Schedule.by_the_hours(self, when: When) -> Availability {
   (day, clock) = (when.day(), when.clock())
   proof open_now_or_later(self, day, clock)
   if when is :today(_, _) and @end_of_current(day, clock) is some((end, closes)) {
-    return :open_now(@shutting(day, clock, end, closes))
+    return :open_now(@open_until(day, clock, end, closes))
   }
 
   if @next_way_in(when, after: clock.ms_since_midnight()) is some(found) { return found }
@@ -165,13 +165,13 @@ fn Schedule.end_of_current(self, day: Date, clock: TimeOfDay) -> (Int, TimeOfDay
 
 // Guests can get in through any opening that begins by the time that they no longer could.
 // Tomorrow's count only if both of their times are listed, since a blank one is only a guess.
-fn Schedule.shutting(
+fn Schedule.open_until(
   self,
   day: Date,
   clock: TimeOfDay,
   first_end: Int,
   first_closes: TimeOfDay?,
-) -> Shutting {
+) -> OpenUntil {
   today = @openings_on(day).sorted_by(it => it.start())
   tomorrow = @openings_after(day)
     .filter(it => it.opens is not none and it.closes is not none)
@@ -197,7 +197,7 @@ fn Schedule.shutting(
 fn Schedule.last_entry_after(self, its_day: Date?, opens: TimeOfDay?) -> TimeOfDay? {
   (day, clock) = (try its_day, try opens)
   (end, closes) = try @end_of_current(day, clock)
-  if @shutting(day, clock, end, closes) is :last_entry(last, _) { last } else { none }
+  if @open_until(day, clock, end, closes) is :last_entry(last, _) { last } else { none }
 }
 
 // While the place is still open, gives the latest last entry that has passed.

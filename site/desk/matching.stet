@@ -62,11 +62,12 @@ pub fn is_offered(service: Service, services: [Service]) -> Bool {
   not service.is_sample or services.all(it => it.is_sample)
 }
 
-// Why a service is suitable, possible or ruled out. `closure` is none if it's open.
+// Why a service is suitable, possible or ruled out. `no_way_in` says why there's no time to get
+// in, and is none if there is.
 pub type Reason =
   | all_met(List<Condition>)
   | not_known(List<Condition>)
-  | kept_out(closure: Availability?, unmet: List<Condition>)
+  | kept_out(no_way_in: Availability?, unmet: List<Condition>)
 
 pub fn Candidate.reason(self, replies: Replies) -> Reason {
   spec conditions = @service.details.conditions
@@ -77,22 +78,22 @@ pub fn Candidate.reason(self, replies: Replies) -> Reason {
     :all_met(met) => verdict_due(self, replies) is :suitable and met == conditions
     :not_known(unknown) => verdict_due(self, replies) is :possible
       and unknown == conditions.filter(it => not is_met(it, replies))
-    :kept_out(closure, unmet) => verdict_due(self, replies) is :ruled_out
+    :kept_out(no_way_in, unmet) => verdict_due(self, replies) is :ruled_out
       and unmet == conditions.filter(it => is_contradicted(it, replies))
-      and closure
+      and no_way_in
         == if @availability is :open_now(_) | :opens_at(_, _) { none } else { some(@availability) }
   }
 
   // No guest is turned away, or left in doubt, with nothing said.
   claim if result is :not_known(unknown) { not unknown.is_empty() }
-  claim if result is :kept_out(closure, unmet) { closure is not none or not unmet.is_empty() }
+  claim if result is :kept_out(no_way_in, unmet) { no_way_in is not none or not unmet.is_empty() }
 
   match @verdict(replies) {
     :suitable => :all_met(@service.details.conditions)
     :possible => :not_known(@conditions_that_are(:unknown, replies))
     :ruled_out => {
-      closure: Availability? = if @availability.is_open() { none } else { @availability }
-      :kept_out(closure, @conditions_that_are(:unmet, replies))
+      no_way_in: Availability? = if @availability.is_open() { none } else { @availability }
+      :kept_out(no_way_in, @conditions_that_are(:unmet, replies))
     }
   }
 }

@@ -29,7 +29,7 @@ test "a service is possible until every condition is met, or one isn't" {
   expect place("", :over_for_today).verdict(said([])) is :ruled_out
 }
 
-test "a reason names just the conditions that decide the matter, and a closure too" {
+test "a reason names just the conditions that decide the matter, and the hours too" {
   (id, pet) = (
     Condition { question_id: "id", needs_yes: true },
     Condition { question_id: "pet", needs_yes: false },

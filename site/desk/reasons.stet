@@ -18,8 +18,8 @@ pub fn in_words(candidate: Candidate, when: When, questions: [Question], replies
   match candidate.reason(replies) {
     :all_met(conditions) => why_suitable(conditions, questions)
     :not_known(conditions) => why_possible(conditions, questions, replies)
-    :kept_out(closure, unmet) =>
-      why_ruled_out(closure, unmet, candidate.next_chance(when, replies), questions)
+    :kept_out(no_way_in, unmet) =>
+      why_ruled_out(no_way_in, unmet, candidate.next_chance(when, replies), questions)
   }
 }
 
@@ -39,7 +39,7 @@ fn why_possible(conditions: [Condition], questions: [Question], replies: Replies
 
 // If it's both closed and not for this guest, both are said, so that they don't try another day.
 fn why_ruled_out(
-  closure: Availability?,
+  no_way_in: Availability?,
   unmet: [Condition],
   next: Chance?,
   questions: [Question],
@@ -47,7 +47,7 @@ fn why_ruled_out(
   var sentences = List<Text>()
 
   // A mark is shown ahead of the reason, in any group.
-  if closure is some(availability) and availability != :full {
+  if no_way_in is some(availability) and availability != :full {
     sentences.push("{timing(availability)}.")
   }
 
