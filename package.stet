@@ -19,7 +19,7 @@ limits site
 
   // The desk can't hand anything to the rest of the page. What it may use there changes no var.
   only site/src/ may use site/ except site/desk/, site/src/clock.stet, site/src/words.stet, site/src/service_facts.stet
-  only site/src/ may use site/src/clock.stet except site/src/clock.now, site/src/clock.today, site/src/clock.time_of_day
+  only site/src/ may use site/src/clock.stet except site/src/clock.now, site/src/clock.today
   only site/src/ may use site/src/words.stet except site/src/words.phrase, site/src/words.phrases
   only site/src/ may use site/src/service_facts.stet except site/src/service_facts.Facts, site/src/service_facts.KindIcon, site/src/service_facts.SampleBadge, site/src/service_facts.Warnings
   only site/src/, src/, share/ may use share/ except share/schedule.stet

@@ -8,10 +8,10 @@ import ./schedule { LocalTime, Opening, Schedule, When }
 // No time counts while a mark lasts.
 pub spec fn can_be_visited(schedule: Schedule, marked: LocalTime?, when: When) -> Bool {
   match when {
-    :today(day, now) if now < four_am => any clock: TimeOfDay {
+    :today(LocalTime { day, clock: now }) if now < four_am => any clock: TimeOfDay {
       now <= clock < four_am and can_get_in(schedule, marked, day, clock)
     }
-    :today(day, now) => (any clock: TimeOfDay {
+    :today(LocalTime { day, clock: now }) => (any clock: TimeOfDay {
       now <= clock and can_get_in(schedule, marked, day, clock)
     })
       or (day.plus_days(1) is some(morrow) and any clock: TimeOfDay {
@@ -21,7 +21,7 @@ pub spec fn can_be_visited(schedule: Schedule, marked: LocalTime?, when: When) -
             opening.opens is not none and covers(schedule, opening, morrow, clock)
           }
       })
-    :later(day, from) => any opening in schedule.openings {
+    :later(LocalTime { day, clock: from }) => any opening in schedule.openings {
       begins_on(schedule, opening, day)
         and not is_over_by(opening, from)
         and not lasts_until(schedule, marked, last_moment(opening, day))
@@ -168,8 +168,8 @@ pub const four_am = TimeOfDay { hour: 4, minute: 0, second: 0, ms: 0 }
 // The rest of this file is steps in the proofs. `after` counts milliseconds from the day's start.
 pub spec fn has_way_in_after(schedule: Schedule, when: When, after: Int) -> Bool {
   match when {
-    :today(day, now) => opens_later_today(schedule, day, now, after)
-    :later(day, _) => any opening in schedule.openings {
+    :today(LocalTime { day, clock: now }) => opens_later_today(schedule, day, now, after)
+    :later(LocalTime { day, .. }) => any opening in schedule.openings {
       begins_on(schedule, opening, day)
         and instant(day, midnight) + after <= last_moment(opening, day)
     }
@@ -194,7 +194,7 @@ pub spec fn opens_later_today(schedule: Schedule, day: Date, now: TimeOfDay, aft
 
 // A place that's shut can only become open at the start of an opening.
 pub proof fn open_now_or_later(schedule: Schedule, day: Date, now: TimeOfDay) {
-  claim can_be_visited(schedule, none, :today(day, now))
+  claim can_be_visited(schedule, none, :today(LocalTime { day, clock: now }))
     == (is_open_at(schedule, day, now)
       or opens_later_today(schedule, day, now, now.ms_since_midnight()))
 }
@@ -205,8 +205,11 @@ pub proof fn open_after_mark(schedule: Schedule, made: LocalTime, end: LocalTime
     lasts_until(schedule, made, at) == (at < instant(end.day, end.clock))
   }
 
-  require instant(when.day(), when.clock()) < instant(end.day, end.clock)
+  require instant(when.start().day, when.start().clock) < instant(end.day, end.clock)
   require end.clock == four_am or not is_open_at(schedule, end.day, end.clock)
-  claim can_be_visited(schedule, made, when)
-    == has_way_in_after(schedule, when, instant(end.day, end.clock) - instant(when.day(), midnight))
+  claim can_be_visited(schedule, made, when) == has_way_in_after(
+    schedule,
+    when,
+    instant(end.day, end.clock) - instant(when.start().day, midnight),
+  )
 }

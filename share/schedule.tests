@@ -1,39 +1,41 @@
-import ./helpers { at, march, open_on }
+import ./helpers { at, march, on, open_on }
 
 test "a lunch is open from the minute that it starts, and not at the minute that it ends" {
   lunch = open_on([:monday], 12, 14)
-  expect lunch.availability(:today(march(1), at(11, 59))) == :opens_at(at(12), none)
-  expect lunch.availability(:today(march(1), at(12))) == :open_now(:at(at(14), none))
-  expect lunch.availability(:today(march(1), at(14))) == :over_for_today
-  expect lunch.availability(:today(march(2), at(13))) == :not_on(:tuesday)
-  expect lunch.availability(:later(march(8), at(0))) == :opens_at(at(12), none)
+  expect lunch.availability(:today(on(march(1), at(11, 59)))) == :opens_at(at(12), none)
+  expect lunch.availability(:today(on(march(1), at(12)))) == :open_now(:at(at(14), none))
+  expect lunch.availability(:today(on(march(1), at(14)))) == :over_for_today
+  expect lunch.availability(:today(on(march(2), at(13)))) == :not_on(:tuesday)
+  expect lunch.availability(:later(on(march(8), at(0)))) == :opens_at(at(12), none)
 }
 
 test "Sunday's night shelter is open early on Monday, but isn't a plan for Monday" {
   shelter = open_on([:sunday], 19, 7)
-  expect shelter.availability(:today(march(1), at(1))) == :open_now(:at(at(7), none))
-  expect shelter.availability(:today(march(1), at(7))) == :not_on(:monday)
-  expect shelter.availability(:later(march(1), at(0))) == :not_on(:monday)
+  expect shelter.availability(:today(on(march(1), at(1)))) == :open_now(:at(at(7), none))
+  expect shelter.availability(:today(on(march(1), at(7)))) == :not_on(:monday)
+  expect shelter.availability(:later(on(march(1), at(0)))) == :not_on(:monday)
 }
 
 test "a shelter that's still open in the morning says when it opens for tonight" {
   shelter = open_on(Weekday.all, 19, 7)
-  expect shelter.availability(:today(march(1), at(6))) == :open_now(:at(at(7), at(19)))
-  expect shelter.availability(:today(march(1), at(20))) == :open_now(:at(at(7), none))
+  expect shelter.availability(:today(on(march(1), at(6)))) == :open_now(:at(at(7), at(19)))
+  expect shelter.availability(:today(on(march(1), at(20)))) == :open_now(:at(at(7), none))
 }
 
 test "a service with days but no hours is open all of those days" {
   schedule = Schedule { openings: [Opening { id: 1, days: [:monday] }] }
-  expect schedule.availability(:today(march(1), each(at(0), at(23, 59)))) == :open_now(:not_listed)
-  expect schedule.availability(:today(march(2), at(0))) == :over_for_tonight
+  expect schedule.availability(:today(on(march(1), each(at(0), at(23, 59)))))
+    == :open_now(:not_listed)
+  expect schedule.availability(:today(on(march(2), at(0)))) == :over_for_tonight
 }
 
 test "a closing time alone counts for nothing, and an opening time alone never runs overnight" {
   until_seven = Schedule { openings: [Opening { id: 1, days: Weekday.all, closes: at(7) }] }
-  expect until_seven.availability(:today(march(1), each(at(3), at(20)))) == :open_now(:not_listed)
+  expect until_seven.availability(:today(on(march(1), each(at(3), at(20)))))
+    == :open_now(:not_listed)
 
   from_seven = Schedule { openings: [Opening { id: 1, days: Weekday.all, opens: at(19) }] }
-  expect from_seven.availability(:today(march(1), at(0, 30))) == :over_for_tonight
+  expect from_seven.availability(:today(on(march(1), at(0, 30)))) == :over_for_tonight
 }
 
 test "a place is said to open again only if that's before the next 4 AM" {
@@ -45,10 +47,10 @@ test "a place is said to open again only if that's before the next 4 AM" {
   })
 
   schedule = Schedule { openings }
-  expect schedule.availability(:today(march(1), at(22))) == :open_now(:at(at(23), at(1)))
-  expect schedule.availability(:today(march(2), at(1))) == :open_now(:at(at(2), at(3)))
-  expect schedule.availability(:today(march(2), at(3))) == :open_now(:at(at(4), none))
-  expect schedule.availability(:later(march(2), at(2))) == :opens_at(at(3), none)
+  expect schedule.availability(:today(on(march(1), at(22)))) == :open_now(:at(at(23), at(1)))
+  expect schedule.availability(:today(on(march(2), at(1)))) == :open_now(:at(at(2), at(3)))
+  expect schedule.availability(:today(on(march(2), at(3)))) == :open_now(:at(at(4), none))
+  expect schedule.availability(:later(on(march(2), at(2)))) == :opens_at(at(3), none)
 }
 
 test "between two sittings the next one is given, whatever order they were entered in" {
@@ -59,7 +61,7 @@ test "between two sittings the next one is given, whatever order they were enter
     closes: at(hour + 1),
   })
 
-  expect Schedule { openings: sittings }.availability(:today(march(1), at(9)))
+  expect Schedule { openings: sittings }.availability(:today(on(march(1), at(9))))
     == :opens_at(at(12), none)
 }
 
@@ -71,16 +73,16 @@ test "a place whose hours overlap is open until the last of them ends" {
     closes: at(closes),
   })
 
-  expect Schedule { openings: hours }.availability(:today(march(1), at(9)))
+  expect Schedule { openings: hours }.availability(:today(on(march(1), at(9))))
     == :open_now(:at(at(17), at(19)))
 }
 
 test "a closure covers its last day and that night, and then ends by itself" {
   shelter = Schedule { ..open_on(Weekday.all, 19, 7), closed_through: march(3) }
-  expect shelter.availability(:today(march(3), at(20))) == :closed_through(march(3))
-  expect shelter.availability(:today(march(4), at(1))) == :over_for_tonight
-  expect shelter.availability(:today(march(4), at(4))) == :opens_at(at(19), none)
-  expect shelter.availability(:later(march(4), at(0))) == :opens_at(at(19), none)
+  expect shelter.availability(:today(on(march(3), at(20)))) == :closed_through(march(3))
+  expect shelter.availability(:today(on(march(4), at(1)))) == :over_for_tonight
+  expect shelter.availability(:today(on(march(4), at(4)))) == :opens_at(at(19), none)
+  expect shelter.availability(:later(on(march(4), at(0)))) == :opens_at(at(19), none)
 }
 
 // Each is its opening hour, its closing hour and any last entry.
@@ -98,28 +100,28 @@ fn mondays(hours: [(Int, Int, TimeOfDay?)]) -> Schedule {
 
 test "of several last entries the latest is named, until the whole place closes" {
   hall = mondays([(17, 6, at(23)), (19, 2, at(1))])
-  expect hall.availability(:today(march(2), each(at(1), at(3), at(5, 59))))
+  expect hall.availability(:today(on(march(2), each(at(1), at(3), at(5, 59)))))
     == :past_last_entry(at(1))
-  expect hall.availability(:today(march(2), at(6))) == :not_on(:tuesday)
+  expect hall.availability(:today(on(march(2), at(6)))) == :not_on(:tuesday)
 }
 
 test "a last entry is named even if another opening closes just then" {
   hall = mondays([(17, 21, none), (19, 7, at(21))])
-  expect hall.availability(:today(march(1), at(9))) == :opens_at(at(17), at(21))
-  expect hall.availability(:today(march(1), at(20))) == :open_now(:last_entry(at(21), none))
+  expect hall.availability(:today(on(march(1), at(9)))) == :opens_at(at(17), at(21))
+  expect hall.availability(:today(on(march(1), at(20)))) == :open_now(:last_entry(at(21), none))
 }
 
 test "a closure is shown until the last of that night's openings would have closed" {
   hall = Schedule { ..mondays([(17, 6, at(21)), (19, 2, none)]), closed_through: march(1) }
-  expect hall.closure(march(1), at(23, 59)) == Closure.through(march(1))
-  expect hall.closure(march(2), each(at(0), at(2), at(5, 59))) == Closure.night_of(march(1))
-  expect hall.closure(march(2), at(6)) is none and hall.closure(march(3), at(1)) is none
+  expect hall.closure(on(march(1), at(23, 59))) == Closure.through(march(1))
+  expect hall.closure(on(march(2), each(at(0), at(2), at(5, 59)))) == Closure.night_of(march(1))
+  expect hall.closure(on(march(2), at(6))) is none and hall.closure(on(march(3), at(1))) is none
 }
 
 test "a closure goes at midnight if its last day's hours end by then" {
   (opens, closes) = each<(TimeOfDay?, TimeOfDay?)>((at(19), at(0)), (at(19), none), (none, at(7)))
   hall = Schedule { openings: [listed(Weekday.all, opens, closes)], closed_through: march(1) }
-  expect hall.closure(march(2), at(0)) is none
+  expect hall.closure(on(march(2), at(0))) is none
 }
 
 type Hour = Int where 0 <= it <= 23
@@ -142,7 +144,7 @@ test "it agrees with marking off a week's hours one at a time" (
 
   openings =
     shifts.map(it => Opening { id: 1, days: [it.day], opens: at(it.opens), closes: at(it.closes) })
-  found = Schedule { openings }.availability(:today(march(1 + Int(today)), at(now, 30)))
+  found = Schedule { openings }.availability(:today(on(march(1 + Int(today)), at(now, 30))))
   two_weeks = is_open + is_open
   end = if now < 4 { 4 } else { 28 }
   rest_of_today = two_weeks[Int(today) * 24 + now..Int(today) * 24 + end]
@@ -356,7 +358,7 @@ test "it agrees with watching the doors a minute at a time, on each day of a wee
     tomorrow = watch_doors(notice, last_closed, day + 1)
     for now in Sign.all.filter_map(sign => sign.minute) {
       (date, clock) = (date_of(day), time_of(now))
-      found = schedule.availability(:today(date, clock))
+      found = schedule.availability(:today(on(date, clock)))
       if found is :open_now(:not_listed) {
         // "Open today" quotes no times, so it doesn't say when the place opens again.
         expect doors.tell_today(now, tomorrow) is :open_now(0, _)
@@ -368,7 +370,7 @@ test "it agrees with watching the doors a minute at a time, on each day of a wee
       }
 
       if now < 4 * 60 {
-        expect told(schedule.availability(:later(date, clock))) == doors.tell_later(now)
+        expect told(schedule.availability(:later(on(date, clock)))) == doors.tell_later(now)
       }
     }
   }
@@ -384,17 +386,17 @@ test "a mark agrees with watching the doors until they shut or it's 4 AM" (
   doors = [0, 1, 2].map(ahead => watch_doors(notice, last_closed, day + ahead))
   minutes = Sign.all.filter_map(sign => sign.minute)
   for made in minutes {
-    marked = LocalTime { day: date_of(day), clock: time_of(made) }
+    marked = on(date_of(day), time_of(made))
     for ahead in [0, 1] {
       free = doors[0].end_of_mark(made, doors[1]) - ahead * day_long
       for now in minutes {
         (date, clock) = (date_of(day + ahead), time_of(now))
-        expect schedule.is_full(marked, date, clock) == (now < free)
+        expect schedule.is_full(marked, on(date, clock)) == (now < free)
         today = doors[ahead].first_between(free, next_four_am(now), doors[ahead + 1]) else :full
         later = doors[ahead].tell_later(free)
         for (when, while_full) in [
-          (When.today(date, clock), today),
-          (When.later(date, clock), if later is :over { Told.full } else { later }),
+          (When.today(on(date, clock)), today),
+          (When.later(on(date, clock)), if later is :over { Told.full } else { later }),
         ] {
           (found, unmarked) = (schedule.availability(when, marked), schedule.availability(when))
           if now < free and unmarked.is_open() {
@@ -423,9 +425,9 @@ test "however a night's unbroken hours are written, a full place isn't offered b
     openings: [listed([:monday], at(0), evening_ends), listed([:tuesday], at(0), morning_ends)],
   }
 
-  marked = LocalTime { day: march(1), clock: time_of(made) }
+  marked = on(march(1), time_of(made))
   for now in made..next_four_am(made) {
-    when = When.today(march(1 + now / day_long), time_of(now % day_long))
+    when = When.today(on(march(1 + now / day_long), time_of(now % day_long)))
     expect schedule.availability(when, marked) is :full
   }
 }
@@ -440,7 +442,7 @@ test "any other gap still ends a mark" {
   )
 
   schedule = Schedule { openings: [listed([:monday], at(0), closes), next] }
-  expect not schedule.is_full(LocalTime { day: march(1), clock: at(22) }, march(1), closes)
+  expect not schedule.is_full(on(march(1), at(22)), on(march(1), closes))
 }
 
 test "the next chance agrees with listing three weeks of openings" (
@@ -468,28 +470,27 @@ test "the next chance agrees with listing three weeks of openings" (
       }
 
       soonest = left.map(it => it.0).min() else panic("it opens every week")
-      expect schedule.next_chance(date_of(day), time_of(now)) is some(found)
+      expect schedule.next_chance(on(date_of(day), time_of(now))) is some(found)
         and left.has((soonest, found))
     }
   }
 }
 
 test "an opening counts from the next 4 AM only if it began since midnight and still lets guests in" {
-  late_on_sunday = (Date.of(2027, 2, 28) else never, at(23))
-  (today, now) = each(late_on_sunday, (march(1), at(3)))
+  late_on_sunday = on(Date.of(2027, 2, 28) else never, at(23))
+  now = each(late_on_sunday, on(march(1), at(3)))
   at_four = Chance { day: march(1), opens: at(4) }
-  expect mondays([(0, 0, none)]).next_chance(today, now) == at_four
-  expect mondays([(2, 12, at(4, 1))]).next_chance(today, now) == at_four
-  expect mondays([each((2, 12, some(at(4))), (2, 4, none))]).next_chance(today, now)
+  expect mondays([(0, 0, none)]).next_chance(now) == at_four
+  expect mondays([(2, 12, at(4, 1))]).next_chance(now) == at_four
+  expect mondays([each((2, 12, some(at(4))), (2, 4, none))]).next_chance(now)
     == Chance { day: march(8), opens: at(2) }
-  expect open_on([:sunday], 23, 12).next_chance(today, now)
-    == Chance { day: march(7), opens: at(23) }
+  expect open_on([:sunday], 23, 12).next_chance(now) == Chance { day: march(7), opens: at(23) }
 
   closed = Schedule { ..open_on(Weekday.all, 2, 12), closed_through: march(1) }
-  expect closed.next_chance(today, now) == Chance { day: march(2), opens: at(2) }
+  expect closed.next_chance(now) == Chance { day: march(2), opens: at(2) }
 }
 
 test "a place that's closed to the end of the calendar has no next chance" {
   gone = Schedule { ..open_on(Weekday.all, 19, 7), closed_through: Date.of(9999, 12, 31) }
-  expect gone.next_chance(march(1), at(9)) is none
+  expect gone.next_chance(on(march(1), at(9))) is none
 }

@@ -5,21 +5,21 @@ part of schedule
 pub type Closure = through(Date) | night_of(Date)
 
 // Gives the closure to show with its hours.
-pub fn Schedule.closure(self, today: Date, now: TimeOfDay) -> Closure? {
+pub fn Schedule.closure(self, now: LocalTime) -> Closure? {
   claim every last: Date {
-    (result == Closure.through(last)) == (@closed_through == last and today <= last)
+    (result == Closure.through(last)) == (@closed_through == last and now.day <= last)
       and (result == Closure.night_of(last))
-        == (@closed_through == last and would_run_on(self, last, today, now))
+        == (@closed_through == last and would_run_on(self, last, now.day, now.clock))
   }
 
   // If the hours say that it's open, and no closure is shown, then it is.
-  claim if result is none and has_doors_open(Schedule { openings: @openings }, today, now) {
-    has_doors_open(self, today, now)
+  claim if result is none and has_doors_open(Schedule { openings: @openings }, now.day, now.clock) {
+    has_doors_open(self, now.day, now.clock)
   }
 
   last = try @closed_through
-  if today <= last { return :through(last) }
+  if now.day <= last { return :through(last) }
   canceled = @openings.filter(it => it.days.has(weekday_of(last)))
-  passed = LocalTime { day: today, clock: now }.ms_from(last)
+  passed = now.ms_from(last)
   if canceled.any(it => passed < it.end()) { :night_of(last) } else { none }
 }

@@ -25,9 +25,9 @@ pub fn Availability.is_open(self) -> Bool { self is :open_now(_) | :opens_at(_, 
 pub fn Schedule.availability(self, when: When, marked: LocalTime? = none) -> Availability {
   claim (result is :open_now(_) | :opens_at(_, _)) == can_be_visited(self, marked, when)
   claim (result is :open_now(_))
-    == (when is :today(today, now)
-      and is_open_at(self, today, now)
-      and not is_full_at(self, marked, today, now))
+    == (when is :today(now)
+      and is_open_at(self, now.day, now.clock)
+      and not is_full_at(self, marked, now.day, now.clock))
 
   // It's said to be full just when that's all that's in the way. Any other reason stands.
   claim (result is :full)
@@ -40,67 +40,67 @@ pub fn Schedule.availability(self, when: When, marked: LocalTime? = none) -> Ava
     if marked is some(made)
         and instant(made.day, made.clock)
           < instant(morning, four_am)
-          <= instant(when.day(), when.clock()) {
+          <= instant(when.start().day, when.start().clock) {
       result == @by_the_hours(when)
     }
   }
 
   unmarked = @by_the_hours(when)
   made = marked else return unmarked
-  if not unmarked.is_open() or not @is_full(made, when.day(), when.clock()) { return unmarked }
+  if not unmarked.is_open() or not @is_full(made, when.start()) { return unmarked }
   @way_in_after_mark(when, made) else :full
 }
 
 fn Schedule.way_in_after_mark(self, when: When, made: LocalTime) -> Availability? {
-  proved require is_full_at(self, made, when.day(), when.clock())
+  proved require is_full_at(self, made, when.start().day, when.start().clock)
   claim result is none | some(:opens_at(_, _))
   claim (result is not none) == can_be_visited(self, made, when)
 
   end = try @end_of_mark(made)
   proof open_after_mark(self, made, end, when)
-  @next_way_in(when, after: end.ms_from(when.day()))
+  @next_way_in(when, after: end.ms_from(when.start().day))
 }
 
 fn Schedule.by_the_hours(self, when: When) -> Availability {
   claim (result is :open_now(_) | :opens_at(_, _)) == can_be_visited(self, none, when)
-  claim (result is :open_now(_)) == (when is :today(today, now) and is_open_at(self, today, now))
+  claim (result is :open_now(_)) == (when is :today(now) and is_open_at(self, now.day, now.clock))
 
   // The reason that's given for being closed is true.
-  claim if result is :closed_through(last) { @closed_through == last and when.day() <= last }
+  claim if result is :closed_through(last) { @closed_through == last and when.start().day <= last }
   claim if result is :not_on(weekday) {
-    Int(weekday) + 1 == when.day().weekday()
+    Int(weekday) + 1 == when.start().day.weekday()
       and every opening in @openings { not opening.days.has(weekday) }
   }
 
   claim if result is :over_for_today {
-    any opening in @openings { begins_on(self, opening, when.day()) }
+    any opening in @openings { begins_on(self, opening, when.start().day) }
   }
 
   // A place whose doors are open is ruled out only by a last entry, which is one of its own.
   claim (result is :past_last_entry(_))
-    == (when is :today(today, now)
+    == (when is :today(now)
       and not can_be_visited(self, none, when)
-      and has_doors_open(self, today, now))
+      and has_doors_open(self, now.day, now.clock))
   claim if result is :past_last_entry(last) {
     any opening in @openings { opening.last_entry == last }
   }
 
   // In the small hours, a place that's shut says so, unless its closure is still running.
   claim (result is :over_for_tonight)
-    == (when is :today(today, now)
-      and now < four_am
+    == (when is :today(now)
+      and now.clock < four_am
       and not can_be_visited(self, none, when)
-      and not has_doors_open(self, today, now)
-      and if @closed_through is some(last) { last < today })
+      and not has_doors_open(self, now.day, now.clock)
+      and if @closed_through is some(last) { last < now.day })
 
-  (day, clock) = (when.day(), when.clock())
+  (day, clock) = (when.start().day, when.start().clock)
   proof open_now_or_later(self, day, clock)
-  if when is :today(_, _) and @end_of_current(day, clock) is some((end, closes)) {
+  if when is :today(_) and @end_of_current(day, clock) is some((end, closes)) {
     return :open_now(@open_until(day, clock, end, closes))
   }
 
   if @next_way_in(when, after: clock.ms_since_midnight()) is some(found) { return found }
-  if when is :today(_, _) and @missed_last_entry(day, clock) is some(last) {
+  if when is :today(_) and @missed_last_entry(day, clock) is some(last) {
     return :past_last_entry(last)
   }
 
@@ -116,12 +116,12 @@ fn Schedule.next_way_in(self, when: When, after: Int) -> Availability? {
   claim (result is not none) == has_way_in_after(self, when, after)
 
   match when {
-    :today(day, clock) => {
+    :today(LocalTime { day, clock }) => {
       next = try @next_opening_today(day, clock, after)
       its_day = day.plus_days(if next > clock { 0 } else { 1 })
       :opens_at(next, @last_entry_after(its_day, next))
     }
-    :later(day, _) => {
+    :later(LocalTime { day, .. }) => {
       first = try @openings_on(day).filter(it => after < it.entry_end()).min_by(it => it.start())
       :opens_at(first.opens, @last_entry_after(day, first.opens))
     }
@@ -134,7 +134,10 @@ fn Schedule.next_opening_today(self, day: Date, clock: TimeOfDay, after: Int) ->
   require after >= 0
   claim (result is not none) == opens_later_today(self, day, clock, after)
 
-  if is_small_hours(clock) { return @first_opening_between(day, after, night_ends) }
+  if LocalTime { day, clock }.is_small_hours() {
+    return @first_opening_between(day, after, night_ends)
+  }
+
   if @first_opening_between(day, after, ms_per_day) is some(opens) { return opens }
   @first_opening_between(try day.plus_days(1), after - ms_per_day, night_ends)
 }

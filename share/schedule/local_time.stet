@@ -24,30 +24,26 @@ const night_ends = 4h.ms()
 
 const daybreak = TimeOfDay.from_ms_since_midnight(night_ends)
 
-pub fn is_small_hours(clock: TimeOfDay) -> Bool { clock.ms_since_midnight() < night_ends }
+pub fn LocalTime.is_small_hours(self) -> Bool { @clock.ms_since_midnight() < night_ends }
 
 // A guest needs help in what's left of today, or else on a later day. The dates are the calendar's.
 // In the small hours the first later day has already begun, so `from` is now, and otherwise it's
-// midnight.
-pub type When = today(Date, TimeOfDay) | later(Date, from: TimeOfDay)
+// that day's midnight.
+pub type When = today(now: LocalTime) | later(from: LocalTime)
 
-pub fn When.day(self) -> Date {
+// The first time that could help.
+pub fn When.start(self) -> LocalTime {
   match self {
-    :today(day, _) | :later(day, _) => day
-  }
-}
-
-pub fn When.clock(self) -> TimeOfDay {
-  match self {
-    :today(_, clock) | :later(_, clock) => clock
+    :today(start) | :later(start) => start
   }
 }
 
 // Whether it's what is left of a night, after midnight.
-pub fn When.is_tonight(self) -> Bool { self is :today(_, clock) and is_small_hours(clock) }
+pub fn When.is_tonight(self) -> Bool { self is :today(now) and now.is_small_hours() }
 
 // The day that it's named for, so that early on Friday it's still Thursday night.
 pub fn When.named_day(self) -> Date {
-  if not @is_tonight() { return @day() }
-  @day().plus_days(-1) else panic("no device's clock is at the start of the year 0")
+  day = @start().day
+  if not @is_tonight() { return day }
+  day.plus_days(-1) else panic("no device's clock is at the start of the year 0")
 }

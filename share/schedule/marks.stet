@@ -2,11 +2,11 @@
 part of schedule
 
 // Whether a mark that it's full, which was made at `marked`, still lasts.
-pub fn Schedule.is_full(self, marked: LocalTime, today: Date, now: TimeOfDay) -> Bool {
-  claim result == is_full_at(self, marked, today, now)
+pub fn Schedule.is_full(self, marked: LocalTime, now: LocalTime) -> Bool {
+  claim result == is_full_at(self, marked, now.day, now.clock)
 
   end = @end_of_mark(marked) else return true
-  now.ms_since_midnight() < end.ms_from(today)
+  now.clock.ms_since_midnight() < end.ms_from(now.day)
 }
 
 // A mark lasts until the next 4 AM, or until the place shuts at a listed time, if that's sooner.
@@ -22,7 +22,7 @@ fn Schedule.end_of_mark(self, made: LocalTime) -> LocalTime? {
   }
 
   after = made.clock.ms_since_midnight()
-  if is_small_hours(made.clock) {
+  if made.is_small_hours() {
     return LocalTime { ..made, clock: @first_shutting(made.day, after, night_ends) else daybreak }
   }
 

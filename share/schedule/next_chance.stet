@@ -11,14 +11,14 @@ pub fn Chance.begins(self) -> Int {
 
 // Gives the first opening that begins at or after the next 4 AM, past any closure. One that begins
 // earlier on that calendar day, and still lets guests in at 4 AM, counts as beginning then.
-pub fn Schedule.next_chance(self, today: Date, now: TimeOfDay) -> Chance? {
+pub fn Schedule.next_chance(self, now: LocalTime) -> Chance? {
   // It's when an opening begins, or else it's the next 4 AM, in one that began since midnight.
   claim if result is some(chance) {
     any opening in @openings {
       begins_on(self, opening, chance.day)
         and (opening.opens == chance.opens
           or (chance.opens == four_am
-            and today.plus_days(if now < four_am { 0 } else { 1 }) == chance.day
+            and now.day.plus_days(if now.clock < four_am { 0 } else { 1 }) == chance.day
             and opening.opens is some(opens)
             and opens < four_am
             and covers(self, opening, chance.day, four_am)))
@@ -28,7 +28,7 @@ pub fn Schedule.next_chance(self, today: Date, now: TimeOfDay) -> Chance? {
   // Nobody is told to come back at a time when they wouldn't be let in.
   claim if result is some(chance) { is_open_at(self, chance.day, chance.opens else four_am) }
 
-  morning = try today.plus_days(if is_small_hours(now) { 0 } else { 1 })
+  morning = try now.day.plus_days(if now.is_small_hours() { 0 } else { 1 })
   first_day = if @closed_through is some(last) { max(morning, last) } else { morning }
   for ahead in 0..=7 {
     day = try first_day.plus_days(ahead)

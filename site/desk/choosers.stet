@@ -40,7 +40,7 @@ pub view KindButtons(visit: current_visit) {
 }
 
 pub view DayButtons(visit: current_visit) {
-  live today = When.today(clock.today, clock.time_of_day)
+  live today = When.today(clock.now)
 
   <div class="segmented" role="group" aria-label="Day">
     for ahead in 0..7 {

@@ -34,7 +34,7 @@ view Welcome(visit: current_visit, services: [Service]) {
     </p>
   }
   <div class="welcome dark">
-    <p class="eyebrow">"{locale.date(clock.today, :full)} · {locale.time(clock.time_of_day)}"</p>
+    <p class="eyebrow">"{locale.date(clock.today, :full)} · {locale.time(clock.now.clock)}"</p>
     <h1 tabindex="-1" autofocus>"What does the guest need?"</h1>
     <KindTiles visit={visit} services={services}/>
   </div>

@@ -12,7 +12,7 @@ import ./reasons
 pub fn finder_said(service: Service, questions: [Question], day: Date?) -> Text {
   var stranger = Guest()
   stranger.day = day
-  (when, replies) = (stranger.when(clock.today, clock.time_of_day), stranger.replies(questions))
+  (when, replies) = (stranger.when(clock.now), stranger.replies(questions))
   marked = marks_on([service]).get(service.id)
   availability = service.details.schedule.availability(when, marked)
   candidate = Candidate { service, availability }

@@ -2,7 +2,7 @@
 import time { Date, TimeOfDay }
 import ../../share/open_hours { four_am }
 import ../../share/question { Question }
-import ../../share/schedule { When, is_small_hours }
+import ../../share/schedule { LocalTime, When }
 import ../../share/service { Kind }
 import ./matching { Replies, Reply }
 import ./promises { has_said, loses_nothing }
@@ -75,20 +75,20 @@ pub fn Guest.replies(self, questions: [Question]) -> Replies {
   Map.of(@current_answers(questions), answer => (answer.question.id, answer.reply))
 }
 
-pub fn Guest.when(self, today: Date, now: TimeOfDay) -> When {
+pub fn Guest.when(self, now: LocalTime) -> When {
   // The day that was chosen becomes today at its own 4 AM. Until then, all that's left of it
   // counts.
-  claim if @day is some(chosen) and today.at(now) < chosen.at(four_am) {
-    result is :later(day, from)
-      and day == chosen
-      and day.at(from) == max(today.at(now), chosen.start_of_day())
+  claim if @day is some(chosen) and now.day.at(now.clock) < chosen.at(four_am) {
+    result is :later(from)
+      and from.day == chosen
+      and from.day.at(from.clock) == max(now.day.at(now.clock), chosen.start_of_day())
   } else {
-    result == :today(today, now)
+    result == :today(now)
   }
 
-  day = @day else return :today(today, now)
-  if day > today { return :later(day, midnight) }
-  if day == today and is_small_hours(now) { :later(day, now) } else { :today(today, now) }
+  day = @day else return :today(now)
+  if day > now.day { return :later(LocalTime { day, clock: midnight }) }
+  if day == now.day and now.is_small_hours() { :later(now) } else { :today(now) }
 }
 
 const midnight = TimeOfDay { hour: 0, minute: 0, second: 0, ms: 0 }

@@ -1,12 +1,12 @@
-import ../../share/helpers { at }
+import ../../share/helpers { at, march, on }
 import ../../share/question { Wording }
 
 test "a guest who chose tomorrow is asking about today once its 4 AM has come" {
-  (monday, tuesday) = (Date { year: 2027, month: 3, day: 1 }, Date { year: 2027, month: 3, day: 2 })
+  (monday, tuesday) = (march(1), march(2))
   guest = Guest { day: tuesday }
-  expect guest.when(monday, at(23, 59)) == :later(tuesday, at(0))
-  expect guest.when(tuesday, at(3, 59)) == :later(tuesday, at(3, 59))
-  expect guest.when(tuesday, at(4)) == :today(tuesday, at(4))
+  expect guest.when(on(monday, at(23, 59))) == :later(on(tuesday, at(0)))
+  expect guest.when(on(tuesday, at(3, 59))) == :later(on(tuesday, at(3, 59)))
+  expect guest.when(on(tuesday, at(4))) == :today(on(tuesday, at(4)))
 }
 
 test "an answer counts only while its question reads as it did, and a new one replaces it" {

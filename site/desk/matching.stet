@@ -100,17 +100,17 @@ pub fn Candidate.reason(self, replies: Replies) -> Reason {
 
 // A guest is told when to come back only if nothing but the time is against them today.
 pub fn Candidate.next_chance(self, when: When, replies: Replies) -> Chance? {
-  claim if when is :today(day, now)
+  claim if when is :today(now)
       and verdict_due(self, replies) is :ruled_out
       and every it in @service.details.conditions { not is_contradicted(it, replies) } {
-    result == @service.details.schedule.next_chance(day, now)
+    result == @service.details.schedule.next_chance(now)
   } else {
     result is none
   }
 
-  :today(today, clock) = when else return none
+  :today(now) = when else return none
   if @availability.is_open() or @has_condition(:unmet, replies) { return none }
-  @service.details.schedule.next_chance(today, clock)
+  @service.details.schedule.next_chance(now)
 }
 
 fn Candidate.conditions_that_are(self, outcome: Outcome, replies: Replies) -> List<Condition> {

@@ -17,6 +17,6 @@ fn place_of(candidate: Candidate, when: When, replies: Replies) -> (Int, Int) {
   }
 
   :opens_at(some(opens), _) = candidate.availability else return (0, 0)
-  is_after_midnight = when is :today(_, now) and opens < now
+  is_after_midnight = when is :today(now) and opens < now.clock
   (if is_after_midnight { 2 } else { 1 }, opens.ms_since_midnight())
 }

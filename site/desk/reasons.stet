@@ -63,7 +63,7 @@ fn why_ruled_out(
 pub fn marked_full(service: Service) -> Text? {
   mark = try service.mark
   hours = service.details.schedule
-  if not hours.is_full(local_time(mark.at), clock.today, clock.time_of_day) { return none }
+  if not hours.is_full(local_time(mark.at), clock.now) { return none }
   "Marked full by {mark.made_by} at {locale.moment_time(mark.at)}."
 }
 

@@ -15,7 +15,7 @@ pub helper current_visit(directory: Directory, quiet_spells: Int) {
 
   pub live kind = @guest.kind
   pub live day = @guest.day
-  pub live when = @guest.when(clock.today, clock.time_of_day)
+  pub live when = @guest.when(clock.now)
   pub live marks = marks_on(directory.services)
   pub live questions = directory.questions
   pub live answers = @guest.current_answers(@questions)

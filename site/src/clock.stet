@@ -1,12 +1,11 @@
 // The time at the shelter, which is taken from the device, since that's where the guest is sitting.
-import time { Date, TimeOfDay }
-import ../../share/schedule { local_time }
+import time { Date }
+import ../../share/schedule { LocalTime, local_time }
 
-pub var now = Clock.now()
+var last_tick = Clock.now()
 
-live local = local_time(@now)
-pub live today: Date = @local.day
-pub live time_of_day: TimeOfDay = @local.clock
+pub live now: LocalTime = local_time(@last_tick)
+pub live today: Date = @now.day
 
 // A tick falls on each new minute. Those in between catch up soon after the device has slept.
 const tick = 5s
@@ -14,6 +13,6 @@ const tick = 5s
 task keep_time {
   loop {
     await sleep(tick - Duration.from_ms(Clock.now().ms().floor_mod(tick.ms())))
-    @now = Clock.now()
+    @last_tick = Clock.now()
   }
 }

@@ -10,8 +10,7 @@ import ./clock
 pub view Fullness(service: Service) {
   live hours = service.details.schedule
 
-  if service.mark is some(mark)
-      and @hours.is_full(local_time(mark.at), clock.today, clock.time_of_day) {
+  if service.mark is some(mark) and @hours.is_full(local_time(mark.at), clock.now) {
     <MarkNotice service_id={service.id} mark={mark}/>
   } else {
     <div class="unprinted">

@@ -52,7 +52,7 @@ pub view Warnings(problems: [Problem]) {
 }
 
 pub view OpeningTimes(schedule: Schedule) {
-  if schedule.closure(clock.today, clock.time_of_day) is some(closure) {
+  if schedule.closure(clock.now) is some(closure) {
     <div class="warning">{words.closure(closure)}</div>
   }
   for i, opening in schedule.openings key i { <div>{words.opening(opening)}</div> }
