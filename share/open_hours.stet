@@ -165,13 +165,12 @@ const midnight = TimeOfDay { hour: 0, minute: 0, second: 0, ms: 0 }
 const a_minute_to_midnight = TimeOfDay { hour: 23, minute: 59, second: 0, ms: 0 }
 pub const four_am = TimeOfDay { hour: 4, minute: 0, second: 0, ms: 0 }
 
-// The rest of this file is steps in the proofs. `after` counts milliseconds from the day's start.
+// The rest of this file is steps in the proofs. `after` is an instant.
 pub spec fn has_way_in_after(schedule: Schedule, when: When, after: Int) -> Bool {
   match when {
     :today(LocalTime { day, clock: now }) => opens_later_today(schedule, day, now, after)
     :later(LocalTime { day, .. }) => any opening in schedule.openings {
-      begins_on(schedule, opening, day)
-        and instant(day, midnight) + after <= last_moment(opening, day)
+      begins_on(schedule, opening, day) and after <= last_moment(opening, day)
     }
   }
 }
@@ -181,13 +180,13 @@ pub spec fn opens_later_today(schedule: Schedule, day: Date, now: TimeOfDay, aft
   (any opening in schedule.openings {
     begins_on(schedule, opening, day)
       and opening.opens is some(opens)
-      and after < opens.ms_since_midnight()
+      and after < instant(day, opens)
       and if now < four_am { opens < four_am }
   })
     or (four_am <= now and day.plus_days(1) is some(morrow) and any opening in schedule.openings {
       begins_on(schedule, opening, morrow)
         and opening.opens is some(opens)
-        and after < a_day + opens.ms_since_midnight()
+        and after < instant(morrow, opens)
         and opens < four_am
     })
 }
@@ -195,8 +194,7 @@ pub spec fn opens_later_today(schedule: Schedule, day: Date, now: TimeOfDay, aft
 // A place that's shut can only become open at the start of an opening.
 pub proof fn open_now_or_later(schedule: Schedule, day: Date, now: TimeOfDay) {
   claim can_be_visited(schedule, none, :today(LocalTime { day, clock: now }))
-    == (is_open_at(schedule, day, now)
-      or opens_later_today(schedule, day, now, now.ms_since_midnight()))
+    == (is_open_at(schedule, day, now) or opens_later_today(schedule, day, now, instant(day, now)))
 }
 
 // A mark ends with today, or else with the place shut, so it takes a new opening to get in today.
@@ -207,9 +205,6 @@ pub proof fn open_after_mark(schedule: Schedule, made: LocalTime, end: LocalTime
 
   require instant(when.start().day, when.start().clock) < instant(end.day, end.clock)
   require end.clock == four_am or not is_open_at(schedule, end.day, end.clock)
-  claim can_be_visited(schedule, made, when) == has_way_in_after(
-    schedule,
-    when,
-    instant(end.day, end.clock) - instant(when.start().day, midnight),
-  )
+  claim can_be_visited(schedule, made, when)
+    == has_way_in_after(schedule, when, instant(end.day, end.clock))
 }

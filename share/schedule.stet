@@ -1,14 +1,15 @@
 // When a service is open. This file has the hours as they're saved, and its parts work out what
 // follows from them. Days and times are those on the shelter's own calendar and clock.
-part schedule/local_time, schedule/openings
+part schedule/local_time, schedule/openings, schedule/lemmas
 part schedule/getting_in, schedule/marks, schedule/closures, schedule/next_chance
 
 import locale
 import time { Date, TimeOfDay }
 import ./open_hours {
   begins_on, can_be_visited, covers, ends_mark, falls_within, four_am, has_doors_open,
-  has_way_in_after, instant, is_closing_time, is_full_at, is_open_at, is_over_by, open_after_mark,
-  open_now_or_later, opens_later_today, reopens_at_midnight, shuts_at, would_run_on,
+  has_way_in_after, instant, is_closing_time, is_full_at, is_open_at, is_over_by, last_moment,
+  open_after_mark, open_now_or_later, opens_later_today, reopens_at_midnight, shuts_at,
+  would_run_on,
 }
 
 pub table Weekday | short: Str | long: Str {

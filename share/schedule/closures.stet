@@ -19,7 +19,5 @@ pub fn Schedule.closure(self, now: LocalTime) -> Closure? {
 
   last = try @closed_through
   if now.day <= last { return :through(last) }
-  canceled = @openings.filter(it => it.days.has(weekday_of(last)))
-  passed = now.ms_from(last)
-  if canceled.any(it => passed < it.end()) { :night_of(last) } else { none }
+  if @listed_on(last).any(it => now.instant() < it.end) { :night_of(last) } else { none }
 }

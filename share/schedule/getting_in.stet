@@ -47,18 +47,19 @@ pub fn Schedule.availability(self, when: When, marked: LocalTime? = none) -> Ava
 
   unmarked = @by_the_hours(when)
   made = marked else return unmarked
-  if not unmarked.is_open() or not @is_full(made, when.start()) { return unmarked }
-  @way_in_after_mark(when, made) else :full
+  if not unmarked.is_open() { return unmarked }
+  end = @end_of_mark(made) else return :full
+  if end.instant() <= when.start().instant() { return unmarked }
+  @way_in_after_mark(when, made, end) else :full
 }
 
-fn Schedule.way_in_after_mark(self, when: When, made: LocalTime) -> Availability? {
-  proved require is_full_at(self, made, when.start().day, when.start().clock)
+fn Schedule.way_in_after_mark(self, when: When, made: LocalTime, end: LocalTime) -> Availability? {
+  proved require @end_of_mark(made) == end and when.start().instant() < end.instant()
   claim result is none | some(:opens_at(_, _))
   claim (result is not none) == can_be_visited(self, made, when)
 
-  end = try @end_of_mark(made)
   proof open_after_mark(self, made, end, when)
-  @next_way_in(when, after: end.ms_from(when.start().day))
+  @next_way_in(when, after: end.instant())
 }
 
 fn Schedule.by_the_hours(self, when: When) -> Availability {
@@ -93,156 +94,97 @@ fn Schedule.by_the_hours(self, when: When) -> Availability {
       and not has_doors_open(self, now.day, now.clock)
       and if @closed_through is some(last) { last < now.day })
 
-  (day, clock) = (when.start().day, when.start().clock)
-  proof open_now_or_later(self, day, clock)
-  if when is :today(_) and @end_of_current(day, clock) is some((end, closes)) {
-    return :open_now(@open_until(day, clock, end, closes))
+  now = when.start()
+  proof open_now_or_later(self, now.day, now.clock)
+  if when is :today(_) and @letting_in(now) is some(current) {
+    return :open_now(@open_until(now, current))
   }
 
-  if @next_way_in(when, after: clock.ms_since_midnight()) is some(found) { return found }
-  if when is :today(_) and @missed_last_entry(day, clock) is some(last) {
-    return :past_last_entry(last)
-  }
-
-  if @closed_through is some(last) and day <= last { return :closed_through(last) }
+  if @next_way_in(when, after: now.instant()) is some(found) { return found }
+  if when is :today(_) and @missed_last_entry(now) is some(last) { return :past_last_entry(last) }
+  if @closed_through is some(last) and now.day <= last { return :closed_through(last) }
   if when.is_tonight() { return :over_for_tonight }
-  if @openings_on(day).is_empty() { :not_on(weekday_of(day)) } else { :over_for_today }
+  if @openings_on(now.day).is_empty() { :not_on(weekday_of(now.day)) } else { :over_for_today }
 }
 
-// `after` counts milliseconds from the start of the day. Today, nobody can get in just then.
-fn Schedule.next_way_in(self, when: When, after: Int) -> Availability? {
-  require after >= 0
+// Today, nobody can get in at `after` itself.
+fn Schedule.next_way_in(self, when: When, after: Instant) -> Availability? {
   claim result is none | some(:opens_at(_, _))
   claim (result is not none) == has_way_in_after(self, when, after)
 
-  match when {
-    :today(LocalTime { day, clock }) => {
-      next = try @next_opening_today(day, clock, after)
-      its_day = day.plus_days(if next > clock { 0 } else { 1 })
-      :opens_at(next, @last_entry_after(its_day, next))
-    }
-    :later(LocalTime { day, .. }) => {
-      first = try @openings_on(day).filter(it => after < it.entry_end()).min_by(it => it.start())
-      :opens_at(first.opens, @last_entry_after(day, first.opens))
-    }
-  }
-}
-
-// Gives the first listed opening time between `after` and the end of today. `after` counts
-// milliseconds from the start of `day`.
-fn Schedule.next_opening_today(self, day: Date, clock: TimeOfDay, after: Int) -> TimeOfDay? {
-  require after >= 0
-  claim (result is not none) == opens_later_today(self, day, clock, after)
-
-  if LocalTime { day, clock }.is_small_hours() {
-    return @first_opening_between(day, after, night_ends)
+  next = try match when {
+    :today(now) => @next_opening_today(now, after)
+    :later(from) => @openings_on(from.day).filter(it => after < it.entry_end).min_by(it => it.start)
   }
 
-  if @first_opening_between(day, after, ms_per_day) is some(opens) { return opens }
-  @first_opening_between(try day.plus_days(1), after - ms_per_day, night_ends)
+  :opens_at(next.opens, @last_entry_after(next))
 }
 
-fn Schedule.first_opening_between(self, day: Date, after: Int, before: Int) -> TimeOfDay? {
-  claim (result is not none) == any opening in @openings {
-    begins_on(self, opening, day)
-      and opening.opens is some(opens)
-      and after < opens.ms_since_midnight() < before
-  }
+// Gives the first opening with a listed time between `after` and the end of today.
+fn Schedule.next_opening_today(self, now: LocalTime, after: Instant) -> DatedOpening? {
+  claim (result is not none) == opens_later_today(self, now.day, now.clock, after)
 
-  listed = @openings_on(day).filter(it => it.opens is not none and after < it.start() < before)
-  listed.min_by(it => it.start())?.opens
+  until = now.end_of_today()
+  first_between(@openings_on(now.day), after, until)
+    else first_between(@openings_after(now.day), after, until)
 }
 
-// Of the openings that are letting guests in, gives when the last stops, and its closing time as
-// it's listed.
-fn Schedule.end_of_current(self, day: Date, clock: TimeOfDay) -> (Int, TimeOfDay?)? {
-  claim (result is not none) == is_open_at(self, day, clock)
+// An opening with no listed time isn't said to open then.
+fn first_between(openings: [DatedOpening], after: Instant, until: Instant) -> DatedOpening? {
+  openings.filter(it => it.opens is not none and after < it.start < until).min_by(it => it.start)
+}
 
-  now = clock.ms_since_midnight()
-  begun_today =
-    @openings_on(day).filter(it => it.start() <= now).map(it => (it.entry_end(), it.closing()))
-  begun_yesterday = @openings_before(day).map(it => (it.entry_end() - ms_per_day, it.closing()))
-  latest = try (begun_today + begun_yesterday).max_by(it => it.0)
-  if now < latest.0 { latest } else { none }
+// Of the openings that are letting guests in, gives the one that goes on longest.
+fn Schedule.letting_in(self, now: LocalTime) -> DatedOpening? {
+  claim (result is not none) == is_open_at(self, now.day, now.clock)
+
+  at = now.instant()
+  @openings_during(now.day).filter(it => it.start <= at < it.entry_end).max_by(it => it.entry_end)
 }
 
 // Guests can get in through any opening that begins by the time that they no longer could.
 // Tomorrow's count only if both of their times are listed, since a blank one is only a guess.
-fn Schedule.open_until(
-  self,
-  day: Date,
-  clock: TimeOfDay,
-  first_end: Int,
-  first_closes: TimeOfDay?,
-) -> OpenUntil {
-  today = @openings_on(day).sorted_by(it => it.start())
-  tomorrow = @openings_after(day)
-    .filter(it => it.opens is not none and it.closes is not none)
-    .sorted_by(it => it.start())
-
-  var end = first_end, closes = first_closes
-  for (offset, opening) in today.map(it => (0, it)) + tomorrow.map(it => (ms_per_day, it)) {
-    if offset + opening.start() <= end < offset + opening.entry_end() {
-      (end, closes) = (offset + opening.entry_end(), opening.closing())
-    }
-  }
-
-  if end > clock.ms_since_midnight() + ms_per_day { return :not_for_a_day }
-  again = @next_opening_today(day, clock, after: end)
-  if @last_entries_around(day).first_where(it => it.0 == end) is some((_, last)) {
-    return :last_entry(last, again)
-  }
-
-  :at(closes else return :not_listed, again)
-}
-
-// Gives the last entry that ends the stretch which opens then, if one does.
-fn Schedule.last_entry_after(self, its_day: Date?, opens: TimeOfDay?) -> TimeOfDay? {
-  (day, clock) = (try its_day, try opens)
-  (end, closes) = try @end_of_current(day, clock)
-  if @open_until(day, clock, end, closes) is :last_entry(last, _) { last } else { none }
-}
-
-// While the place is still open, gives the latest last entry that has passed.
-fn Schedule.missed_last_entry(self, day: Date, clock: TimeOfDay) -> TimeOfDay? {
-  claim if result is some(last) {
-    has_doors_open(self, day, clock) and any opening in @openings { opening.last_entry == last }
-  }
-
-  claim if has_doors_open(self, day, clock) and not is_open_at(self, day, clock) {
-    result is not none
-  }
-
-  if not @is_under_way(day, clock) { return none }
-  now = clock.ms_since_midnight()
-  @last_entries_around(day).filter(it => it.0 <= now).max_by(it => it.0).map(it => it.1)
-}
-
-// Those of this day and the days on either side, each with its milliseconds from this one's start.
-fn Schedule.last_entries_around(self, day: Date) -> List<(Int, TimeOfDay)> {
-  claim every (_, last) in result {
+fn Schedule.open_until(self, now: LocalTime, current: DatedOpening) -> OpenUntil {
+  claim if result is :last_entry(last, _) {
     any opening in @openings { opening.last_entry == last }
   }
 
-  claim every clock: TimeOfDay {
-    if has_doors_open(self, day, clock) and not is_open_at(self, day, clock) {
-      any (at, _) in result { at <= clock.ms_since_midnight() }
-    }
+  around = @openings_around(now.day)
+  var latest = current
+  for next in around.sorted_by(it => it.start) {
+    is_a_guess = next.day > now.day and next.closes is none
+    if not is_a_guess and next.start <= latest.entry_end < next.entry_end { latest = next }
   }
 
-  last_entries(@openings_before(day), -ms_per_day)
-    + last_entries(@openings_on(day), 0)
-    + last_entries(@openings_after(day), ms_per_day)
+  end = latest.entry_end
+  if end > now.instant() + ms_per_day { return :not_for_a_day }
+  again = first_between(around, end, now.end_of_today())?.opens
+  if around.filter(it => it.entry_end == end).filter_map(it => it.last_entry) is [last, ..] {
+    return :last_entry(last, again)
+  }
+
+  :at(latest.closes else return :not_listed, again)
 }
 
-fn last_entries(openings: [Opening], offset: Int) -> List<(Int, TimeOfDay)> {
-  claim every (_, last) in result {
-    any opening in openings { opening.last_entry == last }
+// Gives the last entry that ends the stretch which this opening starts, if one does.
+fn Schedule.last_entry_after(self, opening: DatedOpening) -> TimeOfDay? {
+  start = LocalTime { day: opening.day, clock: try opening.opens }
+  if @open_until(start, opening) is :last_entry(last, _) { last } else { none }
+}
+
+// While the place is still open, gives the latest last entry that has passed.
+fn Schedule.missed_last_entry(self, now: LocalTime) -> TimeOfDay? {
+  claim if result is some(last) {
+    has_doors_open(self, now.day, now.clock)
+      and any opening in @openings { opening.last_entry == last }
   }
 
-  claim every it in openings {
-    if it.cutoff() is some(last) { result.has((offset + it.entry_end(), last)) }
+  claim if has_doors_open(self, now.day, now.clock) and not is_open_at(self, now.day, now.clock) {
+    result is not none
   }
 
-  openings.filter_map(it => it.cutoff().map(last => (offset + it.entry_end(), last)))
+  (during, at) = (@openings_during(now.day), now.instant())
+  if not is_under_way(during, at) { return none }
+  passed = during.filter(it => it.last_entry is not none and it.entry_end <= at)
+  passed.max_by(it => it.entry_end)?.last_entry
 }

@@ -10,21 +10,36 @@ pub fn local_time(at: Moment) -> LocalTime {
   LocalTime { day: time.date(local), clock: time.time_of_day(local) }
 }
 
-fn LocalTime.ms_from(self, day: Date) -> Int {
-  start_of(@day) - start_of(day) + @clock.ms_since_midnight()
-}
+// To compare local times, or add to them, they're counted in milliseconds from the start of 1970 on
+// the shelter's clock. So every day is as long, even one on which the clocks change.
+pub type Instant = Int
 
 const ms_per_day = 24h.ms()
 
-// To compare times on different days, they're counted in milliseconds from the start of 1970.
-fn start_of(day: Date) -> Int { Int(day.day_number()) * ms_per_day }
+fn LocalTime.instant(self) -> Instant {
+  Int(@day.day_number()) * ms_per_day + @clock.ms_since_midnight()
+}
 
-// Today runs on for this long after midnight.
-const night_ends = 4h.ms()
+pub const midnight = TimeOfDay.from_ms_since_midnight(0)
 
-const daybreak = TimeOfDay.from_ms_since_midnight(night_ends)
+// Today runs on past midnight, until this time.
+const daybreak = TimeOfDay.from_ms_since_midnight(4h.ms())
 
-pub fn LocalTime.is_small_hours(self) -> Bool { @clock.ms_since_midnight() < night_ends }
+pub fn LocalTime.is_small_hours(self) -> Bool { @clock < daybreak }
+
+// This is none only if the calendar ends first.
+fn LocalTime.next_daybreak(self) -> LocalTime? {
+  LocalTime { day: try @day.plus_days(if @is_small_hours() { 0 } else { 1 }), clock: daybreak }
+}
+
+// The instant of the next daybreak, which even the calendar's last day has.
+fn LocalTime.end_of_today(self) -> Instant { @instant() + ms_between(@clock, daybreak) }
+
+// How long a clock that shows `from` takes until it next shows `to`.
+fn ms_between(from: TimeOfDay, to: TimeOfDay) -> Int {
+  ms = to.ms_since_midnight() - from.ms_since_midnight()
+  if ms > 0 { ms } else { ms + ms_per_day }
+}
 
 // A guest needs help in what's left of today, or else on a later day. The dates are the calendar's.
 // In the small hours the first later day has already begun, so `from` is now, and otherwise it's

@@ -6,7 +6,7 @@ pub fn Schedule.is_full(self, marked: LocalTime, now: LocalTime) -> Bool {
   claim result == is_full_at(self, marked, now.day, now.clock)
 
   end = @end_of_mark(marked) else return true
-  now.clock.ms_since_midnight() < end.ms_from(now.day)
+  now.instant() < end.instant()
 }
 
 // A mark lasts until the next 4 AM, or until the place shuts at a listed time, if that's sooner.
@@ -21,34 +21,31 @@ fn Schedule.end_of_mark(self, made: LocalTime) -> LocalTime? {
     }
   }
 
-  after = made.clock.ms_since_midnight()
-  if made.is_small_hours() {
-    return LocalTime { ..made, clock: @first_shutting(made.day, after, night_ends) else daybreak }
-  }
-
-  if @first_shutting(made.day, after, ms_per_day) is some(clock) {
-    return LocalTime { ..made, clock }
-  }
-
-  morrow = try made.day.plus_days(1)
-  LocalTime { day: morrow, clock: @first_shutting(morrow, -1, night_ends) else daybreak }
+  @first_shutting(after: made) else made.next_daybreak()
 }
 
-fn Schedule.first_shutting(self, day: Date, after: Int, before: Int) -> TimeOfDay? {
+// When the doors next shut at a listed time, if that's before the end of today.
+fn Schedule.first_shutting(self, after: LocalTime) -> LocalTime? {
   claim if result is some(first) {
-    after < first.ms_since_midnight() < before and shuts_at(self, day, first)
+    after.instant() < first.instant() < after.end_of_today()
+      and shuts_at(self, first.day, first.clock)
   }
 
-  claim every clock: TimeOfDay {
-    if after < clock.ms_since_midnight() < before and shuts_at(self, day, clock) {
-      result is some(first) and first.ms_since_midnight() <= clock.ms_since_midnight()
+  claim every later: LocalTime {
+    if after.instant() < later.instant() < after.end_of_today()
+        and shuts_at(self, later.day, later.clock) {
+      result is some(first) and first.instant() <= later.instant()
     }
   }
 
-  @closings_on(day)
-    .filter(it => after < it.ms_since_midnight() < before and not @is_under_way(day, it))
-    .filter(it => not (it == last_minute and @opens_next_midnight(day)))
-    .min_by(it => it.ms_since_midnight())
+  (around, from, until) = (@openings_around(after.day), after.instant(), after.end_of_today())
+  proof doors_around(self, after.day)
+  proof closings_around(self, after.day)
+  around
+    .filter(it => from < it.end < until and not is_under_way(around, it.end))
+    .filter_map(it => it.closing())
+    .filter(it => not (it.clock == last_minute and @opens_next_midnight(it.day)))
+    .min_by(it => it.instant())
 }
 
 // People write 11:59 PM for the end of the day, so a place that opens a minute later hasn't shut.
@@ -57,21 +54,10 @@ const last_minute = TimeOfDay.from_ms_since_midnight(ms_per_day - 1m.ms())
 fn Schedule.opens_next_midnight(self, day: Date) -> Bool {
   claim result == reopens_at_midnight(self, day)
 
-  @openings_after(day).any(it => it.opens is not none and it.start() == 0)
+  @openings_after(day).any(it => it.opens == midnight)
 }
 
-fn Schedule.closings_on(self, day: Date) -> List<TimeOfDay> {
-  claim every clock: TimeOfDay { result.has(clock) == is_closing_time(self, day, clock) }
-
-  closings(@openings_before(day), overnight: true) + closings(@openings_on(day), overnight: false)
-}
-
-fn closings(openings: [Opening], overnight: Bool) -> List<TimeOfDay> {
-  claim every clock: TimeOfDay {
-    result.has(clock) == any it in openings {
-      it.opens is some(opens) and it.closes == clock and overnight == (clock <= opens)
-    }
-  }
-
-  openings.filter_map(it => if overnight == (it.end() >= ms_per_day) { it.closing() } else { none })
+fn DatedOpening.closing(self) -> LocalTime? {
+  (opens, closes) = (try @opens, try @closes)
+  LocalTime { day: try @day.plus_days(if opens < closes { 0 } else { 1 }), clock: closes }
 }

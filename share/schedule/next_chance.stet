@@ -1,12 +1,12 @@
 // When a guest who can't get in today could come back.
 part of schedule
 
-// An opening on a particular day.
+// When to come back. `opens` is none if the opening has no times.
 pub data Chance { day: Date, opens: TimeOfDay? }
 
 // With no opening time, it counts as beginning at 4 AM.
-pub fn Chance.begins(self) -> Int {
-  start_of(@day) + (@opens?.ms_since_midnight() else night_ends)
+pub fn Chance.begins(self) -> Instant {
+  LocalTime { day: @day, clock: @opens else daybreak }.instant()
 }
 
 // Gives the first opening that begins at or after the next 4 AM, past any closure. One that begins
@@ -28,27 +28,34 @@ pub fn Schedule.next_chance(self, now: LocalTime) -> Chance? {
   // Nobody is told to come back at a time when they wouldn't be let in.
   claim if result is some(chance) { is_open_at(self, chance.day, chance.opens else four_am) }
 
-  morning = try now.day.plus_days(if now.is_small_hours() { 0 } else { 1 })
-  first_day = if @closed_through is some(last) { max(morning, last) } else { morning }
+  morning = try now.next_daybreak()
+  first_day = if @closed_through is some(last) { max(morning.day, last) } else { morning.day }
+  from = morning.instant()
   for ahead in 0..=7 {
-    day = try first_day.plus_days(ahead)
-    chances = @openings_on(day)
-      .map(it => Chance { day, opens: if day == morning { it.opens_by_day() } else { it.opens } })
-      .filter(it => it.begins() >= start_of(morning) + night_ends)
+    chances = @openings_on(try first_day.plus_days(ahead))
+      .map(it => it.chance_from(morning))
+      .filter(it => it.begins() >= from)
     if chances.min_by(it => it.begins()) is some(first) { return first }
   }
 
   none
 }
 
-// Its opening time, or 4 AM if it opens before then and is still letting guests in.
-fn Opening.opens_by_day(self) -> TimeOfDay? {
-  claim result
-    == if @opens is some(opens) and opens < four_am and not is_over_by(self, four_am) {
-      some(four_am)
-    } else {
-      @opens
+// Gives its opening time, or else the 4 AM of `morning` if it's already letting guests in then.
+fn DatedOpening.chance_from(self, morning: LocalTime) -> Chance {
+  claim every opening: Opening {
+    if self == opening.on(morning.day) and morning.clock == four_am {
+      result.opens
+        == if opening.opens is some(opens)
+            and opens < four_am
+            and not is_over_by(opening, four_am) {
+              some(four_am)
+            } else {
+              opening.opens
+            }
     }
+  }
 
-  if @opens is not none and @start() < night_ends < @entry_end() { daybreak } else { @opens }
+  is_letting_in = @opens is not none and @start < morning.instant() < @entry_end
+  Chance { day: @day, opens: if is_letting_in { morning.clock } else { @opens } }
 }

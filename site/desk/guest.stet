@@ -1,8 +1,8 @@
 // What's known of the guest who is at the desk. It lives in one view's memory, and nowhere else.
-import time { Date, TimeOfDay }
+import time { Date }
 import ../../share/open_hours { four_am }
 import ../../share/question { Question }
-import ../../share/schedule { LocalTime, When }
+import ../../share/schedule { LocalTime, When, midnight }
 import ../../share/service { Kind }
 import ./matching { Replies, Reply }
 import ./promises { has_said, loses_nothing }
@@ -90,5 +90,3 @@ pub fn Guest.when(self, now: LocalTime) -> When {
   if day > now.day { return :later(LocalTime { day, clock: midnight }) }
   if day == now.day and now.is_small_hours() { :later(now) } else { :today(now) }
 }
-
-const midnight = TimeOfDay { hour: 0, minute: 0, second: 0, ms: 0 }
