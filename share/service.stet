@@ -1,7 +1,7 @@
 // An outside service, as coordinators describe it.
 import ./flag { Problem }
 import ./question { Question }
-import ./schedule { Schedule }
+import ./schedule { Mark, Schedule }
 
 pub table Kind | label: Str {
   bed          | "Bed"
@@ -33,10 +33,6 @@ pub data Details {
   schedule: Schedule,
   conditions: Conditions = [],
 }
-
-// Someone said that the service was full. The server doesn't know the shelter's time zone, so it
-// keeps the latest mark, and the page works out whether that still lasts.
-pub data Mark { made_by: Text, at: Moment }
 
 pub data Service {
   key id: Text,

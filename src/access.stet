@@ -6,7 +6,8 @@ import server/backend { User }
 import server/private_rows
 import ../share/flag { Problem }
 import ../share/question { Question }
-import ../share/service { Mark, Service }
+import ../share/schedule { Mark }
+import ../share/service { Service }
 import ./account
 import ./roles { Role }
 import ./state { SavedFlag, SavedService, State }

@@ -2,7 +2,8 @@
 import calls { Edit, Seen }
 import tasks
 import server/scenarios { TestClient, anonymous, kill, start, wait }
-import ../share/service { Mark, Service }
+import ../share/schedule { Mark }
+import ../share/service { Service }
 import ./account { joined, signed_in }
 import ./helpers/entries { add_service, mark_on, shelter }
 import ./main { play }

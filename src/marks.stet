@@ -1,7 +1,7 @@
 // Anyone on the team can mark a service full, and clear anyone's mark.
 import calls { Seen }
 import server/backend { Tx, User }
-import ../share/service { Mark }
+import ../share/schedule { Mark }
 import ./access
 import ./state { SavedMark, State }
 

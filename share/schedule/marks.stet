@@ -1,8 +1,20 @@
 // How long a mark that a place is full lasts.
 part of schedule
 
+// Someone said that the service was full. The server doesn't know the shelter's time zone, so it
+// keeps the latest mark, and the page works out whether that still lasts.
+pub data Mark { made_by: Text, at: Moment }
+
+pub fn Mark.made(self) -> LocalTime { local_time(@at) }
+
+// Gives a service's latest mark, unless that has run out.
+pub fn Schedule.lasting_mark(self, latest: Mark?, now: LocalTime) -> Mark? {
+  mark = try latest
+  if @is_full(mark.made(), now) { mark } else { none }
+}
+
 // Whether a mark that it's full, which was made at `marked`, still lasts.
-pub fn Schedule.is_full(self, marked: LocalTime, now: LocalTime) -> Bool {
+fn Schedule.is_full(self, marked: LocalTime, now: LocalTime) -> Bool {
   claim result == is_full_at(self, marked, now.day, now.clock)
 
   end = @end_of_mark(marked) else return true

@@ -5,7 +5,7 @@ import ../../share/service { Service }
 import ../src/clock
 import ./guest { Guest }
 import ./matching { Candidate, marks_on }
-import ./reasons
+import ./reasons { summarize }
 
 // A note is saved, and a service's group and reason would give away the guest's answers. So this is
 // its result for a guest who has said nothing. `day` is none for today.
@@ -13,16 +13,8 @@ pub fn finder_said(service: Service, questions: [Question], day: Date?) -> Text 
   var stranger = Guest()
   stranger.day = day
   (when, replies) = (stranger.when(clock.now), stranger.replies(questions))
-  marked = marks_on([service]).get(service.id)
-  availability = service.details.schedule.availability(when, marked)
-  candidate = Candidate { service, availability }
-  verdict = candidate.verdict(replies)
-
-  var parts: List<Text> = [reasons.heading(verdict)]
-  if verdict != :ruled_out { parts.push(reasons.timing(availability)) }
-  if reasons.marked_full(service) is some(mark) { parts.push(mark) }
-  parts.push(reasons.in_words(candidate, when, questions, replies))
-  line_of(parts)
+  candidate = Candidate(service, marks_on([service]), when)
+  line_of(summarize(candidate, when, questions, replies).parts())
 }
 
 // A run of blank space becomes one space, as it does on the screen.

@@ -1,7 +1,7 @@
 // Sorts services by what a guest has said, and chooses the next question. This runs only in the
 // browser. What the claims mean by each word is spelled out apart from the code, in promises.stet.
 import ../../share/question { Question }
-import ../../share/schedule { Availability, Chance, LocalTime, When, local_time }
+import ../../share/schedule { Availability, Chance, LocalTime, When }
 import ../../share/service { Condition, Kind, Service }
 import ./promises {
   is_affected, is_considered, is_contradicted, is_met, services_affected, verdict_due,
@@ -32,7 +32,7 @@ pub type Marks = Map<Text, LocalTime>
 pub fn marks_on(services: [Service]) -> Marks {
   var marks = Marks()
   for service in services {
-    if service.mark is some(mark) { marks[service.id] = local_time(mark.at) }
+    if service.mark is some(mark) { marks[service.id] = mark.made() }
   }
 
   marks
@@ -51,10 +51,12 @@ pub fn candidates_for(
   }
 
   offered = services.filter(it => it.details.kind == kind and is_offered(it, services))
-  offered.map(service => Candidate {
-    service,
-    availability: service.details.schedule.availability(when, marks.get(service.id)),
-  })
+  offered.map(service => Candidate(service, marks, when))
+}
+
+pub fn Candidate.new(service: Service, marks: Marks, when: When) -> Candidate {
+  availability = service.details.schedule.availability(when, marks.get(service.id))
+  Candidate { service, availability }
 }
 
 // Samples are for practice, so one real service of any kind puts them all aside.

@@ -2,7 +2,7 @@
 import locale
 import time
 import ../../share/question { Question }
-import ../../share/schedule { Availability, Chance, When, local_time, weekday_of }
+import ../../share/schedule { Availability, Chance, When, weekday_of }
 import ../../share/service { Condition, Service }
 import ./matching { Candidate, Replies, Verdict }
 import ../src/clock
@@ -14,7 +14,29 @@ pub table heading(verdict: Verdict) -> Str {
   :ruled_out => "Ruled out"
 }
 
-pub fn in_words(candidate: Candidate, when: When, questions: [Question], replies: Replies) -> Text {
+// All that's said of a service, in the order that it's said, both in the list and in a flag's line.
+pub data Summary { verdict: Verdict, timing: Text?, mark: Text?, reason: Text }
+
+pub fn summarize(
+  candidate: Candidate,
+  when: When,
+  questions: [Question],
+  replies: Replies,
+) -> Summary {
+  verdict = candidate.verdict(replies)
+  Summary {
+    verdict,
+    timing: if verdict is :ruled_out { none } else { timing(candidate.availability) },
+    mark: marked_full(candidate.service),
+    reason: in_words(candidate, when, questions, replies),
+  }
+}
+
+pub fn Summary.parts(self) -> List<Text> {
+  [some(Text(heading(@verdict))), @timing, @mark, some(@reason)].filter_map(it => it)
+}
+
+fn in_words(candidate: Candidate, when: When, questions: [Question], replies: Replies) -> Text {
   match candidate.reason(replies) {
     :all_met(conditions) => why_suitable(conditions, questions)
     :not_known(conditions) => why_possible(conditions, questions, replies)
@@ -45,10 +67,8 @@ fn why_ruled_out(
   questions: [Question],
 ) -> Text {
   var sentences = List<Text>()
-
-  // A mark is shown ahead of the reason, in any group.
-  if no_way_in is some(availability) and availability != :full {
-    sentences.push("{timing(availability)}.")
+  if no_way_in is some(availability) and timing(availability) is some(why) {
+    sentences.push("{why}.")
   }
 
   if not unmet.is_empty() {
@@ -60,10 +80,8 @@ fn why_ruled_out(
 }
 
 // This is none unless a mark still lasts.
-pub fn marked_full(service: Service) -> Text? {
-  mark = try service.mark
-  hours = service.details.schedule
-  if not hours.is_full(local_time(mark.at), clock.now) { return none }
+fn marked_full(service: Service) -> Text? {
+  mark = try service.details.schedule.lasting_mark(service.mark, clock.now)
   "Marked full by {mark.made_by} at {locale.moment_time(mark.at)}."
 }
 
@@ -75,7 +93,8 @@ fn next_chance(chance: Chance) -> Text {
   "Next chance: {day} at {locale.time(opens)}."
 }
 
-pub fn timing(availability: Availability) -> Text {
+// This is none for a place that's only full, since its mark says so.
+fn timing(availability: Availability) -> Text? {
   match availability {
     :open_now(:at(until, some(again))) =>
       "Open until {locale.time(until)}, and again at {locale.time(again)}"
@@ -89,7 +108,7 @@ pub fn timing(availability: Availability) -> Text {
       "Opens at {locale.time(start)}, last entry {locale.time(last)}"
     :opens_at(some(start), none) => "Opens at {locale.time(start)}"
     :opens_at(none, _) => "Open that day"
-    :full => "Marked full"
+    :full => none
     :past_last_entry(last) => "Last entry was at {locale.time(last)}"
     :over_for_today => "Has closed for today"
     :over_for_tonight => "Not open again tonight"

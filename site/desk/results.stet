@@ -1,9 +1,8 @@
 // The three groups of services, each with its reason.
 import icons { Icon }
-import time { Date }
 import ./matching { Candidate, Verdict }
 import ./order { soonest_first }
-import ./reasons { heading }
+import ./reasons { heading, summarize }
 import ../src/service_facts { SampleBadge, Warnings }
 import ./slip
 import ./visit { current_visit }
@@ -18,12 +17,7 @@ pub view Results(visit: current_visit) {
         <ul>
           for candidate in soonest_first(group, visit.when, visit.replies)
               key candidate.service.id {
-            <Result
-              candidate={candidate}
-              reason={reasons.in_words(candidate, visit.when, visit.questions, visit.replies)}
-              day={visit.day}
-              shows_timing={verdict != :ruled_out}
-            />
+            <Result visit={visit} candidate={candidate}/>
           }
         </ul>
       </div>
@@ -39,27 +33,26 @@ view VerdictIcon(verdict: Verdict) {
   }
 }
 
-view Result(candidate: Candidate, reason: Str, day: Date?, shows_timing: Bool) {
+view Result(visit: current_visit, candidate: Candidate) {
   live details = candidate.service.details
+  live summary = summarize(candidate, visit.when, visit.questions, visit.replies)
 
   <li class="result">
     <div class="row">
       <h3>
-        <button class="plain" on.click={slip.open(candidate.service.id, day)}>
+        <button class="plain" on.click={slip.open(candidate.service.id, visit.day)}>
           {@details.name}
         </button>
       </h3>
       if candidate.service.is_sample { <SampleBadge/> }
-      if shows_timing {
-        <span class="timing end">{reasons.timing(candidate.availability)}</span>
-      }
+      if @summary.timing is some(timing) { <span class="timing end">{timing}</span> }
       <Icon name={icons.chevron_right}/>
     </div>
     <p class="reason">
-      if reasons.marked_full(candidate.service) is some(mark) { <strong>{mark}</strong> " " }
-      {reason}
+      if @summary.mark is some(mark) { <strong>{mark}</strong> " " }
+      {@summary.reason}
     </p>
-    if shows_timing and not @details.address.is_blank() {
+    if @summary.verdict != :ruled_out and not @details.address.is_blank() {
       <small class="muted">{@details.address}</small>
     }
     <Warnings problems={candidate.service.warnings}/>

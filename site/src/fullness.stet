@@ -2,15 +2,13 @@
 import calls
 import icons { Icon }
 import locale
-import ../../share/schedule { local_time }
-import ../../share/service { Mark, Service }
+import ../../share/schedule { Mark }
+import ../../share/service { Service }
 import ../../src/marks
 import ./clock
 
 pub view Fullness(service: Service) {
-  live hours = service.details.schedule
-
-  if service.mark is some(mark) and @hours.is_full(local_time(mark.at), clock.now) {
+  if service.details.schedule.lasting_mark(service.mark, clock.now) is some(mark) {
     <MarkNotice service_id={service.id} mark={mark}/>
   } else {
     <div class="unprinted">

@@ -4,8 +4,8 @@ import time { Date, TimeOfDay }
 import server/scenarios { TestClient }
 import ../../share/helpers { at, open_on }
 import ../../share/question { Question, Wording }
-import ../../share/schedule { Days, Opening, Schedule, Weekday }
-import ../../share/service { Condition, Conditions, Details, Kind, Mark, Name, Service }
+import ../../share/schedule { Days, Mark, Opening, Schedule, Weekday }
+import ../../share/service { Condition, Conditions, Details, Kind, Name, Service }
 import ../account { joined, signed_in }
 import ../flags
 import ../questions
