@@ -1,15 +1,15 @@
-// The dialogs in which someone flags an entry, and a coordinator closes the flag.
+// The dialogs in which someone flags an entry, and a coordinator closes the flag. How a note that
+// isn't sent is forgotten is in unsent_notes.stet.
 import calls
-import fnv
 import icons { Icon }
-import notices { Notice }
 import unicode
 import widgets/dialog
 import widgets/toasts
 import ../../share/flag { Finding, Problem, Remark }
 import ../../share/service { Service }
 import ../../src/flags { OpenFlag }
-import ./quiet { QuietTimer, quiet_minutes }
+import ./quiet { quiet_minutes }
+import ./unsent_notes { NoteBox }
 
 type FlagForm = closed | open | discarded
 
@@ -21,8 +21,12 @@ pub view FlagButton(service: Service, first_line: Str) {
     <Icon name={icons.flag}/>"Flag a mistake"
   </button>
   if @flag_form is :open {
-    <QuietTimer on.run_out={@flag_form = :discarded}/>
-    <FlagDialog service={service} first_line={first_line} on.close={@flag_form = :closed}/>
+    <FlagDialog
+      service={service}
+      first_line={first_line}
+      on.close={@flag_form = :closed}
+      on.discard={@flag_form = :discarded}
+    />
   } else if @flag_form is :discarded {
     <p class="alert discarded" role="status">
       "An unsent flag was discarded after {quiet_minutes} quiet minutes."
@@ -30,29 +34,7 @@ pub view FlagButton(service: Service, first_line: Str) {
   }
 }
 
-// Stet quotes typing that would be lost in a notice, which may come after its form has gone and
-// stays from screen to screen. A note may mention a guest, so its quote is dismissed at once.
-task dismiss_quoted_notes {
-  restart on notices.all
-
-  for notice in notices.all.filter(it => may_quote_a_note(it)) { notice.choose(:dismiss) }
-}
-
-// A quote doesn't name its form, so a note is known by a hash, which is all that's kept of it.
-var note_hashes = Map<Int, u64>()  // one for each form that was typed in
-var has_sent_a_flag = false
-
-fn hash_of(text: Str) -> u64 { fnv.hash_64(unicode.trim(text)) }
-
-// Keys that are pressed while a form is being sent never reach its field, so they have no hash.
-fn may_quote_a_note(notice: Notice) -> Bool {
-  if notice.quote.is_empty() { return false }
-  @note_hashes.values().has(hash_of(notice.quote))
-    or (notice.kind is :unsaved_work and @has_sent_a_flag)
-}
-
-view FlagDialog(service: Service, first_line: Str, on.close) {
-  var form_number = @note_hashes.size
+view FlagDialog(service: Service, first_line: Str, on.close, on.discard) {
   var line_at_opening = Text(first_line)
 
   fn send(problem: Problem, note: Remark) {
@@ -61,15 +43,9 @@ view FlagDialog(service: Service, first_line: Str, on.close) {
       fail calls.invalid("Say what's wrong.", field: "note")
     }
 
-    @has_sent_a_flag = true
+    unsent_notes.before_sending()
     _ = await Server.flags.raise(service.id, problem, note)
     toasts.show("Thank you. A coordinator will look into it.", kind: :success)
-    await on.close()
-  }
-
-  // A browser may keep a page that has been left, with its timers stopped.
-  task watch_for_leaving {
-    await Window.wait_for(["pagehide"])
     await on.close()
   }
 
@@ -84,14 +60,7 @@ view FlagDialog(service: Service, first_line: Str, on.close) {
           </label>
         }
       </fieldset>
-      <label for="note">"What should it say?"</label>
-      <textarea
-        id="note"
-        name="note"
-        autocomplete="off"
-        value={@line_at_opening}
-        on.input={@note_hashes[@form_number] = hash_of(value)}
-      ></textarea>
+      <NoteBox starts_as={@line_at_opening} on.left_alone={on.discard()} on.put_away={on.close()}/>
       <small class="muted">
         if not @line_at_opening.is_empty() {
           "The finder's line is what it says before a guest has answered anything. "

@@ -49,10 +49,11 @@ pub view QuietTimer(on.run_out) {
     }
   }
 
-  // Only this wait hears a key that's pressed in a dialog. It hears every scroll too.
+  // Only this wait hears a key that's pressed in a dialog. It hears every scroll too. It
+  // mustn't take Escape for itself, or that key would no longer close the dialog.
   task watch_for_keys {
     loop {
-      was_a_key = await Window.wait_for_input(false)
+      was_a_key = await Window.wait_for_input(takes_escape: false)
       if was_a_key { start_again() }
     }
   }
