@@ -3,11 +3,11 @@ import server/scenarios { anonymous, served_routes }
 import server/two_worlds
 import ../share/helpers { at }
 import ../share/question { Prompt, Wording }
-import ./account { joined, signed_in }
 import ./flags
 import ./helpers/entries { add_question, add_service, needs, photo_id, shelter }
+import ./helpers/team { id_of, invited, signed_in }
 import ./main { play }
-import ./people { invited }
+import ./people
 import ./samples
 import ./services
 
@@ -49,7 +49,7 @@ test "a visitor is refused by every call but those for getting in" with scenario
 test "only coordinators can tell what a volunteer's email address is" with scenarios {
   set_time_limit(5m)
   two_worlds.run(play, worlds => {
-    (admin, (bo, _)) = (signed_in("admin"), invited("bo"))
+    (admin, bo) = (signed_in("admin"), invited("bo"))
     _ = worlds.secretly_either(
       owner: admin,
       outsiders: [bo, anonymous()],
@@ -64,7 +64,7 @@ test "only coordinators can tell what a volunteer's email address is" with scena
 test "another volunteer can't tell what a flag's note says, or whether it has one" with scenarios {
   set_time_limit(5m)
   two_worlds.run(play, worlds => {
-    (vi, wen) = (joined("vi"), joined("wen"))
+    (vi, wen) = (invited("vi"), invited("wen"))
     inn = add_service(shelter("Inn"))
     _ = worlds.secretly_either(
       owner: vi,
@@ -86,10 +86,9 @@ const only_for_admins = """
 // This is called for each of two users, on one server. If the test can't make an export work, it
 // prints a line to add here, and a release waits for that.
 fn set_up_users(name: Str) -> Customer {
-  (user, signed_out, admin) = (joined(name), joined("old-{name}"), signed_in("admin"))
+  (user, signed_out, admin) = (invited(name), invited("old-{name}"), signed_in("admin"))
   expect signed_out.post("/_calls/sign_out", "").status() == 204
-  ((clerk, _), (leaver, leaver_id)) =
-    (invited("clerk-{name}", :coordinator), invited("left-{name}", :coordinator))
+  (clerk, leaver) = (invited("clerk-{name}", :coordinator), invited("left-{name}", :coordinator))
   conditions = ["ID", "a referral"].map(thing => {
     prompt = Prompt.of("Does {name} have {thing}?") else panic("that's short enough")
     needs(add_question(admin, Wording { ..photo_id, prompt }), true)
@@ -108,6 +107,8 @@ fn set_up_users(name: Str) -> Customer {
       "/_calls/services/delete",
     ],
     refused: [(signed_out, "/_calls/account/my_name"), (clerk, only_for_admins)],
-    leavers: [(leaver, admin.new_call(Server.people.set_disabled(leaver_id, true)))],
+    leavers: [
+      (leaver, admin.new_call(Server.people.set_disabled(id_of(admin, "left-{name}"), true))),
+    ],
   }
 }

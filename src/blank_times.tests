@@ -6,10 +6,10 @@ import server/saved_state
 import server/scenarios { start }
 import server/store
 import ../share/helpers { at }
-import ./account { admin_at, joined, signed_in }
 import ./flags
 import ./helpers/entries { details_of, one_opening, shelter }
 import ./helpers/screens { looking_for, names }
+import ./helpers/team { admin_at, invited, signed_in }
 import ./main { play, scene_settings, skip_to }
 import ./services
 import ./state { SavedService }
@@ -97,7 +97,7 @@ fn play_on_earlier_data(scene: fn()) {
 test "a bed that was saved with a closing time alone is offered as if it had neither time" {
   play_on_earlier_data(() => {
     skip_to(1, at(20))
-    tab = looking_for("Bed", joined("vi"))
+    tab = looking_for("Bed", invited("vi"))
     expect tab.texts(css(".suitable .result")) == ["Inn Open today Anyone can go."]
     tab.click("Inn")
     expect tab.texts(css("dialog dd"))[0] == "Every day, until 7:00 AM"
@@ -106,7 +106,7 @@ test "a bed that was saved with a closing time alone is offered as if it had nei
 
 test "such an entry can be confirmed, flagged and deleted" {
   play_on_earlier_data(() => {
-    _ = joined("vi").send(Server.flags.raise("inn", :hours, ""))
+    _ = invited("vi").send(Server.flags.raise("inn", :hours, ""))
     tab = signed_in("admin").open_tab("/services/inn")
     tab.click("It's still right")
     expect tab.is_visible("Bed · Checked by Admin on Mar 1, 2027")

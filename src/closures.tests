@@ -2,9 +2,9 @@
 import test_tabs { BrowserTab, css, in_row }
 import server/scenarios
 import ../share/helpers { at, march }
-import ./account { admin_at }
 import ./helpers/entries { close_sample, load_samples }
 import ./helpers/screens { looking_for, result_for }
+import ./helpers/team { admin_at }
 import ./main { play }
 
 with scenarios, test_tabs

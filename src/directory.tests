@@ -5,8 +5,8 @@ import server/scenarios { wait }
 import ../share/helpers { at, open_on }
 import ../share/schedule { Schedule }
 import ../share/service { Details }
-import ./account { joined, signed_in }
 import ./helpers/entries { add_question, needs, pet, photo_id, shelter }
+import ./helpers/team { invited, signed_in }
 import ./main { play, skip_to }
 import ./services
 
@@ -15,7 +15,7 @@ with scenarios, test_tabs
 test "the directory lists each service with its hours and conditions, and can be searched" {
   play(() => {
     admin = signed_in("admin")
-    tab = joined("vi").open_tab("/services")
+    tab = invited("vi").open_tab("/services")
     expect tab.is_visible("There are no services yet.")
 
     conditions = [

@@ -4,12 +4,11 @@ import test_tabs { BrowserTab, css, role }
 import server/scenarios { wait }
 import ../share/question { Wording }
 import ../share/service { Details }
-import ./account { joined, signed_in }
 import ./helpers/entries {
   add_question, add_service, details_of, load_samples, needs, pet, photo_id, sample_named, shelter,
 }
+import ./helpers/team { invited, sign_in_by_form, signed_in }
 import ./main { play }
-import ./people { invited }
 import ./services
 
 with scenarios, test_tabs
@@ -94,7 +93,7 @@ test "a condition whose question is deleted meanwhile has to be taken off" {
 
 test "two coordinators edit different parts of an entry, and both changes are kept" {
   play(() => {
-    (admin, (cora, _)) = (signed_in("admin"), invited("cora", :coordinator))
+    (admin, cora) = (signed_in("admin"), invited("cora", :coordinator))
     question = add_question(admin, photo_id)
     inn = shelter("Inn", [needs(question, true)])
     id = admin.send(Server.services.add(inn))
@@ -233,7 +232,7 @@ test "a form starts afresh once it's been canceled or saved, or its writer has s
       :save => _ = save(tab)
       :sign_out => {
         tab.click("Sign out")
-        account.sign_in_by_form(tab, "admin", "a-password")
+        sign_in_by_form(tab, "admin")
       }
     }
 
@@ -245,7 +244,7 @@ test "a form starts afresh once it's been canceled or saved, or its writer has s
 test "a volunteer who opens the form's address is told why there's no form" {
   play(() => {
     id = add_service(shelter("Inn"))
-    tab = joined("vi").open_tab(each("/services/new", "/services/{id}/edit"))
+    tab = invited("vi").open_tab(each("/services/new", "/services/{id}/edit"))
     expect tab.is_visible("Only a coordinator can change the directory.")
     expect tab.count(css("form")) == 0
   })
@@ -256,7 +255,7 @@ test "one coordinator's conditions don't replace another's until they've chosen 
     admin = signed_in("admin")
     (question, _) = (add_question(admin, photo_id), add_question(admin, pet))
     id = admin.send(Server.services.add(shelter("Inn")))
-    tab = invited("cora", :coordinator).0.open_tab("/services/{id}/edit")
+    tab = invited("cora", :coordinator).open_tab("/services/{id}/edit")
     add_condition(tab, "have no pet")
 
     theirs = shelter("Inn", [needs(question, true)])
@@ -272,7 +271,7 @@ test "one coordinator's conditions don't replace another's until they've chosen 
 
 test "a form that was left doesn't undo what another coordinator has saved since" {
   play(() => {
-    (admin, (cora, _)) = (signed_in("admin"), invited("cora", :coordinator))
+    (admin, cora) = (signed_in("admin"), invited("cora", :coordinator))
     (question, _) = (add_question(admin, photo_id), add_question(admin, pet))
     id = admin.send(Server.services.add(shelter("Inn")))
     left = cora.open_tab("/services/{id}/edit")

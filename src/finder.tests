@@ -7,11 +7,11 @@ import ../share/helpers { at, open_on }
 import ../share/question { Wording }
 import ../share/schedule { Openings, Schedule, Weekday }
 import ../share/service { Details, Name }
-import ./account { joined, signed_in }
 import ./helpers/entries {
   add_question, add_service, adult, details_of, needs, one_opening, pet, set_up_town, shelter,
 }
 import ./helpers/screens { asked, looking_for, names, reasons }
+import ./helpers/team { invited, sign_in_by_form, signed_in }
 import ./main { play }
 import ./questions
 import ./services
@@ -20,7 +20,7 @@ with scenarios, test_tabs
 
 test "an empty directory says so, and has nothing to ask" {
   play(() => {
-    tab = joined("vi").open_tab("/")
+    tab = invited("vi").open_tab("/")
     expect tab.is_visible("The directory is empty. Ask a coordinator to add some services.")
     expect tab.texts(css(".tile small")) == List<Text>.filled(5, "None listed")
     tab.click("Bed")
@@ -32,7 +32,7 @@ test "an empty directory says so, and has nothing to ask" {
 test "each answer narrows the list, and each service has its reason" {
   play(() => {
     _ = set_up_town()
-    tab = joined("vi").open_tab("/")
+    tab = invited("vi").open_tab("/")
     expect tab.texts(css(".tile small"))
       == ["3 of 5 open today", "None listed", "1 of 1 open today", "None listed", "None listed"]
 
@@ -109,7 +109,7 @@ test "a double click answers only one question" {
 test "a coordinator's change reaches a conversation, and a reworded question is asked again" {
   play(() => {
     town = set_up_town()
-    tab = looking_for("Bed", joined("vi"))
+    tab = looking_for("Bed", invited("vi"))
     tab.click("Yes")
     inn = details_of(town.admin, town.inn_id)
     _ = town.admin.send(Server.services.update(town.inn_id, Edit.of(inn, shelter("Inn"))))
@@ -158,7 +158,8 @@ test "what's open follows the device's clock, in its own time zone" {
     tab = test_tabs.open_blank_tab()
     tab.set_time_zone("Pacific/Honolulu")  // It's still Sunday there, at 11 at night.
     tab.visit("/")
-    account.join_by_form(tab, "vi")
+    _ = invited("vi")
+    sign_in_by_form(tab, "vi")
     tab.click("Clinic")
     expect tab.is_visible("Clinic for Sunday")
       and reasons(tab, "ruled_out") == ["Has closed for today. Next chance: Monday at 9:00 AM."]
@@ -174,7 +175,7 @@ test "what's open follows the device's clock, in its own time zone" {
 test "a service opens over the conversation, and closes if it's deleted meanwhile" {
   play(() => {
     town = set_up_town()
-    tab = looking_for("Bed", joined("vi"))
+    tab = looking_for("Bed", invited("vi"))
     tab.click("Yes")
     tab.click("Inn")
     expect tab.texts(css("dialog dd"))

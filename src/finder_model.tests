@@ -8,9 +8,9 @@ import ../share/helpers { at, open_on }
 import ../share/question { Question, Wording }
 import ../share/schedule { Opening, Schedule, Weekday }
 import ../share/service { Conditions, Details, Name }
-import ./account { signed_in }
 import ./helpers/entries { add_question, adult, needs }
 import ./helpers/screens { asked, looking_for }
+import ./helpers/team { signed_in }
 import ./main { play }
 import ./questions
 import ./services

@@ -3,11 +3,10 @@ import calls { Seen }
 import tasks
 import server/scenarios { anonymous, stored_rows }
 import ../share/flag { Remark }
-import ./account { joined }
 import ./flags
 import ./helpers/entries { Flagged, details_of, set_up_flag, shelter }
+import ./helpers/team { invited }
 import ./main { play }
-import ./people { invited }
 import ./services
 
 with scenarios
@@ -16,7 +15,7 @@ test "a flag changes nothing about its service, and only its writer and coordina
   play(() => {
     Flagged { admin, vi, inn_id, .. } = set_up_flag()
     expect details_of(vi, inn_id) == shelter("Inn")
-    seen = [vi, admin, joined("wen")].flat_map(reader => reader.send(Server.flags.open()))
+    seen = [vi, admin, invited("wen")].flat_map(reader => reader.send(Server.flags.open()))
     expect seen.map(flag => flag.note is not none) == [true, true, false]
     expect seen.map(flag => flag.may_withdraw) == [true, false, false]
     expect anonymous().send(Server.flags.open()) fails e and e.kind is :signed_out
@@ -28,7 +27,7 @@ test "a volunteer can't close a flag, or withdraw one that's closed or someone e
   play(() => {
     Flagged { admin, vi, flag_id, .. } = set_up_flag()
     expect vi.send(Server.flags.close(flag_id, :corrected, "")) fails e and e.kind is :forbidden
-    expect joined("wen").send(Server.flags.withdraw(flag_id)) fails e and e.kind is :forbidden
+    expect invited("wen").send(Server.flags.withdraw(flag_id)) fails e and e.kind is :forbidden
     admin.send(Server.flags.close(flag_id, :corrected, ""))
     expect vi.send(Server.flags.withdraw(flag_id)) fails e
       and e.message == "A coordinator has already closed that flag."
@@ -40,7 +39,7 @@ test "nobody has the same flag open twice, but someone else can raise it too" {
     Flagged { admin, vi, inn_id, flag_id } = set_up_flag()
     again = Server.flags.raise(inn_id, :hours, "")
     expect vi.send(again) fails e and e.message.starts_with("You've already flagged that")
-    _ = joined("wen").send(again)
+    _ = invited("wen").send(again)
     admin.send(Server.flags.close(flag_id, :was_right, ""))
     _ = vi.send(again)
     expect admin.send(Server.flags.open()).map(it => it.flag.raised_by) == ["wen", "vi"]
@@ -80,7 +79,7 @@ test "if two coordinators close a flag while its writer withdraws it, just one o
       Flagged { admin, vi, flag_id, .. } = set_up_flag()
       racing = [
         admin.new_call(Server.flags.close(flag_id, :corrected, "")),
-        invited("cora", :coordinator).0.new_call(Server.flags.close(flag_id, :was_right, "")),
+        invited("cora", :coordinator).new_call(Server.flags.close(flag_id, :was_right, "")),
         vi.new_call(Server.flags.withdraw(flag_id)),
       ]
 

@@ -6,10 +6,10 @@ import server/scenarios { TestClient, wait }
 import ../share/helpers { at }
 import ../share/question { Phrase, Prompt, Wording }
 import ../share/service { Conditions }
-import ./account { joined, signed_in }
 import ./flags
 import ./helpers/entries { Flagged, add_question, details_of, load_samples, needs, shelter }
 import ./helpers/screens { asked, line_on_screen, looking_for }
+import ./helpers/team { invited, signed_in }
 import ./main { play, skip_to }
 import ./marks
 import ./services
@@ -23,7 +23,7 @@ const van_is_open = "The finder said: Suitable. Open now, until 11:00 PM. Anyone
 fn volunteer_with_samples(on_monday_at: TimeOfDay) -> TestClient {
   skip_to(1, on_monday_at)
   load_samples()
-  joined("vi")
+  invited("vi")
 }
 
 fn saved_notes() -> List<Text?> {
@@ -37,7 +37,7 @@ test "the line is read by a coordinator and no other volunteer, and goes when th
     for label in [van, "Flag a mistake"] { tab.click(label) }
     expect tab.value(box) == van_is_open
     for label in ["Wrong days or hours", "Send flag", "Close", "Flags"] { tab.click(label) }
-    (office, other) = (signed_in("admin").open_tab("/flags"), joined("wen").open_tab("/flags"))
+    (office, other) = (signed_in("admin").open_tab("/flags"), invited("wen").open_tab("/flags"))
     expect [tab, office].all(it => it.texts(css(".flags .typed")) == [van_is_open])
     expect other.texts(css(".flags li")) == ["{van}: Wrong days or hours Flagged by vi, now"]
 
@@ -179,7 +179,7 @@ test "a line that's cut short outlasts someone else's mark, and is sent or lost 
     })
 
     id = admin.send(Server.services.add(shelter("Inn", Conditions.of(conditions) else never)))
-    tab = looking_for("Bed", joined("vi"))
+    tab = looking_for("Bed", invited("vi"))
     line: Text = "{line_on_screen(tab, "Inn").first_chars(299)}…"
     for label in ["Inn", "Flag a mistake", "Something else is wrong"] { tab.click(label) }
     admin.send(Server.marks.mark_full(id))

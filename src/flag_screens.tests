@@ -1,10 +1,10 @@
 // Flags, through the page.
 import test_tabs { css, in_row }
 import server/scenarios { wait }
-import ./account { joined, signed_in }
 import ./flags
 import ./helpers/entries { Flagged, load_samples, set_up_flag, set_up_town, shelter }
 import ./helpers/screens { looking_for, names }
+import ./helpers/team { invited, signed_in }
 import ./main { play }
 import ./services
 
@@ -13,7 +13,7 @@ with scenarios, test_tabs
 test "a volunteer flags an entry in mid-conversation, which warns others and rules nothing out" {
   play(() => {
     town = set_up_town()
-    (tab, other) = (looking_for("Bed", joined("vi")), looking_for("Bed", joined("wen")))
+    (tab, other) = (looking_for("Bed", invited("vi")), looking_for("Bed", invited("wen")))
     tab.click("Yes")
     tab.click("Inn")
     tab.click("Flag a mistake")
@@ -40,7 +40,7 @@ test "a volunteer flags an entry in mid-conversation, which warns others and rul
 test "a note has up to 500 characters, and a slip warns of each problem, which is flagged once" {
   play(() => {
     load_samples()
-    tab = looking_for("Bed", joined("vi"))
+    tab = looking_for("Bed", invited("vi"))
     for label in ["Juniper House", "Flag a mistake", "Wrong address or phone"] { tab.click(label) }
     tab.type("What should it say?", "a".repeat(501))
     tab.click("Send flag")

@@ -3,11 +3,11 @@ import calls { Edit }
 import test_tabs { css }
 import server/scenarios
 import ../share/helpers { at }
-import ./account { admin_at, signed_in }
 import ./helpers/entries {
   add_service, details_of, load_samples, one_opening, shelter, two_sittings,
 }
 import ./helpers/screens { asked, looking_for, result_for }
+import ./helpers/team { admin_at, signed_in }
 import ./main { play }
 import ./services
 

@@ -2,9 +2,9 @@
 import time { TimeOfDay }
 import server/scenarios
 import ../share/helpers { march }
-import ./account { joined }  // so that stet eval has it
+import ./helpers/team { invited, signed_in }  // so that stet eval has them
 
-// Put any settings that the server needs here, as in "LIMIT=5".
+// These add the admin, and send mail to a simulated relay.
 pub fn scene_settings() -> List<Text> {
   [
     "ADMIN_EMAIL=admin@example.com",

@@ -4,8 +4,8 @@ import tasks
 import server/scenarios { TestClient, anonymous, kill, start, wait }
 import ../share/schedule { Mark }
 import ../share/service { Service }
-import ./account { joined, signed_in }
 import ./helpers/entries { add_service, mark_on, shelter }
+import ./helpers/team { invited, signed_in }
 import ./main { play }
 import ./marks
 import ./samples
@@ -20,7 +20,7 @@ fn marked(marker: TestClient, id: Str) -> Mark {
 
 test "a mark changes nothing in the entry, and outlasts an edit, a check and a restart" {
   play(() => {
-    (admin, vi) = (signed_in("admin"), joined("vi"))
+    (admin, vi) = (signed_in("admin"), invited("vi"))
     id = admin.send(Server.services.add(shelter("Inn")))
     before = vi.send(Server.services.one(id))
     wait(1m)
@@ -38,7 +38,7 @@ test "a mark changes nothing in the entry, and outlasts an edit, a check and a r
 
 test "a newer mark replaces an older one, and is cleared only by someone who has seen it" {
   play(() => {
-    (vi, wen) = (joined("vi"), joined("wen"))
+    (vi, wen) = (invited("vi"), invited("wen"))
     id = add_service(shelter("Inn"))
     first = marked(vi, id)
     wait(1s)
@@ -54,7 +54,7 @@ test "a newer mark replaces an older one, and is cleared only by someone who has
 test "if one volunteer clears a mark just as another marks it again, the new mark stays" {
   play(() => {
     simulate(only: [], () => {
-      (vi, wen) = (joined("vi"), joined("wen"))
+      (vi, wen) = (invited("vi"), invited("wen"))
       id = add_service(shelter("Inn"))
       first = marked(vi, id)
       _ = tasks.map_index(2, i => {

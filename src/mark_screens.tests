@@ -6,11 +6,11 @@ import server/scenarios { kill, start, wait }
 import ../share/helpers { at, march, open_on }
 import ../share/schedule { Weekday }
 import ../share/service { Details }
-import ./account { admin_at, joined, signed_in }
 import ./helpers/entries {
   add_service, close_sample, details_of, load_samples, mark_on, one_opening, shelter, two_sittings,
 }
 import ./helpers/screens { asked, looking_for, names, reasons, result_for }
+import ./helpers/team { admin_at, invited, sign_in_by_form, signed_in }
 import ./main { play, skip_to }
 import ./services
 
@@ -27,7 +27,7 @@ fn shown_at(tab: BrowserTab, day_of_march: Int, clock: TimeOfDay) -> Text {
 test "a slip says who marked it and when, and a printed one leaves out the name" {
   play(() => {
     _ = add_service(shelter("Inn"))
-    tab = looking_for("Bed", joined("vi"))
+    tab = looking_for("Bed", invited("vi"))
     for label in ["Inn", "Mark full"] { tab.click(label) }
     expect shown_mark(tab) == "Marked full by vi at 9:00 AM."
     tab.set_printing(true)
@@ -38,7 +38,7 @@ test "a slip says who marked it and when, and a printed one leaves out the name"
 test "a mark lasts through a last entry and two sittings that meet, until the place shuts" {
   play(() => {
     skip_to(1, at(18))
-    tab = joined("vi").open_tab("/services/{add_service(two_sittings(at(19)))}")
+    tab = invited("vi").open_tab("/services/{add_service(two_sittings(at(19)))}")
     tab.click("Mark full")
     expect shown_at(tab, 1, at(20, 59)) == "Marked full by vi at 6:00 PM."
     expect shown_at(tab, 1, at(21)) == "" and not tab.is_visible("Has room again")
@@ -49,7 +49,7 @@ test "a mark goes by the hours as they are now" {
   play(() => {
     skip_to(1, at(20))
     id = add_service(shelter("Inn"))
-    tab = joined("vi").open_tab("/services/{id}")
+    tab = invited("vi").open_tab("/services/{id}")
     tab.click("Mark full")
     shorter = Details { ..shelter("Inn"), schedule: open_on(Weekday.all, 19, 22) }
     _ = signed_in("admin").send(Server.services.update(id, Edit.of(shelter("Inn"), shorter)))
@@ -64,7 +64,7 @@ test "longer hours bring back a mark that had run out" {
     skip_to(1, at(8))
     breakfast = one_opening("Cafe", at(7), at(9), kind: :meal)
     id = add_service(breakfast)
-    tab = joined("vi").open_tab("/services/{id}")
+    tab = invited("vi").open_tab("/services/{id}")
     tab.click("Mark full")
     expect shown_at(tab, 1, at(10)) == ""
     longer = Details { ..breakfast, schedule: open_on(Weekday.all, 7, 12) }
@@ -82,7 +82,8 @@ test "a mark ends at the shelter's own 4 AM, even on the night that the clocks c
     tab = test_tabs.open_blank_tab()
     tab.set_time_zone("America/New_York")
     tab.visit("/services/{id}")
-    account.join_by_form(tab, "vi")
+    _ = invited("vi")
+    sign_in_by_form(tab, "vi")
     tab.click("Mark full")
     expect shown_mark(tab) == "Marked full by vi at 3:30 AM."
     expect shown_at(tab, 13, at(9)) == "" and shown_at(tab, 14, at(1, 10)) == ""
@@ -95,7 +96,8 @@ test "a mark ends at the shelter's own 4 AM, even on the night that the clocks c
 test "a mark doesn't get in the way of a coordinator who has the form open" {
   play(() => {
     (admin, id) = (signed_in("admin"), add_service(shelter("Inn")))
-    (office, tab) = (admin.open_tab("/services/{id}/edit"), joined("vi").open_tab("/services/{id}"))
+    (office, tab) =
+      (admin.open_tab("/services/{id}/edit"), invited("vi").open_tab("/services/{id}"))
     office.type("Phone", "555-0100")
     tab.click("Mark full")
     wait(15s)
@@ -109,12 +111,12 @@ test "a mark doesn't get in the way of a coordinator who has the form open" {
 test "a screen that still shows an older mark can't clear the newer one" {
   set_time_limit(2m)
   play(() => {
-    (vi, id) = (joined("vi"), add_service(shelter("Inn")))
+    (vi, id) = (invited("vi"), add_service(shelter("Inn")))
     tab = vi.open_tab("/services/{id}")
     tab.click("Mark full")
     tab.set_network(:lost_request(1000), only: "/_calls/live")
     skip_to(1, at(9, 1))
-    other = joined("wen").open_tab("/services/{id}")
+    other = invited("wen").open_tab("/services/{id}")
     for label in ["Has room again", "Mark full"] { other.click(label) }
     expect shown_mark(tab) == "Marked full by vi at 9:00 AM."
     tab.click("Has room again")
@@ -140,7 +142,7 @@ test "a shelter that's marked full is ruled out on every screen until 4 AM" {
   play(() => {
     skip_to(1, at(20, 10))
     load_samples()
-    (tab, other) = (looking_for("Bed", joined("vi")), looking_for("Bed", joined("wen")))
+    (tab, other) = (looking_for("Bed", invited("vi")), looking_for("Bed", invited("wen")))
     tab.click("Yes")
     mark_from_slip(tab, "Juniper House")
     expect tab.texts(css(".answers li")) == ["Are you 18 or older? Yes"]
@@ -187,7 +189,7 @@ test "a kitchen that's full at breakfast is still offered for supper" {
     mark_from_slip(tab, kitchen)
     expect result_for(tab, kitchen)
       == ("ruled_out", "Marked full by Admin at 3:00 PM. Next chance: Tuesday at 7:00 AM.")
-    other = joined("wen").open_tab("/")
+    other = invited("wen").open_tab("/")
     for label in ["Meal", kitchen, "Has room again"] { other.click(label) }
     wait(15s)
     expect result_for(tab, kitchen) == supper
@@ -320,7 +322,7 @@ test "a van that's full after midnight is ruled out for tonight and for its own 
 
 test "a second Enter, after the one that opened a slip, marks nothing" {
   play(() => {
-    (vi, id) = (joined("vi"), add_service(shelter("Inn")))
+    (vi, id) = (invited("vi"), add_service(shelter("Inn")))
     tab = looking_for("Bed", vi)
     tab.press_in("Inn", "enter")
     wait(2s)

@@ -4,9 +4,9 @@ import server/scenarios
 import ../share/helpers { at, march, open_on }
 import ../share/schedule { Opening, Schedule }
 import ../share/service { Details, Name }
-import ./account { admin_at, signed_in }
 import ./helpers/entries { close_sample, load_samples }
 import ./helpers/screens { asked, looking_for, names, result_for }
+import ./helpers/team { admin_at, signed_in }
 import ./main { play }
 import ./services
 

@@ -1,24 +1,10 @@
 import test_tabs { css, open_tab }
-import server/scenarios { TestClient, anonymous, checkpoint }
-import ./account { mailed_code, signed_in }
+import server/scenarios { anonymous, checkpoint }
+import ./helpers/team { id_of, invited, mailed_code, signed_in }
 import ./main { play }
 import ./people
 import ./reset
-import ./roles { Role }
 import ./services
-
-// Returns someone whom the admin has invited, and their account's id.
-pub fn invited(name: Str, role: Role = :volunteer) -> (TestClient, Text) {
-  (admin, since) = (signed_in("admin"), checkpoint())
-  admin.send(Server.people.invite(name, "{name}@example.com", role))
-  anonymous().send(Server.reset.set_password(mailed_code(name, since), "a-password"))
-  (signed_in(name), id_of(admin, name))
-}
-
-fn id_of(staff: TestClient, name: Str) -> Text {
-  everyone = staff.send(Server.people.list())
-  copy (everyone.first_where(it => it.email == "{name}@example.com") else panic("not listed")).id
-}
 
 test "an admin invites a coordinator, demotes them, and disables them" with scenarios, test_tabs {
   play(() => {
@@ -64,10 +50,10 @@ test "an invitation that's withdrawn leaves the list, and its link stops working
 
 test "a coordinator invites and disables a volunteer, who can do neither" with scenarios {
   play(() => {
-    ((cora, _), (_, wen_id), since) = (invited("cora", :coordinator), invited("wen"), checkpoint())
+    (cora, _, since) = (invited("cora", :coordinator), invited("wen"), checkpoint())
     cora.send(Server.people.invite("vi", "vi@example.com", :volunteer))
     anonymous().send(Server.reset.set_password(mailed_code("vi", since), "a-password"))
-    (vi, vi_id) = (signed_in("vi"), id_of(cora, "vi"))
+    (vi, vi_id, wen_id) = (signed_in("vi"), id_of(cora, "vi"), id_of(cora, "wen"))
     expect vi.send(Server.people.invite("cy", "cy@example.com", :volunteer)) fails e
       and e.kind is :forbidden
     expect vi.send(Server.people.set_disabled(wen_id, true)) fails e and e.kind is :forbidden
@@ -81,7 +67,7 @@ test "a coordinator invites and disables a volunteer, who can do neither" with s
 
 test "a coordinator can't give a role, or change their equals or an admin" with scenarios {
   play(() => {
-    ((ann, _), _) = (invited("ann", :coordinator), invited("bo", :coordinator))
+    (ann, _) = (invited("ann", :coordinator), invited("bo", :coordinator))
     inviting = Server.people.invite("cy", "cy@example.com", :coordinator)
     expect ann.send(inviting) fails e and e.kind is :forbidden
     for person in ann.send(Server.people.list()) {
@@ -92,9 +78,10 @@ test "a coordinator can't give a role, or change their equals or an admin" with 
 
 test "an admin can disable another, even the first, but not themselves" with scenarios {
   play(() => {
-    ((ann, ann_id), first) = (invited("ann", :admin), signed_in("admin"))
+    (ann, first) = (invited("ann", :admin), signed_in("admin"))
     ann.send(Server.people.set_disabled(id_of(ann, "admin"), true))
     expect first.send(Server.people.list()) fails e and e.kind is :signed_out
+    ann_id = id_of(ann, "ann")
     expect ann.send(Server.people.set_disabled(ann_id, true)) fails e and e.kind is :forbidden
   })
 }

@@ -2,11 +2,11 @@
 // quiet_minutes.tests.
 import test_tabs { css }
 import server/scenarios { checkpoint, stored_rows, wait }
-import ./account { joined, signed_in }
 import ./helpers/entries { set_up_town }
 import ./helpers/screens { has_forgotten, looking_for, names, on_the_device }
+import ./helpers/team { id_of, invited, sign_in_by_form, signed_in }
 import ./main { play }
-import ./people { invited }
+import ./people
 import ./samples
 
 with scenarios, test_tabs
@@ -14,7 +14,7 @@ with scenarios, test_tabs
 test "a conversation leaves no trace on the server, on the device or in the address" {
   play(() => {
     _ = set_up_town()
-    tab = joined("vi").open_tab("/")
+    tab = invited("vi").open_tab("/")
     wait(10s)
     (rows, stored, since) = (stored_rows(), on_the_device(tab), checkpoint())
     for label in ["Bed", "Yes", "Skip", "No", "Tue"] { tab.click(label) }
@@ -54,7 +54,7 @@ test "a conversation needs no network" {
 test "two volunteers with two guests each see only their own guest's answers" {
   play(() => {
     _ = set_up_town()
-    (vi, wen) = (joined("vi"), joined("wen"))
+    (vi, wen) = (invited("vi"), invited("wen"))
     (first, second) = (looking_for("Bed", vi), looking_for("Bed", wen))
     first.click("Yes")
     second.click("No")
@@ -102,13 +102,13 @@ test "the answers are forgotten before a browser puts the page away for its Back
 
 test "the answers go when the volunteer's session ends" {
   play(() => {
-    (town, (vi, vi_id)) = (set_up_town(), invited("vi"))
-    tab = looking_for("Bed", vi)
+    town = set_up_town()
+    (tab, vi_id) = (looking_for("Bed", invited("vi")), id_of(town.admin, "vi"))
     tab.click("Yes")
     town.admin.send(Server.people.set_disabled(vi_id, true))
     wait(1m)
     town.admin.send(Server.people.set_disabled(vi_id, false))
-    account.sign_in_by_form(tab, "vi", "a-password")
+    sign_in_by_form(tab, "vi")
     expect has_forgotten(tab)
   })
 }

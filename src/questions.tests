@@ -1,7 +1,7 @@
 import test_tabs { css, open_tab }
 import server/scenarios { anonymous }
-import ./account { join_by_form, joined, signed_in }
 import ./helpers/entries { add_question, photo_id }
+import ./helpers/team { invited, sign_in_by_form, signed_in }
 import ./main { play }
 
 with scenarios
@@ -10,7 +10,8 @@ test "a new server has no questions, and a visitor can't ask for them" with test
   play(() => {
     expect anonymous().send(Server.questions.list()) fails e and e.kind is :signed_out
     tab = open_tab("/questions")
-    join_by_form(tab, "vi")
+    _ = invited("vi")
+    sign_in_by_form(tab, "vi")
     expect tab.is_visible("There are no questions yet.")
   })
 }
@@ -41,7 +42,7 @@ test "a coordinator adds, rewords and deletes a question" with test_tabs {
 
 test "a volunteer reads the questions, but can't change them" with test_tabs {
   play(() => {
-    (question, vi) = (add_question(signed_in("admin"), photo_id), joined("vi"))
+    (question, vi) = (add_question(signed_in("admin"), photo_id), invited("vi"))
     tab = vi.open_tab("/questions")
     expect tab.is_visible("Do you have ID?") and tab.count(css("main button")) == 0
 

@@ -6,14 +6,14 @@ import time { TimeOfDay }
 import server/scenarios { TestClient, move_clock, wait }
 import ../share/helpers { at }
 import ../share/service { Details }
-import ./account { admin_at, joined, signed_in }
 import ./flags
 import ./helpers/entries { sample_named, set_up_town }
 import ./helpers/notes { Mishap, befall, expect_no_trace, private_note, start_a_note }
 import ./helpers/screens { has_forgotten, looking_for }
+import ./helpers/team { admin_at, id_of, invited, sign_in_by_form, signed_in }
 import ./main { play }
 import ./marks
-import ./people { invited }
+import ./people
 import ./samples
 import ./services
 
@@ -109,7 +109,7 @@ test "the answers show exactly until ten minutes have passed with no press" (spe
 fn leave_a_phone(day_of_march: Int, clock: TimeOfDay) -> (TestClient, BrowserTab) {
   admin = admin_at(day_of_march, clock)
   admin.send(Server.samples.load())
-  phone = joined("vi").open_tab("/")
+  phone = invited("vi").open_tab("/")
   phone.resize(390, 700)
   for label in ["Bed", "Yes", "No", "Yes"] { phone.click(label) }
   phone.scroll_by(css(".asking h2"), 0.0, 5_000.0)
@@ -228,7 +228,7 @@ test "a note on a service's own page is discarded after ten quiet minutes, and t
   set_time_limit(2m)
   play(() => {
     admin = signed_in("admin")
-    tab = open_junipers_page(admin, joined("vi"))
+    tab = open_junipers_page(admin, invited("vi"))
     start_a_note(tab, private_note)
     wait(570s)
     expect tab.value("What should it say?") == private_note and not tab.is_visible(discarded)
@@ -244,7 +244,7 @@ test "a note on a service's own page is discarded after ten quiet minutes, and t
 test "another letter starts those ten minutes again" {
   set_time_limit(2m)
   play(() => {
-    tab = open_junipers_page(signed_in("admin"), joined("vi"))
+    tab = open_junipers_page(signed_in("admin"), invited("vi"))
     start_a_note(tab, private_note)
     wait(9m)
     tab.press("s")
@@ -258,7 +258,7 @@ test "another letter starts those ten minutes again" {
 // What the page does while nobody is there.
 type Absence = left_open | asleep | woken_by_typing | on_another_screen | put_away | signed_out
 
-fn be_away(absence: Absence, tab: BrowserTab, admin: TestClient, volunteer_id: Str) {
+fn be_away(absence: Absence, tab: BrowserTab, admin: TestClient) {
   match absence {
     :left_open => let_ten_minutes_pass()
     :asleep => {
@@ -283,11 +283,11 @@ fn be_away(absence: Absence, tab: BrowserTab, admin: TestClient, volunteer_id: S
     :put_away =>
       tab.fire_event(css(if tab.is_visible("Send flag") { "textarea" } else { "h1" }), "pagehide")
     :signed_out => {
-      admin.send(Server.people.set_disabled(volunteer_id, true))
+      admin.send(Server.people.set_disabled(id_of(admin, "vi"), true))
       wait(1m)
       let_ten_minutes_pass()
-      admin.send(Server.people.set_disabled(volunteer_id, false))
-      account.sign_in_by_form(tab, "vi", "a-password")
+      admin.send(Server.people.set_disabled(id_of(admin, "vi"), false))
+      sign_in_by_form(tab, "vi")
     }
   }
 }
@@ -300,11 +300,11 @@ fn let_ten_minutes_pass() {
 test "whatever becomes of a note on a service's page, whoever comes later finds none of it" {
   set_time_limit(5m)
   play(() => {
-    (admin, (vi, vi_id)) = (signed_in("admin"), invited("vi"))
+    (admin, vi) = (signed_in("admin"), invited("vi"))
     tab = open_junipers_page(admin, vi)
     start_a_note(tab, " {private_note}\n\nat the door. ")
     befall(each(Mishap.all), tab, admin)
-    be_away(each(Absence.all), tab, admin, vi_id)
+    be_away(each(Absence.all), tab, admin)
     expect not tab.is_visible("Send flag")
     expect_no_trace(tab)
 

@@ -2,9 +2,9 @@ import calls { Edit }
 import test_tabs { css }
 import server/scenarios { wait }
 import ../share/helpers { at, open_on }
-import ./account { admin_at, joined, signed_in }
 import ./helpers/entries { shelter }
 import ./helpers/screens { asked, names }
+import ./helpers/team { admin_at, invited, signed_in }
 import ./main { play }
 import ./questions
 import ./services
@@ -40,7 +40,7 @@ test "while there's a real service, the samples are only in the directory" with 
     admin = admin_at(1, at(20))
     admin.send(Server.samples.load())
     id = admin.send(Server.services.add(saturday_bed()))
-    tab = joined("vi").open_tab("/")
+    tab = invited("vi").open_tab("/")
     expect tab.texts(css(".tile small"))
       == ["0 of 1 open today", "None listed", "None listed", "None listed", "None listed"]
     expect tab.has_text(css(".notice"), "being left out")
@@ -79,7 +79,7 @@ test "a sample's slip closes when a real service is added, and stays closed" wit
 test "samples aren't loaded twice, and loading them afresh repeats no question" {
   play(() => {
     admin = signed_in("admin")
-    expect joined("vi").send(Server.samples.load()) fails e and e.kind is :forbidden
+    expect invited("vi").send(Server.samples.load()) fails e and e.kind is :forbidden
     admin.send(Server.samples.load())
     expect admin.send(Server.samples.load()) fails e and e.message.contains("empty directory")
 

@@ -2,17 +2,17 @@
 import tasks
 import server/scenarios { anonymous, kill, start, wait }
 import ../share/service { Condition, Conditions }
-import ./account { joined, signed_in }
 import ./helpers/entries { add_question, details_of, needs, photo_id, shelter }
+import ./helpers/team { id_of, invited, signed_in }
 import ./main { play }
-import ./people { invited }
+import ./people
 import ./questions
 
 with scenarios
 
 test "a volunteer reads a service, but can't change it in any way" {
   play(() => {
-    (admin, vi) = (signed_in("admin"), joined("vi"))
+    (admin, vi) = (signed_in("admin"), invited("vi"))
     inn = shelter("Inn", [needs(add_question(admin, photo_id), true)])
     id = admin.send(Server.services.add(inn))
 
@@ -29,9 +29,9 @@ test "a volunteer reads a service, but can't change it in any way" {
 
 test "a coordinator who is demoted can no longer change a service" {
   play(() => {
-    (admin, (cora, cora_id)) = (signed_in("admin"), invited("cora", :coordinator))
+    (admin, cora) = (signed_in("admin"), invited("cora", :coordinator))
     id = cora.send(Server.services.add(shelter("Inn")))
-    admin.send(Server.people.set_role(cora_id, :volunteer))
+    admin.send(Server.people.set_role(id_of(admin, "cora"), :volunteer))
     expect cora.send(Server.services.update(id, Edit.of(shelter("Inn"), shelter("Out")))) fails e
       and e.kind is :forbidden
   })
@@ -39,7 +39,7 @@ test "a coordinator who is demoted can no longer change a service" {
 
 test "an entry says who checked it last, and when" {
   play(() => {
-    (admin, (cora, _)) = (signed_in("admin"), invited("cora", :coordinator))
+    (admin, cora) = (signed_in("admin"), invited("cora", :coordinator))
     id = admin.send(Server.services.add(shelter("Inn")))
     added = admin.send(Server.services.one(id))
     wait(2h)
@@ -53,7 +53,7 @@ test "an entry says who checked it last, and when" {
 test "of two coordinators who save at once, one is refused, and so is a late confirm or delete" {
   play(() => {
     simulate(only: [], () => {
-      team = [signed_in("admin"), invited("cora", :coordinator).0]
+      team = [signed_in("admin"), invited("cora", :coordinator)]
       (inn, renamed) = (shelter("Inn"), [shelter("Lodge"), shelter("Hostel")])
       id = team[0].send(Server.services.add(inn))
       statuses = tasks.map_index(2, i => {

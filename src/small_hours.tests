@@ -4,9 +4,9 @@ import time { Date }
 import server/scenarios { wait }
 import ../share/helpers { at, march }
 import ../share/service { Name }
-import ./account { admin_at }
 import ./helpers/entries { add_service, load_samples, one_opening }
 import ./helpers/screens { asked, looking_for, names, reasons }
+import ./helpers/team { admin_at }
 import ./main { play }
 import ./samples
 

@@ -2,9 +2,9 @@
 import test_tabs { BrowserTab, css, role }
 import unicode
 import server/scenarios { wait }
-import ./account { signed_in }
 import ./helpers/entries { add_question, details_of, needs, pet, photo_id, sample_named, shelter }
 import ./helpers/screens { reasons, result_for }
+import ./helpers/team { signed_in }
 import ./main { play }
 import ./samples
 import ./services

@@ -3,12 +3,12 @@
 import calls { Seen }
 import test_tabs { BrowserTab, css }
 import server/scenarios { TestClient, wait }
-import ./account { joined, signed_in }
 import ./helpers/entries { Flagged, details_of, set_up_flag, set_up_town }
 import ./helpers/notes { Mishap, befall, expect_no_trace, private_note, start_a_note }
 import ./helpers/screens { line_on_screen, looking_for }
+import ./helpers/team { id_of, invited, sign_in_by_form, signed_in }
 import ./main { play }
-import ./people { invited }
+import ./people
 import ./samples
 import ./services
 
@@ -17,7 +17,7 @@ with scenarios, test_tabs
 test "a note on a service that's deleted meanwhile is gone once the answers are" {
   play(() => {
     town = set_up_town()
-    tab = looking_for("Bed", joined("vi"))
+    tab = looking_for("Bed", invited("vi"))
     tab.click("Inn")
     start_a_note(tab, private_note)
     seen = Seen.of(details_of(town.admin, town.inn_id))
@@ -30,7 +30,7 @@ test "a note on a service that's deleted meanwhile is gone once the answers are"
 
 type Ending = finish | go_quiet | go_back | go_back_and_forward | put_away | reload | session_ends
 
-fn end_visit(ending: Ending, tab: BrowserTab, admin: TestClient, volunteer_id: Str) {
+fn end_visit(ending: Ending, tab: BrowserTab, admin: TestClient) {
   match ending {
     :finish => {
       wait(1m)  // A form that's being sent can't be canceled.
@@ -50,10 +50,10 @@ fn end_visit(ending: Ending, tab: BrowserTab, admin: TestClient, volunteer_id: S
     )
     :reload => tab.reload()
     :session_ends => {
-      admin.send(Server.people.set_disabled(volunteer_id, true))
+      admin.send(Server.people.set_disabled(id_of(admin, "vi"), true))
       wait(1m)
-      admin.send(Server.people.set_disabled(volunteer_id, false))
-      account.sign_in_by_form(tab, "vi", "a-password")
+      admin.send(Server.people.set_disabled(id_of(admin, "vi"), false))
+      sign_in_by_form(tab, "vi")
     }
   }
 }
@@ -61,13 +61,13 @@ fn end_visit(ending: Ending, tab: BrowserTab, admin: TestClient, volunteer_id: S
 test "whatever becomes of a note, and however the visit ends, the next person finds none of it" {
   set_time_limit(5m)
   play(() => {
-    (admin, (vi, vi_id)) = (signed_in("admin"), invited("vi"))
+    (admin, vi) = (signed_in("admin"), invited("vi"))
     admin.send(Server.samples.load())
     tab = vi.open_tab("/account")
     for label in ["Find help", "Bed", "Yes", "Juniper House"] { tab.click(label) }
     start_a_note(tab, " {private_note}\n\nat the door. ")
     befall(each(Mishap.all), tab, admin)
-    end_visit(each(Ending.all), tab, admin, vi_id)
+    end_visit(each(Ending.all), tab, admin)
     expect_no_trace(tab)
 
     // A flag that was being sent may fail only now.
@@ -87,7 +87,7 @@ test "whatever becomes of a note, and however the visit ends, the next person fi
 test "nor is the finder's line left, whether or not words were added to it" {
   set_time_limit(2m)
   play(() => {
-    (admin, (vi, vi_id)) = (signed_in("admin"), invited("vi"))
+    (admin, vi) = (signed_in("admin"), invited("vi"))
     admin.send(Server.samples.load())
     tab = looking_for("Bed", vi)
     for label in ["Yes", "Juniper House", "Flag a mistake", "Wrong conditions"] { tab.click(label) }
@@ -96,7 +96,7 @@ test "nor is the finder's line left, whether or not words were added to it" {
     }
 
     befall(each(Mishap.all), tab, admin)
-    end_visit(:finish, tab, admin, vi_id)
+    end_visit(:finish, tab, admin)
     expect tab.is_visible("What does the guest need?")
     expect_no_trace(tab)
   })

@@ -6,11 +6,11 @@ import ../../share/helpers { at, open_on }
 import ../../share/question { Question, Wording }
 import ../../share/schedule { Days, Mark, Opening, Schedule, Weekday }
 import ../../share/service { Condition, Conditions, Details, Kind, Name, Service }
-import ../account { joined, signed_in }
 import ../flags
 import ../questions
 import ../samples
 import ../services
+import ./team { invited, signed_in }
 
 pub const photo_id = Wording { prompt: "Do you have ID?", if_yes: "have ID", if_no: "have no ID" }
 pub const pet = Wording { prompt: "Is a pet with you?", if_yes: "have a pet", if_no: "have no pet" }
@@ -109,7 +109,7 @@ pub fn set_up_town() -> Town {
 pub data Flagged { admin: TestClient, vi: TestClient, inn_id: Text, flag_id: Text }
 
 pub fn set_up_flag() -> Flagged {
-  (admin, vi) = (signed_in("admin"), joined("vi"))
+  (admin, vi) = (signed_in("admin"), invited("vi"))
   inn_id = admin.send(Server.services.add(shelter("Inn")))
   flag_id = vi.send(Server.flags.raise(inn_id, :hours, "The door was locked at eight."))
   Flagged { admin, vi, inn_id, flag_id }
