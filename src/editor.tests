@@ -18,6 +18,14 @@ fn add_condition(tab: BrowserTab, phrase: Str) {
   tab.click(role(:option, phrase))
 }
 
+fn add_pet_question(tab: BrowserTab) {
+  tab.click("Add a question that's missing")
+  tab.type("What to ask the guest", pet.prompt)
+  tab.type("Yes is for guests who…", pet.if_yes)
+  tab.type("No is for guests who…", pet.if_no)
+  tab.click("Add question")
+}
+
 test "a coordinator adds a service with two sets of hours and a new question" {
   play(() => {
     admin = signed_in("admin")
@@ -36,16 +44,24 @@ test "a coordinator adds a service with two sets of hours and a new question" {
     tab.click(css("[aria-label='Opening time 2'] [value=sunday]"))
     add_condition(tab, "have ID")
 
-    tab.click("Add a question that's missing")
-    tab.type("What to ask the guest", pet.prompt)
-    tab.type("Yes is for guests who…", pet.if_yes)
-    tab.type("No is for guests who…", pet.if_no)
-    tab.click("Add question")
+    add_pet_question(tab)
     add_condition(tab, "have no pet")
     tab.click("Add service")
     expect tab.texts(css("dd"))
       == ["Tue, 12:00 PM to 1:30 PM Sun, hours not listed", "Guests who have ID and have no pet"]
     expect tab.has_text(css("hgroup"), "Meal")
+  })
+}
+
+test "a question that's missing can be added in the middle of an edit" {
+  play(() => {
+    tab = signed_in("admin").open_tab("/services/{add_service(shelter("Inn"))}/edit")
+    tab.type("Phone", "555-0100")
+    add_pet_question(tab)
+    add_condition(tab, "have no pet")
+    tab.click("Save")
+    expect tab.texts(css("dd"))
+      == ["555-0100", "Every day, 7:00 PM to 7:00 AM", "Guests who have no pet"]
   })
 }
 

@@ -1,4 +1,6 @@
-// The screens where a coordinator adds a service or edits one.
+// The screens where a coordinator adds a service or edits one. Stet needs a form, its draft and its
+// Autosave to be in one view, so each screen has those, and they share the rest. A single form
+// would need another type of draft, which couldn't restore a new service that a device has kept.
 import drafts
 import editing { Draft }
 import icons { Icon }
@@ -19,83 +21,90 @@ view NewServiceScreen() at "/services/new" in CoordinatorsOnly {
     new.schedule.openings.add().id.set(0)
   })
 
-  var is_adding_question = false
-
   <title>"New service"</title>
-  <h1>"New service"</h1>
-  <form
-    class="editor"
-    edits={edit @draft}
-    key={1}
-    on.submit={
-      id = await Server.services.add(form)
-      router.replace("/services/{id}")
-    }
-  >
-    <ServiceFields
-      details={edit @draft}
-      questions={@listed}
-      on.new_question={@is_adding_question = true}
-    />
-    <drafts.Autosave name="service"/>
-    <footer>
-      <button
-        type="button"
-        on.click={
-          form.reset()
-          router.push("/services")
+  <Editor heading="New service">
+    view service_form(new_question) {
+      <form
+        class="editor"
+        edits={edit @draft}
+        key={1}
+        on.submit={
+          id = await Server.services.add(form)
+          router.replace("/services/{id}")
         }
       >
-        "Cancel"
-      </button>
-      <button class="primary">"Add service"</button>
-    </footer>
-  </form>
-  if @is_adding_question {
-    <NewQuestionDialog on.close={@is_adding_question = false}/>
-  }
+        <ServiceFields details={edit @draft} questions={@listed} new_question={new_question}/>
+        <drafts.Autosave name="service"/>
+        <Footer
+          save_label="Add service"
+          on.click={
+            form.reset()
+            router.push("/services")
+          }
+        />
+      </form>
+    }
+  </Editor>
 }
 
 view EditServiceScreen(id: Text) at "/services/{id}/edit" in CoordinatorsOnly {
   live service = await Server.services.one(id)
   live listed = await Server.questions.list()
   var draft = Draft.of(@service.details)
-  var is_adding_question = false
 
   <title>"Edit {@service.details.name}"</title>
-  <h1>"Edit {@service.details.name}"</h1>
-  <form
-    class="editor"
-    edits={edit @draft}
-    key={id}
-    on.submit={
-      await Server.services.update(id, form)
-      router.return_to("/services/{id}")
-    }
-  >
-    <ServiceFields
-      details={edit @draft}
-      saved={@service.details.conditions}
-      questions={@listed}
-      on.new_question={@is_adding_question = true}
-    />
-    <drafts.Autosave name="service"/>
-    <footer>
-      <button
-        type="button"
-        on.click={
-          form.reset()
+  <Editor heading="Edit {@service.details.name}">
+    view service_form(new_question) {
+      <form
+        class="editor"
+        edits={edit @draft}
+        key={id}
+        on.submit={
+          await Server.services.update(id, form)
           router.return_to("/services/{id}")
         }
       >
-        "Cancel"
-      </button>
-      <button class="primary">"Save"</button>
-    </footer>
-  </form>
-  if @is_adding_question {
-    <NewQuestionDialog on.close={@is_adding_question = false}/>
-  }
+        <ServiceFields
+          details={edit @draft}
+          saved={@service.details.conditions}
+          questions={@listed}
+          new_question={new_question}
+        />
+        <drafts.Autosave name="service"/>
+        <Footer
+          save_label="Save"
+          on.click={
+            form.reset()
+            router.return_to("/services/{id}")
+          }
+        />
+      </form>
+    }
+  </Editor>
+}
+
+// The dialog for a new question has a form of its own, so it's drawn beside the service's.
+view Editor(heading: Str, service_form: view(question_dialog)) {
+  live new_question = question_dialog()
+
+  <h1>{heading}</h1>
+  service_form(@new_question)
+  if @new_question.is_open { <NewQuestionDialog on.close={@new_question.close()}/> }
+}
+
+helper question_dialog() {
+  pub var is_open = false
+
+  pub fn open() { @is_open = true }
+  pub fn close() { @is_open = false }
+}
+
+// `on.click` is for Cancel.
+view Footer(save_label: Str, ...button) {
+  <footer>
+    <button type="button" ...>"Cancel"</button>
+    <button class="primary">{save_label}</button>
+  </footer>
 }
 
 // `saved` has the conditions that are stored now, and is none for a new service.
@@ -103,7 +112,7 @@ view ServiceFields(
   edit details: Draft<Details>,
   saved: Conditions? = none,
   questions: [Question],
-  on.new_question,
+  new_question: question_dialog,
 ) {
   <div class="card stack">
     <h2>"What and where"</h2>
@@ -134,7 +143,7 @@ view ServiceFields(
     <h2>"Conditions for entry"</h2>
     <ConditionsField conditions={edit @details.conditions} saved={saved} questions={questions}/>
     <div>
-      <button type="button" on.click={on.new_question()}>
+      <button type="button" on.click={new_question.open()}>
         <Icon name={icons.plus}/>
         "Add a question that's missing"
       </button>
