@@ -3,7 +3,7 @@ import test_tabs { css }
 import server/scenarios { wait }
 import ../share/helpers { at, open_on }
 import ./helpers/entries { shelter }
-import ./helpers/screens { asked, names }
+import ./helpers/screens { asked, names, result_for }
 import ./helpers/team { admin_at, invited, signed_in }
 import ./main { play }
 import ./questions
@@ -28,6 +28,30 @@ test "a coordinator tries the samples, and deleting them leaves a real service" 
     expect tab.texts(css(".result h3")) == ["Inn"] and names(tab, "suitable") == ["Inn"]
     expect admin.send(Server.services.directory()).services.map(it => it.details)
       == [shelter("Inn")]
+  })
+}
+
+test "the example in README.md runs as shown, at any hour" with test_tabs {
+  set_time_limit(5m)
+  play(() => {
+    // Saturday has one more bed than Monday does.
+    tab = admin_at(each(1, 6), at(each(0..24))).open_tab("/")
+    for label in ["Load samples", "Bed"] { tab.click(label) }
+    expect asked(tab) == "Are you 18 or older?"
+    tab.click("No")
+    expect tab.texts(css(".suitable h3, .suitable .reason"))
+      == ["The Lantern", "Fits, since they are under 18."]
+    expect asked(tab) == "Are any children with you?"
+    tab.click("Skip")
+    expect names(tab, "possible") == ["Maple Family Lodge"] and asked(tab) == "Is a pet with you?"
+    tab.click("Yes")
+    expect result_for(tab, "Maple Family Lodge")
+      == ("ruled_out", "Only for guests who have no pet.")
+    expect asked(tab) == "Nothing more to ask"
+    tab.click("The Lantern")
+    expect tab.is_visible("220 Mill Road") and tab.is_visible("Every day, 6:00 PM to 8:00 AM")
+    for label in ["Print a slip", "Close", "Finish and forget"] { tab.click(label) }
+    expect tab.is_visible("What does the guest need?")
   })
 }
 
